@@ -1,0 +1,31 @@
+# Notes
+
+## Open questions for the owner
+- **When does the boat's day begin?** The brief says one text a day, and names no time zone. The desk uses midnight UTC, as ships' logs do.
+- **What does the boat's device count as a character?** The desk counts Unicode code points. Some devices charge more for an accent or an emoji, so the page warns about anything that isn't plain ASCII, but allows it.
+- **Should an urgent answer that doesn't fit hold up the rest?** Here it doesn't. It's passed over, shorter ones take the room, and the desk warns if it was critical.
+- **Is a question done once its terse answer has gone?** Here it is. The full answer doesn't follow on a later day.
+
+## Rules that must always hold
+
+### Who may do what
+- A visitor sees nothing but the sign-in form. People join only by invitation.
+- An **adviser** sees every question, answer, note and message. They write and revise answers, and add notes.
+- A **coordinator** may also enter and edit questions, set their urgency, set the allowance, copy the message and mark it sent. They invite and disable advisers, and see the team's email addresses.
+- An **admin** may also give out roles.
+- Nobody can put anything in someone else's name.
+
+### The message
+- The message never exceeds the allowance, counting labels and separators.
+- No answer is ever cut short. It goes whole, in its terse or its full wording, or it waits.
+- Terse answers go in first, most urgent first. An answer never loses its place to a less urgent one, or to anyone's full wording.
+- Answers are then expanded, most urgent first, wherever there's room.
+- Notes never go to the boat.
+
+### Sending
+- Marking a message sent freezes exactly the text that the coordinator saw and copied, whatever has changed since.
+- An answer that was left out, or has been revised since, stays waiting.
+- There's at most one message a day.
+- A sent message is never changed or removed. Nor is a note, or any revision of an answer.
+
+## Other rules that you'd notice
