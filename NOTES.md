@@ -29,3 +29,4 @@
 - A sent message is never changed or removed. Nor is a note, or any revision of an answer.
 
 ## Other rules that you'd notice
+- Each question has a label of up to 10 letters or digits, in capitals, which no other question has. Left blank, it's Q and the question's number, or the next number that's free.

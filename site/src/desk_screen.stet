@@ -1,0 +1,31 @@
+// The first screen, which has the questions that are still open.
+import icons { Icon }
+import ../../src/account
+import ../../src/questions
+import ./badges { LabelTag, UrgencyBadge }
+import ./layout { Shell }
+import ./question_forms { NewQuestionDialog }
+
+view DeskScreen() at "/" in Shell {
+  live listed = await Server.questions.list()
+  live is_coordinator = await Server.account.is_coordinator()
+  var is_adding = false
+
+  <title>"Desk"</title>
+  <header>
+    <h1>"Desk"</h1>
+    if @is_coordinator {
+      <button on.click={@is_adding = true}><Icon name={icons.plus}/>"New question"</button>
+    }
+  </header>
+  if @is_adding { <NewQuestionDialog on.close={@is_adding = false}/> }
+  <ul class="list">
+    for question in @listed {
+      <li class="question">
+        <LabelTag label={question.label}/>
+        <p>{question.text}</p>
+        <UrgencyBadge urgency={question.urgency}/>
+      </li>
+    }
+  </ul>
+}

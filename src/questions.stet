@@ -1,0 +1,59 @@
+// The sailor's questions, which a coordinator types in.
+import calls
+import server/backend { Tx, User }
+import ../share/urgency { Urgency }
+import ./access
+import ../share/label { Label }
+import ./state { Question, QuestionText, State }
+
+pub data Summary { key number: Int, label: Text, text: Text, urgency: Urgency }
+
+export query list(user: User, db: State) -> List<Summary> {
+  access.questions(db, user).map(((number, question)) => Summary {
+    number,
+    label: question.label,
+    text: question.text,
+    urgency: question.urgency,
+  })
+}
+
+// Returns the new question's number.
+export mutation add(
+  _user: User,
+  edit db: State,
+  edit tx: Tx,
+  text: QuestionText,
+  urgency: Urgency,
+  label: Label?,
+) -> Int {
+  access.check_coordinator(tx, "enter a question")
+  number = db.questions.size() + 1
+  question = Question {
+    label: if label is some(typed) { free_label(db, typed) } else { numbered_label(db, number) },
+    text,
+    urgency,
+    entered_by: tx.user_id,
+    entered_at: tx.now,
+  }
+
+  db.questions.insert(number, question)
+  number
+}
+
+fn is_taken(db: State, label: Str) -> Bool { db.questions.find(it => it.label, label) is not none }
+
+fn free_label(db: State, typed: Label) -> Label {
+  label = typed.upper_ascii()
+  if is_taken(db, label) {
+    fail calls.invalid("Another question is already labeled {label}.", field: "label")
+  }
+
+  label
+}
+
+// A coordinator may have given "Q7" to an earlier question by hand.
+fn numbered_label(db: State, number: Int) -> Label {
+  var next = number
+  while is_taken(db, "Q{next}") { next += 1 }
+  "Q{next}"
+}
