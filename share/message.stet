@@ -1,0 +1,55 @@
+// What a message is made of, and how it's written out, as in "RIG: Reef now | WX: Gale Tue".
+import ./label { Label }
+import ./urgency { Urgency }
+import ./wording { Wording }
+
+pub const separator = " | "
+pub const separator_length = 3
+
+pub type Allowance = Int where 20 <= it <= 2_000, "Choose from 20 to 2,000 characters."
+
+// One revision of an answer that's waiting to go. `number` is its question's.
+pub data Entry { number: Int, revision: Int, heading: Text, urgency: Urgency, wording: Wording }
+
+// A part has no text of its own, only a choice of wording, so there's no way to cut one short.
+pub data Part { entry: Entry, is_full: Bool }
+
+// What goes before an answer. UPD tells the sailor that it replaces one that they've had.
+pub fn heading(label: Label, is_update: Bool) -> Text {
+  if is_update { "{label} UPD: " } else { "{label}: " }
+}
+
+pub fn Part.answer(self) -> Text {
+  claim result == @entry.wording.full or result == @entry.wording.terse
+
+  if @is_full { @entry.wording.full } else { @entry.wording.terse }
+}
+
+// The room that a part takes up, with its heading and one separator.
+pub fn Part.cost(self) -> Int {
+  @entry.heading.char_count() + @answer().char_count() + separator_length
+}
+
+pub fn text(parts: [Part]) -> Text {
+  // The last part needs no separator.
+  claim if not parts.is_empty() {
+    result.char_count() == parts.sum(part => part.cost()) - separator_length
+  }
+
+  // The text is each answer, whole and under its heading, and nothing else.
+  claim if parts.is_empty() {
+    result == ""
+  } else {
+    result.bytes + separator.bytes
+      == parts.flat_map(part => part.entry.heading.bytes + part.answer().bytes + separator.bytes)
+  }
+
+  var written = ""
+  for at, part in parts {
+    if at > 0 { written.add(separator) }
+    written.add(part.entry.heading)
+    written.add(part.answer())
+  }
+
+  written
+}
