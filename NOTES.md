@@ -31,3 +31,5 @@
 ## Other rules that you'd notice
 - Each question has a label of up to 10 letters or digits, in capitals, which no other question has. Left blank, it's Q and the question's number, or the next number that's free.
 - A message reads `RIG: Reef now | WX: Gale Tue`. Of two answers that are equally urgent, the older question's goes first.
+- A question has one answer, which anyone on the team may revise. Both wordings are needed, and the terse one can't be the longer.
+- An answer is saved on one line, with single spaces and plain quotes and dashes. It can't contain `|`.

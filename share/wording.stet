@@ -1,8 +1,62 @@
 // An answer, in its two lengths.
+import calls
 
-pub type AnswerText = Text
-  where not it.is_blank() and it.char_count() <= 2_000 and not it.has('|'),
-    "Write up to 2,000 characters, with no |, which separates the answers."
+pub type AnswerText = Text where not it.is_blank() and it.char_count() <= 2_000 and not it.has('|')
 
 pub data Wording { full: AnswerText, terse: AnswerText }
-  where terse.char_count() <= full.char_count(), "The terse answer can't be longer than the full one."
+  where terse.char_count() <= full.char_count()
+
+// What's in the answer form. Both are blank for a question that has no answer yet.
+pub data Typed { full: Text = "", terse: Text = "" }
+
+pub fn Wording.typed(self) -> Typed { Typed { full: @full, terse: @terse } }
+
+// Tidies what was typed, or fails with what the adviser has to change.
+pub fn Typed.wording(self) -> Wording {
+  (full, terse) = (answer_text(@full, "full"), answer_text(@terse, "terse"))
+  if terse.char_count() > full.char_count() {
+    fail calls.invalid("The terse answer can't be longer than the full one.", field: "terse")
+  }
+
+  Wording { full, terse }
+}
+
+fn answer_text(typed: Str, field: Literal) -> AnswerText {
+  text = tidy(typed)
+  if text.is_blank() {
+    fail calls.invalid("Write the {field} answer too.", field: field)
+  }
+
+  if text.has('|') {
+    fail calls.invalid("Leave out |, which separates the answers in a message.", field: field)
+  }
+
+  AnswerText.of(text) else fail calls.invalid("Keep it to 2,000 characters.", field: field)
+}
+
+// Puts text on one line with single spaces, so that none of the allowance is wasted.
+pub fn tidy(typed: Str) -> Text {
+  var tidied = "", is_after_space = false
+  for character in typed.chars {
+    if character.is_space() or Int(character) < 32 {
+      is_after_space = true
+      continue
+    }
+
+    if is_after_space and not tidied.is_empty() { tidied.push(' ') }
+    tidied.push_char(plain(character))
+    is_after_space = false
+  }
+
+  tidied
+}
+
+// Phones put these in unasked, and one of them can make a satellite text cost double.
+table plain(character: Char) -> Char {
+  '‘' or '’' => '\''
+  '“' or '”' => '"'
+  '–' or '—' => '-'
+  else       => character
+}
+
+pub fn is_ascii(text: Str) -> Bool { text.size == text.char_count() }

@@ -5,9 +5,22 @@ import calls
 import server/backend { Tx, User }
 import ./roles
 import ./state { Question, State }
+import ./thread { Thread }
 
 pub fn check_coordinator(tx: Tx, action: Str) {
   if not roles.coordinates(tx.role) { fail calls.forbidden("Only a coordinator can {action}.") }
 }
 
-pub fn questions(db: State, _user: User) -> List<(Int, Question)> { db.questions.all().to_list() }
+// Every question, oldest first.
+pub fn threads(db: State, _user: User) -> List<Thread> {
+  db.questions.all().map(row => with_revisions(db, row.key(), row.value()))
+}
+
+pub fn thread(db: State, _user: User, number: Int) -> Thread {
+  question = db.questions.get(number) else fail calls.not_found("There's no such question.")
+  with_revisions(db, number, question)
+}
+
+fn with_revisions(db: State, number: Int, question: Question) -> Thread {
+  Thread { number, question, revisions: db.revisions.all().under(number).values() }
+}

@@ -1,20 +1,44 @@
 // The sailor's questions, which a coordinator types in.
 import calls
 import server/backend { Tx, User }
+import ../share/label { Label }
 import ../share/urgency { Urgency }
 import ./access
-import ../share/label { Label }
+import ./account
 import ./state { Question, QuestionText, State }
+import ./thread { Status, Thread }
 
-pub data Summary { key number: Int, label: Text, text: Text, urgency: Urgency }
+pub data Summary {
+  key number: Int,
+  label: Label,
+  text: QuestionText,
+  urgency: Urgency,
+  entered_by: Text,
+  entered_at: Moment,
+  status: Status,
+  terse_answer: Text?,
+}
+
+fn Summary.new(db: State, found: Thread) -> Summary {
+  Question { label, text, urgency, entered_by, entered_at } = found.question
+  Summary {
+    number: found.number,
+    label,
+    text,
+    urgency,
+    entered_by: account.name_of(db, entered_by),
+    entered_at,
+    status: found.status(),
+    terse_answer: found.revisions.last()?.wording.terse,
+  }
+}
 
 export query list(user: User, db: State) -> List<Summary> {
-  access.questions(db, user).map(((number, question)) => Summary {
-    number,
-    label: question.label,
-    text: question.text,
-    urgency: question.urgency,
-  })
+  access.threads(db, user).map(found => Summary(db, found))
+}
+
+export query one(user: User, db: State, number: Int) -> Summary {
+  Summary(db, access.thread(db, user, number))
 }
 
 // Returns the new question's number.

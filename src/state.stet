@@ -1,10 +1,12 @@
 // What the server saves, and the rules that it follows. Rows are held in memory, and each change is
 // synced to a log on disk before the reply is sent.
+import time
 import server/members
 import server/saved_state
 import server/store
 import ../share/label { Label }
 import ../share/urgency { Urgency }
+import ../share/wording { Wording }
 import ./roles { Role }
 import ./rules
 
@@ -30,12 +32,23 @@ pub QuestionIndexes is store.Indexes<Int, Question> {
   fn add_keys(edit self, _number: Int, question: Question) { @label.add_unique(question.label) }
 }
 
+// One version of a question's answer. `sent_on` is the day of the message that carried it.
+pub data Revision {
+  wording: Wording,
+  author_id: Text,
+  written_at: Moment,
+  sent_on: time.Date? = none,
+}
+
 pub type State {
   // By user id. Show these to others, and not email addresses.
   pub names: store.Table<Text, UserName> = store.Table(),
 
   // By number, which counts up from 1.
   pub questions: store.Table<Int, Question, store.InMemory, QuestionIndexes> = store.Table(),
+
+  // By the question's number and then the revision's, which also counts up from 1.
+  pub revisions: store.Table<(Int, Int), Revision> = store.Table(),
 }
 
 pub State is store.Tables
@@ -62,7 +75,7 @@ pub State is saved_state.Stored {
   // nothing is saved. Each `proved require` shows that no mutation can break that rule.
   fn rules(before: State, after: State, edit tx: saved_state.Tx) {
     // A new table won't compile until it's listed here, as a reminder to give it a rule.
-    State { names: _, questions: _ } = after
+    State { names: _, questions: _, revisions: _ } = after
 
     kept_roles = tx.keeps_rule(
       "only a coordinator can do a coordinator's work",
@@ -75,5 +88,9 @@ pub State is saved_state.Stored {
       rules.everyone_signs_their_own_name(before, after, tx),
     )
     proved require kept_names
+
+    kept_record =
+      tx.keeps_rule("the record is never rewritten", rules.record_is_kept(before, after))
+    proved require kept_record
   }
 }

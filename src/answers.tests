@@ -1,0 +1,51 @@
+import tasks
+import server/scenarios
+import ./main { play }
+import ./team { Team }
+
+with scenarios
+
+test "each revision is kept with its author, and saving no change adds none" {
+  play(() => {
+    team = Team()
+    rig = team.ask("RIG")
+    expect team.statuses() == [:unanswered]
+    team.answer(rig, "Reef", "Reef now")
+    team.answer(rig, " Reef", "Reef\nnow")
+    change =
+      Edit.of(Typed { full: "Reef now", terse: "Reef" }, Typed { full: "Tack now", terse: "Tack" })
+    _ = team.cora.send(Server.answers.save(rig, change))
+
+    kept = team.ann.send(Server.answers.history(rig))
+    expect kept.map(it => "{it.revision} {it.author} {it.wording.terse}")
+      == ["2 cora Tack", "1 ann Reef"]
+    expect team.statuses() == [:waiting]
+  })
+}
+
+test "of two people who answer at once, one is refused, and nothing is overwritten" {
+  play(() => {
+    team = Team()
+    rig = team.ask("RIG")
+    people = [copy team.ann, copy team.cora]
+    simulate(only: [], () => {
+      replies = tasks.map_index(2, i => {
+        people[i].post_call(
+          Server.answers.save(rig, Edit.of(Typed {}, Typed { full: "Plan {i}", terse: "{i}" }))
+        )
+      })
+
+      expect replies.count(reply => reply.status() == 200) == 1
+    })
+
+    expect team.ann.send(Server.answers.history(rig)).size == 1
+  })
+}
+
+test "a question that doesn't exist can't be answered" {
+  play(() => {
+    change = Edit.of(Typed {}, Typed { full: "Yes", terse: "Y" })
+    expect Team().ann.send(Server.answers.save(7, change)) fails e
+      and e.message == "There's no such question."
+  })
+}
