@@ -20,6 +20,19 @@ h2 { font-size: 1.25rem }
 .urgencies { display: grid; gap: 0.5rem }
 .urgencies .badge { width: 4.5rem; justify-content: center }
 
+/* The work is on the left, and the message or the notes are beside it. */
+.workspace { display: grid; grid-template-columns: minmax(0, 1fr); gap: 2rem; align-items: start; overflow-wrap: anywhere }
+@media (min-width: 60rem) { .workspace { grid-template-columns: minmax(0, 1fr) 26rem } }
+
+.question-header { --gap: 0.6rem }
+.question-header h1 { max-width: 52rem; font-size: 1.6rem; line-height: 1.25; white-space: pre-line; overflow-wrap: anywhere }
+.wording { display: grid; gap: 0.3rem }
+.wording textarea { font-family: var(--font-message) }
+.revisions .stack { --gap: 0.5rem }
+.wordings { display: grid; grid-template-columns: 3rem minmax(0, 1fr); gap: 0.25rem 0.5rem; margin: 0 }
+.wordings dt { color: var(--muted-foreground) }
+.wordings dd { margin: 0 }
+
 .doorway { display: grid; align-items: center; min-height: 100dvh; background: linear-gradient(var(--background) 35%, var(--selected)) }
 .emblem { width: 2.5rem; height: 2.5rem; color: var(--primary-text) }
 .sign-in { width: 100%; max-width: 24rem; margin-inline: auto }

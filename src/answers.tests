@@ -1,4 +1,5 @@
 import tasks
+import test_tabs { css }
 import server/scenarios
 import ./main { play }
 import ./team { Team }
@@ -47,5 +48,40 @@ test "a question that doesn't exist can't be answered" {
     change = Edit.of(Typed {}, Typed { full: "Yes", terse: "Y" })
     expect Team().ann.send(Server.answers.save(7, change)) fails e
       and e.message == "There's no such question."
+  })
+}
+
+test "an adviser sees each length as they type, and is told of a mistake" with test_tabs {
+  play(() => {
+    team = Team()
+    _ = team.ask("RIG")
+    tab = team.ann.open_tab("/")
+    tab.click("What about RIG?")
+    tab.type("Full answer", " Steer  270° ")
+    tab.type("Terse answer", "Steer due west")
+    expect tab.texts(css(".count")) == ["10 characters", "14 characters"]
+    expect tab.has_text(css("form"), "This has an accent, a symbol or an emoji.")
+    tab.click("Save answer")
+    expect tab.is_visible("The terse answer can't be longer than the full one.")
+
+    tab.type("Terse answer", "Go W")
+    tab.click("Save answer")
+    expect tab.texts(css(".revisions dd")) == ["Steer 270°", "Go W"]
+    expect tab.is_visible("Waiting to go")
+  })
+}
+
+test "an adviser is shown a colleague's answer before they can replace it" with test_tabs {
+  play(() => {
+    team = Team()
+    rig = team.ask("RIG")
+    tab = team.cora.open_tab("/questions/{rig}")
+    tab.type("Full answer", "Tack now")
+    tab.type("Terse answer", "Tack")
+    team.answer(rig, "Reef", "Reef now")
+    tab.click("Save answer")
+    expect tab.has_text(css("form"), "This changed to “Reef now” while you were editing")
+    expect tab.value("Full answer") == "Tack now"
+    expect team.ann.send(Server.answers.history(rig)).size == 1
   })
 }

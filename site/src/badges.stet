@@ -1,5 +1,6 @@
 // The small marks that say which question this is, and how it stands.
 import ../../share/urgency { Urgency }
+import ../../src/thread { Status }
 
 pub view LabelTag(label: Str) { <span class="label">{label}</span> }
 
@@ -12,4 +13,20 @@ table urgency_tone(urgency: Urgency) -> Literal {
   :urgent   => "warning"
   :routine  => "primary"
   :low      => ""
+}
+
+pub view StatusMark(status: Status) {
+  <span class="status {status_tone(status)}">{status_title(status)}</span>
+}
+
+pub table status_title(status: Status) -> Str {
+  :unanswered => "Needs an answer"
+  :waiting    => "Waiting to go"
+  :sent       => "Sent"
+}
+
+table status_tone(status: Status) -> Literal {
+  :unanswered => "warning"
+  :waiting    => "primary"
+  :sent       => "success"
 }

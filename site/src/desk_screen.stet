@@ -23,7 +23,7 @@ view DeskScreen() at "/" in Shell {
     for question in @listed {
       <li class="question">
         <LabelTag label={question.label}/>
-        <p>{question.text}</p>
+        <a href="/questions/{question.number}">{question.text}</a>
         <UrgencyBadge urgency={question.urgency}/>
       </li>
     }

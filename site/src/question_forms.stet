@@ -20,7 +20,7 @@ pub view NewQuestionDialog(on.close) {
         <legend>"Urgency"</legend>
         for urgency in Urgency.all {
           <UrgencyChoice urgency={urgency}>
-            <input type="radio" name="urgency" value={urgency.name} checked={urgency is :routine}/>
+            <input type="radio" name="urgency" value={urgency.name} required/>
           </UrgencyChoice>
         }
       </fieldset>

@@ -1,0 +1,52 @@
+// The form in which an answer is written or revised.
+import editing { Draft }
+import widgets/toasts
+import ../../share/wording { Typed }
+import ../../src/answers
+
+pub view AnswerEditor(number: Int, saved: Typed) {
+  var draft = Draft.of(saved)
+  live typed = Typed { full: @draft.full.text(), terse: @draft.terse.text() }
+
+  <form
+    class="card"
+    edits={edit @draft}
+    key={number}
+    on.submit={
+      await Server.answers.save(number, form)
+      toasts.show("Answer saved", kind: :success)
+    }
+  >
+    <h2>"Answer"</h2>
+    <WordingField
+      label="Full answer"
+      hint="Goes when there's room for it."
+      text={edit @draft.full}
+    />
+    <WordingField
+      label="Terse answer"
+      hint="The fewest words that the sailor can act on."
+      text={edit @draft.terse}
+    />
+    if not wording.is_ascii(wording.tidy(@typed.full + @typed.terse)) { <UnusualCharacters/> }
+    <footer><button class="primary">"Save answer"</button></footer>
+  </form>
+}
+
+view WordingField(label: Str, hint: Str, edit text: Draft<Text>) {
+  <div class="wording">
+    <label>{label} <textarea value={edit @text} required></textarea></label>
+    <small class="row muted">
+      {hint}
+      <span class="end count">
+        {wording.tidy(@text.text()).char_count().with_noun("character", "characters")}
+      </span>
+    </small>
+  </div>
+}
+
+pub view UnusualCharacters() {
+  <p class="alert warning">
+    "This has an accent, a symbol or an emoji. Each counts as one character here, but the boat's device may count it as more."
+  </p>
+}

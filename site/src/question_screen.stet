@@ -1,0 +1,60 @@
+// One question, where its answer is worked out.
+import locale
+import widgets/relative_time { RelativeTime }
+import ../../share/wording { Typed }
+import ../../src/answers { ShownRevision }
+import ../../src/questions { Summary }
+import ./answer_editor { AnswerEditor }
+import ./badges { LabelTag, StatusMark, UrgencyBadge }
+import ./layout { Shell }
+
+view QuestionScreen(number: Int) at "/questions/{number}" in Shell {
+  live question = await Server.questions.one(number)
+  live history = await Server.answers.history(number)
+
+  <title>"Question {@question.label}"</title>
+  <QuestionHeader question={@question}/>
+  <div class="workspace">
+    <div class="stack">
+      <AnswerEditor number={number} saved={@history.first()?.wording.typed() else Typed {}}/>
+      if not @history.is_empty() {
+        <h2>"Revisions"</h2>
+        <ul class="list revisions">
+          for revision in @history { <RevisionRow shown={revision}/> }
+        </ul>
+      }
+    </div>
+  </div>
+}
+
+view QuestionHeader(question: Summary) {
+  <div class="stack question-header">
+    <div class="row">
+      <LabelTag label={question.label}/>
+      <UrgencyBadge urgency={question.urgency}/>
+      <StatusMark status={question.status}/>
+    </div>
+    <h1>{question.text}</h1>
+    <small class="muted">
+      "Entered by {question.entered_by}, " <RelativeTime at={question.entered_at} is_past={true}/>
+    </small>
+  </div>
+}
+
+view RevisionRow(shown: ShownRevision) {
+  <li>
+    <div class="stack">
+      <div class="row">
+        <strong>"{shown.revision}. {shown.author}"</strong>
+        <RelativeTime class="muted" at={shown.written_at} is_past={true}/>
+        if shown.sent_on is some(day) {
+          <span class="badge success end">"Sent {locale.date(day, :month_and_day)}"</span>
+        }
+      </div>
+      <dl class="wordings">
+        <dt>"Full"</dt><dd>{shown.wording.full}</dd>
+        <dt>"Terse"</dt><dd>{shown.wording.terse}</dd>
+      </dl>
+    </div>
+  </li>
+}
