@@ -4,12 +4,14 @@
 import calls
 import server/backend { Tx, User }
 import ./roles
-import ./state { Question, State }
+import ./state { Passage, Question, State }
 import ./thread { Thread }
 
 pub fn check_coordinator(tx: Tx, action: Str) {
   if not roles.coordinates(tx.role) { fail calls.forbidden("Only a coordinator can {action}.") }
 }
+
+pub fn passage(db: State, _user: User) -> Passage { db.passage }
 
 // Every question, oldest first.
 pub fn threads(db: State, _user: User) -> List<Thread> {

@@ -6,7 +6,8 @@ import ./state { Revision, State }
 pub fn only_coordinators_coordinate(before: State, after: State, tx: Tx) -> Bool {
   roles.coordinates(tx.role)
     or (after.names.all_changes(before.names, (id, _, _) => id == tx.user_id)
-      and after.questions.all_changes(before.questions, (_, _, _) => false))
+      and after.questions.all_changes(before.questions, (_, _, _) => false)
+      and after.passage == before.passage)
 }
 
 pub fn everyone_signs_their_own_name(before: State, after: State, tx: Tx) -> Bool {

@@ -5,6 +5,7 @@ import server/members
 import server/saved_state
 import server/store
 import ../share/label { Label }
+import ../share/message { Allowance }
 import ../share/urgency { Urgency }
 import ../share/wording { Wording }
 import ./roles { Role }
@@ -17,6 +18,16 @@ pub type UserName = Text
 pub type QuestionText = Text
   where not it.is_blank() and it.char_count() <= 1_000,
     "Enter a question of up to 1,000 characters."
+
+pub type Caption = Text where it.char_count() <= 80, "Keep it to 80 characters."
+
+// The allowance starts at the length of one SMS.
+pub data Passage {
+  boat: Caption = "",
+  sailor: Caption = "",
+  route: Caption = "",
+  allowance: Allowance = 160,
+}
 
 pub data Question {
   label: Label,
@@ -41,6 +52,8 @@ pub data Revision {
 }
 
 pub type State {
+  pub passage: Passage = Passage {},
+
   // By user id. Show these to others, and not email addresses.
   pub names: store.Table<Text, UserName> = store.Table(),
 
@@ -75,7 +88,7 @@ pub State is saved_state.Stored {
   // nothing is saved. Each `proved require` shows that no mutation can break that rule.
   fn rules(before: State, after: State, edit tx: saved_state.Tx) {
     // A new table won't compile until it's listed here, as a reminder to give it a rule.
-    State { names: _, questions: _, revisions: _ } = after
+    State { passage: _, names: _, questions: _, revisions: _ } = after
 
     kept_roles = tx.keeps_rule(
       "only a coordinator can do a coordinator's work",

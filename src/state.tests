@@ -33,3 +33,8 @@ test "only a coordinator can enter or change a question, and only in their own n
   expect not is_allowed("ann", db => db.questions.put(2, question_by("ann", "RIG")))
   expect not is_allowed("ann", db => db.questions.put(1, question_by("cora", "RIG")))
 }
+
+test "only a coordinator can change the allowance" {
+  expect is_allowed("cora", db => db.passage.allowance = 200)
+  expect not is_allowed("ann", db => db.passage.allowance = 200)
+}

@@ -39,6 +39,9 @@ pub view Shell(children: view()) in Layout {
       <nav>
         <a href="/" aria-current={current("")}><Icon name={icons.satellite_dish}/>"Desk"</a>
         if @is_coordinator {
+          <a href="/passage" aria-current={current("passage")}>
+            <Icon name={icons.compass}/>"Passage"
+          </a>
           <a href="/people" aria-current={current("people")}><Icon name={icons.users}/>"People"</a>
         }
       </nav>

@@ -1,0 +1,21 @@
+// Who is sailing where, and how long a message they can receive.
+import calls { Edit }
+import server/backend { Tx, User }
+import ../share/message { Allowance }
+import ./access
+import ./state { Caption, Passage, State }
+
+pub data Details { boat: Caption, sailor: Caption, route: Caption, allowance: Allowance }
+
+fn Details.new(saved: Passage) -> Details {
+  Details { boat: saved.boat, sailor: saved.sailor, route: saved.route, allowance: saved.allowance }
+}
+
+export query details(user: User, db: State) -> Details { Details(access.passage(db, user)) }
+
+export mutation update(user: User, edit db: State, edit tx: Tx, change: Edit<Details>) -> Details {
+  access.check_coordinator(tx, "change the passage")
+  Details { boat, sailor, route, allowance } = change.over(Details(access.passage(db, user)))
+  db.passage = Passage { boat, sailor, route, allowance }
+  Details(db.passage)
+}
