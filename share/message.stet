@@ -14,6 +14,16 @@ pub data Entry { number: Int, revision: Int, heading: Text, urgency: Urgency, wo
 // A part has no text of its own, only a choice of wording, so there's no way to cut one short.
 pub data Part { entry: Entry, is_full: Bool }
 
+pub data Message { text: Text, parts: List<Part>, allowance: Allowance }
+  where text.char_count() <= allowance
+
+pub fn Message.part_for(self, number: Int, revision: Int) -> Part? {
+  @parts.first_where(part => part.entry.number == number and part.entry.revision == revision)
+}
+
+// The length of the shortest message that could carry this answer.
+pub fn Entry.length_alone(self) -> Int { @heading.char_count() + @wording.terse.char_count() }
+
 // What goes before an answer. UPD tells the sailor that it replaces one that they've had.
 pub fn heading(label: Label, is_update: Bool) -> Text {
   if is_update { "{label} UPD: " } else { "{label}: " }

@@ -1,10 +1,17 @@
 // Fits answers into the allowance. The server composes the real message with this, and the page
 // uses it to tell an adviser how their answer would fare.
-import ./message { Allowance, Entry, Part, separator_length }
+import ./message { Allowance, Entry, Message, Part, separator_length }
+
+pub fn compose(waiting: [Entry], allowance: Allowance) -> Message {
+  claim result.allowance == allowance and result.text == message.text(result.parts)
+
+  parts = pack(waiting, allowance)
+  Message { text: message.text(parts), parts, allowance }
+}
 
 // Fills the allowance with terse answers in order of urgency, and then expands them, in the same
 // order, where room remains.
-pub fn pack(waiting: [Entry], allowance: Allowance) -> List<Part> {
+fn pack(waiting: [Entry], allowance: Allowance) -> List<Part> {
   spec room = allowance + separator_length
 
   claim message.text(result).char_count() <= allowance
@@ -82,9 +89,7 @@ fn expand(chosen: [Entry], room: Size) -> List<Part> {
   parts
 }
 
-fn terse_cost(entry: Entry) -> Int {
-  entry.heading.char_count() + entry.wording.terse.char_count() + separator_length
-}
+fn terse_cost(entry: Entry) -> Int { entry.length_alone() + separator_length }
 
 fn growth(entry: Entry) -> Int {
   entry.wording.full.char_count() - entry.wording.terse.char_count()

@@ -5,7 +5,7 @@ fn entry(number: Int, urgency: Urgency, terse: Str, full: Str) -> Entry {
   Entry { number, revision: 1, heading: "Q{number}: ", urgency, wording: Wording { full, terse } }
 }
 
-fn packed(waiting: [Entry], allowance: Allowance) -> Text { message.text(pack(waiting, allowance)) }
+fn packed(waiting: [Entry], allowance: Allowance) -> Text { compose(waiting, allowance).text }
 
 expect packed([], 160) == ""
 

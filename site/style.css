@@ -24,6 +24,34 @@ h2 { font-size: 1.25rem }
 .workspace { display: grid; grid-template-columns: minmax(0, 1fr); gap: 2rem; align-items: start; overflow-wrap: anywhere }
 @media (min-width: 60rem) { .workspace { grid-template-columns: minmax(0, 1fr) 26rem } }
 
+.fill-critical, .edge-critical { --urgency: #e5534b }
+.fill-urgent, .edge-urgent { --urgency: #e8a33d }
+.fill-routine, .edge-routine { --urgency: #4c9fdb }
+.fill-low, .edge-low { --urgency: #93a4b3 }
+
+.queue { --gap: 1.75rem }
+.group { --gap: 0.6rem }
+.group ul { margin: 0; padding: 0; list-style: none }
+.question { --gap: 0.4rem; position: relative; padding: 0.8rem 1rem; border-inline-start: 4px solid var(--urgency) }
+.question:hover { background: var(--muted) }
+.question .row { --gap: 0.6rem }
+.question > a { color: inherit; font-weight: 500; font-size: 1rem; text-decoration: none }
+.question > a::after { content: ""; position: absolute; inset: 0 }
+.terse { font: 0.82rem/1.45 var(--font-message); color: var(--muted-foreground) }
+.call-to-answer { color: var(--primary-text); font-weight: 600 }
+
+.panel { order: -1 }
+@media (min-width: 60rem) { .panel { order: 0; position: sticky; top: 5rem } }
+.handset { padding: 1.25rem; border: 1px solid #ffffff22; border-radius: 1rem; background: var(--navy); color: var(--foreground) }
+
+/* A message looks as it will on the boat's little screen. */
+.message-text, .blank-message { padding: 1rem; border-radius: 0.5rem; font: 0.95rem/1.6 var(--font-message) }
+.message-text { background: #dfe9d3; color: #16240f; white-space: pre-wrap; overflow-wrap: anywhere; box-shadow: inset 0 1px 4px #0003 }
+.blank-message { border: 1px dashed #ffffff44; color: var(--muted-foreground) }
+.gauge-block { display: grid; gap: 0.4rem }
+.gauge { width: 100%; height: 0.6rem; border-radius: 0.3rem; background: #8298ab44 }
+.gauge rect { fill: var(--urgency) }
+
 .question-header { --gap: 0.6rem }
 .question-header h1 { max-width: 52rem; font-size: 1.6rem; line-height: 1.25; white-space: pre-line; overflow-wrap: anywhere }
 .wording { display: grid; gap: 0.3rem }

@@ -16,6 +16,7 @@ pub data Summary {
   entered_by: Text,
   entered_at: Moment,
   status: Status,
+  revision: Int,  // This is 0 until there's an answer.
   terse_answer: Text?,
 }
 
@@ -29,6 +30,7 @@ fn Summary.new(db: State, found: Thread) -> Summary {
     entered_by: account.name_of(db, entered_by),
     entered_at,
     status: found.status(),
+    revision: found.revisions.size,
     terse_answer: found.revisions.last()?.wording.terse,
   }
 }

@@ -5,6 +5,7 @@ import ../share/label { Label }
 import ../share/urgency { Urgency }
 import ../share/wording { Typed }
 import ./answers
+import ./passage { Details }
 import ./people { invited }
 import ./questions
 import ./thread { Status }
@@ -31,3 +32,21 @@ pub fn Team.answer(self, number: Int, terse: Str, full: Str) {
 pub fn Team.statuses(self) -> List<Status> {
   @ann.send(Server.questions.list()).map(it => it.status)
 }
+
+pub fn Team.set_allowance(self, allowance: Int) {
+  current = @cora.send(Server.passage.details())
+  _ = @cora.send(Server.passage.update(Edit.of(current, Details { ..current, allowance })))
+}
+
+// Of questions 1 to 4, CAT is left out, WX fits tersely, RIG fits in full and FUEL has no answer.
+pub fn busy_day() -> Team {
+  team = Team()
+  team.set_allowance(40)
+  team.answer(team.ask("CAT", :low), "Cat is well", "The cat is well")
+  team.answer(team.ask("WX", :urgent), "Gale Tue", "Gale from the west on Tuesday")
+  team.answer(team.ask("RIG", :critical), "Reef", "Reef at once")
+  _ = team.ask("FUEL")
+  team
+}
+
+pub const busy_day_text: Text = "RIG: Reef at once | WX: Gale Tue"

@@ -1,4 +1,5 @@
 // A question together with its answer, and where that stands.
+import ../share/message { Entry }
 import ./state { Question, Revision }
 
 pub type Status = unanswered | waiting | sent
@@ -12,4 +13,21 @@ pub fn Thread.status(self) -> Status {
 
   latest = @revisions.last() else return :unanswered
   if latest.sent_on is none { :waiting } else { :sent }
+}
+
+// What this question has for the next message, if anything.
+pub fn Thread.waiting_entry(self) -> Entry? {
+  claim (result is not none) == (@status() == :waiting)
+  claim if result is some(entry) { @revisions.last()?.wording == entry.wording }
+
+  if @status() != :waiting { return none }
+  wording = (try @revisions.last()).wording
+  is_update = @revisions.any(it => it.sent_on is not none and it.wording != wording)
+  Entry {
+    number: @number,
+    revision: @revisions.size,
+    heading: message.heading(@question.label, is_update),
+    urgency: @question.urgency,
+    wording,
+  }
 }

@@ -30,3 +30,9 @@ table status_tone(status: Status) -> Literal {
   :waiting    => "primary"
   :sent       => "success"
 }
+
+pub view WordingBadge(is_full: Bool) {
+  <span class="badge" class.success={is_full}>
+    if is_full { "Full" } else { "Terse" }
+  </span>
+}

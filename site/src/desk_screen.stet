@@ -1,15 +1,18 @@
-// The first screen, which has the questions that are still open.
+// The first screen, which has the questions that are still open, and the message beside them.
 import icons { Icon }
 import ../../src/account
+import ../../src/dispatch
 import ../../src/passage
 import ../../src/questions
-import ./badges { LabelTag, UrgencyBadge }
 import ./layout { Shell }
+import ./message_panel { MessagePanel }
 import ./question_forms { NewQuestionDialog }
+import ./queue { Queue }
 
 view DeskScreen() at "/" in Shell {
   live details = await Server.passage.details()
   live listed = await Server.questions.list()
+  live outlook = await Server.dispatch.outlook()
   live is_coordinator = await Server.account.is_coordinator()
   var is_adding = false
 
@@ -21,15 +24,10 @@ view DeskScreen() at "/" in Shell {
     }
   </header>
   if @is_adding { <NewQuestionDialog on.close={@is_adding = false}/> }
-  <ul class="list">
-    for question in @listed {
-      <li class="question">
-        <LabelTag label={question.label}/>
-        <a href="/questions/{question.number}">{question.text}</a>
-        <UrgencyBadge urgency={question.urgency}/>
-      </li>
-    }
-  </ul>
+  <div class="workspace">
+    <Queue listed={@listed} waiting={@outlook.waiting} shown={@outlook.draft}/>
+    <MessagePanel outlook={@outlook} listed={@listed}/>
+  </div>
 }
 
 view PassageHeading(details: passage.Details) {

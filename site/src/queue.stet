@@ -1,0 +1,68 @@
+// The desk's lists of open questions.
+import widgets/relative_time { RelativeTime }
+import ../../share/message { Entry, Message }
+import ../../src/questions { Summary }
+import ./badges { LabelTag, UrgencyBadge, WordingBadge }
+
+pub view Queue(listed: [Summary], waiting: [Entry], shown: Message) {
+  live in_order = listed.sorted_by(it => (it.urgency.rank, it.number))
+  live unanswered = @in_order.filter(it => it.status is :unanswered)
+  live answered = @in_order.filter(it => it.status is :waiting)
+  live included = @answered.filter(it => shown.part_for(it.number, it.revision) is not none)
+  live left_out = @answered.filter(it => shown.part_for(it.number, it.revision) is none)
+
+  <div class="stack queue">
+    if @unanswered.is_empty() and @answered.is_empty() {
+      <p class="empty">
+        "No open questions. When the sailor asks something, a coordinator enters it here."
+      </p>
+    }
+    <Group id="unanswered" title="Needs an answer" members={@unanswered}>
+      view standing(_) { <span class="call-to-answer">"Answer →"</span> }
+    </Group>
+    <Group id="included" title="In the message" members={@included}>
+      view standing(question) {
+        if shown.part_for(question.number, question.revision) is some(part) {
+          <WordingBadge is_full={part.is_full}/>
+        }
+      }
+    </Group>
+    <Group id="left-out" title="Still waiting" members={@left_out}>
+      view standing(question) {
+        <span class="badge warning">{why_left_out(question, waiting, shown)}</span>
+      }
+    </Group>
+  </div>
+}
+
+fn why_left_out(question: Summary, waiting: [Entry], shown: Message) -> Text {
+  is_too_long =
+    waiting.any(it => it.number == question.number and it.length_alone() > shown.allowance)
+  if is_too_long { "Too long" } else { "No room" }
+}
+
+view Group(id: HtmlName, title: Str, members: [Summary], standing: view(Summary)) {
+  if not members.is_empty() {
+    <div id={id} class="stack group">
+      <h2>{title} " " <span class="muted">"{members.size}"</span></h2>
+      <ul class="stack">
+        for question in members {
+          <QuestionCard question={question}>standing(question)</QuestionCard>
+        }
+      </ul>
+    </div>
+  }
+}
+
+view QuestionCard(question: Summary, children: view()) {
+  <li class="card stack question edge-{question.urgency.name}">
+    <div class="row">
+      <LabelTag label={question.label}/>
+      <UrgencyBadge urgency={question.urgency}/>
+      <small class="muted"><RelativeTime at={question.entered_at} is_past={true}/></small>
+      <span class="end standing">children()</span>
+    </div>
+    <a href="/questions/{question.number}">{question.text}</a>
+    if question.terse_answer is some(answer) { <p class="terse">{answer}</p> }
+  </li>
+}
