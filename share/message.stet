@@ -11,6 +11,8 @@ pub type Allowance = Int where 20 <= it <= 2_000, "Choose from 20 to 2,000 chara
 // One revision of an answer that's waiting to go. `number` is its question's.
 pub data Entry { number: Int, revision: Int, heading: Text, urgency: Urgency, wording: Wording }
 
+pub fn Entry.key(self) -> (Int, Int) { (@number, @revision) }
+
 // A part has no text of its own, only a choice of wording, so there's no way to cut one short.
 pub data Part { entry: Entry, is_full: Bool }
 
@@ -18,7 +20,7 @@ pub data Message { text: Text, parts: List<Part>, allowance: Allowance }
   where text.char_count() <= allowance
 
 pub fn Message.part_for(self, number: Int, revision: Int) -> Part? {
-  @parts.first_where(part => part.entry.number == number and part.entry.revision == revision)
+  @parts.first_where(part => part.entry.key() == (number, revision))
 }
 
 // The length of the shortest message that could carry this answer.

@@ -2,9 +2,10 @@
 // test the user themselves. The whole team sees the whole desk, so reading takes only a `User`,
 // which a visitor doesn't have.
 import calls
+import time
 import server/backend { Tx, User }
 import ./roles
-import ./state { Passage, Question, State }
+import ./state { Copied, Passage, Question, Sent, State }
 import ./thread { Thread }
 
 pub fn check_coordinator(tx: Tx, action: Str) {
@@ -25,4 +26,13 @@ pub fn thread(db: State, _user: User, number: Int) -> Thread {
 
 fn with_revisions(db: State, number: Int, question: Question) -> Thread {
   Thread { number, question, revisions: db.revisions.all().under(number).values() }
+}
+
+pub fn copied(db: State, _user: User) -> Copied? { db.copied }
+
+pub fn sent_on(db: State, _user: User, day: time.Date) -> Sent? { db.sent.get(day) }
+
+// Every message that has gone, newest first.
+pub fn all_sent(db: State, _user: User) -> List<(time.Date, Sent)> {
+  db.sent.all().reversed().to_list()
 }

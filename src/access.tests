@@ -1,9 +1,12 @@
+import calls { Seen }
 import server/access_test { Customer }
 import server/scenarios { anonymous }
 import server/two_worlds
 import ./account { joined, signed_in }
 import ./main { play }
 import ./people { invited }
+import ./dispatch
+import ./sending
 
 // The whole team shares one desk, so this is about roles. It finds each export by itself, and fails
 // if an adviser, or someone who has left, can use one that isn't listed for them.
@@ -24,6 +27,13 @@ test "only a coordinator can tell what someone's email address is" with scenario
       () => admin.post_call(Server.people.invite("Ann", "ann@example.com", :adviser)),
       () => admin.post_call(Server.people.invite("Ann", "amy@example.com", :adviser)),
     )
+
+    // The test can't make up arguments for these two.
+    draft = bo.send(Server.dispatch.outlook()).draft
+    for outsider in [copy bo, anonymous()] {
+      _ = outsider.post_call(Server.sending.copy_draft(Seen.of(draft)))
+      _ = outsider.post_call(Server.sending.mark_sent("a copy", none))
+    }
   })
 }
 

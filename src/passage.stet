@@ -16,6 +16,14 @@ export query details(user: User, db: State) -> Details { Details(access.passage(
 export mutation update(user: User, edit db: State, edit tx: Tx, change: Edit<Details>) -> Details {
   access.check_coordinator(tx, "change the passage")
   Details { boat, sailor, route, allowance } = change.over(Details(access.passage(db, user)))
+  length = access.copied(db, user)?.message.text.char_count() else 0
+  if length > allowance {
+    fail calls.invalid(
+      "A message of {length} characters has been copied. Mark it sent or discard it first.",
+      field: "allowance",
+    )
+  }
+
   db.passage = Passage { boat, sailor, route, allowance }
   Details(db.passage)
 }

@@ -1,5 +1,7 @@
 // The tests behind `State.rules`. Each compares the data before a change with the data after it.
+import time
 import server/saved_state { Tx }
+import ../share/message
 import ./roles
 import ./state { Revision, State }
 
@@ -7,19 +9,62 @@ pub fn only_coordinators_coordinate(before: State, after: State, tx: Tx) -> Bool
   roles.coordinates(tx.role)
     or (after.names.all_changes(before.names, (id, _, _) => id == tx.user_id)
       and after.questions.all_changes(before.questions, (_, _, _) => false)
-      and after.passage == before.passage)
+      and after.passage == before.passage
+      and after.copied == before.copied
+      and after.sent.all_changes(before.sent, (_, _, _) => false))
 }
 
 pub fn everyone_signs_their_own_name(before: State, after: State, tx: Tx) -> Bool {
   after.questions.all_new_values(before.questions, it => it.entered_by, id => id == tx.user_id)
     and after.revisions.all_new_values(before.revisions, it => it.author_id, id => id == tx.user_id)
+    and after.sent.all_new_values(before.sent, it => it.marked_by, id => id == tx.user_id)
+    and (after.copied == before.copied
+      or after.copied is none
+      or after.copied?.copied_by == tx.user_id)
 }
 
 // All that can happen to a revision is that it's sent.
 pub fn record_is_kept(before: State, after: State) -> Bool {
   after.questions.all_changes(before.questions, (_, _, question) => question is not none)
+    and after.sent.all_old_rows(before.sent, _ => false)
     and after.revisions.all_changes(before.revisions, (_, old_row, new_row) => {
       was = old_row else return true
       new_row is some(now) and was == Revision { ..now, sent_on: none }
     })
+}
+
+pub fn copy_fits(before: State, after: State) -> Bool {
+  if after.copied == before.copied and after.passage == before.passage { return true }
+  copied = after.copied else return true
+  copied.message.text.char_count() <= after.passage.allowance
+}
+
+// A copy can't be edited or replaced either, since it may already be on its way.
+pub fn copy_has_whole_answers(before: State, after: State) -> Bool {
+  copied = after.copied else return true
+  if before.copied is some(earlier) { return copied == earlier }
+  copied.message.text == message.text(copied.message.parts) and copied.message.parts.all(part => {
+    after.revisions.get(part.entry.key()) is some(saved)
+      and saved.wording == part.entry.wording
+      and saved.sent_on is none
+  })
+}
+
+pub fn sent_is_what_was_copied(before: State, after: State, tx: Tx) -> Bool {
+  after.sent.all_changes(before.sent, (day, _, new_row) => {
+    sent = new_row else return true
+    before.copied == sent.copied
+      and after.copied is none
+      and time.date(sent.copied.copied_at).day_number()
+        <= day.day_number()
+        <= time.date(tx.now).day_number()
+  })
+}
+
+pub fn only_what_went_is_marked(before: State, after: State) -> Bool {
+  after.revisions.all_changes(before.revisions, (key, _, new_row) => {
+    day = new_row?.sent_on else return true
+    after.sent.get(day) is some(sent)
+      and sent.copied.message.parts.any(part => part.entry.key() == key)
+  })
 }

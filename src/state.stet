@@ -5,7 +5,7 @@ import server/members
 import server/saved_state
 import server/store
 import ../share/label { Label }
-import ../share/message { Allowance }
+import ../share/message { Allowance, Message }
 import ../share/urgency { Urgency }
 import ../share/wording { Wording }
 import ./roles { Role }
@@ -51,6 +51,11 @@ pub data Revision {
   sent_on: time.Date? = none,
 }
 
+// A message that a coordinator has taken away to send.
+pub data Copied { id: Text, message: Message, copied_by: Text, copied_at: Moment }
+
+pub data Sent { copied: Copied, marked_by: Text, marked_at: Moment }
+
 pub type State {
   pub passage: Passage = Passage {},
 
@@ -62,6 +67,11 @@ pub type State {
 
   // By the question's number and then the revision's, which also counts up from 1.
   pub revisions: store.Table<(Int, Int), Revision> = store.Table(),
+
+  pub copied: Copied? = none,
+
+  // By the day in UTC, so a day can't have two.
+  pub sent: store.Table<time.Date, Sent> = store.Table(),
 }
 
 pub State is store.Tables
@@ -88,7 +98,7 @@ pub State is saved_state.Stored {
   // nothing is saved. Each `proved require` shows that no mutation can break that rule.
   fn rules(before: State, after: State, edit tx: saved_state.Tx) {
     // A new table won't compile until it's listed here, as a reminder to give it a rule.
-    State { passage: _, names: _, questions: _, revisions: _ } = after
+    State { passage: _, names: _, questions: _, revisions: _, copied: _, sent: _ } = after
 
     kept_roles = tx.keeps_rule(
       "only a coordinator can do a coordinator's work",
@@ -105,5 +115,26 @@ pub State is saved_state.Stored {
     kept_record =
       tx.keeps_rule("the record is never rewritten", rules.record_is_kept(before, after))
     proved require kept_record
+
+    kept_allowance =
+      tx.keeps_rule("a copied message fits the allowance", rules.copy_fits(before, after))
+    proved require kept_allowance
+
+    tx.guard_rule(
+      "a message is made of whole, unsent answers",
+      rules.copy_has_whole_answers(before, after),
+    )
+
+    kept_text = tx.keeps_rule(
+      "what's marked sent is what was copied",
+      rules.sent_is_what_was_copied(before, after, tx),
+    )
+    proved require kept_text
+
+    kept_waiting = tx.keeps_rule(
+      "an answer waits until a message has carried it",
+      rules.only_what_went_is_marked(before, after),
+    )
+    proved require kept_waiting
   }
 }

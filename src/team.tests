@@ -1,13 +1,15 @@
 // The people whom the scenes are about, and shortcuts for what they do.
-import calls { Edit }
+import calls { Edit, Seen }
 import server/scenarios { TestClient }
 import ../share/label { Label }
 import ../share/urgency { Urgency }
 import ../share/wording { Typed }
 import ./answers
+import ./dispatch { Outlook }
 import ./passage { Details }
 import ./people { invited }
 import ./questions
+import ./sending
 import ./thread { Status }
 
 // Cora is a coordinator, and Ann is an adviser.
@@ -37,6 +39,16 @@ pub fn Team.set_allowance(self, allowance: Int) {
   current = @cora.send(Server.passage.details())
   _ = @cora.send(Server.passage.update(Edit.of(current, Details { ..current, allowance })))
 }
+
+pub fn Team.outlook(self) -> Outlook { @cora.send(Server.dispatch.outlook()) }
+
+// Returns the copy's id.
+pub fn Team.copy_draft(self) -> Text {
+  @cora.send(Server.sending.copy_draft(Seen.of(@outlook().draft)))
+  @outlook().copied?.id else panic("it was just copied")
+}
+
+pub fn Team.send_message(self) { @cora.send(Server.sending.mark_sent(@copy_draft(), none)) }
 
 // Of questions 1 to 4, CAT is left out, WX fits tersely, RIG fits in full and FUEL has no answer.
 pub fn busy_day() -> Team {

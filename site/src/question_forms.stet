@@ -9,6 +9,7 @@ pub view NewQuestionDialog(on.close) {
   <dialog.Dialog aria-label="A question from the boat" on.close={on.close()}>
     <form
       on.submit={
+        // allow(unchecked-edit): this only adds a question, and its fields start out blank.
         _ = await Server.questions.add(form)
         form.reset()
         on.close()

@@ -1,0 +1,104 @@
+// Copying the message, and marking it sent. It's sent outside the app between those two steps, and
+// the team goes on working meanwhile. So copying saves the text, and marking it sent freezes that
+// copy, whatever the draft has become.
+import calls { Seen }
+import time
+import server/backend { Tx, User }
+import server/store
+import ../share/message { Message, Part }
+import ./access
+import ./account
+import ./dispatch
+import ./state { Copied, Revision, Sent, State }
+
+// `seen` comes from the browser, so it's only compared. What's saved is the server's own draft.
+export mutation copy_draft(user: User, edit db: State, edit tx: Tx, seen: Seen<Message>) {
+  access.check_coordinator(tx, "copy the message")
+  if access.copied(db, user) is some(earlier) {
+    fail calls.invalid("{account.name_of(db, earlier.copied_by)} has already copied a message.")
+  }
+
+  if access.sent_on(db, user, time.date(tx.now)) is not none {
+    fail calls.invalid("Today's message has been sent. The next can go after 00:00 UTC.")
+  }
+
+  draft = dispatch.draft(db, user)
+  seen.check_unchanged(draft, message: "The draft has just changed. Read it, and copy it again.")
+  if draft.parts.is_empty() { fail calls.invalid("There's nothing to send yet.") }
+  db.copied = Copied { id: tx.new_id(), message: draft, copied_by: tx.user_id, copied_at: tx.now }
+}
+
+// `day` is when it went, which has to be said if it was copied before today.
+export mutation mark_sent(user: User, edit db: State, edit tx: Tx, id: Text, day: time.Date?) {
+  access.check_coordinator(tx, "mark the message sent")
+  if was_sent(db, user, id) { return }
+  copied = current_copy(db, user, id)
+    else fail calls.invalid("That copy has been discarded, so its answers are still waiting.")
+
+  sent_on = day_of_sending(day, copied_on: time.date(copied.copied_at), today: time.date(tx.now))
+  if access.sent_on(db, user, sent_on) is not none {
+    fail calls.invalid("A message has already been sent on that day.")
+  }
+
+  mark_revisions(edit db.revisions, copied.message.parts, sent_on)
+  db.sent.insert(sent_on, Sent { copied, marked_by: tx.user_id, marked_at: tx.now })
+  db.copied = none
+}
+
+// Only the revisions that went are marked, so a newer one goes on waiting.
+fn mark_revisions(
+  edit revisions: store.Table<(Int, Int), Revision>,
+  parts: [Part],
+  day: time.Date,
+) {
+  claim every key: (Int, Int) {
+    revisions.row(key) == marked((old revisions).row(key), key, parts, day)
+  }
+
+  for at, part in parts {
+    invariant every key: (Int, Int) {
+      revisions.row(key) == marked((old revisions).row(key), key, parts[..at], day)
+    }
+
+    _ = revisions.update(part.entry.key(), revision => {
+      if revision.sent_on is none { revision.sent_on = day }
+    })
+  }
+}
+
+spec fn marked(row: Revision?, key: (Int, Int), parts: [Part], day: time.Date) -> Revision? {
+  revision = try row
+  went = parts.any(part => part.entry.key() == key)
+  if went and revision.sent_on is none { Revision { ..revision, sent_on: day } } else { revision }
+}
+
+// For a copy that was never sent. The desk goes back to its draft.
+export mutation discard(user: User, edit db: State, edit tx: Tx, id: Text) {
+  access.check_coordinator(tx, "discard a copy")
+  if was_sent(db, user, id) {
+    fail calls.invalid("That message has already been marked sent.")
+  }
+
+  if current_copy(db, user, id) is not none { db.copied = none }
+}
+
+fn current_copy(db: State, user: User, id: Str) -> Copied? {
+  if access.copied(db, user) is some(copied) and copied.id == id { copied } else { none }
+}
+
+fn was_sent(db: State, user: User, id: Str) -> Bool {
+  access.all_sent(db, user).any(((_, sent)) => sent.copied.id == id)
+}
+
+fn day_of_sending(stated: time.Date?, copied_on: time.Date, today: time.Date) -> time.Date {
+  if stated is none and copied_on != today {
+    fail calls.invalid("A new day has begun since this was copied. Say which day it went.")
+  }
+
+  day = stated else today
+  if not (copied_on.day_number() <= day.day_number() <= today.day_number()) {
+    fail calls.invalid("It can't have gone before it was copied, or after today.")
+  }
+
+  day
+}
