@@ -48,6 +48,11 @@ h2 { font-size: 1.25rem }
 .message-text, .blank-message { padding: 1rem; border-radius: 0.5rem; font: 0.95rem/1.6 var(--font-message) }
 .message-text { background: #dfe9d3; color: #16240f; white-space: pre-wrap; overflow-wrap: anywhere; box-shadow: inset 0 1px 4px #0003 }
 .blank-message { border: 1px dashed #ffffff44; color: var(--muted-foreground) }
+
+/* A draft can change at any moment, so it's copied by the button, which holds it still. */
+.draft .message-text { user-select: none }
+.copied .message-text { user-select: all }
+
 .gauge-block { display: grid; gap: 0.4rem }
 .gauge { width: 100%; height: 0.6rem; border-radius: 0.3rem; background: #8298ab44 }
 .gauge rect { fill: var(--urgency) }

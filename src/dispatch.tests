@@ -1,5 +1,5 @@
 import test_tabs { css }
-import server/scenarios { becomes_true }
+import server/scenarios { becomes_true, wait }
 import ./main { play }
 import ./team { Team, busy_day, busy_day_text }
 
@@ -41,5 +41,72 @@ test "the desk warns of critical questions that the message doesn't answer" {
     expect becomes_true(15s, () => tab.texts(css("#left-out .standing")) == ["Too long", "No room"])
     expect tab.is_visible("Critical, and not in this message: LEAK and ARM.")
     expect tab.texts(css(".message-text")) == [busy_day_text]
+  })
+}
+
+test "a coordinator copies and sends the text that they saw, while an adviser revises it" {
+  play(() => {
+    team = busy_day()
+    (tab, advisers) = (team.cora.open_tab("/"), team.ann.open_tab("/"))
+    expect not advisers.is_visible("Copy message")
+    tab.click("Copy message")
+    expect tab.copied() == busy_day_text
+
+    team.answer(2, "Gale Wed", "Gale from the west on Wednesday")
+    expect becomes_true(15s, () => advisers.has_text(css(".panel"), "The desk has changed"))
+    expect advisers.count(css(".panel button")) == 0
+    tab.reload()
+    expect tab.texts(css(".message-text")) == [busy_day_text]
+    expect tab.texts(css("#left-out .label")) == ["WX", "CAT"]
+    expect tab.texts(css("#left-out .standing")) == ["Revised since the copy", "No room"]
+
+    tab.click("Mark sent")
+    tab.click("Yes, it's sent")
+    expect tab.texts(css(".sent .message-text")) == [busy_day_text]
+    expect tab.texts(css(".draft .message-text")) == ["WX UPD: Gale Wed | CAT: The cat is well"]
+    expect tab.is_visible("Tomorrow's message") and not tab.is_visible("Copy message")
+  })
+}
+
+test "a draft that changes as it's being copied doesn't reach the clipboard" {
+  play(() => {
+    team = busy_day()
+    tab = team.cora.open_tab("/")
+    tab.set_network(:late_request(2s))
+    tab.click("Copy message")
+    team.answer(3, "Tack", "Tack")
+    expect becomes_true(10s, () => tab.has_text(css("body"), "The draft has just changed."))
+    expect tab.copied() is none and team.outlook().copied is none
+  })
+}
+
+test "a message is copied even if the reply is lost, and can be discarded" {
+  play(() => {
+    team = busy_day()
+    tab = team.cora.open_tab("/")
+    tab.set_network(:lost_reply(1))
+    tab.click("Copy message")
+    team.answer(4, "Ok", "Ok")
+    wait(45s)
+    expect tab.copied() == busy_day_text
+    expect tab.texts(css("#left-out .standing")) == ["Missed the copy", "No room"]
+
+    tab.click("Discard copy")
+    tab.click("Discard")
+    expect tab.texts(css(".draft .message-text")) == ["RIG: Reef | WX: Gale Tue | FUEL: Ok"]
+  })
+}
+
+test "a desk that's left open past midnight asks which day its copy went" {
+  play(() => {
+    team = busy_day()
+    wait(14h + 57m)
+    tab = team.cora.open_tab("/")
+    tab.click("Copy message")
+    wait(5m)
+    tab.click("Sent on Mar 1")
+    tab.click("Yes, it's sent")
+    expect tab.texts(css(".message-text")) == ["CAT: The cat is well"]
+    expect tab.is_enabled("Copy message")
   })
 }

@@ -5,7 +5,7 @@ import ../../src/dispatch
 import ../../src/passage
 import ../../src/questions
 import ./layout { Shell }
-import ./message_panel { MessagePanel }
+import ./message_panel { MessagePanel, next_message }
 import ./question_forms { NewQuestionDialog }
 import ./queue { Queue }
 
@@ -16,6 +16,14 @@ view DeskScreen() at "/" in Shell {
   live is_coordinator = await Server.account.is_coordinator()
   var is_adding = false
 
+  // Nothing is saved at midnight, so following changes wouldn't notice that a new day has begun.
+  task watch_for_midnight {
+    loop {
+      await sleep(1m)
+      Server.refresh()
+    }
+  }
+
   <title>"Desk"</title>
   <header>
     <PassageHeading details={@details}/>
@@ -25,8 +33,8 @@ view DeskScreen() at "/" in Shell {
   </header>
   if @is_adding { <NewQuestionDialog on.close={@is_adding = false}/> }
   <div class="workspace">
-    <Queue listed={@listed} waiting={@outlook.waiting} shown={@outlook.draft}/>
-    <MessagePanel outlook={@outlook} listed={@listed}/>
+    <Queue listed={@listed} outlook={@outlook}/>
+    <MessagePanel outlook={@outlook} listed={@listed} is_coordinator={@is_coordinator}/>
   </div>
 }
 

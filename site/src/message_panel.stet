@@ -1,28 +1,80 @@
-// The desk's view of the day's message.
+// The desk's view of the day's message, which is a draft, then a copy, and then sent.
+import calls { Seen }
+import icons { Icon }
 import locale
 import ../../share/message { Message }
 import ../../share/wording
 import ../../src/dispatch { Outlook }
 import ../../src/questions { Summary }
+import ../../src/sending
 import ./answer_editor { UnusualCharacters }
+import ./copied_card { CopiedCard, put_on_clipboard }
 import ./message_views { Gauge, MessageText }
 
-pub view MessagePanel(outlook: Outlook, listed: [Summary]) {
+// The message that the desk is working on. A copy takes the draft's place.
+pub fn next_message(outlook: Outlook) -> Message { outlook.copied?.message else outlook.draft }
+
+pub view MessagePanel(outlook: Outlook, listed: [Summary], is_coordinator: Bool) {
+  // The server holds the text first, so a draft that it refuses never reaches the clipboard.
+  action copy_draft(draft: Message) {
+    skip if running
+
+    await Server.sending.copy_draft(Seen.of(draft))
+    await put_on_clipboard(draft.text)
+  }
+
   <aside class="stack panel" aria-label="The message">
-    <DraftCard outlook={outlook}/>
-    <Warnings shown={outlook.draft} listed={listed}/>
+    if outlook.sent_today is some(sent) { <SentCard sent={sent}/> }
+    if outlook.copied is some(copied) {
+      <CopiedCard
+        copied={copied}
+        outlook={outlook}
+        is_coordinator={is_coordinator}
+        key={copied.id}
+      />
+    } else {
+      <DraftCard draft={outlook.draft} is_for_tomorrow={outlook.sent_today is not none}>
+        if is_coordinator {
+          <button
+            class="primary"
+            disabled={outlook.draft.parts.is_empty()}
+            on.click={copy_draft(outlook.draft)}
+          >
+            <Icon name={icons.clipboard_copy}/>"Copy message"
+          </button>
+        }
+      </DraftCard>
+    }
+    <Warnings shown={next_message(outlook)} listed={listed}/>
   </aside>
 }
 
-view DraftCard(outlook: Outlook) {
+view SentCard(sent: Message) {
+  <div class="card stack sent">
+    <div class="row"><h2>"Today's message"</h2><span class="badge success end">"Sent"</span></div>
+    <MessageText shown={sent}/>
+  </div>
+}
+
+view DraftCard(draft: Message, is_for_tomorrow: Bool, children: view()) {
   <div class="dark stack handset draft">
-    <div class="row"><h2>"Today's message"</h2><span class="badge end">"Draft"</span></div>
-    if outlook.draft.parts.is_empty() {
+    <div class="row">
+      <h2>
+        if is_for_tomorrow { "Tomorrow's message" } else { "Today's message" }
+      </h2>
+      <span class="badge end">"Draft"</span>
+    </div>
+    if draft.parts.is_empty() {
       <p class="blank-message">"Nothing to send yet. Answers appear here as they're written."</p>
     } else {
-      <MessageText shown={outlook.draft}/>
+      <MessageText shown={draft}/>
     }
-    <Gauge shown={outlook.draft}/>
+    <Gauge shown={draft}/>
+    if is_for_tomorrow {
+      <small class="muted">"This can be copied after 00:00 UTC."</small>
+    } else {
+      children()
+    }
   </div>
 }
 

@@ -1,15 +1,17 @@
 // The desk's lists of open questions.
 import widgets/relative_time { RelativeTime }
-import ../../share/message { Entry, Message }
+import ../../src/dispatch { Outlook }
 import ../../src/questions { Summary }
 import ./badges { LabelTag, UrgencyBadge, WordingBadge }
+import ./message_panel { next_message }
 
-pub view Queue(listed: [Summary], waiting: [Entry], shown: Message) {
+pub view Queue(listed: [Summary], outlook: Outlook) {
+  live shown = next_message(outlook)
   live in_order = listed.sorted_by(it => (it.urgency.rank, it.number))
   live unanswered = @in_order.filter(it => it.status is :unanswered)
   live answered = @in_order.filter(it => it.status is :waiting)
-  live included = @answered.filter(it => shown.part_for(it.number, it.revision) is not none)
-  live left_out = @answered.filter(it => shown.part_for(it.number, it.revision) is none)
+  live included = @answered.filter(it => @shown.part_for(it.number, it.revision) is not none)
+  live left_out = @answered.filter(it => @shown.part_for(it.number, it.revision) is none)
 
   <div class="stack queue">
     if @unanswered.is_empty() and @answered.is_empty() {
@@ -22,23 +24,30 @@ pub view Queue(listed: [Summary], waiting: [Entry], shown: Message) {
     </Group>
     <Group id="included" title="In the message" members={@included}>
       view standing(question) {
-        if shown.part_for(question.number, question.revision) is some(part) {
+        if @shown.part_for(question.number, question.revision) is some(part) {
           <WordingBadge is_full={part.is_full}/>
         }
       }
     </Group>
     <Group id="left-out" title="Still waiting" members={@left_out}>
       view standing(question) {
-        <span class="badge warning">{why_left_out(question, waiting, shown)}</span>
+        <span class="badge warning">{why_left_out(question, outlook)}</span>
       }
     </Group>
   </div>
 }
 
-fn why_left_out(question: Summary, waiting: [Entry], shown: Message) -> Text {
-  is_too_long =
-    waiting.any(it => it.number == question.number and it.length_alone() > shown.allowance)
-  if is_too_long { "Too long" } else { "No room" }
+fn why_left_out(question: Summary, outlook: Outlook) -> Text {
+  (number, draft) = (question.number, outlook.draft)
+  if outlook.waiting.any(it => it.number == number and it.length_alone() > draft.allowance) {
+    return "Too long"
+  }
+
+  if next_message(outlook).parts.any(it => it.entry.number == number) {
+    return "Revised since the copy"
+  }
+
+  if draft.part_for(number, question.revision) is none { "No room" } else { "Missed the copy" }
 }
 
 view Group(id: HtmlName, title: Str, members: [Summary], standing: view(Summary)) {
