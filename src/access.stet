@@ -4,8 +4,9 @@
 import calls
 import time
 import server/backend { Tx, User }
+import server/private_rows
 import ./roles
-import ./state { Copied, Passage, Question, Sent, State }
+import ./state { Copied, Note, Passage, Question, Sent, State }
 import ./thread { Thread }
 
 pub fn check_coordinator(tx: Tx, action: Str) {
@@ -27,6 +28,16 @@ pub fn thread(db: State, _user: User, number: Int) -> Thread {
 fn with_revisions(db: State, number: Int, question: Question) -> Thread {
   Thread { number, question, revisions: db.revisions.all().under(number).values() }
 }
+
+// A question's notes, oldest first, each after its author's id.
+pub fn notes(db: State, _user: User, number: Int) -> List<(Text, Note)> {
+  db.notes.all().under(number).values().map(stored => {
+    note = stored.read(private_rows.read_as(stored.owner)) else panic("its owner can read it")
+    (stored.owner, note)
+  })
+}
+
+pub fn note_count(db: State, _user: User, number: Int) -> Int { db.notes.count_under(number) }
 
 pub fn copied(db: State, _user: User) -> Copied? { db.copied }
 

@@ -38,5 +38,8 @@ fn waiting(db: State, user: User) -> List<Entry> {
 }
 
 pub fn draft(db: State, user: User) -> Message {
+  // Notes never go to the boat.
+  claim never uses access.notes
+
   packing.compose(waiting(db, user), access.passage(db, user).allowance)
 }

@@ -18,9 +18,10 @@ pub data Summary {
   status: Status,
   revision: Int,  // This is 0 until there's an answer.
   terse_answer: Text?,
+  note_count: Int,
 }
 
-fn Summary.new(db: State, found: Thread) -> Summary {
+fn Summary.new(db: State, user: User, found: Thread) -> Summary {
   Question { label, text, urgency, entered_by, entered_at } = found.question
   Summary {
     number: found.number,
@@ -32,15 +33,16 @@ fn Summary.new(db: State, found: Thread) -> Summary {
     status: found.status(),
     revision: found.revisions.size,
     terse_answer: found.revisions.last()?.wording.terse,
+    note_count: access.note_count(db, user, found.number),
   }
 }
 
 export query list(user: User, db: State) -> List<Summary> {
-  access.threads(db, user).map(found => Summary(db, found))
+  access.threads(db, user).map(found => Summary(db, user, found))
 }
 
 export query one(user: User, db: State, number: Int) -> Summary {
-  Summary(db, access.thread(db, user, number))
+  Summary(db, user, access.thread(db, user, number))
 }
 
 // Returns the new question's number.

@@ -5,6 +5,7 @@ import ./account
 import ./account_mail
 import ./answers
 import ./dispatch
+import ./notes
 import ./passage
 import ./people
 import ./questions
@@ -24,6 +25,7 @@ pub fn add(edit router: backend.Router) {
   account.add_routes(edit router)
   answers.add_routes(edit router)
   dispatch.add_routes(edit router)
+  notes.add_routes(edit router)
   passage.add_routes(edit router)
   people.add_routes(edit router)
   questions.add_routes(edit router)

@@ -17,6 +17,7 @@ pub fn only_coordinators_coordinate(before: State, after: State, tx: Tx) -> Bool
 pub fn everyone_signs_their_own_name(before: State, after: State, tx: Tx) -> Bool {
   after.questions.all_new_values(before.questions, it => it.entered_by, id => id == tx.user_id)
     and after.revisions.all_new_values(before.revisions, it => it.author_id, id => id == tx.user_id)
+    and after.notes.all_new_values(before.notes, it => it.owner, id => id == tx.user_id)
     and after.sent.all_new_values(before.sent, it => it.marked_by, id => id == tx.user_id)
     and (after.copied == before.copied
       or after.copied is none
@@ -26,6 +27,7 @@ pub fn everyone_signs_their_own_name(before: State, after: State, tx: Tx) -> Boo
 // All that can happen to a revision is that it's sent.
 pub fn record_is_kept(before: State, after: State) -> Bool {
   after.questions.all_changes(before.questions, (_, _, question) => question is not none)
+    and after.notes.all_old_rows(before.notes, _ => false)
     and after.sent.all_old_rows(before.sent, _ => false)
     and after.revisions.all_changes(before.revisions, (_, old_row, new_row) => {
       was = old_row else return true

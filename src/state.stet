@@ -2,6 +2,7 @@
 // synced to a log on disk before the reply is sent.
 import time
 import server/members
+import server/private_rows { Private }
 import server/saved_state
 import server/store
 import ../share/label { Label }
@@ -51,6 +52,11 @@ pub data Revision {
   sent_on: time.Date? = none,
 }
 
+pub type NoteText = Text
+  where not it.is_blank() and it.char_count() <= 4_000, "Write a note of up to 4,000 characters."
+
+pub data Note { text: NoteText, written_at: Moment }
+
 // A message that a coordinator has taken away to send.
 pub data Copied { id: Text, message: Message, copied_by: Text, copied_at: Moment }
 
@@ -67,6 +73,9 @@ pub type State {
 
   // By the question's number and then the revision's, which also counts up from 1.
   pub revisions: store.Table<(Int, Int), Revision> = store.Table(),
+
+  // By the question's number and then an id. A note's owner is its author.
+  pub notes: store.Table<(Int, Text), Private<Note>> = store.Table(),
 
   pub copied: Copied? = none,
 
@@ -98,7 +107,7 @@ pub State is saved_state.Stored {
   // nothing is saved. Each `proved require` shows that no mutation can break that rule.
   fn rules(before: State, after: State, edit tx: saved_state.Tx) {
     // A new table won't compile until it's listed here, as a reminder to give it a rule.
-    State { passage: _, names: _, questions: _, revisions: _, copied: _, sent: _ } = after
+    State { passage: _, names: _, questions: _, revisions: _, notes: _, copied: _, sent: _ } = after
 
     kept_roles = tx.keeps_rule(
       "only a coordinator can do a coordinator's work",

@@ -31,6 +31,7 @@ fn sample_state(stage: Stage) -> State {
   var sample = State {}
   sample.questions.insert(1, question_by("cora", "WX"))
   for revision in [1, 2] { sample.revisions.insert((1, revision), revision_by("ann")) }
+  sample.notes.insert((1, "first"), note_by("ann"))
   if stage is :copied { sample.copied = copy_of() }
   if stage is :sent { force_sent(edit sample, copy_of()) }
   sample
@@ -97,4 +98,14 @@ test "only a revision that a message carried can stop waiting" {
   expect is_allowed("cora", :sent, db => db.revisions.put((1, 1), marked))
   expect not is_allowed("cora", :sent, db => db.revisions.put((1, 2), marked))
   expect not is_allowed("cora", :copied, db => db.revisions.put((1, 1), marked))
+}
+
+fn note_by(author_id: Str) -> Private<Note> {
+  Private(author_id, Note { text: "Hm.", written_at: Moment.epoch() })
+}
+
+test "a note is in its author's name, and is never removed" {
+  expect is_allowed("bo", db => db.notes.put((1, "second"), note_by("bo")))
+  expect not is_allowed("bo", db => db.notes.put((1, "second"), note_by("ann")))
+  expect not is_allowed(each("ann", "cora"), db => db.notes.remove((1, "first")))
 }

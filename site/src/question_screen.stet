@@ -3,14 +3,17 @@ import locale
 import widgets/relative_time { RelativeTime }
 import ../../share/wording { Typed }
 import ../../src/answers { ShownRevision }
+import ../../src/notes
 import ../../src/questions { Summary }
 import ./answer_editor { AnswerEditor }
 import ./badges { LabelTag, StatusMark, UrgencyBadge }
 import ./layout { Shell }
+import ./notes_panel { NotesPanel }
 
 view QuestionScreen(number: Int) at "/questions/{number}" in Shell {
   live question = await Server.questions.one(number)
   live history = await Server.answers.history(number)
+  live discussion = await Server.notes.list(number)
 
   <title>"Question {@question.label}"</title>
   <QuestionHeader question={@question}/>
@@ -24,6 +27,7 @@ view QuestionScreen(number: Int) at "/questions/{number}" in Shell {
         </ul>
       }
     </div>
+    <NotesPanel number={number} shown={@discussion}/>
   </div>
 }
 

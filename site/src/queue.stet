@@ -69,6 +69,9 @@ view QuestionCard(question: Summary, children: view()) {
       <LabelTag label={question.label}/>
       <UrgencyBadge urgency={question.urgency}/>
       <small class="muted"><RelativeTime at={question.entered_at} is_past={true}/></small>
+      if question.note_count > 0 {
+        <small class="muted note-count">{question.note_count.with_noun("note", "notes")}</small>
+      }
       <span class="end standing">children()</span>
     </div>
     <a href="/questions/{question.number}">{question.text}</a>
