@@ -11,14 +11,25 @@
 h1 { font-size: 1.9rem }
 h2 { font-size: 1.25rem }
 
-.shell > header { background: var(--navy) }
+/* The dark theme's grays look muddy on navy. */
+.shell > header, .handset {
+  --background: var(--navy);
+  --secondary: #1d3d57;
+  --accent: #284d6b;
+  --muted-foreground: #a9bfd1;
+  background: var(--navy);
+}
+
+.hint { margin-top: -0.75rem }
+@media (max-width: 48rem) { .toasts { --toasts-inset: auto 1rem 4.5rem auto } }
 .account { --gap: 0.5rem; color: inherit; text-decoration: none }
 .form-card { max-width: 32rem }
 
 .label { font: 700 0.85rem var(--font-message); letter-spacing: 0.03em; color: var(--primary-text) }
 .label-field { font-family: var(--font-message); text-transform: uppercase }
 .urgencies { display: grid; gap: 0.5rem }
-.urgencies .badge { width: 4.5rem; justify-content: center }
+.urgencies label { display: flex; align-items: center; gap: 0.6rem }
+.urgencies .badge { flex: none; width: 4.5rem; justify-content: center }
 
 /* The work is on the left, and the message or the notes are beside it. */
 .workspace { display: grid; grid-template-columns: minmax(0, 1fr); gap: 2rem; align-items: start; overflow-wrap: anywhere }
@@ -31,7 +42,7 @@ h2 { font-size: 1.25rem }
 
 .queue { --gap: 1.75rem }
 .group { --gap: 0.6rem }
-.group ul { margin: 0; padding: 0; list-style: none }
+.group ul { --gap: 0.6rem; margin: 0; padding: 0; list-style: none }
 .question { --gap: 0.4rem; position: relative; padding: 0.8rem 1rem; border-inline-start: 4px solid var(--urgency) }
 .question:hover { background: var(--muted) }
 .question .row { --gap: 0.6rem }
@@ -42,7 +53,8 @@ h2 { font-size: 1.25rem }
 
 .panel { order: -1 }
 @media (min-width: 60rem) { .panel { order: 0; position: sticky; top: 5rem } }
-.handset { padding: 1.25rem; border: 1px solid #ffffff22; border-radius: 1rem; background: var(--navy); color: var(--foreground) }
+.handset { padding: 1.25rem; border: 1px solid #ffffff22; border-radius: 1rem; color: var(--foreground) }
+.handset > .primary { width: 100%; min-height: 2.6rem; font-weight: 600 }
 
 /* A message looks as it will on the boat's little screen. */
 .message-text, .blank-message { padding: 1rem; border-radius: 0.5rem; font: 0.95rem/1.6 var(--font-message) }
@@ -62,11 +74,13 @@ h2 { font-size: 1.25rem }
 .wording { display: grid; gap: 0.3rem }
 .wording textarea { font-family: var(--font-message) }
 .revisions .stack { --gap: 0.5rem }
-.wordings { display: grid; grid-template-columns: 3rem minmax(0, 1fr); gap: 0.25rem 0.5rem; margin: 0 }
+.wordings { display: grid; grid-template-columns: 3rem minmax(0, 1fr); gap: 0.25rem 0.5rem; align-items: baseline; margin: 0 }
 .wordings dt { color: var(--muted-foreground) }
 .wordings dd { margin: 0 }
 
-.notes { padding: 1.25rem; border-radius: 1rem; background: var(--secondary) }
+.notes { padding: 1.25rem; border-radius: 1rem; background: var(--selected) }
+.notes form { gap: 0.6rem }
+.notes button { justify-self: end; border: 1px solid var(--input); background: var(--card) }
 .note { display: grid; grid-template-columns: auto minmax(0, 1fr); gap: 0.6rem }
 .note p { white-space: pre-line }
 

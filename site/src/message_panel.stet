@@ -25,6 +25,7 @@ pub view MessagePanel(outlook: Outlook, listed: [Summary], is_coordinator: Bool)
 
   <aside class="stack panel" aria-label="The message">
     if outlook.sent_today is some(sent) { <SentCard sent={sent}/> }
+    <Warnings shown={next_message(outlook)} listed={listed}/>
     if outlook.copied is some(copied) {
       <CopiedCard
         copied={copied}
@@ -45,7 +46,6 @@ pub view MessagePanel(outlook: Outlook, listed: [Summary], is_coordinator: Bool)
         }
       </DraftCard>
     }
-    <Warnings shown={next_message(outlook)} listed={listed}/>
   </aside>
 }
 

@@ -31,7 +31,7 @@ pub view NotesPanel(number: Int, shown: [ShownNote]) {
           required
         ></textarea>
       </div>
-      <footer><button>"Add note"</button></footer>
+      <button>"Add note"</button>
     </form>
   </aside>
 }

@@ -26,7 +26,7 @@ pub view NewQuestionDialog(on.close) {
         }
       </fieldset>
       <Field label="Label" name="label" class="label-field" autocomplete="off"/>
-      <small class="muted">
+      <small class="muted hint">
         "The sailor sees this before the answer. Use their own number, or a word such as RUDDER. Left blank, it's Q1, Q2 and so on."
       </small>
       <footer>

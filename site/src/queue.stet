@@ -68,7 +68,7 @@ view QuestionCard(question: Summary, children: view()) {
     <div class="row">
       <LabelTag label={question.label}/>
       <UrgencyBadge urgency={question.urgency}/>
-      <small class="muted"><RelativeTime at={question.entered_at} is_past={true}/></small>
+      <small class="muted wide-only"><RelativeTime at={question.entered_at} is_past={true}/></small>
       if question.note_count > 0 {
         <small class="muted note-count">{question.note_count.with_noun("note", "notes")}</small>
       }
