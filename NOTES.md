@@ -37,3 +37,6 @@
 - If a day has begun since a message was copied, the coordinator says which day it went.
 - An answer that's revised after it has gone waits again, and goes as `WX UPD: …`.
 - The allowance is from 20 to 2,000 characters, and starts at 160.
+- A question is never deleted. A coordinator can set it aside, which keeps it out of the draft until it's put back.
+- A label can't change while its answer is in a copied message, or once it has been sent. Editing a question leaves its answer as it is.
+- Marking a message sent can't be undone. If an answer never arrived, a coordinator can have it sent again.

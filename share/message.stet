@@ -19,6 +19,10 @@ pub data Part { entry: Entry, is_full: Bool }
 pub data Message { text: Text, parts: List<Part>, allowance: Allowance }
   where text.char_count() <= allowance
 
+pub fn Message.answers(self, number: Int) -> Bool {
+  @parts.any(part => part.entry.number == number)
+}
+
 pub fn Message.part_for(self, number: Int, revision: Int) -> Part? {
   @parts.first_where(part => part.entry.key() == (number, revision))
 }

@@ -7,6 +7,8 @@ import ./main { play }
 import ./people { invited }
 import ./dispatch
 import ./sending
+import ./team { Team }
+import ./notes
 
 // The whole team shares one desk, so this is about roles. It finds each export by itself, and fails
 // if an adviser, or someone who has left, can use one that isn't listed for them.
@@ -62,6 +64,11 @@ fn set_up_users(name: Str) -> Customer {
   (coordinator, _) = invited("coordinator-{name}", :coordinator)
   (leaver, leaver_id) = invited("left-{name}", :coordinator)
   admin.send(Server.people.set_disabled(leaver_id, true))
+
+  team = Team { cora: copy coordinator, ann: copy adviser }
+  number = team.ask(name)
+  team.answer(number, "Reef", "Reef at once")
+  adviser.send(Server.notes.add(number, "A note from {name}"))
   Customer {
     people: [admin, copy coordinator, copy adviser],
     refused: [

@@ -1,11 +1,12 @@
 // Writing an answer. Anyone on the team may revise it, and each revision is kept.
-import calls { Edit }
+import calls { Edit, Seen }
 import time
 import server/backend { Tx, User }
 import ../share/wording { Typed, Wording }
 import ./access
 import ./account
 import ./state { Revision, State }
+import ./thread { Thread }
 
 pub data ShownRevision {
   key revision: Int,
@@ -38,15 +39,32 @@ export mutation save(
   number: Int,
   change: Edit<Typed>,
 ) -> Typed {
-  revisions = access.thread(db, user, number).revisions
-  current = revisions.last()?.wording.typed() else Typed {}
+  found = access.thread(db, user, number)
+  current = found.revisions.last()?.wording.typed() else Typed {}
   revised = change.over(current).wording()
 
   // Saving an answer as it was mustn't send it to the boat again.
-  if revised.typed() != current {
-    revision = Revision { wording: revised, author_id: tx.user_id, written_at: tx.now }
-    db.revisions.insert((number, revisions.size + 1), revision)
-  }
-
+  if revised.typed() != current { add_revision(edit db, tx, found, revised) }
   revised.typed()
+}
+
+// For an answer that never arrived. It waits again as a new revision, so the record stays true.
+export mutation send_again(
+  user: User,
+  edit db: State,
+  edit tx: Tx,
+  number: Int,
+  seen_revision: Seen<Int>,
+) {
+  access.check_coordinator(tx, "send an answer again")
+  found = access.thread(db, user, number)
+  seen_revision.check_unchanged(found.revisions.size)
+  latest = found.revisions.last() else fail calls.invalid("That question has no answer yet.")
+  if latest.sent_on is none { fail calls.invalid("That answer hasn't been sent yet.") }
+  add_revision(edit db, tx, found, latest.wording)
+}
+
+fn add_revision(edit db: State, tx: Tx, found: Thread, revised: Wording) {
+  revision = Revision { wording: revised, author_id: tx.user_id, written_at: tx.now }
+  db.revisions.insert((found.number, found.revisions.size + 1), revision)
 }

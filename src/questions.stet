@@ -1,5 +1,5 @@
 // The sailor's questions, which a coordinator types in.
-import calls
+import calls { Edit }
 import server/backend { Tx, User }
 import ../share/label { Label }
 import ../share/urgency { Urgency }
@@ -22,7 +22,7 @@ pub data Summary {
 }
 
 fn Summary.new(db: State, user: User, found: Thread) -> Summary {
-  Question { label, text, urgency, entered_by, entered_at } = found.question
+  Question { label, text, urgency, entered_by, entered_at, .. } = found.question
   Summary {
     number: found.number,
     label,
@@ -66,6 +66,55 @@ export mutation add(
 
   db.questions.insert(number, question)
   number
+}
+
+pub data Asked { label: Label, text: QuestionText, urgency: Urgency }
+
+export mutation update(
+  user: User,
+  edit db: State,
+  edit tx: Tx,
+  number: Int,
+  change: Edit<Asked>,
+) -> Asked {
+  access.check_coordinator(tx, "edit a question")
+  saved = access.thread(db, user, number).question
+  var asked = change.over(Asked { label: saved.label, text: saved.text, urgency: saved.urgency })
+  asked.label = changed_label(db, user, number, asked.label)
+  db.questions.put(number, Question {
+    ..saved,
+    label: asked.label,
+    text: asked.text,
+    urgency: asked.urgency,
+  })
+
+  asked
+}
+
+// Keeps a question's answer out of the message, as when it's in doubt or is no longer needed.
+export mutation set_aside(
+  user: User,
+  edit db: State,
+  edit tx: Tx,
+  number: Int,
+  is_set_aside: Bool,
+) {
+  access.check_coordinator(tx, "set a question aside")
+  db.questions.put(number, Question { ..access.thread(db, user, number).question, is_set_aside })
+}
+
+fn changed_label(db: State, user: User, number: Int, typed: Label) -> Label {
+  found = access.thread(db, user, number)
+  if typed.upper_ascii() == found.question.label { return found.question.label }
+  is_copied = access.copied(db, user)?.message.answers(number) else false
+  if is_copied or found.revisions.any(it => it.sent_on is not none) {
+    fail calls.invalid(
+      "The sailor may know this as {found.question.label}, so its label can't change.",
+      field: "label",
+    )
+  }
+
+  free_label(db, typed)
 }
 
 fn is_taken(db: State, label: Str) -> Bool { db.questions.find(it => it.label, label) is not none }

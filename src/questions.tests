@@ -1,7 +1,9 @@
+import calls { Seen }
 import test_tabs { css }
 import server/scenarios { anonymous }
 import ./main { play }
-import ./team { Team }
+import ./team { Team, busy_day, busy_day_text }
+import ./answers
 
 with scenarios
 
@@ -41,5 +43,65 @@ test "a question is entered once, even after a bad label and a lost reply" with 
     scenarios.wait(45s)
     expect tab.texts(css(".question .label")) == ["GALE"]
     expect tab.texts(css(".question .urgency")) == ["Urgent"]
+  })
+}
+
+test "raising a question's urgency moves its answer up the message" with test_tabs {
+  play(() => {
+    team = busy_day()
+    tab = team.cora.open_tab("/questions/1")
+    tab.click("Edit question")
+    tab.click(css("input[value=critical]"))
+    tab.type("Label", "pet")
+    tab.click("Save question")
+    expect tab.texts(css(".urgency")) == ["Critical"]
+    expect team.outlook().draft.text == "PET: The cat is well | RIG: Reef at once"
+  })
+}
+
+test "a label can't change once it has been copied or sent" {
+  play(() => {
+    team = busy_day()
+    if each(true, false) { team.send_message() } else { _ = team.copy_draft() }
+    asked = Asked { label: "RIG", text: "What about RIG?", urgency: :critical }
+    change = Edit.of(asked, Asked { ..asked, label: "MAST" })
+    expect team.cora.send(Server.questions.update(3, change)) fails e
+      and e.message.ends_with("its label can't change.")
+    expect team.ann.send(Server.questions.update(3, change)) fails e and e.kind is :forbidden
+  })
+}
+
+test "a question that's set aside gives up its room until it's put back" with test_tabs {
+  play(() => {
+    team = busy_day()
+    expect team.ann.open_tab("/questions/3").count(css(".question-header button")) == 0
+    expect team.ann.send(Server.questions.set_aside(3, true)) fails e and e.kind is :forbidden
+    tab = team.cora.open_tab("/questions/3")
+    tab.click("Set aside")
+    expect team.outlook().draft.text == "WX: Gale Tue | CAT: The cat is well"
+    tab.click("Put back")
+    expect team.outlook().draft.text == busy_day_text
+  })
+}
+
+test "an answer that was lost at sea can be sent again, and isn't called an update" with test_tabs {
+  play(() => {
+    team = busy_day()
+    again = Server.answers.send_again(3, Seen.of(1))
+    expect team.cora.send(again) fails e and e.message == "That answer hasn't been sent yet."
+    team.send_message()
+    expect team.ann.send(again) fails e and e.kind is :forbidden
+    team.cora.open_tab("/questions/3").click("Send again")
+    expect team.outlook().draft.text == "RIG: Reef at once | CAT: The cat is well"
+    expect team.cora.send(again) fails e and e.code == "changed_elsewhere"
+  })
+}
+
+test "a question that's set aside too late is still shown as in the copied message" with test_tabs {
+  play(() => {
+    team = busy_day()
+    _ = team.copy_draft()
+    team.cora.send(Server.questions.set_aside(3, true))
+    expect team.cora.open_tab("/").texts(css("#included .label")) == ["RIG", "WX"]
   })
 }

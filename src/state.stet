@@ -36,6 +36,7 @@ pub data Question {
   urgency: Urgency,
   entered_by: Text,
   entered_at: Moment,
+  is_set_aside: Bool = false,
 }
 
 pub data QuestionIndexes { label: store.Index<Text> }

@@ -23,12 +23,14 @@ pub table status_title(status: Status) -> Str {
   :unanswered => "Needs an answer"
   :waiting    => "Waiting to go"
   :sent       => "Sent"
+  :set_aside  => "Set aside"
 }
 
 table status_tone(status: Status) -> Literal {
   :unanswered => "warning"
   :waiting    => "primary"
   :sent       => "success"
+  :set_aside  => ""
 }
 
 pub view WordingBadge(is_full: Bool) {

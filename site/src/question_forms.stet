@@ -1,7 +1,8 @@
 // The dialogs in which a coordinator types a question.
+import editing { Draft }
 import widgets/dialog
 import ../../share/urgency { Urgency }
-import ../../src/questions
+import ../../src/questions { Asked, Summary }
 import ./badges { UrgencyBadge }
 import ./layout { Field }
 
@@ -32,6 +33,38 @@ pub view NewQuestionDialog(on.close) {
       <footer>
         <button type="button" on.click={on.close()}>"Cancel"</button>
         <button class="primary">"Add question"</button>
+      </footer>
+    </form>
+  </dialog.Dialog>
+}
+
+pub view EditQuestionDialog(question: Summary, on.close) {
+  var draft =
+    Draft.of(Asked { label: question.label, text: question.text, urgency: question.urgency })
+
+  <dialog.Dialog aria-label="Edit the question" on.close={on.close()}>
+    <form
+      edits={edit @draft}
+      key={question.number}
+      on.submit={
+        await Server.questions.update(question.number, form)
+        on.close()
+      }
+    >
+      <h2>"Edit the question"</h2>
+      <div><label>"Question" <textarea value={edit @draft.text} required></textarea></label></div>
+      <fieldset class="urgencies">
+        <legend>"Urgency"</legend>
+        for urgency in Urgency.all {
+          <UrgencyChoice urgency={urgency}>
+            <input type="radio" value={urgency.name} checked={edit @draft.urgency}/>
+          </UrgencyChoice>
+        }
+      </fieldset>
+      <Field label="Label" value={edit @draft.label} class="label-field" required/>
+      <footer>
+        <button type="button" on.click={on.close()}>"Cancel"</button>
+        <button class="primary">"Save question"</button>
       </footer>
     </form>
   </dialog.Dialog>

@@ -2,6 +2,7 @@
 import locale
 import widgets/relative_time { RelativeTime }
 import ../../share/wording { Typed }
+import ../../src/account
 import ../../src/answers { ShownRevision }
 import ../../src/notes
 import ../../src/questions { Summary }
@@ -9,14 +10,16 @@ import ./answer_editor { AnswerEditor }
 import ./badges { LabelTag, StatusMark, UrgencyBadge }
 import ./layout { Shell }
 import ./notes_panel { NotesPanel }
+import ./question_actions { QuestionActions }
 
 view QuestionScreen(number: Int) at "/questions/{number}" in Shell {
   live question = await Server.questions.one(number)
   live history = await Server.answers.history(number)
   live discussion = await Server.notes.list(number)
+  live is_coordinator = await Server.account.is_coordinator()
 
   <title>"Question {@question.label}"</title>
-  <QuestionHeader question={@question}/>
+  <QuestionHeader question={@question} is_coordinator={@is_coordinator}/>
   <div class="workspace">
     <div class="stack">
       <AnswerEditor number={number} saved={@history.first()?.wording.typed() else Typed {}}/>
@@ -31,12 +34,13 @@ view QuestionScreen(number: Int) at "/questions/{number}" in Shell {
   </div>
 }
 
-view QuestionHeader(question: Summary) {
+view QuestionHeader(question: Summary, is_coordinator: Bool) {
   <div class="stack question-header">
     <div class="row">
       <LabelTag label={question.label}/>
       <UrgencyBadge urgency={question.urgency}/>
       <StatusMark status={question.status}/>
+      if is_coordinator { <QuestionActions question={question}/> }
     </div>
     <h1>{question.text}</h1>
     <small class="muted">

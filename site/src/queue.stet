@@ -10,7 +10,7 @@ pub view Queue(listed: [Summary], outlook: Outlook) {
   live in_order = listed.sorted_by(it => (it.urgency.rank, it.number))
   live unanswered = @in_order.filter(it => it.status is :unanswered)
   live answered = @in_order.filter(it => it.status is :waiting)
-  live included = @answered.filter(it => @shown.part_for(it.number, it.revision) is not none)
+  live included = @in_order.filter(it => @shown.part_for(it.number, it.revision) is not none)
   live left_out = @answered.filter(it => @shown.part_for(it.number, it.revision) is none)
 
   <div class="stack queue">
@@ -43,9 +43,7 @@ fn why_left_out(question: Summary, outlook: Outlook) -> Text {
     return "Too long"
   }
 
-  if next_message(outlook).parts.any(it => it.entry.number == number) {
-    return "Revised since the copy"
-  }
+  if next_message(outlook).answers(number) { return "Revised since the copy" }
 
   if draft.part_for(number, question.revision) is none { "No room" } else { "Missed the copy" }
 }
