@@ -31,8 +31,8 @@ pub fn Message.part_for(self, number: Int, revision: Int) -> Part? {
 pub fn Entry.length_alone(self) -> Int { @heading.char_count() + @wording.terse.char_count() }
 
 // What goes before an answer. UPD tells the sailor that it replaces one that they've had.
-pub fn heading(label: Label, is_update: Bool) -> Text {
-  if is_update { "{label} UPD: " } else { "{label}: " }
+pub fn heading(label: Label, answer: Wording, already_sent: [Wording]) -> Text {
+  if already_sent.any(earlier => earlier != answer) { "{label} UPD: " } else { "{label}: " }
 }
 
 pub fn Part.answer(self) -> Text {

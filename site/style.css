@@ -73,6 +73,7 @@ h2 { font-size: 1.25rem }
 .question-header h1 { max-width: 52rem; font-size: 1.6rem; line-height: 1.25; white-space: pre-line; overflow-wrap: anywhere }
 .wording { display: grid; gap: 0.3rem }
 .wording textarea { font-family: var(--font-message) }
+.forecast { flex: 1 1 14rem; align-self: center; white-space: normal }
 .revisions .stack { --gap: 0.5rem }
 .wordings { display: grid; grid-template-columns: 3rem minmax(0, 1fr); gap: 0.25rem 0.5rem; align-items: baseline; margin: 0 }
 .wordings dt { color: var(--muted-foreground) }

@@ -1,8 +1,9 @@
 import tasks
-import test_tabs { css }
+import test_tabs { BrowserTab, css }
 import server/scenarios
 import ./main { play }
-import ./team { Team }
+import ./team { Team, busy_day }
+import ./sending
 
 with scenarios
 
@@ -83,5 +84,41 @@ test "an adviser is shown a colleague's answer before they can replace it" with 
     expect tab.has_text(css("form"), "This changed to “Reef now” while you were editing")
     expect tab.value("Full answer") == "Tack now"
     expect team.ann.send(Server.answers.history(rig)).size == 1
+  })
+}
+
+fn forecast_for(tab: BrowserTab, terse_length: Int, full_length: Int) -> Text {
+  tab.type("Terse answer", "x".repeat(terse_length))
+  tab.type("Full answer", "x".repeat(full_length))
+  tab.texts(css(".forecast")).join("")
+}
+
+// "RIG: Reef | WX: Gale Tue | FUEL: " takes 33 of the 40 characters.
+test "an adviser is told, to the character, whether their answer would fit" with test_tabs {
+  play(() => {
+    tab = busy_day().ann.open_tab("/questions/4")
+    expect forecast_for(tab, 0, 7) == ""
+    expect forecast_for(tab, 7, 7) == "There's room for the full answer."
+    expect forecast_for(tab, 7, 8) == "There's room for the terse answer."
+    expect forecast_for(tab, each(8, 34), 50) == "There's no room in the next message."
+    expect forecast_for(tab, 37, 50) == "Too long for any message. Trim the terse answer by 3."
+
+    tab.visit("/questions/3")
+    expect forecast_for(tab, 21, 21)
+      == "There's room for the full answer. It would push out 1 other answer."
+  })
+}
+
+test "an adviser is told when an answer is already on its way, or has gone" with test_tabs {
+  play(() => {
+    team = busy_day()
+    id = team.copy_draft()
+    expect team.ann.open_tab("/questions/3").has_text(css(".forecast"), "in the copied message")
+    team.cora.send(Server.sending.mark_sent(id, none))
+    tab = team.ann.open_tab("/questions/3")
+    expect tab.has_text(css(".forecast"), "This has been sent.") and tab.is_visible("Sent Mar 1")
+
+    // "RIG UPD: " takes 9.
+    expect forecast_for(tab, 32, 32) == "Too long for any message. Trim the terse answer by 1."
   })
 }

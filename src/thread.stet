@@ -24,11 +24,11 @@ pub fn Thread.waiting_entry(self) -> Entry? {
 
   if @status() != :waiting { return none }
   wording = (try @revisions.last()).wording
-  is_update = @revisions.any(it => it.sent_on is not none and it.wording != wording)
+  already_sent = @revisions.filter(it => it.sent_on is not none).map(it => it.wording)
   Entry {
     number: @number,
     revision: @revisions.size,
-    heading: message.heading(@question.label, is_update),
+    heading: message.heading(@question.label, wording, already_sent),
     urgency: @question.urgency,
     wording,
   }

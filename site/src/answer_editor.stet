@@ -4,7 +4,8 @@ import widgets/toasts
 import ../../share/wording { Typed }
 import ../../src/answers
 
-pub view AnswerEditor(number: Int, saved: Typed) {
+// `prospects` says what would become of what has been typed.
+pub view AnswerEditor(number: Int, saved: Typed, prospects: view(Typed)) {
   var draft = Draft.of(saved)
   live typed = Typed { full: @draft.full.text(), terse: @draft.terse.text() }
 
@@ -29,7 +30,7 @@ pub view AnswerEditor(number: Int, saved: Typed) {
       text={edit @draft.terse}
     />
     if not wording.is_ascii(wording.tidy(@typed.full + @typed.terse)) { <UnusualCharacters/> }
-    <footer><button class="primary">"Save answer"</button></footer>
+    <footer>prospects(@typed) <button class="primary">"Save answer"</button></footer>
   </form>
 }
 

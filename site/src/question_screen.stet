@@ -4,10 +4,12 @@ import widgets/relative_time { RelativeTime }
 import ../../share/wording { Typed }
 import ../../src/account
 import ../../src/answers { ShownRevision }
+import ../../src/dispatch
 import ../../src/notes
 import ../../src/questions { Summary }
 import ./answer_editor { AnswerEditor }
 import ./badges { LabelTag, StatusMark, UrgencyBadge }
+import ./forecast_line { ForecastLine }
 import ./layout { Shell }
 import ./notes_panel { NotesPanel }
 import ./question_actions { QuestionActions }
@@ -17,12 +19,31 @@ view QuestionScreen(number: Int) at "/questions/{number}" in Shell {
   live history = await Server.answers.history(number)
   live discussion = await Server.notes.list(number)
   live is_coordinator = await Server.account.is_coordinator()
+  live outlook = await Server.dispatch.outlook()
+  live saved = @history.first()?.wording.typed() else Typed {}
+  live sent = @history.filter(it => it.sent_on is not none).map(it => it.wording)
+  live is_copied = @outlook.copied is some(copied)
+    and copied.message.part_for(number, @question.revision) is not none
 
   <title>"Question {@question.label}"</title>
   <QuestionHeader question={@question} is_coordinator={@is_coordinator}/>
   <div class="workspace">
     <div class="stack">
-      <AnswerEditor number={number} saved={@history.first()?.wording.typed() else Typed {}}/>
+      <AnswerEditor number={number} saved={@saved}>
+        view prospects(typed) {
+          if typed == @saved and @is_copied {
+            <p class="forecast muted">
+              "This is in the copied message. A change would wait for the next."
+            </p>
+          } else if @question.status is :set_aside {
+            <p class="forecast muted">"This won't go while the question is set aside."</p>
+          } else if typed == @saved and @question.status is :sent {
+            <p class="forecast muted">"This has been sent. A change would go as an update."</p>
+          } else {
+            <ForecastLine typed={typed} question={@question} sent={@sent} outlook={@outlook}/>
+          }
+        }
+      </AnswerEditor>
       if not @history.is_empty() {
         <h2>"Revisions"</h2>
         <ul class="list revisions">

@@ -1,0 +1,55 @@
+// Tells an adviser, as they type, whether their answer would make the message.
+import ../../share/forecast { Fate, Forecast }
+import ../../share/message { Entry }
+import ../../share/wording { Typed, Wording }
+import ../../src/dispatch { Outlook }
+import ../../src/questions { Summary }
+
+// `sent` has the wordings that the sailor has already had for this question.
+pub view ForecastLine(typed: Typed, question: Summary, sent: [Wording], outlook: Outlook) {
+  live expected = entry_for(typed, question, sent)
+    .map(entry => Forecast(entry, rivals(outlook), outlook.draft.allowance))
+
+  if @expected is some(Forecast { fate, displaced }) {
+    <p class="forecast status {tone(fate)}">
+      {sentence(fate)}
+      if not displaced.is_empty() {
+        " It would push out {displaced.size.with_noun("other answer", "other answers")}."
+      }
+    </p>
+  }
+}
+
+// What's in a copied message will have gone by the time that this answer can.
+fn rivals(outlook: Outlook) -> List<Entry> {
+  copied = outlook.copied else return outlook.waiting
+  outlook.waiting.filter(it => copied.message.part_for(it.number, it.revision) is none)
+}
+
+// This is none until what's typed could be saved.
+fn entry_for(typed: Typed, question: Summary, sent: [Wording]) -> Entry? {
+  proposed = typed.wording() catch _ { return none }
+  Entry {
+    number: question.number,
+    revision: question.revision + 1,
+    heading: message.heading(question.label, proposed, sent),
+    urgency: question.urgency,
+    wording: proposed,
+  }
+}
+
+fn sentence(fate: Fate) -> Text {
+  match fate {
+    :in_full => "There's room for the full answer."
+    :terse => "There's room for the terse answer."
+    :no_room => "There's no room in the next message."
+    :too_long(excess) => "Too long for any message. Trim the terse answer by {excess}."
+  }
+}
+
+table tone(fate: Fate) -> Literal {
+  :in_full     => "success"
+  :terse       => "primary"
+  :no_room     => "warning"
+  :too_long(_) => "danger"
+}
