@@ -9,6 +9,7 @@ import ./dispatch
 import ./sending
 import ./team { Team }
 import ./notes
+import ./questions
 
 // The whole team shares one desk, so this is about roles. It finds each export by itself, and fails
 // if an adviser, or someone who has left, can use one that isn't listed for them.
@@ -69,6 +70,10 @@ fn set_up_users(name: Str) -> Customer {
   number = team.ask(name)
   team.answer(number, "Reef", "Reef at once")
   adviser.send(Server.notes.add(number, "A note from {name}"))
+  coordinator.send(Server.sending.discard(team.copy_draft()))
+
+  // The test needs the second call's draft to be as long as the first's.
+  coordinator.send(Server.questions.set_aside(number, true))
   Customer {
     people: [admin, copy coordinator, copy adviser],
     refused: [
