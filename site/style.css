@@ -85,6 +85,8 @@ h2 { font-size: 1.25rem }
 .note { display: grid; grid-template-columns: auto minmax(0, 1fr); gap: 0.6rem }
 .note p { white-space: pre-line }
 
+.logged { --column-width: 20rem; align-items: start; overflow-wrap: anywhere }
+
 .doorway { display: grid; align-items: center; min-height: 100dvh; background: linear-gradient(var(--background) 35%, var(--selected)) }
 .emblem { width: 2.5rem; height: 2.5rem; color: var(--primary-text) }
 .sign-in { width: 100%; max-width: 24rem; margin-inline: auto }

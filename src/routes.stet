@@ -5,6 +5,7 @@ import ./account
 import ./account_mail
 import ./answers
 import ./dispatch
+import ./logbook
 import ./notes
 import ./passage
 import ./people
@@ -25,6 +26,7 @@ pub fn add(edit router: backend.Router) {
   account.add_routes(edit router)
   answers.add_routes(edit router)
   dispatch.add_routes(edit router)
+  logbook.add_routes(edit router)
   notes.add_routes(edit router)
   passage.add_routes(edit router)
   people.add_routes(edit router)

@@ -5,6 +5,7 @@ import site
 import ./layout { Doorway }
 import ./account_screen
 import ./desk_screen
+import ./log_screen
 import ./passage_screen
 import ./people_screen
 import ./question_screen

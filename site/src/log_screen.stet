@@ -1,0 +1,56 @@
+// Every message that has been sent, exactly as it went.
+import locale
+import ../../share/message { Part }
+import ../../src/logbook { Logged }
+import ../../src/questions { Summary }
+import ./badges { LabelTag, WordingBadge }
+import ./layout { Shell }
+import ./message_views { Gauge, MessageText }
+
+view LogScreen() at "/log" in Shell {
+  live days = await Server.logbook.list()
+  live listed = await Server.questions.list()
+
+  <title>"Log"</title>
+  <header>
+    <hgroup><h1>"Log"</h1><p>"Every message, exactly as it went to the boat."</p></hgroup>
+  </header>
+  if @days.is_empty() { <p class="empty">"Nothing has been sent yet."</p> }
+  for logged in @days key logged.day.day_number() { <LoggedDay logged={logged} listed={@listed}/> }
+}
+
+view LoggedDay(logged: Logged, listed: [Summary]) {
+  <section class="stack">
+    <hgroup>
+      <h2>{locale.date(logged.day, :full)}</h2>
+      <p>
+        "Marked sent by {logged.marked_by}, {locale.date_time(logged.marked_at, zone: "UTC")} UTC"
+      </p>
+    </hgroup>
+    <div class="columns logged">
+      <div class="dark stack handset">
+        <MessageText shown={logged.message}/>
+        <Gauge shown={logged.message}/>
+      </div>
+      <ul class="list">
+        for part in logged.message.parts key part.entry.number {
+          question = listed.first_where(it => it.number == part.entry.number) else continue
+          <PartRow part={part} question={question}/>
+        }
+      </ul>
+    </div>
+  </section>
+}
+
+view PartRow(part: Part, question: Summary) {
+  <li>
+    <div>
+      <a href="/questions/{question.number}"><LabelTag label={question.label}/></a>
+      <small>{question.text}</small>
+    </div>
+    if question.revision > part.entry.revision {
+      <span class="badge warning">"Has a newer revision"</span>
+    }
+    <WordingBadge is_full={part.is_full}/>
+  </li>
+}
