@@ -85,6 +85,7 @@ h2 { font-size: 1.25rem }
 .note { display: grid; grid-template-columns: auto minmax(0, 1fr); gap: 0.6rem }
 .note p { white-space: pre-line }
 
+.asked { padding-block: 0.4rem; overflow-wrap: anywhere }
 .logged { --column-width: 20rem; align-items: start; overflow-wrap: anywhere }
 
 .doorway { display: grid; align-items: center; min-height: 100dvh; background: linear-gradient(var(--background) 35%, var(--selected)) }

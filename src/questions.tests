@@ -105,3 +105,21 @@ test "a question that's set aside too late is still shown as in the copied messa
     expect team.cora.open_tab("/").texts(css("#included .label")) == ["RIG", "WX"]
   })
 }
+
+test "every question can be found again, by its words, its answer or its status" with test_tabs {
+  play(() => {
+    team = busy_day()
+    team.send_message()
+    team.cora.send(Server.questions.set_aside(4, true))
+    tab = team.ann.open_tab("/questions")
+    expect tab.texts(css("tbody .label")) == ["FUEL", "RIG", "WX", "CAT"]
+    expect tab.texts(css("tbody .status")) == ["Set aside", "Sent", "Sent", "Waiting to go"]
+    tab.visit("/questions?search=gale")
+    expect tab.texts(css("tbody .label")) == ["WX"]
+
+    tab.click("Desk")
+    expect tab.texts(css(".question .label")) == ["CAT"]
+    tab.click("1 question set aside")
+    expect tab.texts(css("tbody .label")) == ["FUEL"]
+  })
+}

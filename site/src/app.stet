@@ -9,6 +9,7 @@ import ./log_screen
 import ./passage_screen
 import ./people_screen
 import ./question_screen
+import ./questions_screen
 import ./reset_screens
 import ./sign_in { SignInForm }
 

@@ -38,6 +38,9 @@ pub view Shell(children: view()) in Layout {
       <a class="brand" href="/"><Icon name={icons.sailboat}/>"One Message"</a>
       <nav>
         <a href="/" aria-current={current("")}><Icon name={icons.satellite_dish}/>"Desk"</a>
+        <a href="/questions" aria-current={current("questions")}>
+          <Icon name={icons.messages_square}/>"Questions"
+        </a>
         <a href="/log" aria-current={current("log")}><Icon name={icons.book_open}/>"Log"</a>
         if @is_coordinator {
           <a href="/passage" aria-current={current("passage")}>

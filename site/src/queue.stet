@@ -12,6 +12,7 @@ pub view Queue(listed: [Summary], outlook: Outlook) {
   live answered = @in_order.filter(it => it.status is :waiting)
   live included = @in_order.filter(it => @shown.part_for(it.number, it.revision) is not none)
   live left_out = @answered.filter(it => @shown.part_for(it.number, it.revision) is none)
+  live set_aside = listed.count(it => it.status is :set_aside)
 
   <div class="stack queue">
     if @unanswered.is_empty() and @answered.is_empty() {
@@ -34,6 +35,11 @@ pub view Queue(listed: [Summary], outlook: Outlook) {
         <span class="badge warning">{why_left_out(question, outlook)}</span>
       }
     </Group>
+    if @set_aside > 0 {
+      <a href="/questions?filter=status:set_aside">
+        "{@set_aside.with_noun("question", "questions")} set aside"
+      </a>
+    }
   </div>
 }
 

@@ -1,0 +1,82 @@
+// Every question of the passage, to search and sort.
+import fields
+import locale
+import extra/data_table { DataTable, FilterOption, Query, column }
+import ../../share/urgency { Urgency }
+import ../../src/questions { Summary }
+import ../../src/thread { Status }
+import ./badges { LabelTag, StatusMark, UrgencyBadge, status_title }
+import ./layout { Shell }
+
+data Row {
+  number: Int,
+  label: Text,
+  text: Text,
+  answer: Text,
+  urgency: Urgency,
+  status: Status,
+  entered_at: Moment,
+}
+
+Row is fields.Fields
+
+fn Row.new(question: Summary) -> Row {
+  Summary { number, label, text, urgency, status, entered_at, .. } = question
+  Row { number, label, text, answer: question.terse_answer else "", urgency, status, entered_at }
+}
+
+fn columns() -> List<data_table.Column> {
+  urgencies = Urgency.all.map(it => FilterOption { value: it.name, label: it.title })
+  statuses = Status.all.map(it => FilterOption { value: it.name, label: status_title(it) })
+  [
+    column("label", "Label"),
+    column("text", "Question", sortable: false, cell_class: "wrap", also_shows: ["answer"]),
+    column("urgency", "Urgency", options: urgencies),
+    column("status", "Status", options: statuses),
+    column("entered_at", "Entered", searchable: false),
+  ]
+}
+
+view QuestionsScreen(
+  edit search: Text = "",
+  edit filter: Text = "",
+  edit sort: Text = "",
+  edit page: Int = 1,
+  edit page_size: Int = 25,
+) at "/questions" in Shell {
+  live listed = await Server.questions.list()
+  live query = Query {
+    search: @search,
+    filter: @filter,
+    sort: @sort,
+    page: @page,
+    page_size: @page_size,
+  }
+
+  live table = data_table.table(
+    @listed.map(it => Row(it)),
+    row => "{row.number}",
+    columns(),
+    @query,
+    default_sort: "-entered_at",
+    on.query: (@search, @filter, @sort, @page, @page_size) = value.parts(),
+  )
+
+  <title>"Questions"</title>
+  <header>
+    <hgroup><h1>"Questions"</h1><p>"Everything that the sailor has asked."</p></hgroup>
+  </header>
+  <DataTable table={@table} label="Questions" empty="No questions yet.">
+    view cell(row, field) { <Cell row={row} field={field}/> }
+  </DataTable>
+}
+
+view Cell(row: Row, field: Str) {
+  match field {
+    "label" => <a class="row-link" href="/questions/{row.number}"><LabelTag label={row.label}/></a>
+    "text" => <div class="asked">{row.text} <p class="terse">{row.answer}</p></div>
+    "urgency" => <UrgencyBadge urgency={row.urgency}/>
+    "status" => <StatusMark status={row.status}/>
+    else => "{locale.moment_date(row.entered_at, :month_and_day)}"
+  }
+}
