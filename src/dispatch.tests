@@ -1,6 +1,8 @@
 import test_tabs { css }
 import server/scenarios { becomes_true, wait }
 import ./main { play }
+import ./people { invited }
+import ./sending
 import ./team { Team, busy_day, busy_day_text }
 
 with scenarios, test_tabs
@@ -108,5 +110,22 @@ test "a desk that's left open past midnight asks which day its copy went" {
     tab.click("Yes, it's sent")
     expect tab.texts(css(".message-text")) == ["CAT: The cat is well"]
     expect tab.is_enabled("Copy message")
+  })
+}
+
+test "a coordinator is warned if another has replaced the text on their clipboard" {
+  play(() => {
+    team = busy_day()
+    tab = invited("dev", :coordinator).0.open_tab("/")
+    tab.click("Copy message")
+    expect tab.count(css(".alert")) == 0
+
+    team.cora.send(Server.sending.discard(team.outlook().copied?.id else ""))
+    team.answer(3, "Tack", "Tack at once")
+    _ = team.copy_draft()
+    expect becomes_true(15s, () => tab.has_text(css(".panel"), "Check with cora"))
+    wait(1s)
+    tab.click("Copy again")
+    expect tab.copied() == "RIG: Tack at once | WX: Gale Tue" and tab.count(css(".alert")) == 0
   })
 }

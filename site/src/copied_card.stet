@@ -9,6 +9,9 @@ import ../../src/dispatch { Outlook, ShownCopy }
 import ../../src/sending
 import ./message_views { Gauge, MessageText }
 
+// What this tab last put on the clipboard. Another coordinator may have replaced that copy since.
+var last_copied: Text? = none
+
 pub view CopiedCard(copied: ShownCopy, outlook: Outlook, is_coordinator: Bool) {
   <div class="dark stack handset copied">
     <div class="row"><h2>"Ready to send"</h2><span class="badge warning end">"Copied"</span></div>
@@ -18,9 +21,14 @@ pub view CopiedCard(copied: ShownCopy, outlook: Outlook, is_coordinator: Bool) {
       "Copied by {copied.copied_by} " <RelativeTime at={copied.copied_at} is_past={true}/>
       ". This text is held until it's marked sent or discarded."
     </p>
+    if @last_copied is some(text) and text != copied.message.text {
+      <p class="alert danger">
+        "This isn't the text that you last copied. Check with {copied.copied_by} before you go on."
+      </p>
+    }
     if outlook.draft.text != copied.message.text {
       <p class="alert warning">
-        "The desk has changed since this was copied. Anything newer stays waiting."
+        "The desk has changed since this was copied. Anything newer stays waiting, unless this copy is discarded before it's sent."
       </p>
     }
     if is_coordinator {
@@ -39,30 +47,31 @@ view MarkSentButtons(copied: ShownCopy, today: time.Date) {
   live copied_on = time.date(copied.copied_at)
 
   if @copied_on == today {
-    <button class="primary" on.click={await mark_sent(copied.id, none)}>
+    <button class="primary" on.click={await mark_sent(copied, none)}>
       <Icon name={icons.check}/>"Mark sent"
     </button>
   } else {
     <p>"A new day has begun since this was copied. When did it go, in UTC?"</p>
     <div class="row">
-      <button on.click={await mark_sent(copied.id, @copied_on)}>
+      <button on.click={await mark_sent(copied, @copied_on)}>
         "Sent on {locale.date(@copied_on, :month_and_day)}"
       </button>
-      <button on.click={await mark_sent(copied.id, today)}>"Sent today"</button>
+      <button on.click={await mark_sent(copied, today)}>"Sent today"</button>
     </div>
   }
 }
 
 // A copy never changes, so its id is enough to say what the coordinator saw.
-fn mark_sent(id: Text, day: time.Date?) {
-  detail = "This freezes the text, and uses up that day's message. It can't be undone."
+fn mark_sent(copied: ShownCopy, day: time.Date?) {
+  detail = "“{copied.message.text}” will be logged as that day's message. This can't be undone."
   if await dialog.confirm(
     "Has it gone to the boat?",
     detail: detail,
     accept: "Yes, it's sent",
     decline: "Not yet",
   ) {
-    await Server.sending.mark_sent(id, day)
+    await Server.sending.mark_sent(copied.id, day)
+    @last_copied = none
   }
 }
 
@@ -75,11 +84,13 @@ fn discard(id: Text) {
     is_destructive: true,
   ) {
     await Server.sending.discard(id)
+    @last_copied = none
   }
 }
 
 pub fn put_on_clipboard(text: Text) {
   if await Clipboard.write(text) {
+    @last_copied = text
     toasts.show("Copied. Send it, and then mark it sent.", kind: :success)
   } else {
     toasts.show(
