@@ -48,7 +48,7 @@ h2 { font-size: 1.25rem }
 .question .row { --gap: 0.6rem }
 .question > a { color: inherit; font-weight: 500; font-size: 1rem; text-decoration: none }
 .question > a::after { content: ""; position: absolute; inset: 0 }
-.terse { font: 0.82rem/1.45 var(--font-message); color: var(--muted-foreground) }
+.answer { font: 0.82rem/1.45 var(--font-message); color: var(--muted-foreground) }
 .call-to-answer { color: var(--primary-text); font-weight: 600 }
 
 .panel { order: -1 }
@@ -73,7 +73,7 @@ h2 { font-size: 1.25rem }
 .question-header h1 { max-width: 52rem; font-size: 1.6rem; line-height: 1.25; white-space: pre-line; overflow-wrap: anywhere }
 .wording { display: grid; gap: 0.3rem }
 .wording textarea { font-family: var(--font-message) }
-.forecast { flex: 1 1 14rem; align-self: center; white-space: normal }
+.forecast { flex: 1 1 14rem; margin-block: auto; white-space: normal }
 .revisions .stack { --gap: 0.5rem }
 .wordings { display: grid; grid-template-columns: 3rem minmax(0, 1fr); gap: 0.25rem 0.5rem; align-items: baseline; margin: 0 }
 .wordings dt { color: var(--muted-foreground) }
@@ -85,10 +85,14 @@ h2 { font-size: 1.25rem }
 .note { display: grid; grid-template-columns: auto minmax(0, 1fr); gap: 0.6rem }
 .note p { white-space: pre-line }
 
-.asked { padding-block: 0.4rem; overflow-wrap: anywhere }
+.asked { overflow-wrap: anywhere }
+@media (min-width: 48rem) { .asked { padding-block: 0.4rem } }
+
+.log-day { border-top: 1px solid var(--border) }
 .logged { --column-width: 20rem; align-items: start; overflow-wrap: anywhere }
 
-.doorway { display: grid; align-items: center; min-height: 100dvh; background: linear-gradient(var(--background) 35%, var(--selected)) }
+.doorway { display: grid; grid-template-columns: minmax(0, 24rem); place-content: center; padding: 1rem; min-height: 100dvh; background: linear-gradient(var(--background) 35%, var(--selected)) }
+.shell .doorway { min-height: 50dvh; background: none }
 .emblem { width: 2.5rem; height: 2.5rem; color: var(--primary-text) }
 .sign-in { width: 100%; max-width: 24rem; margin-inline: auto }
 .signed-out { visibility: hidden }

@@ -30,6 +30,7 @@ test "the desk shows the message, its length, and where each question stands" {
       == ["Needs an answer 1", "In the message 2", "Still waiting 1"]
     expect tab.texts(css(".question .label")) == ["FUEL", "RIG", "WX", "CAT"]
     expect tab.texts(css(".standing")) == ["Answer →", "Full", "Terse", "No room"]
+    expect tab.texts(css(".answer")) == ["Reef at once", "Gale Tue", "Cat is well"]
     expect tab.count(css(".alert")) == 0
   })
 }
@@ -66,6 +67,7 @@ test "a coordinator copies and sends the text that they saw, while an adviser re
     tab.click("Yes, it's sent")
     expect tab.texts(css(".sent .message-text")) == [busy_day_text]
     expect tab.texts(css(".draft .message-text")) == ["WX UPD: Gale Wed | CAT: The cat is well"]
+    expect tab.texts(css("#included h2")) == ["In tomorrow's message 2"]
     expect tab.is_visible("Tomorrow's message") and not tab.is_visible("Copy message")
   })
 }

@@ -24,11 +24,7 @@ pub view AnswerEditor(number: Int, saved: Typed, prospects: view(Typed)) {
       hint="Goes when there's room for it."
       text={edit @draft.full}
     />
-    <WordingField
-      label="Terse answer"
-      hint="The fewest words that the sailor can act on."
-      text={edit @draft.terse}
-    />
+    <WordingField label="Terse answer" hint="Just enough to act on." text={edit @draft.terse}/>
     if not wording.is_ascii(wording.tidy(@typed.full + @typed.terse)) { <UnusualCharacters/> }
     <footer>prospects(@typed) <button class="primary">"Save answer"</button></footer>
   </form>

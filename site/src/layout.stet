@@ -21,9 +21,10 @@ pub view Layout(children: view()) {
   if Server.session_ended { <title>"Sign in again"</title> }
 }
 
-// Goes around the screens that a visitor can see.
-pub view Doorway(children: view()) in Layout {
-  <div class="doorway"><main class="flow narrow">children()</main></div>
+// Goes around what a visitor can see. It isn't a layout, since the error page is drawn in the
+// layouts of whichever screen was refused.
+pub view Doorway(children: view()) {
+  <div class="doorway"><div class="stack">children()</div></div>
 }
 
 // Goes around the screens that need an account.

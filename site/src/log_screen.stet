@@ -20,7 +20,7 @@ view LogScreen() at "/log" in Shell {
 }
 
 view LoggedDay(logged: Logged, listed: [Summary]) {
-  <section class="stack">
+  <section class="stack log-day">
     <hgroup>
       <h2>{locale.date(logged.day, :full)}</h2>
       <p>

@@ -74,7 +74,7 @@ view QuestionsScreen(
 view Cell(row: Row, field: Str) {
   match field {
     "label" => <a class="row-link" href="/questions/{row.number}"><LabelTag label={row.label}/></a>
-    "text" => <div class="asked">{row.text} <p class="terse">{row.answer}</p></div>
+    "text" => <div class="asked">{row.text} <p class="answer">{row.answer}</p></div>
     "urgency" => <UrgencyBadge urgency={row.urgency}/>
     "status" => <StatusMark status={row.status}/>
     else => "{locale.moment_date(row.entered_at, :month_and_day)}"

@@ -20,21 +20,14 @@ pub view Queue(listed: [Summary], outlook: Outlook) {
         "No open questions. When the sailor asks something, a coordinator enters it here."
       </p>
     }
-    <Group id="unanswered" title="Needs an answer" members={@unanswered}>
-      view standing(_) { <span class="call-to-answer">"Answer →"</span> }
-    </Group>
-    <Group id="included" title="In the message" members={@included}>
-      view standing(question) {
-        if @shown.part_for(question.number, question.revision) is some(part) {
-          <WordingBadge is_full={part.is_full}/>
-        }
-      }
-    </Group>
-    <Group id="left-out" title="Still waiting" members={@left_out}>
-      view standing(question) {
-        <span class="badge warning">{why_left_out(question, outlook)}</span>
-      }
-    </Group>
+    <Group id="unanswered" title="Needs an answer" members={@unanswered} outlook={outlook}/>
+    <Group
+      id="included"
+      title={if outlook.sent_today is none { "In the message" } else { "In tomorrow's message" }}
+      members={@included}
+      outlook={outlook}
+    />
+    <Group id="left-out" title="Still waiting" members={@left_out} outlook={outlook}/>
     if @set_aside > 0 {
       <a href="/questions?filter=status:set_aside">
         "{@set_aside.with_noun("question", "questions")} set aside"
@@ -54,20 +47,22 @@ fn why_left_out(question: Summary, outlook: Outlook) -> Text {
   if draft.part_for(number, question.revision) is none { "No room" } else { "Missed the copy" }
 }
 
-view Group(id: HtmlName, title: Str, members: [Summary], standing: view(Summary)) {
+view Group(id: HtmlName, title: Str, members: [Summary], outlook: Outlook) {
   if not members.is_empty() {
     <div id={id} class="stack group">
       <h2>{title} " " <span class="muted">"{members.size}"</span></h2>
       <ul class="stack">
         for question in members {
-          <QuestionCard question={question}>standing(question)</QuestionCard>
+          <QuestionCard question={question} outlook={outlook}/>
         }
       </ul>
     </div>
   }
 }
 
-view QuestionCard(question: Summary, children: view()) {
+view QuestionCard(question: Summary, outlook: Outlook) {
+  live part = next_message(outlook).part_for(question.number, question.revision)
+
   <li class="card stack question edge-{question.urgency.name}">
     <div class="row">
       <LabelTag label={question.label}/>
@@ -76,9 +71,17 @@ view QuestionCard(question: Summary, children: view()) {
       if question.note_count > 0 {
         <small class="muted note-count">{question.note_count.with_noun("note", "notes")}</small>
       }
-      <span class="end standing">children()</span>
+      <span class="end standing">
+        if @part is some(part) {
+          <WordingBadge is_full={part.is_full}/>
+        } else if question.status is :unanswered {
+          <span class="call-to-answer">"Answer →"</span>
+        } else {
+          <span class="badge warning">{why_left_out(question, outlook)}</span>
+        }
+      </span>
     </div>
     <a href="/questions/{question.number}">{question.text}</a>
-    if question.terse_answer is some(answer) { <p class="terse">{answer}</p> }
+    if question.terse_answer is some(terse) { <p class="answer">{@part?.answer() else terse}</p> }
   </li>
 }
