@@ -4,6 +4,7 @@ import ./message { Allowance, Entry, Message, Part, separator_length }
 
 pub fn compose(waiting: [Entry], allowance: Allowance) -> Message {
   claim result.allowance == allowance and result.text == message.text(result.parts)
+  claim result.parts == pack(waiting, allowance)
 
   parts = pack(waiting, allowance)
   Message { text: message.text(parts), parts, allowance }
@@ -89,9 +90,16 @@ fn expand(chosen: [Entry], room: Size) -> List<Part> {
   parts
 }
 
-fn terse_cost(entry: Entry) -> Int { entry.length_alone() + separator_length }
+// The claims above rely on these two, so each is tied to what `message.text` really writes.
+fn terse_cost(entry: Entry) -> Int {
+  claim result == Part { entry, is_full: false }.cost()
+
+  entry.length_alone() + separator_length
+}
 
 fn growth(entry: Entry) -> Int {
+  claim terse_cost(entry) + result == Part { entry, is_full: true }.cost()
+
   entry.wording.full.char_count() - entry.wording.terse.char_count()
 }
 
