@@ -135,3 +135,16 @@ test "a message and its answers are marked together, even if the server or its d
     expect team.statuses() == [:waiting, :sent, :sent, :unanswered]
   })
 }
+
+// Q1 to Q9 take 8 characters each, Q10 to Q99 take 9, and the rest 10, less one separator.
+test "the largest allowance can be filled from the longest answers" {
+  set_time_limit(2m)
+  play(() => {
+    team = Team()
+    team.set_allowance(2_000)
+    for number in 1..=220 { team.answer(team.ask("Q{number}"), "y", "⛵".repeat(2_000)) }
+    team.send_message()
+    expect team.outlook().sent_today?.text.char_count() == 1_999
+    expect team.statuses().count(it => it is :sent) == 211
+  })
+}

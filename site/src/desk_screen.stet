@@ -31,6 +31,16 @@ view DeskScreen() at "/" in Shell {
       <button on.click={@is_adding = true}><Icon name={icons.plus}/>"New question"</button>
     }
   </header>
+  if @is_coordinator and @listed.is_empty() {
+    <div class="alert">
+      <p>
+        "Before the first question, "
+        <a href="/passage">"check the allowance"</a>
+        " and "
+        <a href="/people">"invite your advisers"</a> "."
+      </p>
+    </div>
+  }
   if @is_adding { <NewQuestionDialog on.close={@is_adding = false}/> }
   <div class="workspace">
     <Queue listed={@listed} outlook={@outlook}/>

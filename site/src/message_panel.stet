@@ -19,6 +19,7 @@ pub view MessagePanel(outlook: Outlook, listed: [Summary], is_coordinator: Bool)
   action copy_draft(draft: Message) {
     skip if running
 
+    // allow(unchecked-edit): the draft changes all day, and the copy can be read and discarded.
     await Server.sending.copy_draft(Seen.of(draft))
     await put_on_clipboard(draft.text)
   }
