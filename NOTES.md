@@ -13,7 +13,7 @@
 - An **adviser** sees every question, answer, note and message. They write and revise answers, and add notes.
 - A **coordinator** may also enter and edit questions, set their urgency, set the allowance, copy the message and mark it sent. They invite and disable advisers, and see the team's email addresses.
 - An **admin** may also give out roles.
-- Nobody can put anything in someone else's name.
+- Nobody can put anything under someone else's account.
 
 ### The message
 - The message never exceeds the allowance, counting labels and separators.
@@ -40,3 +40,6 @@
 - A question is never deleted. A coordinator can set it aside, which keeps it out of the draft until it's put back.
 - A label can't change while its answer is in a copied message, or once it has been sent. Editing a question leaves its answer as it is.
 - Marking a message sent can't be undone. If an answer never arrived, a coordinator can have it sent again.
+- An answer is in line for the message as soon as it's saved. Nobody approves it first.
+- A question may have 1,000 characters, each wording of an answer 2,000, and a note 4,000.
+- People choose the name that's shown for them. Names needn't be unique, and a new one shows on their earlier work too.
