@@ -122,3 +122,14 @@ test "an adviser is told when an answer is already on its way, or has gone" with
     expect forecast_for(tab, 32, 32) == "Too long for any message. Trim the terse answer by 1."
   })
 }
+
+test "while a copy is held, an answer is measured against the message after it" with test_tabs {
+  play(() => {
+    team = busy_day()
+    _ = team.copy_draft()
+    tab = team.ann.open_tab("/questions/4")
+    expect forecast_for(tab, 15, 15) == "There's room for the full answer."
+    tab.visit("/questions/3")
+    expect forecast_for(tab, 32, 32) == "Too long for any message. Trim the terse answer by 1."
+  })
+}

@@ -131,3 +131,27 @@ test "a coordinator is warned if another has replaced the text on their clipboar
     expect tab.copied() == "RIG: Tack at once | WX: Gale Tue" and tab.count(css(".alert")) == 0
   })
 }
+
+test "yesterday's copy that's sent today uses up today's message, and leaves no warning" {
+  play(() => {
+    team = busy_day()
+    _ = team.copy_draft()
+    wait(24h)
+    tab = team.cora.open_tab("/")
+    tab.click("Sent today")
+    tab.click("Yes, it's sent")
+    expect tab.texts(css(".sent .message-text")) == [busy_day_text]
+    expect not tab.is_visible("Copy message") and tab.count(css(".alert")) == 0
+  })
+}
+
+test "an answer that would just fit alone isn't called too long, and a symbol gets a warning" {
+  play(() => {
+    team = busy_day()
+    team.answer(1, "x".repeat(35), "x".repeat(35))
+    team.answer(2, "270°", "270°")
+    tab = team.cora.open_tab("/")
+    expect tab.texts(css("#left-out .standing")) == ["No room"]
+    expect tab.has_text(css(".panel"), "This has an accent, a symbol or an emoji.")
+  })
+}

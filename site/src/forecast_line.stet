@@ -5,7 +5,7 @@ import ../../share/wording { Typed, Wording }
 import ../../src/dispatch { Outlook }
 import ../../src/questions { Summary }
 
-// `sent` has the wordings that the sailor has already had for this question.
+// `sent` has the wordings that the sailor has had for this question, or is about to.
 pub view ForecastLine(typed: Typed, question: Summary, sent: [Wording], outlook: Outlook) {
   live expected = entry_for(typed, question, sent)
     .map(entry => Forecast(entry, rivals(outlook), outlook.draft.allowance))
@@ -22,8 +22,11 @@ pub view ForecastLine(typed: Typed, question: Summary, sent: [Wording], outlook:
 
 // What's in a copied message will have gone by the time that this answer can.
 fn rivals(outlook: Outlook) -> List<Entry> {
-  copied = outlook.copied else return outlook.waiting
-  outlook.waiting.filter(it => copied.message.part_for(it.number, it.revision) is none)
+  outlook.waiting.filter(it => not is_copied(outlook, it.number, it.revision))
+}
+
+pub fn is_copied(outlook: Outlook, number: Int, revision: Int) -> Bool {
+  outlook.copied is some(copied) and copied.message.part_for(number, revision) is not none
 }
 
 // This is none until what's typed could be saved.

@@ -9,7 +9,7 @@ import ../../src/notes
 import ../../src/questions { Summary }
 import ./answer_editor { AnswerEditor }
 import ./badges { LabelTag, StatusMark, UrgencyBadge }
-import ./forecast_line { ForecastLine }
+import ./forecast_line { ForecastLine, is_copied }
 import ./layout { Shell }
 import ./notes_panel { NotesPanel }
 import ./question_actions { QuestionActions }
@@ -21,9 +21,9 @@ view QuestionScreen(number: Int) at "/questions/{number}" in Shell {
   live is_coordinator = await Server.account.is_coordinator()
   live outlook = await Server.dispatch.outlook()
   live saved = @history.first()?.wording.typed() else Typed {}
-  live sent = @history.filter(it => it.sent_on is not none).map(it => it.wording)
-  live is_copied = @outlook.copied is some(copied)
-    and copied.message.part_for(number, @question.revision) is not none
+  live sent = @history
+    .filter(it => it.sent_on is not none or is_copied(@outlook, number, it.revision))
+    .map(it => it.wording)
 
   <title>"Question {@question.label}"</title>
   <QuestionHeader question={@question} is_coordinator={@is_coordinator}/>
@@ -31,7 +31,7 @@ view QuestionScreen(number: Int) at "/questions/{number}" in Shell {
     <div class="stack">
       <AnswerEditor number={number} saved={@saved}>
         view prospects(typed) {
-          if typed == @saved and @is_copied {
+          if typed == @saved and is_copied(@outlook, number, @question.revision) {
             <p class="forecast muted">
               "This is in the copied message. A change would wait for the next."
             </p>
