@@ -36,7 +36,7 @@ pub fn heading(label: Label, answer: Wording, already_sent: [Wording]) -> Text {
 }
 
 pub fn Part.answer(self) -> Text {
-  claim result == @entry.wording.full or result == @entry.wording.terse
+  claim if @is_full { result == @entry.wording.full } else { result == @entry.wording.terse }
 
   if @is_full { @entry.wording.full } else { @entry.wording.terse }
 }

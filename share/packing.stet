@@ -18,11 +18,19 @@ fn pack(waiting: [Entry], allowance: Allowance) -> List<Part> {
   claim message.text(result).char_count() <= allowance
   claim every part in result { waiting.has(part.entry) }
 
-  // An answer is left out only if the terse answers that are at least as urgent leave it no room.
+  // No answer goes twice, and they're in order of urgency.
+  claim if has_one_per_question(waiting) { has_one_per_question(result.map(part => part.entry)) }
+  claim is_in_line(result.map(part => part.entry))
+
+  // An answer is left out only if the terse answers that are ahead of it leave it no room.
   claim every entry in waiting {
     result.map(part => part.entry).has(entry)
-      or room_taken(result.map(part => part.entry), entry.urgency.rank) + terse_cost(entry) > room
+      or room_taken(result.map(part => part.entry), entry) + terse_cost(entry) > room
   }
+
+  // An answer is expanded exactly when it would fit with all those after it left terse. So a less
+  // urgent answer is never expanded at a more urgent one's expense.
+  claim every at, part in result { part.is_full == (room_if_expanded(result, at) <= room) }
 
   // An answer stays terse only if its full wording wouldn't fit.
   claim every part in result {
@@ -37,25 +45,21 @@ fn pack(waiting: [Entry], allowance: Allowance) -> List<Part> {
 
 // An answer that doesn't fit is passed over, so that one long answer can't hold up the rest.
 fn choose(queue: [Entry], room: Size) -> List<Entry> {
-  proved require every j in 0..queue.size {
-    every i in 0..j { queue[i].urgency.rank <= queue[j].urgency.rank }
-  }
-
+  proved require is_in_line(queue)
   claim result.sum(terse_cost) <= room
   claim every entry in result { queue.has(entry) }
+  claim if has_one_per_question(queue) { has_one_per_question(result) }
+  claim is_in_line(result)
   claim every entry in queue {
-    result.has(entry) or room_taken(result, entry.urgency.rank) + terse_cost(entry) > room
+    result.has(entry) or room_taken(result, entry) + terse_cost(entry) > room
   }
 
   var chosen = List<Entry>(), used = 0
   for at, entry in queue {
     invariant used == chosen.sum(terse_cost) and used <= room
-    invariant every later in at..queue.size {
-      room_taken(chosen, queue[later].urgency.rank) == used
-    }
-
+    invariant every later in at..queue.size { room_taken(chosen, queue[later]) == used }
     invariant every earlier in queue[..at] {
-      chosen.has(earlier) or room_taken(chosen, earlier.urgency.rank) + terse_cost(earlier) > room
+      chosen.has(earlier) or room_taken(chosen, earlier) + terse_cost(earlier) > room
     }
 
     if used + terse_cost(entry) <= room {
@@ -71,6 +75,7 @@ fn expand(chosen: [Entry], room: Size) -> List<Part> {
   proved require chosen.sum(terse_cost) <= room
   claim result.map(part => part.entry) == chosen
   claim result.sum(part => part.cost()) <= room
+  claim every at, part in result { part.is_full == (room_if_expanded(result, at) <= room) }
   claim every part in result {
     part.is_full or result.sum(other => other.cost()) + growth(part.entry) > room
   }
@@ -81,6 +86,11 @@ fn expand(chosen: [Entry], room: Size) -> List<Part> {
     invariant used
       == parts.sum(part => part.cost()) + chosen.sum(terse_cost) - chosen[..at].sum(terse_cost)
     invariant every part in parts { part.is_full or used + growth(part.entry) > room }
+    invariant every i, part in parts {
+      part.is_full
+        == (parts[..i].sum(it => it.cost()) + chosen[i..].sum(terse_cost) + growth(chosen[i])
+          <= room)
+    }
 
     is_full = used + growth(entry) <= room
     if is_full { used += growth(entry) }
@@ -103,7 +113,33 @@ fn growth(entry: Entry) -> Int {
   entry.wording.full.char_count() - entry.wording.terse.char_count()
 }
 
-// The room that the terse answers of this rank of urgency, or a more urgent one, take up.
-spec fn room_taken(entries: [Entry], rank: Int) -> Int {
-  entries.sum(entry => if entry.urgency.rank <= rank { terse_cost(entry) } else { 0 })
+// The more urgent answer is ahead, or of two that are equally urgent, the older question's.
+spec fn is_ahead(a: Entry, b: Entry) -> Bool {
+  if a.urgency == b.urgency { a.number < b.number } else { a.urgency.rank < b.urgency.rank }
+}
+
+spec fn is_in_line(entries: [Entry]) -> Bool {
+  every j in 0..entries.size {
+    every i in 0..j { not is_ahead(entries[j], entries[i]) }
+  }
+}
+
+pub spec fn has_one_per_question(entries: [Entry]) -> Bool {
+  every j in 0..entries.size {
+    every i in 0..j { entries[i].number != entries[j].number }
+  }
+}
+
+// The room that the terse answers take up, leaving out those that `next` is ahead of.
+spec fn room_taken(entries: [Entry], next: Entry) -> Int {
+  entries.sum(entry => if is_ahead(next, entry) { 0 } else { terse_cost(entry) })
+}
+
+// The room that's needed with the earlier parts as they are, this one in full and the rest terse.
+spec fn room_if_expanded(parts: [Part], at: Int) -> Int {
+  require 0 <= at < parts.size
+
+  parts[..at].sum(part => part.cost())
+    + parts.map(part => part.entry)[at..].sum(terse_cost)
+    + growth(parts[at].entry)
 }
