@@ -6,5 +6,6 @@ pub table Urgency | rank: Int | title: Str | meaning: Str {
   low             | 3         | "Low"      | "Whenever there's room"
 }
 
-// The packing and its claims both go by rank, so only this would notice two ranks that were swapped.
+// The packing and its claims both go by rank, so only this would notice two ranks that were
+// swapped.
 claim Urgency.critical.rank < Urgency.urgent.rank < Urgency.routine.rank < Urgency.low.rank

@@ -17,7 +17,16 @@ pub fn passage(db: State, _user: User) -> Passage { db.passage }
 
 // Every question, oldest first.
 pub fn threads(db: State, _user: User) -> List<Thread> {
-  db.questions.all().map(row => with_revisions(db, row.key(), row.value()))
+  claim every found in result { found.is_saved_in(db) }
+  claim every number: Int {
+    db.questions.row(number) is none or result.any(found => found.number == number)
+  }
+
+  claim every j in 0..result.size {
+    every i in 0..j { result[i].number < result[j].number }
+  }
+
+  db.questions.all().to_list().map(((number, question)) => with_revisions(db, number, question))
 }
 
 pub fn thread(db: State, _user: User, number: Int) -> Thread {
@@ -26,7 +35,10 @@ pub fn thread(db: State, _user: User, number: Int) -> Thread {
 }
 
 fn with_revisions(db: State, number: Int, question: Question) -> Thread {
-  Thread { number, question, revisions: db.revisions.all().under(number).values() }
+  claim result.number == number
+  claim if db.questions.row(number) == question { result.is_saved_in(db) }
+
+  Thread { number, question, revisions: db.revisions.all().under(number).to_list() }
 }
 
 // A question's notes, oldest first, each after its author's id.

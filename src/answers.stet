@@ -19,9 +19,9 @@ pub data ShownRevision {
 // Gives the newest first.
 export query history(user: User, db: State, number: Int) -> List<ShownRevision> {
   var shown = List<ShownRevision>()
-  for at, saved in reverse access.thread(db, user, number).revisions {
+  for ((_, revision), saved) in reverse access.thread(db, user, number).revisions {
     shown.push(ShownRevision {
-      revision: at + 1,
+      revision,
       wording: saved.wording,
       author: account.name_of(db, saved.author_id),
       written_at: saved.written_at,
@@ -40,7 +40,7 @@ export mutation save(
   change: Edit<Typed>,
 ) -> Typed {
   found = access.thread(db, user, number)
-  current = found.revisions.last()?.wording.typed() else Typed {}
+  current = found.newest()?.wording.typed() else Typed {}
   revised = change.over(current).wording()
 
   // Saving an answer as it was mustn't send it to the boat again.
@@ -58,13 +58,13 @@ export mutation send_again(
 ) {
   access.check_coordinator(tx, "send an answer again")
   found = access.thread(db, user, number)
-  seen_revision.check_unchanged(found.revisions.size)
-  latest = found.revisions.last() else fail calls.invalid("That question has no answer yet.")
+  seen_revision.check_unchanged(found.newest_number())
+  latest = found.newest() else fail calls.invalid("That question has no answer yet.")
   if latest.sent_on is none { fail calls.invalid("That answer hasn't been sent yet.") }
   add_revision(edit db, tx, found, latest.wording)
 }
 
 fn add_revision(edit db: State, tx: Tx, found: Thread, revised: Wording) {
   revision = Revision { wording: revised, author_id: tx.user_id, written_at: tx.now }
-  db.revisions.insert((found.number, found.revisions.size + 1), revision)
+  db.revisions.insert((found.number, found.newest_number() + 1), revision)
 }

@@ -5,7 +5,9 @@ import ../share/message { Entry, Message }
 import ../share/packing
 import ./access
 import ./account
+import ./meaning { is_waiting, is_waiting_answer }
 import ./state { State }
+import ./thread
 
 pub data ShownCopy { id: Text, message: Message, copied_by: Text, copied_at: Moment }
 
@@ -18,6 +20,12 @@ pub data Outlook {
 }
 
 export query outlook(user: User, now: Now, db: State) -> Outlook {
+  // The desk is given the real draft, the held copy under its own id, and today's frozen message.
+  claim succeeds and result.draft == draft(db, user)
+  claim succeeds
+    and result.copied.map(it => (it.id, it.message)) == db.copied.map(it => (it.id, it.message))
+  claim succeeds and result.sent_today == db.sent.row(time.date(now))?.copied.message
+
   today = time.date(now)
   Outlook {
     today,
@@ -33,13 +41,31 @@ export query outlook(user: User, now: Now, db: State) -> Outlook {
   }
 }
 
+// Every waiting answer, once, and no other.
 fn waiting(db: State, user: User) -> List<Entry> {
-  access.threads(db, user).filter_map(found => found.waiting_entry())
+  claim every entry in result { is_waiting_answer(db, entry) }
+  claim packing.has_one_per_question(result)
+  claim every number: Int {
+    every revision: Int {
+      if is_waiting(db, number, revision) { result.any(entry => entry.key() == (number, revision)) }
+    }
+  }
+
+  threads = access.threads(db, user)
+  prove every found in threads { found.offers_what_waits(db) } by {
+    thread.saved_thread_offers_what_waits(db, found)
+  }
+
+  threads.filter_map(found => found.waiting_entry())
 }
 
 pub fn draft(db: State, user: User) -> Message {
   // Notes never go to the boat.
   claim never uses access.notes
+
+  claim result == packing.compose(waiting(db, user), db.passage.allowance)
+  claim every part in result.parts { is_waiting_answer(db, part.entry) }
+  claim packing.has_one_per_question(result.parts.map(part => part.entry))
 
   packing.compose(waiting(db, user), access.passage(db, user).allowance)
 }

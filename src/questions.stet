@@ -31,8 +31,8 @@ fn Summary.new(db: State, user: User, found: Thread) -> Summary {
     entered_by: account.name_of(db, entered_by),
     entered_at,
     status: found.status(),
-    revision: found.revisions.size,
-    terse_answer: found.revisions.last()?.wording.terse,
+    revision: found.newest_number(),
+    terse_answer: found.newest()?.wording.terse,
     note_count: access.note_count(db, user, found.number),
   }
 }
@@ -107,7 +107,7 @@ fn changed_label(db: State, user: User, number: Int, typed: Label) -> Label {
   found = access.thread(db, user, number)
   if typed.upper_ascii() == found.question.label { return found.question.label }
   is_copied = access.copied(db, user)?.message.answers(number) else false
-  if is_copied or found.revisions.any(it => it.sent_on is not none) {
+  if is_copied or not found.already_sent().is_empty() {
     fail calls.invalid(
       "The sailor may know this as {found.question.label}, so its label can't change.",
       field: "label",

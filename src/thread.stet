@@ -1,35 +1,70 @@
 // A question together with its answer, and where that stands.
 import ../share/message { Entry }
-import ./state { Question, Revision }
+import ../share/wording { Wording }
+import ./meaning { is_waiting, is_waiting_answer }
+import ./state { Question, Revision, State }
 
 pub type Status = unanswered | waiting | sent | set_aside
 
-// `revisions` has the oldest first, so revision 1 is at index 0.
-pub data Thread { number: Int, question: Question, revisions: List<Revision> }
+// `revisions` has the oldest first, each under the key that it's saved by.
+pub data Thread { number: Int, question: Question, revisions: List<((Int, Int), Revision)> }
+
+// The thread is what's saved for its question, with every revision, in order.
+pub spec fn Thread.is_saved_in(self, db: State) -> Bool {
+  db.questions.row(@number) == @question
+    and every (key, saved) in @revisions { key.0 == @number and db.revisions.row(key) == saved }
+    and every revision: Int {
+      db.revisions.row((@number, revision)) is none
+        or (revision <= @newest_number() and @revisions.any(row => row.0 == (@number, revision)))
+    }
+}
+
+pub fn Thread.newest(self) -> Revision? { @revisions.last()?.1 }
+
+// This is 0 until there's an answer.
+pub fn Thread.newest_number(self) -> Int { @revisions.last()?.0.1 else 0 }
 
 // This is worked out and never saved, so a new revision can't fail to put an answer back in line.
 pub fn Thread.status(self) -> Status {
   claim (result == :waiting)
-    == (not @question.is_set_aside and @revisions.last() is some(newest) and newest.sent_on is none)
+    == (not @question.is_set_aside and @newest() is some(newest) and newest.sent_on is none)
 
   if @question.is_set_aside { return :set_aside }
-  latest = @revisions.last() else return :unanswered
+  latest = @newest() else return :unanswered
   if latest.sent_on is none { :waiting } else { :sent }
+}
+
+// The wordings that have gone to the boat.
+pub fn Thread.already_sent(self) -> List<Wording> {
+  @revisions.filter(((_, saved)) => saved.sent_on is not none).map(((_, saved)) => saved.wording)
 }
 
 // What this question has for the next message, if anything.
 pub fn Thread.waiting_entry(self) -> Entry? {
   claim (result is not none) == (@status() == :waiting)
-  claim if result is some(entry) { @revisions.last()?.wording == entry.wording }
+  claim if result is some(entry) { @newest()?.wording == entry.wording }
 
   if @status() != :waiting { return none }
-  wording = (try @revisions.last()).wording
-  already_sent = @revisions.filter(it => it.sent_on is not none).map(it => it.wording)
+  wording = (try @newest()).wording
   Entry {
     number: @number,
-    revision: @revisions.size,
-    heading: message.heading(@question.label, wording, already_sent),
+    revision: @newest_number(),
+    heading: message.heading(@question.label, wording, @already_sent()),
     urgency: @question.urgency,
     wording,
   }
+}
+
+// The thread's entry is its question's waiting answer, and is only missing if there's none.
+pub spec fn Thread.offers_what_waits(self, db: State) -> Bool {
+  if @waiting_entry() is some(entry) {
+    entry.number == @number and is_waiting_answer(db, entry)
+  } else {
+    every revision: Int { not is_waiting(db, @number, revision) }
+  }
+}
+
+pub proof fn saved_thread_offers_what_waits(db: State, found: Thread) {
+  require found.is_saved_in(db)
+  claim found.offers_what_waits(db)
 }
