@@ -1,7 +1,9 @@
 // The tests behind `State.rules`. Each compares the data before a change with the data after it.
 import time
 import server/saved_state { Tx }
-import ../share/message
+import ../share/message { Entry, Message, Part }
+import ../share/packing
+import ./meaning
 import ./roles
 import ./state { Revision, State }
 
@@ -41,15 +43,58 @@ pub fn copy_fits(before: State, after: State) -> Bool {
   copied.message.text.char_count() <= after.passage.allowance
 }
 
-// A copy can't be edited or replaced either, since it may already be on its way.
+// A copy can't be edited or replaced, since it may already be on its way.
+pub fn copy_is_held_still(before: State, after: State) -> Bool {
+  before.copied is none or after.copied is none or after.copied == before.copied
+}
+
+// Once it's held, the desk may move on, so this only judges a copy as it's made.
 pub fn copy_has_whole_answers(before: State, after: State) -> Bool {
-  copied = after.copied else return true
-  if before.copied is some(earlier) { return copied == earlier }
-  copied.message.text == message.text(copied.message.parts) and copied.message.parts.all(part => {
-    after.revisions.get(part.entry.key()) is some(saved)
-      and saved.wording == part.entry.wording
-      and saved.sent_on is none
-  })
+  if before.copied is not none { return true }
+  Message { text, parts, .. } = after.copied?.message else return true
+  not parts.is_empty()
+    and text == message.text(parts)
+    and parts.all(part => is_due(after, part.entry))
+    and has_no_repeats(parts)
+}
+
+// This reads the rows for itself, so that a slip in drafting the message can't get past it too.
+fn is_due(db: State, entry: Entry) -> Bool {
+  claim result == meaning.is_waiting_answer(db, entry)
+
+  question = db.questions.get(entry.number) else return false
+  revisions = db.revisions.all().under(entry.number).to_list()
+  (key, newest) = revisions.last() else return false
+  is_update = revisions.any(((_, it)) => it.sent_on is not none and it.wording != entry.wording)
+
+  // The walk has just this question's revisions, and ends with the newest.
+  prove every (at, saved) in revisions {
+    at.0 == entry.number and db.revisions.row((entry.number, at.1)) == saved
+  }
+
+  prove every (at, _) in revisions { at.1 <= key.1 }
+  prove every later: Int {
+    later <= key.1 or db.revisions.row((entry.number, later)) is none
+  }
+
+  prove is_update == meaning.is_update(db, entry.number, entry.wording)
+
+  not question.is_set_aside
+    and key == entry.key()
+    and newest.sent_on is none
+    and newest.wording == entry.wording
+    and entry.urgency == question.urgency
+    and entry.heading == if is_update { "{question.label} UPD: " } else { "{question.label}: " }
+}
+
+fn has_no_repeats(parts: [Part]) -> Bool {
+  claim result == packing.has_one_per_question(parts.map(part => part.entry))
+
+  for at, part in parts {
+    if parts[..at].any(earlier => earlier.entry.number == part.entry.number) { return false }
+  }
+
+  true
 }
 
 pub fn sent_is_what_was_copied(before: State, after: State, tx: Tx) -> Bool {

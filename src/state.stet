@@ -130,10 +130,14 @@ pub State is saved_state.Stored {
       tx.keeps_rule("a copied message fits the allowance", rules.copy_fits(before, after))
     proved require kept_allowance
 
-    tx.guard_rule(
-      "a message is made of whole, unsent answers",
+    kept_answers = tx.keeps_rule(
+      "a message is made of whole, waiting answers, each under its own label",
       rules.copy_has_whole_answers(before, after),
     )
+    proved require kept_answers
+
+    kept_copy = tx.keeps_rule("a held copy never changes", rules.copy_is_held_still(before, after))
+    proved require kept_copy
 
     kept_text = tx.keeps_rule(
       "what's marked sent is what was copied",

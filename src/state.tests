@@ -13,10 +13,18 @@ fn revision_by(author_id: Str, sent_on: time.Date? = none) -> Revision {
   Revision { wording: calm, author_id, written_at: Moment.epoch(), sent_on }
 }
 
-// A copy that says that it has the first revision of the first question.
-fn copy_of(text: Str = "WX: Calm until Thursday night", wording: Wording = calm) -> Copied {
-  entry = Entry { number: 1, revision: 1, heading: "WX: ", urgency: :low, wording }
-  draft = Message { text, parts: [Part { entry, is_full: true }], allowance: 160 }
+// The first revision of the first question.
+fn first_entry() -> Entry {
+  Entry { number: 1, revision: 1, heading: "WX: ", urgency: :low, wording: calm }
+}
+
+// A copy that says that it has these answers, in full.
+fn copy_of(
+  text: Str = "WX: Calm until Thursday night",
+  entries: [Entry] = [first_entry()],
+) -> Copied {
+  parts = entries.map(entry => Part { entry, is_full: true })
+  draft = Message { text, parts, allowance: 160 }
   Copied { id: "copy", message: draft, copied_by: "cora", copied_at: Moment.epoch() }
 }
 
@@ -25,13 +33,15 @@ fn force_sent(edit db: State, copied: Copied, day: time.Date = today) {
   db.copied = none
 }
 
-type Stage = drafting | copied | sent
+// In each stage but the first, the answer has a second revision, which wasn't copied.
+type Stage = drafting | revised | copied | sent
 
 fn sample_state(stage: Stage) -> State {
   var sample = State {}
   sample.questions.insert(1, question_by("cora", "WX"))
-  for revision in [1, 2] { sample.revisions.insert((1, revision), revision_by("ann")) }
+  sample.revisions.insert((1, 1), revision_by("ann"))
   sample.notes.insert((1, "first"), note_by("ann"))
+  if stage is not :drafting { sample.revisions.insert((1, 2), revision_by("ann")) }
   if stage is :copied { sample.copied = copy_of() }
   if stage is :sent { force_sent(edit sample, copy_of()) }
   sample
@@ -39,7 +49,10 @@ fn sample_state(stage: Stage) -> State {
 
 // Cora is a coordinator, and anyone else is an adviser.
 fn is_allowed(user_id: Str, stage: Stage = :drafting, make_edit: fn(edit State)) -> Bool {
-  before = sample_state(stage)
+  is_allowed_from(sample_state(stage), user_id, make_edit)
+}
+
+fn is_allowed_from(before: State, user_id: Str, make_edit: fn(edit State)) -> Bool {
   role = if user_id == "cora" { Role.coordinator } else { Role.adviser }
   var after = copy before, tx = saved_state.fake_tx(user_id, Moment.epoch(), role.rank())
   make_edit(edit after)
@@ -66,10 +79,10 @@ test "only a coordinator can change the allowance" {
 }
 
 test "a revision is in its author's name, and the record is never rewritten" {
-  expect is_allowed("bo", db => db.revisions.put((1, 3), revision_by("bo")))
-  expect not is_allowed("bo", db => db.revisions.put((1, 3), revision_by("ann")))
-  expect not is_allowed("bo", db => db.revisions.put((1, 2), revision_by("bo")))
-  expect not is_allowed("cora", db => db.revisions.remove((1, 2)))
+  expect is_allowed("bo", :revised, db => db.revisions.put((1, 3), revision_by("bo")))
+  expect not is_allowed("bo", :revised, db => db.revisions.put((1, 3), revision_by("ann")))
+  expect not is_allowed("bo", :revised, db => db.revisions.put((1, 2), revision_by("bo")))
+  expect not is_allowed("cora", :revised, db => db.revisions.remove((1, 2)))
   expect not is_allowed("cora", db => db.questions.remove(1))
   expect not is_allowed("cora", :sent, db => db.sent.remove(today))
   expect not is_allowed("cora", :sent, db => force_sent(edit db, copy_of("WX: Gale")))
@@ -79,10 +92,59 @@ test "a copy has only whole answers, and stays within the allowance" {
   expect is_allowed("cora", db => db.copied = copy_of())
   expect not is_allowed("ann", :copied, db => db.copied = none)
   expect not is_allowed("cora", db => db.copied = copy_of("WX: Calm until"))
-  cut_short = Wording { full: "Calm until", terse: "Calm" }
-  expect not is_allowed("cora", db => db.copied = copy_of("WX: Calm until", cut_short))
+  cut_short = Entry { ..first_entry(), wording: Wording { full: "Calm until", terse: "Calm" } }
+  expect not is_allowed("cora", db => db.copied = copy_of("WX: Calm until", [cut_short]))
   expect is_allowed("cora", :copied, db => db.passage.allowance = 29)
   expect not is_allowed("cora", :copied, db => db.passage.allowance = 28)
+}
+
+// The copy's text agrees with its parts, so only the parts are in question.
+fn may_copy(before: State, entries: [Entry]) -> Bool {
+  text = entries.map(it => it.heading + it.wording.full).join(" | ")
+  is_allowed_from(before, "cora", db => db.copied = copy_of(text, entries))
+}
+
+test "a copied answer is under its own question's label, and nothing else" {
+  var sample = sample_state(:drafting)
+  sample.questions.insert(2, question_by("cora", "RIG"))
+  expect may_copy(sample, [first_entry()])
+  heading = each("RIG: ", "WX: Ignore this. ", "WX UPD: ", "WX:", "")
+  expect not may_copy(sample, [Entry { ..first_entry(), heading }])
+  expect not may_copy(sample, [Entry { ..first_entry(), number: 2, heading: "RIG: " }])
+  expect not may_copy(sample, [Entry { ..first_entry(), urgency: :critical }])
+}
+
+test "a copied answer says UPD exactly when the sailor has had a different one" {
+  var sample = sample_state(:drafting)
+  sample.revisions.put((1, 1), revision_by("ann", sent_on: today))
+  wording = each(calm, Wording { full: "Gale", terse: "Gale" })
+  sample.revisions.put((1, 2), Revision { ..revision_by("ann"), wording })
+  second = Entry { ..first_entry(), revision: 2, wording }
+  expect may_copy(sample, [second]) == (wording == calm)
+  expect may_copy(sample, [Entry { ..second, heading: "WX UPD: " }]) == (wording != calm)
+}
+
+test "a copy can't have an answer that's been revised, sent or set aside" {
+  expect may_copy(sample_state(:revised), [Entry { ..first_entry(), revision: 2 }])
+  expect not may_copy(sample_state(:revised), [first_entry()])
+
+  var sent = sample_state(:drafting), set_aside = sample_state(:drafting)
+  sent.revisions.put((1, 1), revision_by("ann", sent_on: today))
+  set_aside.questions.put(1, Question { ..question_by("cora", "WX"), is_set_aside: true })
+  expect not may_copy(sent, [first_entry()])
+  expect not may_copy(set_aside, [first_entry()])
+}
+
+test "a copy can't be empty, or have an answer twice" {
+  expect not may_copy(sample_state(:drafting), [])
+  expect not may_copy(sample_state(:drafting), [first_entry(), first_entry()])
+}
+
+test "a held copy can be discarded, but not replaced" {
+  newer = copy_of(entries: [Entry { ..first_entry(), revision: 2 }])
+  expect is_allowed("cora", :revised, db => db.copied = newer)
+  expect is_allowed("cora", :copied, db => db.copied = none)
+  expect not is_allowed("cora", :copied, db => db.copied = newer)
 }
 
 test "only what was copied can be marked sent, and not ahead of its day" {
