@@ -1,6 +1,7 @@
 // What "waiting" means, in terms of the saved rows alone. The claims about the draft and the copy
 // are stated with these, so they mustn't call the code that gathers the answers.
-import ../share/message { Entry }
+import time
+import ../share/message { Entry, Message }
 import ../share/wording { Wording }
 import ./state { State }
 
@@ -35,4 +36,35 @@ pub spec fn is_update(db: State, number: Int, wording: Wording) -> Bool {
       and saved.sent_on is not none
       and saved.wording != wording
   }
+}
+
+// Each of the message's answers is saved in just those words, and is marked with that day.
+pub spec fn is_on_record(db: State, carried: Message, sent_on: time.Date?) -> Bool {
+  every part in carried.parts {
+    db.revisions.row(part.entry.key()) is some(saved)
+      and saved.wording == part.entry.wording
+      and saved.sent_on == sent_on
+  }
+}
+
+// What each message carried is marked with its day, and what's in the held copy is still unsent.
+pub spec fn log_is_true(db: State) -> Bool {
+  (if db.copied is some(copied) { is_on_record(db, copied.message, none) })
+    and every day: time.Date {
+      if db.sent.row(day) is some(sent) { is_on_record(db, sent.copied.message, day) }
+    }
+}
+
+pub proof fn new_log_is_true() { claim log_is_true(State {}) }
+
+// The sailor's one text is never spent on a revision that they've been sent already.
+pub proof fn nothing_goes_twice(db: State, day: time.Date, other_day: time.Date, key: (Int, Int)) {
+  require log_is_true(db), carries(db.sent.row(day)?.copied.message, key)
+  claim not is_waiting(db, key.0, key.1)
+  claim not carries(db.copied?.message, key)
+  claim other_day == day or not carries(db.sent.row(other_day)?.copied.message, key)
+}
+
+spec fn carries(carrier: Message?, key: (Int, Int)) -> Bool {
+  carrier is some(found) and found.parts.any(part => part.entry.key() == key)
 }

@@ -115,3 +115,25 @@ pub fn only_what_went_is_marked(before: State, after: State) -> Bool {
       and sent.copied.message.parts.any(part => part.entry.key() == key)
   })
 }
+
+pub fn all_that_went_is_marked(before: State, after: State) -> Bool {
+  after.sent.all_changes(before.sent, (day, _, new_row) => {
+    sent = new_row else return true
+    is_marked(after, sent.copied.message, day)
+  })
+}
+
+pub fn copy_is_unsent(db: State) -> Bool {
+  copied = db.copied else return true
+  is_marked(db, copied.message, none)
+}
+
+fn is_marked(db: State, carried: Message, sent_on: time.Date?) -> Bool {
+  claim result == meaning.is_on_record(db, carried, sent_on)
+
+  carried.parts.all(part => {
+    db.revisions.get(part.entry.key()) is some(saved)
+      and saved.wording == part.entry.wording
+      and saved.sent_on == sent_on
+  })
+}

@@ -9,6 +9,7 @@ import ../share/label { Label }
 import ../share/message { Allowance, Message }
 import ../share/urgency { Urgency }
 import ../share/wording { Wording }
+import ./meaning
 import ./roles { Role }
 import ./rules
 
@@ -150,5 +151,26 @@ pub State is saved_state.Stored {
       rules.only_what_went_is_marked(before, after),
     )
     proved require kept_waiting
+
+    // No mutation can break the invariants below.
+    if not tx.skips_proof {
+      proved require if meaning.log_is_true(before) { meaning.log_is_true(after) }
+    }
+  }
+
+  // These are true of all the rows, so a new release also tests them on the data that it finds.
+  fn invariants(before: State, after: State, edit checks: saved_state.Checks) {
+    checks.guard_rule(
+      "all that a message carried stops waiting",
+      rules.all_that_went_is_marked(before, after),
+    )
+    checks.guard_rule(
+      "a sent revision stays sent",
+      after.revisions.all_old_rows(before.revisions, it => it.sent_on is none),
+    )
+    checks.guard_rule("a held copy's answers are unsent", rules.copy_is_unsent(after))
+    proved require if meaning.log_is_true(before) and checks.have_passed() {
+      meaning.log_is_true(after)
+    }
   }
 }

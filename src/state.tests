@@ -28,9 +28,14 @@ fn copy_of(
   Copied { id: "copy", message: draft, copied_by: "cora", copied_at: Moment.epoch() }
 }
 
-fn force_sent(edit db: State, copied: Copied, day: time.Date = today) {
+fn force_logged(edit db: State, copied: Copied, day: time.Date = today) {
   db.sent.put(day, Sent { copied, marked_by: "cora", marked_at: Moment.epoch() })
   db.copied = none
+}
+
+fn force_sent(edit db: State, copied: Copied, day: time.Date = today) {
+  force_logged(edit db, copied, day)
+  db.revisions.put((1, 1), revision_by("ann", sent_on: day))
 }
 
 // In each stage but the first, the answer has a second revision, which wasn't copied.
@@ -157,9 +162,25 @@ test "only what was copied can be marked sent, and not ahead of its day" {
 
 test "only a revision that a message carried can stop waiting" {
   marked = revision_by("ann", sent_on: today)
-  expect is_allowed("cora", :sent, db => db.revisions.put((1, 1), marked))
   expect not is_allowed("cora", :sent, db => db.revisions.put((1, 2), marked))
-  expect not is_allowed("cora", :copied, db => db.revisions.put((1, 1), marked))
+  expect not is_allowed("cora", each(:drafting, :copied), db => db.revisions.put((1, 1), marked))
+  expect not is_allowed("cora", :sent, db => db.revisions.put((1, 3), marked))
+}
+
+test "all that a message carried stops waiting, for good" {
+  expect not is_allowed("cora", :copied, db => force_logged(edit db, copy_of()))
+  expect not is_allowed("cora", :sent, db => db.revisions.put((1, 1), revision_by("ann")))
+
+  var sample = sample_state(:copied)
+  sample.questions.insert(2, question_by("cora", "RIG"))
+  sample.revisions.insert((2, 1), revision_by("ann"))
+  both = copy_of("WX: …", [first_entry(), Entry { ..first_entry(), number: 2, heading: "RIG: " }])
+  sample.copied = both
+  expect not is_allowed_from(sample, "cora", db => force_sent(edit db, both))
+  expect is_allowed_from(sample, "cora", db => {
+    force_sent(edit db, both)
+    db.revisions.put((2, 1), revision_by("ann", sent_on: today))
+  })
 }
 
 fn note_by(author_id: Str) -> Private<Note> {
