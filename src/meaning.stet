@@ -38,6 +38,11 @@ pub spec fn is_update(db: State, number: Int, wording: Wording) -> Bool {
   }
 }
 
+// No answer to this question has gone to the boat.
+pub spec fn is_unsent(db: State, number: Int) -> Bool {
+  every revision: Int { db.revisions.row((number, revision))?.sent_on is none }
+}
+
 // Each of the message's answers is saved in just those words, and is marked with that day.
 pub spec fn is_on_record(db: State, carried: Message, sent_on: time.Date?) -> Bool {
   every part in carried.parts {

@@ -5,6 +5,7 @@ import ../share/label { Label }
 import ../share/urgency { Urgency }
 import ./access
 import ./account
+import ./meaning
 import ./state { Question, QuestionText, State }
 import ./thread { Status, Thread }
 
@@ -104,6 +105,10 @@ export mutation set_aside(
 }
 
 fn changed_label(db: State, user: User, number: Int, typed: Label) -> Label {
+  claim if succeeds and result != db.questions.row(number)?.label {
+    db.copied?.message.answers(number) != true and meaning.is_unsent(db, number)
+  }
+
   found = access.thread(db, user, number)
   if typed.upper_ascii() == found.question.label { return found.question.label }
   is_copied = access.copied(db, user)?.message.answers(number) else false

@@ -37,6 +37,24 @@ pub fn record_is_kept(before: State, after: State) -> Bool {
     })
 }
 
+// A revision that was slipped in behind the newest would never be offered to the boat.
+pub fn new_revisions_come_last(before: State, after: State) -> Bool {
+  after.revisions.all_changes(before.revisions, ((number, revision), old_row, _) => {
+    old_row is not none
+      or (after.questions.has(number)
+        and before.revisions.all().under(number).keys().all(key => key.1 < revision))
+  })
+}
+
+// A label is all that the sailor has to tell which question an answer or an update is for.
+pub fn known_labels_stay(before: State, after: State) -> Bool {
+  after.questions.all_changes(before.questions, (number, old_row, new_row) => {
+    if old_row is none or old_row?.label == new_row?.label { return true }
+    is_copied = before.copied?.message.answers(number) else false
+    not is_copied and before.revisions.all().under(number).values().all(it => it.sent_on is none)
+  })
+}
+
 pub fn copy_fits(before: State, after: State) -> Bool {
   if after.copied == before.copied and after.passage == before.passage { return true }
   copied = after.copied else return true

@@ -127,6 +127,18 @@ pub State is saved_state.Stored {
       tx.keeps_rule("the record is never rewritten", rules.record_is_kept(before, after))
     proved require kept_record
 
+    kept_order = tx.keeps_rule(
+      "a new revision is its question's newest",
+      rules.new_revisions_come_last(before, after),
+    )
+    proved require kept_order
+
+    kept_labels = tx.keeps_rule(
+      "a label that the sailor may know never changes",
+      rules.known_labels_stay(before, after),
+    )
+    proved require kept_labels
+
     kept_allowance =
       tx.keeps_rule("a copied message fits the allowance", rules.copy_fits(before, after))
     proved require kept_allowance

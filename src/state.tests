@@ -93,6 +93,19 @@ test "a revision is in its author's name, and the record is never rewritten" {
   expect not is_allowed("cora", :sent, db => force_sent(edit db, copy_of("WX: Gale")))
 }
 
+test "a new revision belongs to a question, and comes after its others" {
+  expect is_allowed("bo", db => db.revisions.put((1, 2), revision_by("bo")))
+  expect not is_allowed("bo", db => db.revisions.put((1, 0), revision_by("bo")))
+  expect not is_allowed("bo", db => db.revisions.put((2, 1), revision_by("bo")))
+}
+
+test "a label can change only until its answer is copied or sent" {
+  (stage, relabeled) = (each(Stage.revised, :copied, :sent), question_by("cora", "GALE"))
+  expect is_allowed("cora", stage, db => db.questions.put(1, relabeled)) == (stage is :revised)
+  raised = Question { ..question_by("cora", "WX"), urgency: :critical }
+  expect is_allowed("cora", stage, db => db.questions.put(1, raised))
+}
+
 test "a copy has only whole answers, and stays within the allowance" {
   expect is_allowed("cora", db => db.copied = copy_of())
   expect not is_allowed("ann", :copied, db => db.copied = none)
