@@ -9,10 +9,24 @@ import ../share/message { Message, Part }
 import ./access
 import ./account
 import ./dispatch
+import ./roles
 import ./state { Copied, Revision, Sent, State }
 
 // `seen` comes from the browser, so it's only compared. What's saved is the server's own draft.
 export mutation copy_draft(user: User, edit db: State, edit tx: Tx, seen: Seen<Message>) {
+  // The copy is the draft that the coordinator saw, and that draft is up to date.
+  claim if succeeds {
+    db.copied?.message == seen.value and seen.value == dispatch.draft(old db, user)
+  }
+
+  // A coordinator is never kept from copying the day's draft.
+  claim succeeds
+    == (roles.coordinates(old tx.role)
+      and old db.copied is none
+      and (old db).sent.row(time.date(old tx.now)) is none
+      and seen.value == dispatch.draft(old db, user)
+      and not seen.value.parts.is_empty())
+
   access.check_coordinator(tx, "copy the message")
   if access.copied(db, user) is some(earlier) {
     fail calls.invalid("{account.name_of(db, earlier.copied_by)} has already copied a message.")
@@ -30,6 +44,30 @@ export mutation copy_draft(user: User, edit db: State, edit tx: Tx, seen: Seen<M
 
 // `day` is when it went, which has to be said if it was copied before today.
 export mutation mark_sent(user: User, edit db: State, edit tx: Tx, id: Text, day: time.Date?) {
+  spec today = time.date(old tx.now)
+
+  // Success means that this very copy is in the log, and no other copy is ever sent in its place.
+  claim if succeeds {
+    any logged: time.Date { db.sent.row(logged)?.copied.id == id }
+  }
+
+  claim if old db.copied?.id != id { identical(db, old db) }
+
+  // It's logged under the day that's stated, or else under today.
+  claim every logged: time.Date {
+    db.sent.row(logged) == (old db).sent.row(logged) or logged == (day else today)
+  }
+
+  // Whatever has happened on the desk since, a coordinator can mark today's copy sent.
+  claim if roles.coordinates(old tx.role)
+      and old db.copied is some(held)
+      and held.id == id
+      and day is none
+      and time.date(held.copied_at) == today
+      and (old db).sent.row(today) is none {
+    succeeds
+  }
+
   access.check_coordinator(tx, "mark the message sent")
   if was_sent(db, user, id) { return }
   copied = current_copy(db, user, id)
@@ -74,6 +112,14 @@ spec fn marked(row: Revision?, key: (Int, Int), parts: [Part], day: time.Date) -
 
 // For a copy that was never sent. The desk goes back to its draft.
 export mutation discard(user: User, edit db: State, edit tx: Tx, id: Text) {
+  // Only the copy that's named goes, and its answers stay waiting.
+  claim identical(db, State { ..old db, copied: db.copied })
+  claim if succeeds and old db.copied?.id == id {
+    db.copied is none
+  } else {
+    db.copied == old db.copied
+  }
+
   access.check_coordinator(tx, "discard a copy")
   if was_sent(db, user, id) {
     fail calls.invalid("That message has already been marked sent.")
