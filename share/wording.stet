@@ -13,6 +13,9 @@ pub fn Wording.typed(self) -> Typed { Typed { full: @full, terse: @terse } }
 
 // Tidies what was typed, or fails with what the adviser has to change.
 pub fn Typed.wording(self) -> Wording {
+  // An answer that's too long is refused, and never trimmed to fit.
+  claim if succeeds { result.full == tidy(@full) and result.terse == tidy(@terse) }
+
   (full, terse) = (answer_text(@full, "full"), answer_text(@terse, "terse"))
   if terse.char_count() > full.char_count() {
     fail calls.invalid("The terse answer can't be longer than the full one.", field: "terse")

@@ -5,6 +5,31 @@ expect is_ascii("270 deg") and not is_ascii("270°")
 
 test "tidying twice changes nothing more" (text: Text) { expect tidy(tidy(text)) == tidy(text) }
 
+// Each piece is as it's typed, and then as it should be saved.
+const pieces: List<(Text, Text)> = [
+  ("Reef", "Reef"),
+  ("270°", "270°"),
+  ("⛵", "⛵"),
+  ("don’t", "don't"),
+  ("“go”", `"go"`),
+  ("—", "-"),
+]
+
+const gaps: List<Text> = [" ", "   ", "\r\n", "\t", "\u{0}", "\u{85}", "\u{a0}", "\u{2028}"]
+
+test "tidying keeps every word, in order, on one line" (choices: List<(u8, u8)>) {
+  words = choices.map(((piece, _)) => pieces[piece % pieces.size])
+  var typed = ""
+  for at, (_, gap) in choices { typed.add(gaps[gap % gaps.size] + words[at].0) }
+  expect tidy(typed + each("", "\n")) == words.map(it => it.1).join(" ")
+}
+
+test "the longest answer is kept whole" {
+  longest = "é".repeat(1_999) + "!"
+  expect Typed { full: " {longest} ", terse: longest }.wording()
+    == Wording { full: longest, terse: longest }
+}
+
 fn problem(full: Str, terse: Str) -> Text {
   _ = Typed { full, terse }.wording() catch e { return e.message }
   "none"

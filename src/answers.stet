@@ -5,6 +5,7 @@ import server/backend { Tx, User }
 import ../share/wording { Typed, Wording }
 import ./access
 import ./account
+import ./meaning { is_newest }
 import ./state { Revision, State }
 import ./thread { Thread }
 
@@ -39,6 +40,13 @@ export mutation save(
   number: Int,
   change: Edit<Typed>,
 ) -> Typed {
+  // What the form is told was saved is the question's newest answer.
+  claim if succeeds {
+    any revision: Int {
+      is_newest(db, number, revision) and db.revisions.row((number, revision))?.wording.typed() == result
+    }
+  }
+
   found = access.thread(db, user, number)
   current = found.newest()?.wording.typed() else Typed {}
   revised = change.over(current).wording()

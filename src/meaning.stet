@@ -11,9 +11,11 @@ pub spec fn is_waiting(db: State, number: Int, revision: Int) -> Bool {
     and not question.is_set_aside
     and db.revisions.row((number, revision)) is some(saved)
     and saved.sent_on is none
-    and every later: Int {
-      later <= revision or db.revisions.row((number, later)) is none
-    }
+    and is_newest(db, number, revision)
+}
+
+pub spec fn is_newest(db: State, number: Int, revision: Int) -> Bool {
+  every later: Int { later <= revision or db.revisions.row((number, later)) is none }
 }
 
 // The entry is a waiting answer, whole, with its own question's urgency and label.
