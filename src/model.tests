@@ -1,0 +1,187 @@
+// A slow, plain desk, written from SPEC.md and NOTES.md. It calls none of the server's code, and
+// voyage.tests compares the two.
+import ../share/urgency { Urgency }
+import ../share/wording { Typed }
+import ./thread { Status }
+
+// Few questions and wordings, so that steps often meet, and an answer often returns to an old one.
+pub type Number = Int where 1 <= it <= 4
+
+pub table Answer | terse: Str         | full: Str {
+  short          | "Ok"               | "Ok"
+  expandable     | "Reef"             | "Reef at once"
+  reworded       | "Reef"             | "Reef 2 now"
+  long           | "Steer 270° by Wed" | "Steer 270° until Wednesday night"
+}
+
+pub fn Answer.typed(self) -> Typed { Typed { full: @full, terse: @terse } }
+
+pub type Name = wx | rig
+pub type SmallAllowance = Int where 20 <= it <= 70
+pub type StatedDay = unstated | yesterday | today
+
+pub type Step =
+  | answer(Number, Answer)
+  | note(Number)
+  | set_urgency(Number, Urgency)
+  | relabel(Number, Name)
+  | set_aside(Number, Bool)
+  | send_again(Number)
+  | set_allowance(SmallAllowance)
+  | copy_draft
+  | discard
+  | mark_sent(StatedDay)
+
+// `sent_on` has a day for each revision, and `had` has the answers that reached the sailor.
+pub data Question {
+  label: Text,
+  urgency: Urgency,
+  is_set_aside: Bool = false,
+  answer: Answer? = none,
+  sent_on: List<Int?> = [],
+  had: List<Answer> = [],
+}
+
+fn Question.status(self) -> Status {
+  if @is_set_aside { return :set_aside }
+  newest = @sent_on.last() else return :unanswered
+  if newest is none { :waiting } else { :sent }
+}
+
+fn Question.revise(edit self, answer: Answer) {
+  @answer = answer
+  @sent_on.push(none)
+}
+
+pub data Line { number: Int, revision: Int, urgency: Urgency, answer: Answer, heading: Text, words: Text }
+
+fn written(lines: [Line]) -> Text { lines.map(it => it.heading + it.words).join(" | ") }
+
+pub data Held { serial: Int, lines: List<Line>, day: Int }
+
+// Days count from 0, and the log has the newest first.
+pub data Desk {
+  questions: List<Question>,
+  allowance: Int,
+  today: Int = 0,
+  copies_made: Int = 0,
+  held: Held? = none,
+  log: List<(Int, Held)> = [],
+}
+
+// All that the team can see of the message and what's waiting.
+pub data Sight {
+  draft: Text,
+  held: Text?,
+  sent_today: Text?,
+  log: List<(Int, Text)>,
+  statuses: List<Status>,
+  sent_on: List<List<Int?>>,
+}
+
+pub fn Desk.sight(self) -> Sight {
+  log = @log.map(((day, sent)) => (day, written(sent.lines)))
+  Sight {
+    draft: written(@draft()),
+    held: @held.map(it => written(it.lines)),
+    sent_today: log.first_where(it => it.0 == @today)?.1,
+    log,
+    statuses: @questions.map(it => it.status()),
+    sent_on: @questions.map(it => it.sent_on),
+  }
+}
+
+fn Desk.draft(self) -> List<Line> {
+  var lines = List<Line>()
+  for urgency in [Urgency.critical, :urgent, :routine, :low] {
+    for at, question in @questions {
+      if question.urgency != urgency or question.status() != :waiting { continue }
+      answer = question.answer else panic("it's waiting")
+      mark = if question.had.all(it => it == answer) { "" } else { " UPD" }
+      (heading, revision) = ("{question.label}{mark}: ", question.sent_on.size)
+      lines.push(Line { number: at + 1, revision, urgency, answer, heading, words: answer.terse })
+      if written(lines).char_count() > @allowance { _ = lines.pop() }
+    }
+  }
+
+  for at in 0..lines.size {
+    lines[at].words = lines[at].answer.full
+    if written(lines).char_count() > @allowance { lines[at].words = lines[at].answer.terse }
+  }
+
+  lines
+}
+
+// Takes a step for someone whose screen shows `seen`, and returns false if it's refused.
+pub fn Desk.apply(edit self, step: Step, seen: Desk) -> Bool {
+  match step {
+    :answer(number, answer) => {
+      edit question = @questions[number - 1]
+      if question.answer != seen.questions[number - 1].answer { return false }
+      if question.answer != answer { question.revise(answer) }
+    }
+    :note(_) => {}
+    :set_urgency(number, urgency) => return @reword(number, seen, seen.questions[number - 1].label, urgency)
+    :relabel(number, name) => return @reword(number, seen, name.name.upper_ascii(), seen.questions[number - 1].urgency)
+    :set_aside(number, is_set_aside) => @questions[number - 1].is_set_aside = is_set_aside
+    :send_again(number) => {
+      edit question = @questions[number - 1]
+      if question.sent_on.size != seen.questions[number - 1].sent_on.size { return false }
+      if question.sent_on.last() is not some(some(_)) { return false }
+      question.revise(question.answer else panic("it was sent"))
+    }
+    :set_allowance(allowance) => {
+      if @allowance != seen.allowance { return false }
+      if @held is some(held) and written(held.lines).char_count() > allowance { return false }
+      @allowance = allowance
+    }
+    :copy_draft => {
+      if @held is not none or @has_sent_on(@today) or @draft().is_empty() { return false }
+      if @draft() != seen.draft() or @allowance != seen.allowance { return false }
+      @copies_made += 1
+      @held = Held { serial: @copies_made, lines: @draft(), day: @today }
+    }
+    :discard => {
+      if @has_sent(seen.held) { return false }
+      if @held == seen.held { @held = none }
+    }
+    :mark_sent(stated) => return @has_sent(seen.held) or @mark_sent(seen, stated)
+  }
+
+  true
+}
+
+fn Desk.has_sent_on(self, day: Int) -> Bool { @log.any(it => it.0 == day) }
+fn Desk.has_sent(self, held: Held?) -> Bool { @log.any(it => it.1 == held) }
+
+fn Desk.reword(edit self, number: Int, seen: Desk, label: Text, urgency: Urgency) -> Bool {
+  (was, now) = (seen.questions[number - 1], copy @questions[number - 1])
+  if (now.label, now.urgency) != (was.label, was.urgency) { return false }
+  if label != now.label {
+    is_held = @held is some(held) and held.lines.any(it => it.number == number)
+    if is_held or not now.had.is_empty() or @questions.any(it => it.label == label) { return false }
+  }
+
+  @questions[number - 1] = Question { ..now, label, urgency }
+  true
+}
+
+fn Desk.mark_sent(edit self, seen: Desk, stated: StatedDay) -> Bool {
+  held = seen.held else return false
+  day = match stated {
+    :unstated => @today
+    :yesterday => seen.today - 1
+    :today => seen.today
+  }
+
+  if @held != held or day < held.day or @has_sent_on(day) { return false }
+  if stated is :unstated and held.day != @today { return false }
+  for line in held.lines {
+    @questions[line.number - 1].sent_on[line.revision - 1] = day
+    @questions[line.number - 1].had.push(line.answer)
+  }
+
+  @log.insert(0, (day, held))
+  @held = none
+  true
+}

@@ -1,0 +1,217 @@
+// Runs of several days, in which the real server has to agree with model.tests after every step.
+import calls { Edit, Seen }
+import random
+import time
+import server/scenarios { kill, move_clock, start }
+import ../share/urgency { Urgency }
+import ../share/wording { Typed }
+import ./account { signed_in }
+import ./answers
+import ./dispatch { Outlook }
+import ./logbook
+import ./main { play }
+import ./model { Answer, Desk, Name, Question, Sight, StatedDay, Step }
+import ./notes
+import ./passage { Details }
+import ./questions { Asked }
+import ./sending
+import ./team { Team }
+
+with scenarios
+
+// What someone's screen was given, and the model as it was then.
+pub data Screen { outlook: Outlook, desk: Desk }
+
+// Enters the model's questions, all but the last with an answer.
+pub fn set_sail(team: Team) -> Desk {
+  var desk = Desk { questions: [], allowance: 40 }
+  team.set_allowance(40)
+  for at, urgency in [Urgency.low, :urgent, :urgent, :critical] {
+    label = "Q{at + 1}"
+    _ = team.cora.send(Server.questions.add("Why?", urgency, none))
+    desk.questions.push(Question { label, urgency })
+  }
+
+  for step in [Step.answer(1, :long), :answer(2, :expandable), :answer(3, :expandable)] {
+    screen = Screen { outlook: team.outlook(), desk }
+    expect attempt(team, step, screen) and desk.apply(step, screen.desk)
+  }
+
+  desk
+}
+
+// Makes the one call that the page would, and returns false if the server refuses it.
+pub fn attempt(team: Team, step: Step, screen: Screen) -> Bool {
+  make_call(team, step, screen) catch e {
+    expect e.kind is :invalid or e.code == "changed_elsewhere"
+    return false
+  }
+
+  true
+}
+
+fn make_call(team: Team, step: Step, screen: Screen) {
+  Screen { outlook, desk } = screen
+  copy_id = outlook.copied?.id else "no copy"
+  match step {
+    :answer(number, answer) => {
+      was = desk.questions[number - 1].answer?.typed() else Typed {}
+      _ = team.ann.send(Server.answers.save(number, Edit.of(was, answer.typed())))
+    }
+    :note(number) => team.ann.send(Server.notes.add(number, "Between us"))
+    :set_urgency(number, urgency) => {
+      was = asked(desk.questions[number - 1])
+      _ = team.cora.send(Server.questions.update(number, Edit.of(was, Asked { ..was, urgency })))
+    }
+    :relabel(number, name) => {
+      was = asked(desk.questions[number - 1])
+      change = Edit.of(was, Asked { ..was, label: name.name.upper_ascii() })
+      _ = team.cora.send(Server.questions.update(number, change))
+    }
+    :set_aside(number, is_set_aside) =>
+      team.cora.send(Server.questions.set_aside(number, is_set_aside))
+    :send_again(number) => {
+      revision = desk.questions[number - 1].sent_on.size
+      team.cora.send(Server.answers.send_again(number, Seen.of(revision)))
+    }
+    :set_allowance(allowance) => {
+      was = Details { boat: "", sailor: "", route: "", allowance: desk.allowance }
+      _ = team.cora.send(Server.passage.update(Edit.of(was, Details { ..was, allowance })))
+    }
+    :copy_draft => team.cora.send(Server.sending.copy_draft(Seen.of(outlook.draft)))
+    :discard => team.cora.send(Server.sending.discard(copy_id))
+    :mark_sent(stated) => {
+      day: time.Date? = match stated {
+        :unstated => none
+        :yesterday => outlook.today.plus_days(-1)
+        :today => outlook.today
+      }
+
+      team.cora.send(Server.sending.mark_sent(copy_id, day))
+    }
+  }
+}
+
+fn asked(question: Question) -> Asked {
+  Asked { label: question.label, text: "Why?", urgency: question.urgency }
+}
+
+// Scenes begin on this day.
+const first_day = time.Date.parse("2027-03-01")?.day_number() else 0
+
+pub fn sight_of(team: Team) -> Sight {
+  (outlook, listed) = (team.outlook(), team.ann.send(Server.questions.list()))
+  Sight {
+    draft: outlook.draft.text,
+    held: outlook.copied?.message.text,
+    sent_today: outlook.sent_today?.text,
+    log: team.ann.send(Server.logbook.list())
+      .map(it => (it.day.day_number() - first_day, it.message.text)),
+    statuses: listed.map(it => it.status),
+    sent_on: listed.map(question => {
+      history = team.ann.send(Server.answers.history(question.number)).reversed()
+      history.map(it => it.sent_on.map(day => day.day_number() - first_day))
+    }),
+  }
+}
+
+// A step that's `late` is taken from the screen as it was before the step ahead of it.
+type Event = prompt(Step) | late(Step) | midnight | crash
+
+fn sail(events: [Event]) -> Desk {
+  var team = Team()
+  var desk = set_sail(team)
+  var earlier = Screen { outlook: team.outlook(), desk }
+  for event in events {
+    current = Screen { outlook: team.outlook(), desk }
+    match event {
+      :prompt(step) => expect attempt(team, step, current) == desk.apply(step, current.desk)
+      :late(step) => expect attempt(team, step, earlier) == desk.apply(step, earlier.desk)
+      :midnight => {
+        move_clock(24h)
+        desk.today += 1
+
+        // A sign-in lasts 30 days.
+        if desk.today % 28 == 0 {
+          team = Team { cora: signed_in("cora"), ann: signed_in("ann") }
+        }
+      }
+      :crash => {
+        kill()
+        start([])
+      }
+    }
+
+    expect sight_of(team) == desk.sight()
+    earlier = current
+  }
+
+  desk
+}
+
+// Generated lists are too short to reach a third message, so these are drawn. Each day has a try at
+// copying and at marking it sent, with anything at all before, between and after them.
+fn draw_days(seed: u32, days: Int) -> List<Event> {
+  var rng = random.new(seed), events = List<Event>()
+  for _ in 0..days {
+    marking = Step.mark_sent(if rng.chance(0.3) { :unstated } else { :today })
+    for planned in [Event.prompt(:copy_draft), :prompt(marking), :midnight] {
+      for _ in 0..rng.below(5) { events.push(draw_event(edit rng)) }
+      if planned is :midnight or rng.below(5) > 0 { events.push(planned) }
+    }
+  }
+
+  events
+}
+
+fn draw_event(edit rng: random.Rng) -> Event {
+  match rng.below(40) {
+    0 => :crash
+    1..=10 => :late(draw_step(edit rng))
+    else => :prompt(draw_step(edit rng))
+  }
+}
+
+fn draw_step(edit rng: random.Rng) -> Step {
+  number = 1 + rng.below(4)
+  match rng.below(16) {
+    0..=3 => :answer(number, Answer.all[rng.below(Answer.all.size)])
+    4 => :note(number)
+    5 => :set_urgency(number, Urgency.all[rng.below(Urgency.all.size)])
+    6 => :relabel(number, Name.all[rng.below(Name.all.size)])
+    7 | 8 => :set_aside(number, rng.below(3) == 0)
+    9 | 10 => :send_again(number)
+    11 => :set_allowance(20 + rng.below(51))
+    12 => :copy_draft
+    13 => :discard
+    else => :mark_sent(StatedDay.all[rng.below(StatedDay.all.size)])
+  }
+}
+
+test "over several days, the log and what's waiting agree with a plain desk" (seed: u32) {
+  set_time_limit(5m)
+  play(() => { _ = sail(draw_days(seed, 6)) })
+}
+
+// This also shows that the drawn days get somewhere, and aren't all refusals.
+test "a crossing of three weeks agrees with a plain desk" {
+  set_time_limit(2m)
+  play(() => {
+    sent = sail(draw_days(1, 21)).sight().log.map(it => it.1)
+    expect sent.size >= 12
+    expect sent.any(text => text.contains(" UPD: ")) and sent.any(text => text.contains(" | "))
+  })
+}
+
+test "a few steps of any kind agree with a plain desk" (events: List<Event>) {
+  set_time_limit(5m)
+  play(() => { _ = sail(events) })
+}
+
+test "a copy that's forgotten for a month can still be marked sent" {
+  month = List.filled(30, Event.midnight)
+  play(() => {
+    desk = sail([Event.prompt(:copy_draft)] + month + [Event.prompt(:mark_sent(:yesterday))])
+    expect desk.sight().log == [(29, "Q2: Reef at once | Q3: Reef at once")]
+  })
+}
