@@ -43,7 +43,8 @@ export mutation save(
   // What the form is told was saved is the question's newest answer.
   claim if succeeds {
     any revision: Int {
-      is_newest(db, number, revision) and db.revisions.row((number, revision))?.wording.typed() == result
+      is_newest(db, number, revision)
+        and db.revisions.row((number, revision))?.wording.typed() == result
     }
   }
 

@@ -25,7 +25,9 @@ test "each revision is kept with its author, and saving no change adds none" {
   })
 }
 
-test "of two people who answer at once, one is refused, and nothing is overwritten" {
+// The parameter is only there so that each of its values is run in another order of the tasks.
+test "of two people who answer at once, one is refused, and nothing is overwritten" (_order: u32) {
+  set_time_limit(5m)
   play(() => {
     team = Team()
     rig = team.ask("RIG")

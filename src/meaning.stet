@@ -15,7 +15,9 @@ pub spec fn is_waiting(db: State, number: Int, revision: Int) -> Bool {
 }
 
 pub spec fn is_newest(db: State, number: Int, revision: Int) -> Bool {
-  every later: Int { later <= revision or db.revisions.row((number, later)) is none }
+  every later: Int {
+    later <= revision or db.revisions.row((number, later)) is none
+  }
 }
 
 // The entry is a waiting answer, whole, with its own question's urgency and label.

@@ -7,10 +7,10 @@ import ./thread { Status }
 // Few questions and wordings, so that steps often meet, and an answer often returns to an old one.
 pub type Number = Int where 1 <= it <= 4
 
-pub table Answer | terse: Str         | full: Str {
-  short          | "Ok"               | "Ok"
-  expandable     | "Reef"             | "Reef at once"
-  reworded       | "Reef"             | "Reef 2 now"
+pub table Answer | terse: Str          | full: Str {
+  short          | "Ok"                | "Ok"
+  expandable     | "Reef"              | "Reef at once"
+  reworded       | "Reef"              | "Reef 2 now"
   long           | "Steer 270° by Wed" | "Steer 270° until Wednesday night"
 }
 
@@ -53,7 +53,14 @@ fn Question.revise(edit self, answer: Answer) {
   @sent_on.push(none)
 }
 
-pub data Line { number: Int, revision: Int, urgency: Urgency, answer: Answer, heading: Text, words: Text }
+pub data Line {
+  number: Int,
+  revision: Int,
+  urgency: Urgency,
+  answer: Answer,
+  heading: Text,
+  words: Text,
+}
 
 fn written(lines: [Line]) -> Text { lines.map(it => it.heading + it.words).join(" | ") }
 
@@ -121,8 +128,10 @@ pub fn Desk.apply(edit self, step: Step, seen: Desk) -> Bool {
       if question.answer != answer { question.revise(answer) }
     }
     :note(_) => {}
-    :set_urgency(number, urgency) => return @reword(number, seen, seen.questions[number - 1].label, urgency)
-    :relabel(number, name) => return @reword(number, seen, name.name.upper_ascii(), seen.questions[number - 1].urgency)
+    :set_urgency(number, urgency) =>
+      return @reword(number, seen, seen.questions[number - 1].label, urgency)
+    :relabel(number, name) =>
+      return @reword(number, seen, name.name.upper_ascii(), seen.questions[number - 1].urgency)
     :set_aside(number, is_set_aside) => @questions[number - 1].is_set_aside = is_set_aside
     :send_again(number) => {
       edit question = @questions[number - 1]

@@ -110,7 +110,9 @@ test "an adviser can't copy, discard or send" {
   })
 }
 
-test "of two coordinators who copy at once, one succeeds" {
+// The parameter is only there so that each of its values is run in another order of the tasks.
+test "of two coordinators who copy at once, one succeeds" (_order: u32) {
+  set_time_limit(5m)
   play(() => {
     team = busy_day()
     coordinators = [copy team.cora, invited("dev", :coordinator).0]

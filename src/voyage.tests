@@ -23,7 +23,7 @@ with scenarios
 pub data Screen { outlook: Outlook, desk: Desk }
 
 // Enters the model's questions, all but the last with an answer.
-pub fn set_sail(team: Team) -> Desk {
+fn set_sail(team: Team) -> Desk {
   var desk = Desk { questions: [], allowance: 40 }
   team.set_allowance(40)
   for at, urgency in [Urgency.low, :urgent, :urgent, :critical] {
@@ -116,10 +116,12 @@ pub fn sight_of(team: Team) -> Sight {
 }
 
 // A step that's `late` is taken from the screen as it was before the step ahead of it.
-type Event = prompt(Step) | late(Step) | midnight | crash
+pub type Event = prompt(Step) | late(Step) | midnight | crash
 
-fn sail(events: [Event]) -> Desk {
-  var team = Team()
+fn sail(events: [Event]) -> Desk { sail_with(Team(), events) }
+
+pub fn sail_with(first_team: Team, events: [Event]) -> Desk {
+  var team = copy first_team
   var desk = set_sail(team)
   var earlier = Screen { outlook: team.outlook(), desk }
   for event in events {
@@ -172,7 +174,7 @@ fn draw_event(edit rng: random.Rng) -> Event {
   }
 }
 
-fn draw_step(edit rng: random.Rng) -> Step {
+pub fn draw_step(edit rng: random.Rng) -> Step {
   number = 1 + rng.below(4)
   match rng.below(16) {
     0..=3 => :answer(number, Answer.all[rng.below(Answer.all.size)])
