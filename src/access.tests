@@ -40,6 +40,21 @@ test "only a coordinator can tell what someone's email address is" with scenario
   })
 }
 
+// The sailor's questions may be medical or personal.
+test "neither a visitor nor someone who has left can tell what's on the desk" with scenarios {
+  set_time_limit(5m)
+  two_worlds.run(play, worlds => {
+    (team, (leaver, leaver_id)) = (Team(), invited("bo"))
+    team.cora.send(Server.people.set_disabled(leaver_id, true))
+    _ = worlds.secretly(owner: team.cora, outsiders: [leaver, anonymous()], () => {
+      number = team.ask("ARM")
+      team.answer(number, "Splint", "Splint it")
+      team.send_message()
+      team.ann.post_call(Server.notes.add(number, "It sounds broken."))
+    })
+  })
+}
+
 // List what a lower role may use after `except`, so that a route that's added later is refused too.
 const only_for_admins = """
   /_calls/people/* except /_calls/people/list /_calls/people/invite /_calls/people/withdraw

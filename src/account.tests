@@ -81,6 +81,16 @@ test "nobody joins without the code that was mailed to their address" with scena
   })
 }
 
+// The other tests follow `anyone_may_join`, so they wouldn't notice if it were changed.
+test "a stranger can't join, and isn't even mailed a code" with scenarios {
+  play(() => {
+    since = checkpoint()
+    expect post_join("eve", none).contains("You need an invitation")
+    _ = invited("ann")
+    expect since.outgoing_calls("MAIL eve@example.com").is_empty()
+  })
+}
+
 test "the first admin can sign their work with their own name" with scenarios, test_tabs {
   play(() => {
     admin = signed_in("admin")

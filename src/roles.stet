@@ -18,6 +18,7 @@ pub fn with_rank(rank: Int) -> Role {
 // An admin may do all that a coordinator may.
 pub fn coordinates(rank: Int) -> Bool {
   claim if rank == Role.adviser.rank() { not result }
+  claim if rank == Role.coordinator.rank() or rank == Role.admin.rank() { result }
 
   rank >= Role.coordinator.rank()
 }

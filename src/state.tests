@@ -196,6 +196,14 @@ test "all that a message carried stops waiting, for good" {
   })
 }
 
+// No change can lead to such rows, but a release might find them at its start.
+test "a held copy of an answer that has already gone is refused" {
+  var sample = sample_state(:sent)
+  expect is_allowed_from(sample, "cora", _ => {})
+  sample.copied = copy_of()
+  expect not is_allowed_from(sample, "cora", _ => {})
+}
+
 fn note_by(author_id: Str) -> Private<Note> {
   Private(author_id, Note { text: "Hm.", written_at: Moment.epoch() })
 }
