@@ -20,11 +20,13 @@
 - No answer is ever cut short. It goes whole, in its terse or its full wording, or it waits.
 - Terse answers go in first, most urgent first. An answer never loses its place to a less urgent one, or to anyone's full wording.
 - Answers are then expanded, most urgent first, wherever there's room.
+- Each answer is a waiting question's newest, goes at most once in a message, and is under that question's label.
 - Notes never go to the boat.
 
 ### Sending
 - Marking a message sent freezes exactly the text that the coordinator saw and copied, whatever has changed since.
 - An answer that was left out, or has been revised since, stays waiting.
+- An answer that went stops waiting, and goes again only if it's revised or a coordinator has it sent again.
 - There's at most one message a day.
 - A sent message is never changed or removed. Nor is a note, or any revision of an answer.
 
@@ -35,11 +37,12 @@
 - An answer is saved on one line, with single spaces and plain quotes and dashes. It can't contain `|`.
 - Copying the message holds its text, for everyone, until a coordinator marks it sent or discards it. Meanwhile the allowance can't be lowered below its length.
 - If a day has begun since a message was copied, the coordinator says which day it went.
-- An answer that's revised after it has gone waits again, and goes as `WX UPD: …`.
+- An answer that's revised after it has gone waits again, and goes as `WX UPD: …`. It has no UPD if it's the only wording that the sailor has been sent.
 - The allowance is from 20 to 2,000 characters, and starts at 160.
 - A question is never deleted. A coordinator can set it aside, which keeps it out of the draft until it's put back.
 - A label can't change while its answer is in a copied message, or once it has been sent. Editing a question leaves its answer as it is.
 - Marking a message sent can't be undone. If an answer never arrived, a coordinator can have it sent again.
 - An answer is in line for the message as soon as it's saved. Nobody approves it first.
 - A question may have 1,000 characters, each wording of an answer 2,000, and a note 4,000.
+- A sign-in lasts 30 days, so on a long crossing people have to sign in again.
 - People choose the name that's shown for them. Names needn't be unique, and a new one shows on their earlier work too.

@@ -21,30 +21,54 @@ Start reading at share/packing.stet, which fills a message, and src/sending.stet
 
 ## What's proved
 
+An answer is *waiting* if its newest revision hasn't been sent and its question isn't set aside. src/meaning.stet says so in terms of the saved rows, for the claims to use.
+
 Of the packing, for any waiting answers and any allowance:
 - The text never exceeds the allowance, counting labels and separators.
-- It has only whole answers, terse or full, with their labels and separators.
-- An answer is left out only if the terse answers that are at least as urgent leave it no room.
-- An answer stays terse only if its full wording wouldn't fit in the room that's left.
+- It has only whole answers, terse or full, with their labels and separators, and none of them twice.
+- They're in order of urgency, and the older question's is first in a tie.
+- An answer is left out only if the terse answers that are ahead of it leave it no room.
+- Answers are expanded in the same order. Each is expanded exactly when it would fit with those after it left terse.
 
-Of every change to the saved data:
-- A copied message fits the current allowance.
+Of the server's queries and mutations, for any saved data:
+- The draft is packed from every waiting answer and no other, into the current allowance. Each is under its own question's label, and says UPD exactly when a different wording has been sent.
+- The desk is given that draft, the held copy and today's frozen message. The log is given every frozen message, under its own day.
+- A copy is exactly the draft that the coordinator's page says it showed, and is refused if the draft has changed. Otherwise a coordinator can always copy a draft that isn't empty, unless a copy is held or today's message has gone.
+- Marking sent and discarding act only on the copy that's named. A coordinator can mark a held copy sent on the day that it was copied, whatever has been revised since, if that day has no message yet.
+- What the answer form is told was saved is that question's newest answer.
+
+Of every change to the saved data, including any mutation that's added later:
+- A new copy is made of whole answers that are waiting, in their newest revision. Each appears once, under its own question's label, with nothing else in its heading but a UPD that's due.
+- A held copy never changes, and fits the current allowance.
 - What's marked sent is exactly the copy that was held, under a day from when it was copied up to today. A day's message is never changed, replaced or removed.
-- A revision of an answer is marked sent only if a sent message carried that very revision. So one that was left out, or was written later, isn't.
-- No question, note or revision is removed, and no note or revision is reworded.
+- A revision is marked sent if a sent message carried it, and only then. So one that was left out, or was written later, isn't, and no revision is in two messages. Sending an answer again makes a new revision.
+- A label doesn't change while its answer is in the held copy, or once it has been sent.
+- No question, note or revision is removed, and no note or revision is reworded. A new revision comes after its question's others.
 - An adviser can't change a question or the passage, or copy, discard or send a message. Nobody can sign a question, an answer, a note or a message with another's account.
 
-The proofs take Stet's store on trust. The compiler also checks that the code which drafts a message can't read a note.
+The compiler also checks that the code which drafts a message can't read a note, and that no change skips these proofs.
+
+### Where the proofs stop
+- They take Stet's store and its handling of calls on trust, and say nothing of a call that panics.
+- They end at the server's replies. Nothing is proved about what the page draws, sends or puts on the clipboard.
+- That a copy is the *packed* draft is proved of today's `copy_draft`. Another mutation could hold other whole, waiting answers, or order them otherwise.
+- They start from the answer as it's saved. It's proved to be the tidied text and never a shortening of that, but the tidying is only tested.
+- They cover this build's changes. Of rows that another release saved, a new build checks as it starts that what each message carried is marked with its day, and that the held copy's answers are unsent. It doesn't start if they aren't.
 
 ## What's only checked or tested
 
-That a copy is made of whole, saved, unsent answers is checked on every change, and isn't proved.
+The rules about every change are also checked as each one is saved. That no two questions share a label is only checked, by the store.
 
 These are only tested:
-- The order of the answers in a message, the order in which they're expanded, and the wording of labels. The packing is compared with a slow model too.
-- Gathering the waiting answers from the store, and that a copy is the draft that the coordinator's screen showed.
-- That visitors and people who have left are refused, and that advisers can't see email addresses.
-- What each screen shows, and what happens with a stale screen, two people at once, a lost reply, midnight, a crash or a failing disk.
+- What each screen shows, including each question's status and the forecast for an adviser, and that the clipboard gets the text that's held.
+- That tidying an answer keeps every word, and that labels are put in capitals.
+- That other fair requests are accepted, such as revising an answer, setting one aside, sending one again, or marking yesterday's copy sent.
+- That visitors and people who have left are refused and can't tell what's on the desk, that advisers can't tell anyone's email address, and who may invite, disable or promote whom.
+- What happens with a stale screen, a lost reply, midnight, a crash or a failing disk.
+
+Two files compare the real server with the slow, plain desk in src/model.tests:
+- src/voyage.tests draws runs of several days that mix revising, relabeling, setting aside, copying, discarding, sending, sending again, stale screens and crashes. After each step it checks the draft, the copy, the log and what's waiting. Its desk has four questions, and the largest message has a test of its own.
+- src/races.tests takes three steps at once, such as saving an answer while the message is copied or marked sent. The outcome has to match some order of those steps. With `--thorough`, each race is run about 200 times, in varied orders.
 
 No test covers a browser that refuses to use the clipboard. The page is written to say so, and the held text can be selected by hand.
 

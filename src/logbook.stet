@@ -11,8 +11,11 @@ pub data Logged { key day: time.Date, message: Message, marked_by: Text, marked_
 // Gives the newest first. A crossing takes weeks, at one message a day, so there's no paging.
 export query list(user: User, db: State) -> List<Logged> {
   // The log shows each frozen message under its own day, and nothing else.
-  claim succeeds and every logged in result { db.sent.row(logged.day)?.copied.message == logged.message }
-  claim succeeds and every day: time.Date { db.sent.row(day) is none or result.any(logged => logged.day == day) }
+  claim succeeds
+    and every logged in result { db.sent.row(logged.day)?.copied.message == logged.message }
+  claim succeeds and every day: time.Date {
+    db.sent.row(day) is none or result.any(logged => logged.day == day)
+  }
 
   access.all_sent(db, user).map(((day, sent)) => Logged {
     day,
