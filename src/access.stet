@@ -30,6 +30,8 @@ pub fn threads(db: State, _user: User) -> List<Thread> {
 }
 
 pub fn thread(db: State, _user: User, number: Int) -> Thread {
+  claim if succeeds { result.number == number and result.is_saved_in(db) }
+
   question = db.questions.get(number) else fail calls.not_found("There's no such question.")
   with_revisions(db, number, question)
 }

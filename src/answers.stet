@@ -74,6 +74,9 @@ export mutation send_again(
 }
 
 fn add_revision(edit db: State, tx: Tx, found: Thread, revised: Wording) {
+  proved require found.is_saved_in(db)
+  claim is_newest(old db, found.number, found.newest_number())
+
   revision = Revision { wording: revised, author_id: tx.user_id, written_at: tx.now }
   db.revisions.insert((found.number, found.newest_number() + 1), revision)
 }

@@ -41,9 +41,16 @@ pub fn record_is_kept(before: State, after: State) -> Bool {
 pub fn new_revisions_come_last(before: State, after: State) -> Bool {
   after.revisions.all_changes(before.revisions, ((number, revision), old_row, _) => {
     old_row is not none
-      or (after.questions.has(number)
-        and before.revisions.all().under(number).keys().all(key => key.1 < revision))
+      or (after.questions.has(number) and has_none_after(before, number, revision))
   })
+}
+
+fn has_none_after(db: State, number: Int, revision: Int) -> Bool {
+  claim result == meaning.is_newest(db, number, revision)
+
+  rows = db.revisions.all().under(number).to_list()
+  prove every (key, saved) in rows { db.revisions.row((number, key.1)) == saved }
+  rows.all(((key, _)) => key.1 <= revision)
 }
 
 // A label is all that the sailor has to tell which question an answer or an update is for.
@@ -51,8 +58,16 @@ pub fn known_labels_stay(before: State, after: State) -> Bool {
   after.questions.all_changes(before.questions, (number, old_row, new_row) => {
     if old_row is none or old_row?.label == new_row?.label { return true }
     is_copied = before.copied?.message.answers(number) else false
-    not is_copied and before.revisions.all().under(number).values().all(it => it.sent_on is none)
+    not is_copied and has_none_sent(before, number)
   })
+}
+
+fn has_none_sent(db: State, number: Int) -> Bool {
+  claim result == meaning.is_unsent(db, number)
+
+  rows = db.revisions.all().under(number).to_list()
+  prove every (key, saved) in rows { db.revisions.row((number, key.1)) == saved }
+  rows.all(((_, saved)) => saved.sent_on is none)
 }
 
 pub fn copy_fits(before: State, after: State) -> Bool {
