@@ -75,7 +75,8 @@ export mutation send_again(
 
 fn add_revision(edit db: State, tx: Tx, found: Thread, revised: Wording) {
   proved require found.is_saved_in(db)
-  claim is_newest(old db, found.number, found.newest_number())
+  claim db.revisions.row((found.number, found.newest_number() + 1))?.wording == revised
+  claim is_newest(db, found.number, found.newest_number() + 1)
 
   revision = Revision { wording: revised, author_id: tx.user_id, written_at: tx.now }
   db.revisions.insert((found.number, found.newest_number() + 1), revision)
