@@ -1,5 +1,6 @@
 import test_tabs { css }
 import server/scenarios { becomes_true, wait }
+import ./logbook
 import ./main { play }
 import ./people { invited }
 import ./sending
@@ -111,6 +112,19 @@ test "a desk that's left open past midnight asks which day its copy went" {
     tab.click("Sent on Mar 1")
     tab.click("Yes, it's sent")
     expect tab.texts(css(".message-text")) == ["CAT: The cat is well"]
+    expect tab.is_enabled("Copy message")
+  })
+}
+
+test "a copy that went the day after it was taken can be logged a day later still" {
+  play(() => {
+    team = busy_day()
+    _ = team.copy_draft()
+    wait(48h)
+    tab = team.cora.open_tab("/")
+    tab.click("Sent on Mar 2")
+    tab.click("Yes, it's sent")
+    expect team.ann.send(Server.logbook.list()).map(it => "{it.day}") == ["2027-03-02"]
     expect tab.is_enabled("Copy message")
   })
 }
