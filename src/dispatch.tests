@@ -1,5 +1,5 @@
 import test_tabs { css }
-import server/scenarios { becomes_true, wait }
+import server/scenarios { becomes_true, move_clock, wait }
 import ./logbook
 import ./main { play }
 import ./people { invited }
@@ -126,6 +126,25 @@ test "a copy that went the day after it was taken can be logged a day later stil
     tab.click("Yes, it's sent")
     expect team.ann.send(Server.logbook.list()).map(it => "{it.day}") == ["2027-03-02"]
     expect tab.is_enabled("Copy message")
+  })
+}
+
+type Nights = Int where 1 <= it <= 25
+
+test "a copy can be logged on whichever day it went" (nights: Nights, choice: u8) {
+  set_time_limit(5m)
+  went = 1 + Int(choice) % (nights + 1)
+  is_today = went == 1 + nights
+  play(() => {
+    team = busy_day()
+    _ = team.copy_draft()
+    move_clock(24h * nights)
+    tab = team.cora.open_tab("/")
+    expect tab.texts(css(".copied button")).count(it => it.starts_with("Sent ")) == nights + 1
+    tab.click(if is_today { "Sent today" } else { "Sent on Mar {went}" })
+    tab.click("Yes, it's sent")
+    expect team.ann.send(Server.logbook.list()).map(it => it.day.day) == [went]
+    expect tab.is_visible("Copy message") != is_today
   })
 }
 

@@ -58,13 +58,16 @@ export mutation mark_sent(user: User, edit db: State, edit tx: Tx, id: Text, day
     db.sent.row(logged) == (old db).sent.row(logged) or logged == (day else today)
   }
 
-  // Whatever has happened on the desk since, a coordinator can mark today's copy sent.
+  // Whatever has happened on the desk since, a coordinator can mark the copy sent on any free day
+  // from its copying up to today.
   claim if roles.coordinates(old tx.role)
       and old db.copied is some(held)
       and held.id == id
-      and day is none
-      and time.date(held.copied_at) == today
-      and (old db).sent.row(today) is none {
+      and (day is not none or time.date(held.copied_at) == today)
+      and time.date(held.copied_at).day_number()
+        <= (day else today).day_number()
+        <= today.day_number()
+      and (old db).sent.row(day else today) is none {
     succeeds
   }
 
