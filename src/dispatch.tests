@@ -142,6 +142,7 @@ test "a copy can be logged on whichever day it went" (nights: Nights, choice: u8
     tab = team.cora.open_tab("/")
     expect tab.texts(css(".copied button")).count(it => it.starts_with("Sent ")) == nights + 1
     tab.click(if is_today { "Sent today" } else { "Sent on Mar {went}" })
+    expect tab.has_text(css("dialog"), "message for Mar {went}.")
     tab.click("Yes, it's sent")
     expect team.ann.send(Server.logbook.list()).map(it => it.day.day) == [went]
     expect tab.is_visible("Copy message") != is_today

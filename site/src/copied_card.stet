@@ -53,17 +53,19 @@ view MarkSentButtons(copied: ShownCopy, today: time.Date) {
   } else {
     <p>"A new day has begun since this was copied. When did it go, in UTC?"</p>
     <div class="row">
-      <button on.click={await mark_sent(copied, @copied_on)}>
-        "Sent on {locale.date(@copied_on, :month_and_day)}"
-      </button>
-      <button on.click={await mark_sent(copied, today)}>"Sent today"</button>
+      for day in @copied_on.through(today) key day.day_number() {
+        <button on.click={await mark_sent(copied, day)}>
+          if day == today { "Sent today" } else { "Sent on {locale.date(day, :month_and_day)}" }
+        </button>
+      }
     </div>
   }
 }
 
 // A copy never changes, so its id is enough to say what the coordinator saw.
 fn mark_sent(copied: ShownCopy, day: time.Date?) {
-  detail = "“{copied.message.text}” will be logged as that day's message. This can't be undone."
+  date = locale.date(day else time.date(copied.copied_at), :month_and_day)
+  detail = "“{copied.message.text}” will be the log's message for {date}. This can't be undone."
   if await dialog.confirm(
     "Has it gone to the boat?",
     detail: detail,
