@@ -73,6 +73,18 @@ test "a copy from yesterday needs its day, and then doesn't use up today's messa
   })
 }
 
+test "a coordinator is told if their message is already logged under another day" {
+  play(() => {
+    team = busy_day()
+    (id, monday) = (team.copy_draft(), team.outlook().today)
+    wait(24h)
+    invited("dev", :coordinator).0.send(Server.sending.mark_sent(id, monday))
+    expect team.cora.send(Server.sending.mark_sent(id, monday.plus_days(1))) fails e
+      and e.message == "That message has already been marked sent, on 2027-03-01."
+    team.cora.send(Server.sending.mark_sent(id, each(none, some(monday))))
+  })
+}
+
 test "a late press on a discarded copy does nothing to a newer one" {
   play(() => {
     team = busy_day()
