@@ -154,7 +154,7 @@ pub fn Desk.apply(edit self, step: Step, seen: Desk) -> Bool {
       if @has_sent(seen.held) { return false }
       if @held == seen.held { @held = none }
     }
-    :mark_sent(stated) => return @has_sent(seen.held) or @mark_sent(seen, stated)
+    :mark_sent(stated) => return @mark_sent(seen, stated)
   }
 
   true
@@ -178,11 +178,12 @@ fn Desk.reword(edit self, number: Int, seen: Desk, label: Text, urgency: Urgency
 fn Desk.mark_sent(edit self, seen: Desk, stated: StatedDay) -> Bool {
   held = seen.held else return false
   day = match stated {
-    :unstated => @today
+    :unstated => held.day
     :yesterday => seen.today - 1
     :today => seen.today
   }
 
+  if @log.has((day, held)) { return true }
   if @held != held or day < held.day or @has_sent_on(day) { return false }
   if stated is :unstated and held.day != @today { return false }
   for line in held.lines {

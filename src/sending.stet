@@ -46,14 +46,17 @@ export mutation copy_draft(user: User, edit db: State, edit tx: Tx, seen: Seen<M
 export mutation mark_sent(user: User, edit db: State, edit tx: Tx, id: Text, day: time.Date?) {
   spec today = time.date(old tx.now)
 
-  // Success means that this very copy is in the log, and no other copy is ever sent in its place.
+  // Success means that this very copy is in the log, under the day that the coordinator meant.
   claim if succeeds {
-    any logged: time.Date { db.sent.row(logged)?.copied.id == id }
+    any logged: time.Date {
+      db.sent.row(logged) is some(sent)
+        and sent.copied.id == id
+        and logged == (day else time.date(sent.copied.copied_at))
+    }
   }
 
+  // No other copy is ever sent in its place, and no other day is touched.
   claim if old db.copied?.id != id { identical(db, old db) }
-
-  // It's logged under the day that's stated, or else under today.
   claim every logged: time.Date {
     db.sent.row(logged) == (old db).sent.row(logged) or logged == (day else today)
   }
