@@ -75,9 +75,13 @@ export mutation mark_sent(user: User, edit db: State, edit tx: Tx, id: Text, day
   }
 
   access.check_coordinator(tx, "mark the message sent")
-  if was_sent(db, user, id) { return }
-  copied = current_copy(db, user, id)
-    else fail calls.invalid("That copy has been discarded, so its answers are still waiting.")
+  copied = current_copy(db, user, id) else {
+    (logged_on, sent) = logged_copy(db, user, id)
+      else fail calls.invalid("That copy has been discarded, so its answers are still waiting.")
+
+    if logged_on == (day else time.date(sent.copied.copied_at)) { return }
+    fail calls.invalid("That message has already been marked sent, on {logged_on}.")
+  }
 
   sent_on = day_of_sending(day, copied_on: time.date(copied.copied_at), today: time.date(tx.now))
   if access.sent_on(db, user, sent_on) is not none {
@@ -127,7 +131,7 @@ export mutation discard(user: User, edit db: State, edit tx: Tx, id: Text) {
   }
 
   access.check_coordinator(tx, "discard a copy")
-  if was_sent(db, user, id) {
+  if logged_copy(db, user, id) is not none {
     fail calls.invalid("That message has already been marked sent.")
   }
 
@@ -138,8 +142,8 @@ fn current_copy(db: State, user: User, id: Str) -> Copied? {
   if access.copied(db, user) is some(copied) and copied.id == id { copied } else { none }
 }
 
-fn was_sent(db: State, user: User, id: Str) -> Bool {
-  access.all_sent(db, user).any(((_, sent)) => sent.copied.id == id)
+fn logged_copy(db: State, user: User, id: Str) -> (time.Date, Sent)? {
+  access.all_sent(db, user).first_where(((_, sent)) => sent.copied.id == id)
 }
 
 fn day_of_sending(stated: time.Date?, copied_on: time.Date, today: time.Date) -> time.Date {
