@@ -166,6 +166,23 @@ test "a coordinator is warned if another has replaced the text on their clipboar
   })
 }
 
+test "a coordinator who comes back from sending is warned that their copy was discarded" {
+  play(() => {
+    team = busy_day()
+    tab = invited("dev", :coordinator).0.open_tab("/")
+    tab.click("Copy message")
+    team.cora.send(Server.sending.discard(team.outlook().copied?.id else ""))
+    team.answer(3, "Tack", "Tack at once")
+    if each(true, false) { _ = team.copy_draft() }
+
+    // A phone may drop the page while its owner is in another app.
+    tab.reload()
+    expect becomes_true(15s, () => tab.has_text(css(".panel"), "has since been discarded"))
+    tab.click("Dismiss this warning")
+    expect tab.count(css(".alert")) == 0
+  })
+}
+
 test "yesterday's copy that's sent today uses up today's message, and leaves no warning" {
   play(() => {
     team = busy_day()
