@@ -36,6 +36,7 @@
 - A question has one answer, which anyone on the team may revise. Both wordings are needed, and the terse one can't be the longer.
 - An answer is saved on one line, with single spaces and plain quotes and dashes. It can't contain `|`.
 - Copying the message holds its text, for everyone, until a coordinator marks it sent or discards it. Meanwhile the allowance can't be lowered below its length.
+- Any coordinator may discard a copy. Whoever took it is then warned, on the device where they took it, until they dismiss that, take another copy or sign out.
 - If a day has begun since a message was copied, the coordinator says which day it went, which can be any from its copying up to today.
 - An answer that's revised after it has gone waits again, and goes as `WX UPD: …`. It has no UPD if it's the only wording that the sailor has been sent.
 - The allowance is from 20 to 2,000 characters, and starts at 160.

@@ -65,7 +65,7 @@ const only_for_coordinators = """
   /_calls/* except /_calls/account/* /_calls/reset/* /_calls/session /_calls/sign_out
   /_calls/questions/list /_calls/questions/one /_calls/answers/history /_calls/answers/save
   /_calls/passage/details /_calls/dispatch/outlook /_calls/notes/list /_calls/notes/add
-  /_calls/logbook/list
+  /_calls/logbook/list /_calls/sending/is_discarded
   """
 
 const only_for_the_team = """

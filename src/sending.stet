@@ -13,10 +13,13 @@ import ./roles
 import ./state { Copied, Revision, Sent, State }
 
 // `seen` comes from the browser, so it's only compared. What's saved is the server's own draft.
-export mutation copy_draft(user: User, edit db: State, edit tx: Tx, seen: Seen<Message>) {
+// Returns the copy's id.
+export mutation copy_draft(user: User, edit db: State, edit tx: Tx, seen: Seen<Message>) -> Text {
   // The copy is the draft that the coordinator saw, and that draft is up to date.
   claim if succeeds {
-    db.copied?.message == seen.value and seen.value == dispatch.draft(old db, user)
+    db.copied?.id == result
+      and db.copied?.message == seen.value
+      and seen.value == dispatch.draft(old db, user)
   }
 
   // A coordinator is never kept from copying the day's draft.
@@ -39,7 +42,9 @@ export mutation copy_draft(user: User, edit db: State, edit tx: Tx, seen: Seen<M
   draft = dispatch.draft(db, user)
   seen.check_unchanged(draft, message: "The draft has just changed. Read it, and copy it again.")
   if draft.parts.is_empty() { fail calls.invalid("There's nothing to send yet.") }
-  db.copied = Copied { id: tx.new_id(), message: draft, copied_by: tx.user_id, copied_at: tx.now }
+  id = tx.new_id()
+  db.copied = Copied { id, message: draft, copied_by: tx.user_id, copied_at: tx.now }
+  id
 }
 
 // `day` is when it went, which has to be said if it was copied before today.
@@ -136,6 +141,11 @@ export mutation discard(user: User, edit db: State, edit tx: Tx, id: Text) {
   }
 
   if current_copy(db, user, id) is not none { db.copied = none }
+}
+
+// A discarded copy isn't kept, so this is true of any that's neither held nor in the log.
+export query is_discarded(user: User, db: State, id: Text) -> Bool {
+  current_copy(db, user, id) is none and logged_copy(db, user, id) is none
 }
 
 fn current_copy(db: State, user: User, id: Str) -> Copied? {

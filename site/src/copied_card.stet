@@ -4,13 +4,10 @@ import locale
 import time
 import widgets/dialog
 import widgets/relative_time { RelativeTime }
-import widgets/toasts
 import ../../src/dispatch { Outlook, ShownCopy }
 import ../../src/sending
 import ./message_views { Gauge, MessageText }
-
-// What this tab last put on the clipboard. Another coordinator may have replaced that copy since.
-var last_copied: Text? = none
+import ./taken_copy { forget_copy, take_copy }
 
 pub view CopiedCard(copied: ShownCopy, outlook: Outlook, is_coordinator: Bool) {
   <div class="dark stack handset copied">
@@ -21,11 +18,6 @@ pub view CopiedCard(copied: ShownCopy, outlook: Outlook, is_coordinator: Bool) {
       "Copied by {copied.copied_by} " <RelativeTime at={copied.copied_at} is_past={true}/>
       ". This text is held until it's marked sent or discarded."
     </p>
-    if @last_copied is some(text) and text != copied.message.text {
-      <p class="alert danger">
-        "This isn't the text that you last copied. Check with {copied.copied_by} before you go on."
-      </p>
-    }
     if outlook.draft.text != copied.message.text {
       <p class="alert warning">
         "The desk has changed since this was copied. Anything newer stays waiting, unless this copy is discarded before it's sent."
@@ -34,7 +26,7 @@ pub view CopiedCard(copied: ShownCopy, outlook: Outlook, is_coordinator: Bool) {
     if is_coordinator {
       <MarkSentButtons copied={copied} today={outlook.today}/>
       <div class="row">
-        <button class="ghost" on.click={await put_on_clipboard(copied.message.text)}>
+        <button class="ghost" on.click={await take_copy(copied.id, copied.message.text)}>
           "Copy again"
         </button>
         <button class="ghost end" on.click={await discard(copied.id)}>"Discard copy"</button>
@@ -73,7 +65,6 @@ fn mark_sent(copied: ShownCopy, day: time.Date?) {
     decline: "Not yet",
   ) {
     await Server.sending.mark_sent(copied.id, day)
-    @last_copied = none
   }
 }
 
@@ -86,19 +77,6 @@ fn discard(id: Text) {
     is_destructive: true,
   ) {
     await Server.sending.discard(id)
-    @last_copied = none
-  }
-}
-
-pub fn put_on_clipboard(text: Text) {
-  if await Clipboard.write(text) {
-    @last_copied = text
-    toasts.show("Copied. Send it, and then mark it sent.", kind: :success)
-  } else {
-    toasts.show(
-      "It isn't on your clipboard. Press Copy again, or select the text.",
-      kind: :warning,
-      duration: 0s,
-    )
+    forget_copy(id)
   }
 }

@@ -8,8 +8,9 @@ import ../../src/dispatch { Outlook }
 import ../../src/questions { Summary }
 import ../../src/sending
 import ./answer_editor { UnusualCharacters }
-import ./copied_card { CopiedCard, put_on_clipboard }
+import ./copied_card { CopiedCard }
 import ./message_views { Gauge, MessageText }
+import ./taken_copy { DiscardWarning, take_copy }
 
 // The message that the desk is working on. A copy takes the draft's place.
 pub fn next_message(outlook: Outlook) -> Message { outlook.copied?.message else outlook.draft }
@@ -20,12 +21,13 @@ pub view MessagePanel(outlook: Outlook, listed: [Summary], is_coordinator: Bool)
     skip if running
 
     // allow(unchecked-edit): the draft changes all day, and the copy can be read and discarded.
-    await Server.sending.copy_draft(Seen.of(draft))
-    await put_on_clipboard(draft.text)
+    id = await Server.sending.copy_draft(Seen.of(draft))
+    await take_copy(id, draft.text)
   }
 
   <aside class="stack panel" aria-label="The message">
     if outlook.sent_today is some(sent) { <SentCard sent={sent}/> }
+    if is_coordinator { <DiscardWarning holder={outlook.copied?.copied_by}/> }
     <Warnings shown={next_message(outlook)} listed={listed}/>
     if outlook.copied is some(copied) {
       <CopiedCard

@@ -1,0 +1,44 @@
+// The copy that this coordinator took away to send. Another may discard it while they're gone.
+import storage
+import widgets/toasts
+import ../../src/sending
+
+// This is kept on the device, since a phone may drop the page while its owner is in another app.
+live taken_id = storage.slot<Text?>("taken_copy", none)
+
+// It counts as taken even if the clipboard is refused, since the text can be selected by hand.
+pub fn take_copy(id: Text, text: Text) {
+  @taken_id.set(id)
+  if await Clipboard.write(text) {
+    toasts.show("Copied. Send it, and then mark it sent.", kind: :success)
+  } else {
+    toasts.show(
+      "It isn't on your clipboard. Press Copy again, or select the text.",
+      kind: :warning,
+      duration: 0s,
+    )
+  }
+}
+
+pub fn forget_copy(id: Text) {
+  if @taken_id.value == id { @taken_id.set(none) }
+}
+
+// `holder` is whoever has made a copy since.
+pub view DiscardWarning(holder: Text?) {
+  if @taken_id.value is some(id) { <WarningIfDiscarded id={id} holder={holder}/> }
+}
+
+view WarningIfDiscarded(id: Text, holder: Text?) {
+  live is_discarded = Server.sending.is_discarded(id)
+
+  if @is_discarded == true {
+    <div class="alert danger" role="alert">
+      <p>
+        "The message that you copied has since been discarded, so it can't be marked sent. "
+        "Check with {holder else "the other coordinators"} before you go on."
+      </p>
+      <button aria-label="Dismiss this warning" on.click={forget_copy(id)}>"Dismiss"</button>
+    </div>
+  }
+}
