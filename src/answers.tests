@@ -4,6 +4,7 @@ import server/scenarios
 import ./main { play }
 import ./team { Team, busy_day }
 import ./sending
+import ./questions
 
 with scenarios
 
@@ -133,5 +134,29 @@ test "while a copy is held, an answer is measured against the message after it" 
     expect forecast_for(tab, 15, 15) == "There's room for the full answer."
     tab.visit("/questions/3")
     expect forecast_for(tab, 32, 32) == "Too long for any message. Trim the terse answer by 1."
+  })
+}
+
+// Tomorrow, "RIG UPD: Tack | FUEL: " takes 22 of the 40 characters.
+test "an adviser is allowed no room that another answer's UPD will need" with test_tabs {
+  play(() => {
+    team = busy_day()
+    _ = team.copy_draft()
+    team.answer(3, "Tack", "Tack")
+    tab = team.ann.open_tab("/questions/4")
+    expect forecast_for(tab, 19, 19) == "There's no room in the next message."
+    expect forecast_for(tab, 18, 18).starts_with("There's room for the full answer.")
+  })
+}
+
+test "an adviser isn't told that a sent answer will go, or that it won't have" with test_tabs {
+  play(() => {
+    team = busy_day()
+    id = team.copy_draft()
+    team.cora.send(Server.questions.set_aside(2, true))
+    team.cora.send(Server.sending.mark_sent(id, none))
+    tab = team.ann.open_tab("/questions/{each(2, 3)}")
+    tab.type("Terse answer", tab.value("Terse answer") + each(" ", ""))
+    expect tab.has_text(css(".forecast"), "This has been sent.")
   })
 }
