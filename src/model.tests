@@ -98,7 +98,7 @@ pub fn Desk.sight(self) -> Sight {
   }
 }
 
-fn Desk.draft(self) -> List<Line> {
+pub fn Desk.draft(self) -> List<Line> {
   var lines = List<Line>()
   for urgency in [Urgency.critical, :urgent, :routine, :low] {
     for at, question in @questions {
