@@ -11,6 +11,8 @@ pub data Typed { full: Text = "", terse: Text = "" }
 
 pub fn Wording.typed(self) -> Typed { Typed { full: @full, terse: @terse } }
 
+pub fn Typed.tidied(self) -> Typed { Typed { full: tidy(@full), terse: tidy(@terse) } }
+
 // Tidies what was typed, or fails with what the adviser has to change.
 pub fn Typed.wording(self) -> Wording {
   // An answer that's too long is refused, and never trimmed to fit.

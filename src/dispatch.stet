@@ -11,9 +11,11 @@ import ./thread
 
 pub data ShownCopy { id: Text, message: Message, copied_by: Text, copied_at: Moment }
 
+// `next_in_line` has the answers that the next copy will be packed from, if any held copy goes
+// first.
 pub data Outlook {
   today: time.Date,
-  waiting: List<Entry>,
+  next_in_line: List<Entry>,
   draft: Message,
   copied: ShownCopy?,
   sent_today: Message?,
@@ -29,7 +31,7 @@ export query outlook(user: User, now: Now, db: State) -> Outlook {
   today = time.date(now)
   Outlook {
     today,
-    waiting: waiting(db, user),
+    next_in_line: next_in_line(db, user, today),
     draft: draft(db, user),
     copied: access.copied(db, user).map(saved => ShownCopy {
       id: saved.id,
@@ -57,6 +59,12 @@ fn waiting(db: State, user: User) -> List<Entry> {
   }
 
   threads.filter_map(found => found.waiting_entry())
+}
+
+// An answer that has been revised since it was copied will need room for UPD by then.
+fn next_in_line(db: State, user: User, today: time.Date) -> List<Entry> {
+  copied = access.copied(db, user) else return waiting(db, user)
+  access.threads(db, user).filter_map(it => it.once_sent(copied.message, today).waiting_entry())
 }
 
 pub fn draft(db: State, user: User) -> Message {

@@ -1,5 +1,6 @@
 // A question together with its answer, and where that stands.
-import ../share/message { Entry }
+import time
+import ../share/message { Entry, Message }
 import ../share/wording { Wording }
 import ./meaning { is_waiting, is_waiting_answer }
 import ./state { Question, Revision, State }
@@ -37,6 +38,16 @@ pub fn Thread.status(self) -> Status {
 // The wordings that have gone to the boat.
 pub fn Thread.already_sent(self) -> List<Wording> {
   @revisions.filter(((_, saved)) => saved.sent_on is not none).map(((_, saved)) => saved.wording)
+}
+
+// The thread as it will be once a message has gone.
+pub fn Thread.once_sent(self, carrier: Message, day: time.Date) -> Thread {
+  revisions = @revisions.map(((key, saved)) => {
+    is_carried = carrier.part_for(key.0, key.1) is not none
+    (key, if is_carried { Revision { ..saved, sent_on: day } } else { saved })
+  })
+
+  Thread { ..self, revisions }
 }
 
 // What this question has for the next message, if anything.

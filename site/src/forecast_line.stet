@@ -8,7 +8,7 @@ import ../../src/questions { Summary }
 // `sent` has the wordings that the sailor has had for this question, or is about to.
 pub view ForecastLine(typed: Typed, question: Summary, sent: [Wording], outlook: Outlook) {
   live expected = entry_for(typed, question, sent)
-    .map(entry => Forecast(entry, rivals(outlook), outlook.draft.allowance))
+    .map(entry => Forecast(entry, outlook.next_in_line, outlook.draft.allowance))
 
   if @expected is some(Forecast { fate, displaced }) {
     <p class="forecast status {tone(fate)}">
@@ -18,11 +18,6 @@ pub view ForecastLine(typed: Typed, question: Summary, sent: [Wording], outlook:
       }
     </p>
   }
-}
-
-// What's in a copied message will have gone by the time that this answer can.
-fn rivals(outlook: Outlook) -> List<Entry> {
-  outlook.waiting.filter(it => not is_copied(outlook, it.number, it.revision))
 }
 
 pub fn is_copied(outlook: Outlook, number: Int, revision: Int) -> Bool {

@@ -31,14 +31,15 @@ view QuestionScreen(number: Int) at "/questions/{number}" in Shell {
     <div class="stack">
       <AnswerEditor number={number} saved={@saved}>
         view prospects(typed) {
-          if typed == @saved and is_copied(@outlook, number, @question.revision) {
+          is_unchanged = typed.tidied() == @saved
+          if is_unchanged and is_copied(@outlook, number, @question.revision) {
             <p class="forecast muted">
               "This is in the copied message. A change would wait for the next."
             </p>
+          } else if is_unchanged and @history.first()?.sent_on is not none {
+            <p class="forecast muted">"This has been sent. A change would wait as an update."</p>
           } else if @question.status is :set_aside {
             <p class="forecast muted">"This won't go while the question is set aside."</p>
-          } else if typed == @saved and @question.status is :sent {
-            <p class="forecast muted">"This has been sent. A change would go as an update."</p>
           } else {
             <ForecastLine typed={typed} question={@question} sent={@sent} outlook={@outlook}/>
           }

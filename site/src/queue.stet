@@ -38,7 +38,7 @@ pub view Queue(listed: [Summary], outlook: Outlook) {
 
 fn why_left_out(question: Summary, outlook: Outlook) -> Text {
   (number, draft) = (question.number, outlook.draft)
-  if outlook.waiting.any(it => it.number == number and it.length_alone() > draft.allowance) {
+  if outlook.next_in_line.any(it => it.number == number and it.length_alone() > draft.allowance) {
     return "Too long"
   }
 
