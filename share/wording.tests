@@ -42,3 +42,9 @@ test "each mistake in an answer is explained" {
   expect problem("x".repeat(2_001), "x") == "Keep it to 2,000 characters."
   expect problem("Go          on", "Reef now").starts_with("The terse answer can't be longer")
 }
+
+test "what's pasted into an answer can't hide in it, or reorder it on the screen" {
+  expect tidy("Call \u{202d}+44 1326 317575\u{202c}") == "Call +44 1326 317575"
+  expect tidy("Steer \u{202e}072") == "Steer 072"
+  expect problem("Reef now", each("\u{200e}", "\u{ad}", "\u{7f}")) == "Write the terse answer too."
+}
