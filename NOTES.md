@@ -34,7 +34,7 @@
 - Each question has a label of up to 10 letters or digits, in capitals, which no other question has. Left blank, it's Q and the question's number, or the next number that's free.
 - A message reads `RIG: Reef now | WX: Gale Tue`. Of two answers that are equally urgent, the older question's goes first.
 - A question has one answer, which anyone on the team may revise. Both wordings are needed, and the terse one can't be the longer.
-- An answer is saved on one line, with single spaces and plain quotes and dashes. It can't contain `|`.
+- An answer is saved on one line, with single spaces and plain quotes and dashes, and without invisible characters such as direction marks. It can't contain `|`.
 - Copying the message holds its text, for everyone, until a coordinator marks it sent or discards it. Meanwhile the allowance can't be lowered below its length.
 - Any coordinator may discard a copy. Whoever took it is then warned, on the device where they took it, until they dismiss that, take another copy or sign out.
 - If a day has begun since a message was copied, the coordinator says which day it went, which can be any from its copying up to today.

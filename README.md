@@ -61,7 +61,7 @@ The rules about every change are also checked as each one is saved. That no two 
 
 These are only tested:
 - What each screen shows, including each question's status and the forecast for an adviser, and that the clipboard gets the text that's held.
-- That tidying an answer keeps every word, and that labels are put in capitals.
+- That tidying an answer keeps every word and drops what can't be seen, and that labels are put in capitals.
 - That other fair requests are accepted, such as revising an answer, setting one aside or sending one again.
 - That visitors and people who have left are refused and can't tell what's on the desk, that advisers can't tell anyone's email address, and who may invite, disable or promote whom.
 - What happens with a stale screen, a lost reply, midnight, a crash or a failing disk.

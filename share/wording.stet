@@ -1,5 +1,6 @@
 // An answer, in its two lengths.
 import calls
+import unicode
 
 pub type AnswerText = Text where not it.is_blank() and it.char_count() <= 2_000 and not it.has('|')
 
@@ -43,7 +44,8 @@ fn answer_text(typed: Str, field: Literal) -> AnswerText {
 pub fn tidy(typed: Str) -> Text {
   var tidied = "", is_after_space = false
   for character in typed.chars {
-    if character.is_space() or Int(character) < 32 {
+    if is_hidden(character) { continue }
+    if character.is_space() or Int(character) is 0..=31 | 127..=159 {
       is_after_space = true
       continue
     }
@@ -54,6 +56,12 @@ pub fn tidy(typed: Str) -> Text {
   }
 
   tidied
+}
+
+// These come with pasted text, and a direction mark would show the desk 270 where the boat
+// gets 072. The two joiners stay, since some words are spelled with them.
+fn is_hidden(character: Char) -> Bool {
+  unicode.is_default_ignorable(character) and character is not '\u{200c}' | '\u{200d}'
 }
 
 // Phones put these in unasked, and one of them can make a satellite text cost double.
