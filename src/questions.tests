@@ -46,6 +46,25 @@ test "a question is entered once, even after a bad label and a lost reply" with 
   })
 }
 
+test "a click beside the form loses nothing that's typed in a question" with test_tabs {
+  play(() => {
+    team = busy_day()
+    (path, opener, saver) = each(
+      ("/", "New question", "Add question"),
+      ("/questions/4", "Edit question", "Save question"),
+    )
+    tab = team.cora.open_tab(path)
+    tab.click(opener)
+    tab.type("Question", "Is 40 litres enough?")
+    tab.click(css("input[value=urgent]"))
+    tab.point_at(css("dialog"), -50.0, -50.0)
+    tab.pointer_down()
+    tab.pointer_up()
+    tab.click(saver)
+    expect team.ann.send(Server.questions.list()).last()?.text == "Is 40 litres enough?"
+  })
+}
+
 test "raising a question's urgency moves its answer up the message" with test_tabs {
   play(() => {
     team = busy_day()
