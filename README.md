@@ -15,7 +15,7 @@ One server is one desk, for one passage. NOTES.md has the rules, and the open qu
 
 Sign in at http://127.0.0.1:8081, set the allowance under Passage, and invite the team under People. With no mail settings, each invitation is printed in the terminal. The server also starts with no settings at all, but nobody can sign in until there's an admin. Admins can demote or disable each other.
 
-`stet prove` proves the claims, and `stet test --scripts` runs the tests. The tests and `--watch` need Node 22.15 or later. Run `stet accept` after changing a saved type.
+`stet prove` proves the claims, and `stet test --scripts` runs the tests. The tests and `--watch` need Node 22.15 or later, and one test needs Chromium. Run `stet accept` after changing a saved type.
 
 Start reading at share/packing.stet, which fills a message, and src/sending.stet, which freezes one. src/state.stet has the data, src/rules.stet its rules, and site/src/ the page.
 

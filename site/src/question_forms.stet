@@ -1,4 +1,5 @@
-// The dialogs in which a coordinator types a question.
+// The dialogs in which a coordinator types a question. A plain Dialog would close at a stray click
+// beside it, and lose what was typed.
 import editing { Draft }
 import widgets/dialog
 import ../../share/urgency { Urgency }
@@ -7,7 +8,7 @@ import ./badges { UrgencyBadge }
 import ./layout { Field }
 
 pub view NewQuestionDialog(on.close) {
-  <dialog.Dialog aria-label="A question from the boat" on.close={on.close()}>
+  <dialog.AlertDialog aria-label="A question from the boat" on.close={on.close()}>
     <form
       on.submit={
         // allow(unchecked-edit): this only adds a question, and its fields start out blank.
@@ -35,14 +36,14 @@ pub view NewQuestionDialog(on.close) {
         <button class="primary">"Add question"</button>
       </footer>
     </form>
-  </dialog.Dialog>
+  </dialog.AlertDialog>
 }
 
 pub view EditQuestionDialog(question: Summary, on.close) {
   var draft =
     Draft.of(Asked { label: question.label, text: question.text, urgency: question.urgency })
 
-  <dialog.Dialog aria-label="Edit the question" on.close={on.close()}>
+  <dialog.AlertDialog aria-label="Edit the question" on.close={on.close()}>
     <form
       edits={edit @draft}
       key={question.number}
@@ -67,7 +68,7 @@ pub view EditQuestionDialog(question: Summary, on.close) {
         <button class="primary">"Save question"</button>
       </footer>
     </form>
-  </dialog.Dialog>
+  </dialog.AlertDialog>
 }
 
 view UrgencyChoice(urgency: Urgency, children: view()) {
