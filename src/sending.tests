@@ -162,3 +162,17 @@ test "the largest allowance can be filled from the longest answers" {
     expect team.statuses().count(it => it is :sent) == 211
   })
 }
+
+// With the shortest labels, a message has room for 254 answers.
+test "a draft of the most answers, each as large as can be, can be copied" {
+  set_time_limit(2m)
+  play(() => {
+    team = Team()
+    team.set_allowance(2_000)
+    symbols = "ABCDEFGHIJKLMNOPQRSTUVWXYZ0123456789".chars.list().map(it => "{it}")
+    labels = symbols + symbols.flat_map(first => symbols.map(second => first + second))
+    for label in labels[..254] { team.answer(team.ask(label), "👍", "👍".repeat(2_000)) }
+    team.send_message()
+    expect team.outlook().sent_today?.text.char_count() == 1_993
+  })
+}
