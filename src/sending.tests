@@ -1,5 +1,8 @@
 import tasks
 import server/scenarios { kill, start, wait }
+import ../share/message { Allowance, Entry }
+import ../share/packing
+import ../share/wording { Wording }
 import ./main { play }
 import ./people { invited }
 import ./team { Team, busy_day, busy_day_text }
@@ -175,4 +178,19 @@ test "a draft of the most answers, each as large as can be, can be copied" {
     team.send_message()
     expect team.outlook().sent_today?.text.char_count() == 1_993
   })
+}
+
+// That's 40 KB at the largest allowance, which is far below the server's limit.
+test "the call that copies a draft is no larger than its allowance calls for" (
+  lengths: List<u16>,
+  allowance: Allowance,
+) {
+  var waiting = List<Entry>()
+  for number, length in lengths {
+    wording = Wording { full: "👍".repeat(1 + length % 2_000), terse: "👍" }
+    waiting.push(Entry { number, revision: 1, heading: "Q: ", urgency: :low, wording })
+  }
+
+  draft = packing.compose(waiting, allowance)
+  expect Server.sending.copy_draft(Seen.of(draft)).body.size <= 20 * allowance
 }
