@@ -33,7 +33,7 @@ Of the packing, for any waiting answers and any allowance:
 Of the server's queries and mutations, for any saved data:
 - The draft is packed from every waiting answer and no other, into the current allowance. Each is under its own question's label, and says UPD exactly when a different wording has been sent.
 - The desk is given that draft, the held copy and today's frozen message. The log is given every frozen message, under its own day.
-- A copy is exactly the draft that the coordinator's page says it showed, and is refused if the draft has changed. Otherwise a coordinator can always copy a draft that isn't empty, unless a copy is held or today's message has gone.
+- A copy is the current draft, and is refused unless that has exactly the text and the revisions that the coordinator's page says it showed. Otherwise a coordinator can always copy a draft that isn't empty, unless a copy is held or today's message has gone.
 - Marking sent and discarding act only on the copy that's named. Marking succeeds only if that copy is then in the log, under the day that the coordinator meant. A coordinator can mark a held copy sent on any day from its copying up to today, whatever has been revised since, if that day has no message yet.
 - What the answer form is told was saved is that question's newest answer.
 

@@ -27,6 +27,17 @@ pub fn Message.part_for(self, number: Int, revision: Int) -> Part? {
   @parts.first_where(part => part.entry.key() == (number, revision))
 }
 
+// What tells one draft from another. A Message also has both wordings of each answer, which can
+// come to more than a request may hold.
+pub data Outline { text: Text, revisions: List<(Int, Int)> }
+
+pub fn Message.outline(self) -> Outline {
+  claim result.text == @text
+  claim result.revisions == @parts.map(part => (part.entry.number, part.entry.revision))
+
+  Outline { text: @text, revisions: @parts.map(part => part.entry.key()) }
+}
+
 // The length of the shortest message that could carry this answer.
 pub fn Entry.length_alone(self) -> Int { @heading.char_count() + @wording.terse.char_count() }
 

@@ -34,7 +34,7 @@ test "only a coordinator can tell what someone's email address is" with scenario
     // The test can't make up arguments for these two.
     draft = bo.send(Server.dispatch.outlook()).draft
     for outsider in [copy bo, anonymous()] {
-      _ = outsider.post_call(Server.sending.copy_draft(Seen.of(draft)))
+      _ = outsider.post_call(Server.sending.copy_draft(Seen.of(draft.outline())))
       _ = outsider.post_call(Server.sending.mark_sent("a copy", none))
     }
   })

@@ -53,16 +53,13 @@ fn Question.revise(edit self, answer: Answer) {
   @sent_on.push(none)
 }
 
-pub data Line {
-  number: Int,
-  revision: Int,
-  urgency: Urgency,
-  answer: Answer,
-  heading: Text,
-  words: Text,
-}
+pub data Line { number: Int, revision: Int, answer: Answer, heading: Text, words: Text }
 
 fn written(lines: [Line]) -> Text { lines.map(it => it.heading + it.words).join(" | ") }
+
+fn as_read(lines: [Line]) -> (Text, List<(Int, Int)>) {
+  (written(lines), lines.map(it => (it.number, it.revision)))
+}
 
 pub data Held { serial: Int, lines: List<Line>, day: Int }
 
@@ -106,7 +103,7 @@ pub fn Desk.draft(self) -> List<Line> {
       answer = question.answer else panic("it's waiting")
       mark = if question.had.all(it => it == answer) { "" } else { " UPD" }
       (heading, revision) = ("{question.label}{mark}: ", question.sent_on.size)
-      lines.push(Line { number: at + 1, revision, urgency, answer, heading, words: answer.terse })
+      lines.push(Line { number: at + 1, revision, answer, heading, words: answer.terse })
       if written(lines).char_count() > @allowance { _ = lines.pop() }
     }
   }
@@ -146,7 +143,7 @@ pub fn Desk.apply(edit self, step: Step, seen: Desk) -> Bool {
     }
     :copy_draft => {
       if @held is not none or @has_sent_on(@today) or @draft().is_empty() { return false }
-      if @draft() != seen.draft() or @allowance != seen.allowance { return false }
+      if as_read(@draft()) != as_read(seen.draft()) { return false }
       @copies_made += 1
       @held = Held { serial: @copies_made, lines: @draft(), day: @today }
     }

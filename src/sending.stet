@@ -5,7 +5,7 @@ import calls { Seen }
 import time
 import server/backend { Tx, User }
 import server/store
-import ../share/message { Message, Part }
+import ../share/message { Outline, Part }
 import ./access
 import ./account
 import ./dispatch
@@ -14,12 +14,12 @@ import ./state { Copied, Revision, Sent, State }
 
 // `seen` comes from the browser, so it's only compared. What's saved is the server's own draft.
 // Returns the copy's id.
-export mutation copy_draft(user: User, edit db: State, edit tx: Tx, seen: Seen<Message>) -> Text {
+export mutation copy_draft(user: User, edit db: State, edit tx: Tx, seen: Seen<Outline>) -> Text {
+  spec current = dispatch.draft(old db, user)
+
   // The copy is the draft that the coordinator saw, and that draft is up to date.
   claim if succeeds {
-    db.copied?.id == result
-      and db.copied?.message == seen.value
-      and seen.value == dispatch.draft(old db, user)
+    db.copied?.id == result and db.copied?.message == current and seen.value == current.outline()
   }
 
   // A coordinator is never kept from copying the day's draft.
@@ -27,8 +27,8 @@ export mutation copy_draft(user: User, edit db: State, edit tx: Tx, seen: Seen<M
     == (roles.coordinates(old tx.role)
       and old db.copied is none
       and (old db).sent.row(time.date(old tx.now)) is none
-      and seen.value == dispatch.draft(old db, user)
-      and not seen.value.parts.is_empty())
+      and seen.value == current.outline()
+      and not current.parts.is_empty())
 
   access.check_coordinator(tx, "copy the message")
   if access.copied(db, user) is some(earlier) {
@@ -40,7 +40,10 @@ export mutation copy_draft(user: User, edit db: State, edit tx: Tx, seen: Seen<M
   }
 
   draft = dispatch.draft(db, user)
-  seen.check_unchanged(draft, message: "The draft has just changed. Read it, and copy it again.")
+  seen.check_unchanged(
+    draft.outline(),
+    message: "The draft has just changed. Read it, and copy it again.",
+  )
   if draft.parts.is_empty() { fail calls.invalid("There's nothing to send yet.") }
   id = tx.new_id()
   db.copied = Copied { id, message: draft, copied_by: tx.user_id, copied_at: tx.now }

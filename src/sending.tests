@@ -1,6 +1,6 @@
 import tasks
 import server/scenarios { kill, start, wait }
-import ../share/message { Allowance, Entry }
+import ../share/message { Allowance, Entry, Message }
 import ../share/packing
 import ../share/wording { Wording }
 import ./main { play }
@@ -38,7 +38,7 @@ test "a draft that's out of date, forged or empty can't be copied" {
     team.answer(1, "Tack", "Tack")
     forged = Message { ..team.outlook().draft, text: "RIG: Abandon ship" }
     for seen in [stale, forged] {
-      expect team.cora.send(Server.sending.copy_draft(Seen.of(seen))) fails e
+      expect team.cora.send(Server.sending.copy_draft(Seen.of(seen.outline()))) fails e
         and e.message.starts_with("The draft has just changed.")
     }
 
@@ -117,7 +117,7 @@ test "the allowance can't be lowered below a message that's on its way" {
 test "an adviser can't copy, discard or send" {
   play(() => {
     team = busy_day()
-    copying = Server.sending.copy_draft(Seen.of(team.outlook().draft))
+    copying = Server.sending.copy_draft(Seen.of(team.outlook().draft.outline()))
     expect team.ann.send(copying) fails e and e.kind is :forbidden
     id = team.copy_draft()
     expect team.ann.send(Server.sending.discard(id)) fails e and e.kind is :forbidden
@@ -131,7 +131,7 @@ test "of two coordinators who copy at once, one succeeds" (_order: u32) {
   play(() => {
     team = busy_day()
     coordinators = [copy team.cora, invited("dev", :coordinator).0]
-    copying = Server.sending.copy_draft(Seen.of(team.outlook().draft))
+    copying = Server.sending.copy_draft(Seen.of(team.outlook().draft.outline()))
     simulate(only: [], () => {
       replies = tasks.map_index(2, i => coordinators[i].post_call(copying))
       expect replies.count(reply => reply.contains("has already copied a message")) == 1
@@ -192,5 +192,5 @@ test "the call that copies a draft is no larger than its allowance calls for" (
   }
 
   draft = packing.compose(waiting, allowance)
-  expect Server.sending.copy_draft(Seen.of(draft)).body.size <= 20 * allowance
+  expect Server.sending.copy_draft(Seen.of(draft.outline())).body.size <= 20 * allowance
 }

@@ -44,7 +44,7 @@ pub fn Team.outlook(self) -> Outlook { @cora.send(Server.dispatch.outlook()) }
 
 // Returns the copy's id.
 pub fn Team.copy_draft(self) -> Text {
-  @cora.send(Server.sending.copy_draft(Seen.of(@outlook().draft)))
+  @cora.send(Server.sending.copy_draft(Seen.of(@outlook().draft.outline())))
 }
 
 pub fn Team.send_message(self) { @cora.send(Server.sending.mark_sent(@copy_draft(), none)) }

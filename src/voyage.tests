@@ -78,7 +78,7 @@ fn make_call(team: Team, step: Step, screen: Screen) {
       was = Details { boat: "", sailor: "", route: "", allowance: desk.allowance }
       _ = team.cora.send(Server.passage.update(Edit.of(was, Details { ..was, allowance })))
     }
-    :copy_draft => _ = team.cora.send(Server.sending.copy_draft(Seen.of(outlook.draft)))
+    :copy_draft => _ = team.cora.send(Server.sending.copy_draft(Seen.of(outlook.draft.outline())))
     :discard => team.cora.send(Server.sending.discard(copy_id))
     :mark_sent(stated) => {
       day: time.Date? = match stated {

@@ -21,7 +21,7 @@ pub view MessagePanel(outlook: Outlook, listed: [Summary], is_coordinator: Bool)
     skip if running
 
     // allow(unchecked-edit): the draft changes all day, and the copy can be read and discarded.
-    id = await Server.sending.copy_draft(Seen.of(draft))
+    id = await Server.sending.copy_draft(Seen.of(draft.outline()))
     await take_copy(id, draft.text)
   }
 
