@@ -38,6 +38,7 @@ Of the server's queries and mutations, for any saved data:
 - What the answer form is told was saved is that question's newest answer.
 
 Of every change to the saved data, including any mutation that's added later:
+- A new copy is the draft, packed as above, and is made only on a day that has no message yet.
 - A new copy is made of whole answers that are waiting, in their newest revision. Each appears once, under its own question's label, with nothing else in its heading but a UPD that's due.
 - A held copy never changes, and fits the current allowance.
 - What's marked sent is exactly the copy that was held, under a day from when it was copied up to today. A day's message is never changed, replaced or removed.
@@ -51,7 +52,7 @@ The compiler also checks that the code which drafts a message can't read a note,
 ### Where the proofs stop
 - They take Stet's store and its handling of calls on trust, and say nothing of a call that panics.
 - They end at the server's replies. Nothing is proved about what the page draws, sends or puts on the clipboard.
-- That a copy is the *packed* draft is proved of today's `copy_draft`. Another mutation could hold other whole, waiting answers, or order them otherwise.
+- That a copy is the draft that was *seen* is proved of `copy_draft` alone. Another mutation could copy the draft unseen, or discard a copy unasked.
 - They start from the answer as it's saved. It's proved to be the tidied text and never a shortening of that, but the tidying is only tested.
 - They cover this build's changes. Of rows that another release saved, a new build checks as it starts that what each message carried is marked with its day, and that the held copy's answers are unsent. It doesn't start if they aren't.
 

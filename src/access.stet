@@ -6,8 +6,8 @@ import time
 import server/backend { Tx, User }
 import server/private_rows
 import ./roles
-import ./state { Copied, Note, Passage, Question, Sent, State }
-import ./thread { Thread }
+import ./state { Copied, Note, Passage, Sent, State }
+import ./thread { Thread, all_threads, with_revisions }
 
 pub fn check_coordinator(tx: Tx, action: Str) {
   if not roles.coordinates(tx.role) { fail calls.forbidden("Only a coordinator can {action}.") }
@@ -16,31 +16,13 @@ pub fn check_coordinator(tx: Tx, action: Str) {
 pub fn passage(db: State, _user: User) -> Passage { db.passage }
 
 // Every question, oldest first.
-pub fn threads(db: State, _user: User) -> List<Thread> {
-  claim every found in result { found.is_saved_in(db) }
-  claim every number: Int {
-    db.questions.row(number) is none or result.any(found => found.number == number)
-  }
-
-  claim every j in 0..result.size {
-    every i in 0..j { result[i].number < result[j].number }
-  }
-
-  db.questions.all().to_list().map(((number, question)) => with_revisions(db, number, question))
-}
+pub fn threads(db: State, _user: User) -> List<Thread> { all_threads(db) }
 
 pub fn thread(db: State, _user: User, number: Int) -> Thread {
   claim if succeeds { result.number == number and result.is_saved_in(db) }
 
   question = db.questions.get(number) else fail calls.not_found("There's no such question.")
   with_revisions(db, number, question)
-}
-
-fn with_revisions(db: State, number: Int, question: Question) -> Thread {
-  claim result.number == number
-  claim if db.questions.row(number) == question { result.is_saved_in(db) }
-
-  Thread { number, question, revisions: db.revisions.all().under(number).to_list() }
 }
 
 // A question's notes, oldest first, each after its author's id.

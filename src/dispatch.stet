@@ -23,7 +23,7 @@ pub data Outlook {
 
 export query outlook(user: User, now: Now, db: State) -> Outlook {
   // The desk is given the real draft, the held copy under its own id, and today's frozen message.
-  claim succeeds and result.draft == draft(db, user)
+  claim succeeds and result.draft == draft(db)
   claim succeeds
     and result.copied.map(it => (it.id, it.message)) == db.copied.map(it => (it.id, it.message))
   claim succeeds and result.sent_today == db.sent.row(time.date(now))?.copied.message
@@ -32,7 +32,7 @@ export query outlook(user: User, now: Now, db: State) -> Outlook {
   Outlook {
     today,
     next_in_line: next_in_line(db, user, today),
-    draft: draft(db, user),
+    draft: draft(db),
     copied: access.copied(db, user).map(saved => ShownCopy {
       id: saved.id,
       message: saved.message,
@@ -44,7 +44,7 @@ export query outlook(user: User, now: Now, db: State) -> Outlook {
 }
 
 // Every waiting answer, once, and no other.
-fn waiting(db: State, user: User) -> List<Entry> {
+fn waiting(db: State) -> List<Entry> {
   claim every entry in result { is_waiting_answer(db, entry) }
   claim packing.has_one_per_question(result)
   claim every number: Int {
@@ -53,7 +53,7 @@ fn waiting(db: State, user: User) -> List<Entry> {
     }
   }
 
-  threads = access.threads(db, user)
+  threads = thread.all_threads(db)
   prove every found in threads { found.offers_what_waits(db) } by {
     thread.saved_thread_offers_what_waits(db, found)
   }
@@ -63,17 +63,18 @@ fn waiting(db: State, user: User) -> List<Entry> {
 
 // An answer that has been revised since it was copied will need room for UPD by then.
 fn next_in_line(db: State, user: User, today: time.Date) -> List<Entry> {
-  copied = access.copied(db, user) else return waiting(db, user)
+  copied = access.copied(db, user) else return waiting(db)
   access.threads(db, user).filter_map(it => it.once_sent(copied.message, today).waiting_entry())
 }
 
-pub fn draft(db: State, user: User) -> Message {
+// The draft is the same for everyone, and `State.rules` holds each new copy to it.
+pub fn draft(db: State) -> Message {
   // Notes never go to the boat.
   claim never uses access.notes
 
-  claim result == packing.compose(waiting(db, user), db.passage.allowance)
+  claim result == packing.compose(waiting(db), db.passage.allowance)
   claim every part in result.parts { is_waiting_answer(db, part.entry) }
   claim packing.has_one_per_question(result.parts.map(part => part.entry))
 
-  packing.compose(waiting(db, user), access.passage(db, user).allowance)
+  packing.compose(waiting(db), db.passage.allowance)
 }

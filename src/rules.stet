@@ -3,6 +3,7 @@ import time
 import server/saved_state { Tx }
 import ../share/message { Entry, Message, Part }
 import ../share/packing
+import ./dispatch
 import ./meaning
 import ./roles
 import ./state { Revision, State }
@@ -128,6 +129,15 @@ fn has_no_repeats(parts: [Part]) -> Bool {
   }
 
   true
+}
+
+// Whole answers aren't enough, since a copy could still leave out the most urgent.
+pub fn copy_is_the_days_draft(before: State, after: State, tx: Tx) -> Bool {
+  if before.copied is not none { return true }
+  copied = after.copied else return true
+  copied.message == dispatch.draft(before)
+    and copied.copied_at == tx.now
+    and not before.sent.has(time.date(tx.now))
 }
 
 pub fn sent_is_what_was_copied(before: State, after: State, tx: Tx) -> Bool {

@@ -149,6 +149,12 @@ pub State is saved_state.Stored {
     )
     proved require kept_answers
 
+    kept_draft = tx.keeps_rule(
+      "a new copy is the draft, on a day that has no message yet",
+      rules.copy_is_the_days_draft(before, after, tx),
+    )
+    proved require kept_draft
+
     kept_copy = tx.keeps_rule("a held copy never changes", rules.copy_is_held_still(before, after))
     proved require kept_copy
 

@@ -117,9 +117,17 @@ test "a copy has only whole answers, and stays within the allowance" {
 }
 
 // The copy's text agrees with its parts, so only the parts are in question.
+fn copy_with(entries: [Entry]) -> Copied {
+  copy_of(entries.map(it => it.heading + it.wording.full).join(" | "), entries)
+}
+
+// The rule about the draft refuses these copies too, and mustn't hide a slip in this one.
 fn may_copy(before: State, entries: [Entry]) -> Bool {
-  text = entries.map(it => it.heading + it.wording.full).join(" | ")
-  is_allowed_from(before, "cora", db => db.copied = copy_of(text, entries))
+  var after = copy before
+  after.copied = copy_with(entries)
+  is_whole = rules.copy_has_whole_answers(before, after)
+  expect is_allowed_from(before, "cora", db => db.copied = after.copied) == is_whole
+  is_whole
 }
 
 test "a copied answer is under its own question's label, and nothing else" {
@@ -156,6 +164,28 @@ test "a copy can't have an answer that's been revised, sent or set aside" {
 test "a copy can't be empty, or have an answer twice" {
   expect not may_copy(sample_state(:drafting), [])
   expect not may_copy(sample_state(:drafting), [first_entry(), first_entry()])
+}
+
+test "a new copy has every answer that fits, in order" {
+  var sample = sample_state(:drafting)
+  sample.questions.insert(2, Question { ..question_by("cora", "RIG"), urgency: :critical })
+  sample.revisions.insert((2, 1), revision_by("ann"))
+  (wx, rig) =
+    (first_entry(), Entry { ..first_entry(), number: 2, heading: "RIG: ", urgency: :critical })
+  expect is_allowed_from(sample, "cora", db => db.copied = copy_with([rig, wx]))
+  expect not is_allowed_from(sample, "cora", db => db.copied = copy_with([wx, rig]))
+  expect not is_allowed_from(sample, "cora", db => db.copied = copy_with([wx]))
+}
+
+test "a new copy isn't backdated, or made once the day's message has gone" {
+  expect not is_allowed("cora", db => db.copied = Copied {
+    ..copy_of(),
+    copied_at: Moment.epoch() - 24h,
+  })
+
+  newer = copy_with([Entry { ..first_entry(), revision: 2 }])
+  expect is_allowed("cora", :revised, db => db.copied = newer)
+  expect not is_allowed("cora", :sent, db => db.copied = newer)
 }
 
 test "a held copy can be discarded, but not replaced" {

@@ -20,6 +20,27 @@ pub spec fn Thread.is_saved_in(self, db: State) -> Bool {
     }
 }
 
+// Every question, oldest first.
+pub fn all_threads(db: State) -> List<Thread> {
+  claim every found in result { found.is_saved_in(db) }
+  claim every number: Int {
+    db.questions.row(number) is none or result.any(found => found.number == number)
+  }
+
+  claim every j in 0..result.size {
+    every i in 0..j { result[i].number < result[j].number }
+  }
+
+  db.questions.all().to_list().map(((number, question)) => with_revisions(db, number, question))
+}
+
+pub fn with_revisions(db: State, number: Int, question: Question) -> Thread {
+  claim result.number == number
+  claim if db.questions.row(number) == question { result.is_saved_in(db) }
+
+  Thread { number, question, revisions: db.revisions.all().under(number).to_list() }
+}
+
 pub fn Thread.newest(self) -> Revision? { @revisions.last()?.1 }
 
 // This is 0 until there's an answer.
