@@ -35,7 +35,7 @@ Of the server's queries and mutations, for any saved data:
 - The desk is given that draft, the held copy and today's frozen message. The log is given every frozen message, under its own day.
 - A copy is the current draft, and is refused unless that has exactly the text and the revisions that the coordinator's page says it showed. Otherwise a coordinator can always copy a draft that isn't empty, unless a copy is held or today's message has gone.
 - Marking sent and discarding act only on the copy that's named. Marking succeeds only if that copy is then in the log, under the day that the coordinator meant. A coordinator can mark a held copy sent on any day from its copying up to today, whatever has been revised since, if that day has no message yet.
-- What the answer form is told was saved is that question's newest answer.
+- When an answer is saved, what was typed, once it's tidied, is that question's newest answer, and the form is told so.
 
 Of every change to the saved data, including any mutation that's added later:
 - A new copy is the draft, packed as above, and is made only on a day that has no message yet.

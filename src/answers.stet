@@ -40,7 +40,11 @@ export mutation save(
   number: Int,
   change: Edit<Typed>,
 ) -> Typed {
-  // What the form is told was saved is the question's newest answer.
+  // The form is told that what was typed was saved, whole, and that's the question's newest answer.
+  claim if succeeds {
+    last Edit<Typed>.over returned typed and result == typed.tidied()
+  }
+
   claim if succeeds {
     any revision: Int {
       is_newest(db, number, revision)
