@@ -1,10 +1,16 @@
 # Notes
 
 ## Open questions for the owner
-- **When does the boat's day begin?** The brief says one text a day, and names no time zone. The desk uses midnight UTC, as ships' logs do.
+- **Does the message go as an SMS?** In an SMS, the `|` between answers counts as two characters, as do `[ ] { } ~ ^ \`. The desk counts each as one, and doesn't warn. So a message that fills the starting allowance of 160 can be too long for one SMS. For now, set the allowance a little lower. The alternative is another separator, or counting as an SMS does.
+- **What if a copy is discarded after it has gone?** Any coordinator can discard another's copy. Whoever took it is warned, but it can't then be logged, and a second message can be copied that day. The alternative is to keep discarded copies, so that one can still be marked sent.
+- **Should correcting a question hold back its answer?** Here the old answer still goes, or stays sent, with no warning, and the log shows it beside the new question. The alternative is to have an adviser confirm the answer again.
+- **Should someone approve an answer?** Here anyone on the team can replace a colleague's answer, and it's in the draft at once. They can also take a colleague's name, so the history may not show who did. The alternatives are an approval, and names that are unique.
+- **How does the sailor know what Q4 is?** A blank label becomes the desk's own number, which the sailor has never seen and may not match theirs. The alternative is to require a label.
+- **When does the boat's day begin?** The brief says one text a day, and names no time zone. The desk uses midnight UTC, as ships' logs do. In the Caribbean that's early evening, so two messages can go minutes apart.
 - **What does the boat's device count as a character?** The desk counts Unicode code points. Some devices charge more for an accent or an emoji, so the page warns about anything that isn't plain ASCII, but allows it.
 - **Should an urgent answer that doesn't fit hold up the rest?** Here it doesn't. It's passed over, shorter ones take the room, and the desk warns if it was critical.
-- **Is a question done once its terse answer has gone?** Here it is. The full answer doesn't follow on a later day.
+- **Is a question done once its terse answer has gone?** Here it is. The full answer doesn't follow on a later day. If only the full answer is then revised, the same terse words may go again, as an UPD.
+- **Should a sign-in last the whole crossing?** It ends after 30 days. What was being typed is kept.
 
 ## Rules that must always hold
 

@@ -62,16 +62,20 @@ The rules about every change are also checked as each one is saved. That no two 
 
 These are only tested:
 - What each screen shows, including each question's status and the forecast for an adviser, and that the clipboard gets the text that's held.
+- That a question is saved with the words and the urgency that were given.
 - That tidying an answer keeps every word and drops what can't be seen, and that labels are put in capitals.
 - That other fair requests are accepted, such as revising an answer, setting one aside or sending one again.
 - That visitors and people who have left are refused and can't tell what's on the desk, that advisers can't tell anyone's email address, and who may invite, disable or promote whom.
 - What happens with a stale screen, a lost reply, midnight, a crash or a failing disk.
 
-Two files compare the real server with the slow, plain desk in src/model.tests:
+Three files compare the real server with the slow, plain desk in src/model.tests:
 - src/voyage.tests draws runs of several days that mix revising, relabeling, setting aside, copying, discarding, sending, sending again, stale screens and crashes. After each step it checks the draft, the copy, the log and what's waiting. Its desk has four questions, and the largest message has a test of its own.
 - src/races.tests takes three steps at once, such as saving an answer while the message is copied or marked sent. The outcome has to match some order of those steps. With `--thorough`, each race is run about 200 times, in varied orders.
+- src/forecast.tests checks what an adviser is told as they type against what saving it would lead to.
 
-No test covers a browser that refuses to use the clipboard. The page is written to say so, and the held text can be selected by hand.
+src/handover.tests draws runs with two coordinators, and checks when one is warned that their copy was discarded.
+
+No test covers a browser that refuses to use the clipboard. The page says so, and the held text can then be selected with a pointer, but has no control that selects it from the keyboard.
 
 ## Stet's parts
 
