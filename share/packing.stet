@@ -1,10 +1,12 @@
 // Fits answers into the allowance. The server composes the real message with this, and the page
 // uses it to tell an adviser how their answer would fare.
 import ./message { Allowance, Entry, Message, Part, separator_length }
+import ./sms
 
 pub fn compose(waiting: [Entry], allowance: Allowance) -> Message {
   claim result.allowance == allowance and result.text == message.text(result.parts)
   claim result.parts == pack(waiting, allowance)
+  claim sms.length(result.text) <= allowance
 
   parts = pack(waiting, allowance)
   Message { text: message.text(parts), parts, allowance }

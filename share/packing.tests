@@ -1,3 +1,4 @@
+import ./sms
 import ./urgency { Urgency }
 import ./wording { Wording }
 
@@ -40,13 +41,13 @@ fn packed_by_trial(waiting: [Entry], allowance: Int) -> Text {
   for urgency in [Urgency.critical, :urgent, :routine, :low] {
     for next in waiting.filter(it => it.urgency == urgency) {
       lines.push("{next.heading}{next.wording.terse}")
-      if lines.join(" | ").char_count() <= allowance { chosen.push(next) } else { _ = lines.pop() }
+      if sms.length(lines.join(" | ")) <= allowance { chosen.push(next) } else { _ = lines.pop() }
     }
   }
 
   for at, next in chosen {
     terse = replace(edit lines[at], "{next.heading}{next.wording.full}")
-    if lines.join(" | ").char_count() > allowance { lines[at] = terse }
+    if sms.length(lines.join(" | ")) > allowance { lines[at] = terse }
   }
 
   lines.join(" | ")
@@ -55,8 +56,9 @@ fn packed_by_trial(waiting: [Entry], allowance: Int) -> Text {
 test "packing agrees with trial and error" (answers: List<(Urgency, u8, u8)>, spare: u8) {
   var waiting = List<Entry>()
   for at, (urgency, length, extra) in answers {
-    terse = "é".repeat(length % 60 + 1)
-    waiting.push(entry(at + 1, urgency, terse, terse + "x".repeat(extra % 40)))
+    terse = "é".repeat(length % 60 + 1) + "€".repeat(length / 60)
+    full = terse + "x".repeat(extra % 40) + "~".repeat(extra / 40)
+    waiting.push(entry(at + 1, urgency, terse, full))
   }
 
   allowance = 20 + Int(spare)

@@ -12,6 +12,7 @@ pub table Answer | terse: Str          | full: Str {
   expandable     | "Reef"              | "Reef at once"
   reworded       | "Reef"              | "Reef 2 now"
   long           | "Steer 270° by Wed" | "Steer 270° until Wednesday night"
+  bracketed | "Wind ~35" | "[~35kt]"
 }
 
 pub fn Answer.typed(self) -> Typed { Typed { full: @full, terse: @terse } }
@@ -56,6 +57,11 @@ fn Question.revise(edit self, answer: Answer) {
 pub data Line { number: Int, revision: Int, answer: Answer, heading: Text, words: Text }
 
 fn written(lines: [Line]) -> Text { lines.map(it => it.heading + it.words).join(" | ") }
+
+fn counted(lines: [Line]) -> Int {
+  text = written(lines)
+  text.char_count() + text.chars.list().count(it => `|[]{}~^\€`.contains("{it}"))
+}
 
 fn as_read(lines: [Line]) -> (Text, List<(Int, Int)>) {
   (written(lines), lines.map(it => (it.number, it.revision)))
@@ -104,13 +110,13 @@ pub fn Desk.draft(self) -> List<Line> {
       mark = if question.had.all(it => it == answer) { "" } else { " UPD" }
       (heading, revision) = ("{question.label}{mark}: ", question.sent_on.size)
       lines.push(Line { number: at + 1, revision, answer, heading, words: answer.terse })
-      if written(lines).char_count() > @allowance { _ = lines.pop() }
+      if counted(lines) > @allowance { _ = lines.pop() }
     }
   }
 
   for at in 0..lines.size {
     lines[at].words = lines[at].answer.full
-    if written(lines).char_count() > @allowance { lines[at].words = lines[at].answer.terse }
+    if counted(lines) > @allowance { lines[at].words = lines[at].answer.terse }
   }
 
   lines
@@ -138,7 +144,7 @@ pub fn Desk.apply(edit self, step: Step, seen: Desk) -> Bool {
     }
     :set_allowance(allowance) => {
       if @allowance != seen.allowance { return false }
-      if @held is some(held) and written(held.lines).char_count() > allowance { return false }
+      if @held is some(held) and counted(held.lines) > allowance { return false }
       @allowance = allowance
     }
     :copy_draft => {
