@@ -1,7 +1,6 @@
 # Notes
 
 ## Open questions for the owner
-- **Does the message go as an SMS?** In an SMS, the `|` between answers counts as two characters, as do `[ ] { } ~ ^ \`. The desk counts each as one, and doesn't warn. So a message that fills the starting allowance of 160 can be too long for one SMS. For now, set the allowance a little lower. The alternative is another separator, or counting as an SMS does.
 - **What if a copy is discarded after it has gone?** Any coordinator can discard another's copy. Whoever took it is warned, but it can't then be logged, and a second message can be copied that day. The alternative is to keep discarded copies, so that one can still be marked sent.
 - **Should correcting a question hold back its answer?** Here the old answer still goes, or stays sent, with no warning, and the log shows it beside the new question. The alternative is to have an adviser confirm the answer again.
 - **Should someone approve an answer?** Here anyone on the team can replace a colleague's answer, and it's in the draft at once. They can also take a colleague's name, so the history may not show who did. The alternatives are an approval, and names that are unique.
@@ -22,7 +21,7 @@
 - Nobody can put anything under someone else's account.
 
 ### The message
-- The message never exceeds the allowance, counting labels and separators.
+- No new copy exceeds the allowance, counting labels and separators. Each of `| [ ] { } ~ ^ \ €` counts as two, and any other character as one, so a separator takes four.
 - No answer is ever cut short. It goes whole, in its terse or its full wording, or it waits.
 - Terse answers go in first, most urgent first. An answer never loses its place to a less urgent one, or to anyone's full wording.
 - Answers are then expanded, most urgent first, wherever there's room.
@@ -39,9 +38,10 @@
 ## Other rules that you'd notice
 - Each question has a label of up to 10 letters or digits, in capitals, which no other question has. Left blank, it's Q and the question's number, or the next number that's free.
 - A message reads `RIG: Reef now | WX: Gale Tue`. Of two answers that are equally urgent, the older question's goes first.
-- A question has one answer, which anyone on the team may revise. Both wordings are needed, and the terse one can't be the longer.
+- A question has one answer, which anyone on the team may revise. Both wordings are needed, and the terse one can't be the longer, by the message's count. In an older answer it may be, and the full one then goes wherever it fits.
 - An answer is saved on one line, with single spaces and plain quotes and dashes, and without invisible characters such as direction marks. It can't contain `|`.
 - Copying the message holds its text, for everyone, until a coordinator marks it sent or discards it. Meanwhile the allowance can't be lowered below its length.
+- A message that was copied when every character counted as one keeps its text, and can be marked sent. Its gauge uses today's count, and so may say "2 over".
 - Any coordinator may discard a copy. Whoever took it is then warned, on the device where they took it, until they dismiss that, take another copy or sign out.
 - If a day has begun since a message was copied, the coordinator says which day it went, which can be any from its copying up to today.
 - An answer that's revised after it has gone waits again, and goes as `WX UPD: …`. It has no UPD if it's the only wording that the sailor has been sent.
@@ -50,6 +50,6 @@
 - A label can't change while its answer is in a copied message, or once it has been sent. Editing a question leaves its answer as it is.
 - Marking a message sent can't be undone. If an answer never arrived, a coordinator can have it sent again.
 - An answer is in line for the message as soon as it's saved. Nobody approves it first.
-- A question may have 1,000 characters, each wording of an answer 2,000, and a note 4,000.
+- A question may have 1,000 characters, each wording of an answer 2,000, and a note 4,000. There, every character counts as one.
 - A sign-in lasts 30 days, so on a long crossing people have to sign in again.
 - People choose the name that's shown for them. Names needn't be unique, and a new one shows on their earlier work too.

@@ -7,6 +7,8 @@ A shore team's desk for an ocean sailor's questions. The sailor can receive one 
 3. The desk fills the allowance with terse answers in order of urgency, and then expands them where there's room: `RIG: Reef at once | WX: Gale Tue`.
 4. The coordinator presses **Copy message**, which holds that text still, sends it outside the app, and presses **Mark sent**. Whatever was left out, or has been revised meanwhile, waits for the next day.
 
+The desk counts as an SMS does: each of `| [ ] { } ~ ^ \ €` is two characters, so a separator is four. A character beyond ASCII can shorten an SMS to 70 characters. The desk warns of such a character, but doesn't count that.
+
 One server is one desk, for one passage. NOTES.md has the rules, and the open questions.
 
 ## Starting it
@@ -24,23 +26,25 @@ Start reading at share/packing.stet, which fills a message, and src/sending.stet
 An answer is *waiting* if its newest revision hasn't been sent and its question isn't set aside. src/meaning.stet says so in terms of the saved rows, for the claims to use.
 
 Of the packing, for any waiting answers and any allowance:
-- The text never exceeds the allowance, counting labels and separators.
+- The text never exceeds the allowance, counting labels and separators, as an SMS counts them.
 - It has only whole answers, terse or full, with their labels and separators, and none of them twice.
 - They're in order of urgency, and the older question's is first in a tie.
 - An answer is left out only if the terse answers that are ahead of it leave it no room.
 - Answers are expanded in the same order. Each is expanded exactly when it would fit with those after it left terse.
+
+In an answer that was saved under the old count, the full wording may be the shorter. It then stands in for the terse one.
 
 Of the server's queries and mutations, for any saved data:
 - The draft is packed from every waiting answer and no other, into the current allowance. Each is under its own question's label, and says UPD exactly when a different wording has been sent.
 - The desk is given that draft, the held copy and today's frozen message. The log is given every frozen message, under its own day.
 - A copy is the current draft, and is refused unless that has exactly the text and the revisions that the coordinator's page says it showed. Otherwise a coordinator can always copy a draft that isn't empty, unless a copy is held or today's message has gone.
 - Marking sent and discarding act only on the copy that's named. Marking succeeds only if that copy is then in the log, under the day that the coordinator meant. A coordinator can mark a held copy sent on any day from its copying up to today, whatever has been revised since, if that day has no message yet.
-- When an answer is saved, what was typed, once it's tidied, is that question's newest answer, and the form is told so.
+- When an answer is saved, what was typed, once it's tidied, is that question's newest answer, and the form is told so. Its terse wording isn't the longer.
 
 Of every change to the saved data, including any mutation that's added later:
 - A new copy is the draft, packed as above, and is made only on a day that has no message yet.
 - A new copy is made of whole answers that are waiting, in their newest revision. Each appears once, under its own question's label, with nothing else in its heading but a UPD that's due.
-- A held copy never changes, and fits the current allowance.
+- A new copy fits the allowance. A held copy never changes, and the allowance is never lowered below its length.
 - What's marked sent is exactly the copy that was held, under a day from when it was copied up to today. A day's message is never changed, replaced or removed.
 - A revision is marked sent if a sent message carried it, and only then. So one that was left out, or was written later, isn't, and no revision is in two messages. Sending an answer again makes a new revision.
 - A label doesn't change while its answer is in the held copy, or once it has been sent.
@@ -62,6 +66,7 @@ The rules about every change are also checked as each one is saved. That no two 
 
 These are only tested:
 - What each screen shows, including each question's status and the forecast for an adviser, and that the clipboard gets the text that's held.
+- Which characters count as two. The proofs take that from share/sms.stet, which is tested on every character there is.
 - That a question is saved with the words and the urgency that were given.
 - That tidying an answer keeps every word and drops what can't be seen, and that labels are put in capitals.
 - That other fair requests are accepted, such as revising an answer, setting one aside or sending one again.
@@ -72,6 +77,8 @@ Three files compare the real server with the slow, plain desk in src/model.tests
 - src/voyage.tests draws runs of several days that mix revising, relabeling, setting aside, copying, discarding, sending, sending again, stale screens and crashes. After each step it checks the draft, the copy, the log and what's waiting. Its desk has four questions, and the largest message has a test of its own.
 - src/races.tests takes three steps at once, such as saving an answer while the message is copied or marked sent. The outcome has to match some order of those steps. With `--thorough`, each race is run about 200 times, in varied orders.
 - src/forecast.tests checks what an adviser is told as they type against what saving it would lead to.
+
+src/upgrade.tests starts this build on data that the first release saved.
 
 src/handover.tests draws runs with two coordinators, and checks when one is warned that their copy was discarded.
 

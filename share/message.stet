@@ -1,10 +1,11 @@
 // What a message is made of, and how it's written out, as in "RIG: Reef now | WX: Gale Tue".
 import ./label { Label }
+import ./sms
 import ./urgency { Urgency }
 import ./wording { Wording }
 
 pub const separator = " | "
-pub const separator_length = 3
+pub const separator_length = 4
 
 pub type Allowance = Int where 20 <= it <= 2_000, "Choose from 20 to 2,000 characters."
 
@@ -16,6 +17,8 @@ pub fn Entry.key(self) -> (Int, Int) { (@number, @revision) }
 // A part has no text of its own, only a choice of wording, so there's no way to cut one short.
 pub data Part { entry: Entry, is_full: Bool }
 
+// A saved message may have been packed when every character counted as one, so the type can only
+// promise that much. `packing.compose` claims more of a new one.
 pub data Message { text: Text, parts: List<Part>, allowance: Allowance }
   where text.char_count() <= allowance
 
@@ -39,7 +42,9 @@ pub fn Message.outline(self) -> Outline {
 }
 
 // The length of the shortest message that could carry this answer.
-pub fn Entry.length_alone(self) -> Int { @heading.char_count() + @wording.terse.char_count() }
+pub fn Entry.length_alone(self) -> Int {
+  sms.length(@heading) + min(sms.length(@wording.terse), sms.length(@wording.full))
+}
 
 // What goes before an answer. UPD tells the sailor that it replaces one that they've had.
 pub fn heading(label: Label, answer: Wording, already_sent: [Wording]) -> Text {
@@ -54,13 +59,13 @@ pub fn Part.answer(self) -> Text {
 
 // The room that a part takes up, with its heading and one separator.
 pub fn Part.cost(self) -> Int {
-  @entry.heading.char_count() + @answer().char_count() + separator_length
+  sms.length(@entry.heading) + sms.length(@answer()) + separator_length
 }
 
 pub fn text(parts: [Part]) -> Text {
   // The last part needs no separator.
   claim if not parts.is_empty() {
-    result.char_count() == parts.sum(part => part.cost()) - separator_length
+    sms.length(result) == parts.sum(part => part.cost()) - separator_length
   }
 
   // The text is each answer, whole and under its heading, and nothing else.
@@ -71,12 +76,32 @@ pub fn text(parts: [Part]) -> Text {
       == parts.flat_map(part => part.entry.heading.bytes + part.answer().bytes + separator.bytes)
   }
 
+  prove sms.length(separator) == separator_length
+
   var written = ""
   for at, part in parts {
-    if at > 0 { written.add(separator) }
-    written.add(part.entry.heading)
-    written.add(part.answer())
+    invariant if at == 0 {
+      written == ""
+    } else {
+      sms.length(written) == parts[..at].sum(it => it.cost()) - separator_length
+        and written.bytes + separator.bytes == parts[..at].flat_map(
+          it => it.entry.heading.bytes + it.answer().bytes + separator.bytes
+        )
+    }
+
+    if at > 0 { append(edit written, separator) }
+    append(edit written, part.entry.heading)
+    append(edit written, part.answer())
+    prove sms.length(written) == parts[..at].sum(it => it.cost()) - separator_length + part.cost()
   }
 
   written
+}
+
+fn append(edit written: Text, more: Str) {
+  claim written.bytes == (old written).bytes + more.bytes
+  claim sms.length(written) == sms.length(old written) + sms.length(more)
+
+  proof utf8_chars_join(written, more)
+  written.add(more)
 }

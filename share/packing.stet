@@ -17,7 +17,7 @@ pub fn compose(waiting: [Entry], allowance: Allowance) -> Message {
 fn pack(waiting: [Entry], allowance: Allowance) -> List<Part> {
   spec room = allowance + separator_length
 
-  claim message.text(result).char_count() <= allowance
+  claim sms.length(message.text(result)) <= allowance
   claim every part in result { waiting.has(part.entry) }
 
   // No answer goes twice, and they're in order of urgency.
@@ -102,9 +102,10 @@ fn expand(chosen: [Entry], room: Size) -> List<Part> {
   parts
 }
 
-// The claims above rely on these two, so each is tied to what `message.text` really writes.
+// The claims above rely on these two, so each is tied to what `message.text` really writes. If an
+// old answer's full wording is the shorter, it stands in for the terse one, and so always expands.
 fn terse_cost(entry: Entry) -> Int {
-  claim result == Part { entry, is_full: false }.cost()
+  claim result == min(Part { entry, is_full: false }.cost(), Part { entry, is_full: true }.cost())
 
   entry.length_alone() + separator_length
 }
@@ -112,7 +113,7 @@ fn terse_cost(entry: Entry) -> Int {
 fn growth(entry: Entry) -> Int {
   claim terse_cost(entry) + result == Part { entry, is_full: true }.cost()
 
-  entry.wording.full.char_count() - entry.wording.terse.char_count()
+  max(sms.length(entry.wording.full) - sms.length(entry.wording.terse), 0)
 }
 
 // The more urgent answer is ahead, or of two that are equally urgent, the older question's.

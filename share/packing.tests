@@ -12,11 +12,11 @@ expect packed([], 160) == ""
 
 test "terse answers go in first, and are expanded in order of urgency" {
   waiting = [entry(1, :low, "Cat ok", "The cat is ok"), entry(2, :critical, "Reef", "Reef at once")]
-  expect packed(waiting, 20) == "Q2: Reef at once"
-  expect packed(waiting, each(21, 27)) == "Q2: Reef | Q1: Cat ok"
-  expect packed(waiting, 28) == "Q2: Reef | Q1: The cat is ok"
-  expect packed(waiting, each(29, 35)) == "Q2: Reef at once | Q1: Cat ok"
-  expect packed(waiting, 36) == "Q2: Reef at once | Q1: The cat is ok"
+  expect packed(waiting, each(20, 21)) == "Q2: Reef at once"
+  expect packed(waiting, each(22, 28)) == "Q2: Reef | Q1: Cat ok"
+  expect packed(waiting, 29) == "Q2: Reef | Q1: The cat is ok"
+  expect packed(waiting, each(30, 36)) == "Q2: Reef at once | Q1: Cat ok"
+  expect packed(waiting, 37) == "Q2: Reef at once | Q1: The cat is ok"
 }
 
 test "of two answers that are equally urgent, the older question's goes first" {

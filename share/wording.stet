@@ -1,11 +1,13 @@
 // An answer, in its two lengths.
 import calls
 import unicode
+import ./sms
 
 pub type AnswerText = Text where not it.is_blank() and it.char_count() <= 2_000 and not it.has('|')
 
+// In an answer that was saved when every character counted as one, the terse wording may be the
+// longer.
 pub data Wording { full: AnswerText, terse: AnswerText }
-  where terse.char_count() <= full.char_count()
 
 // What's in the answer form. Both are blank for a question that has no answer yet.
 pub data Typed { full: Text = "", terse: Text = "" }
@@ -18,9 +20,10 @@ pub fn Typed.tidied(self) -> Typed { Typed { full: tidy(@full), terse: tidy(@ter
 pub fn Typed.wording(self) -> Wording {
   // An answer that's too long is refused, and never trimmed to fit.
   claim if succeeds { result.full == tidy(@full) and result.terse == tidy(@terse) }
+  claim if succeeds { sms.length(result.terse) <= sms.length(result.full) }
 
   (full, terse) = (answer_text(@full, "full"), answer_text(@terse, "terse"))
-  if terse.char_count() > full.char_count() {
+  if sms.length(terse) > sms.length(full) {
     fail calls.invalid("The terse answer can't be longer than the full one.", field: "terse")
   }
 

@@ -96,14 +96,14 @@ fn forecast_for(tab: BrowserTab, terse_length: Int, full_length: Int) -> Text {
   tab.texts(css(".forecast")).join("")
 }
 
-// "RIG: Reef | WX: Gale Tue | FUEL: " takes 33 of the 40 characters.
+// "RIG: Reef | WX: Gale Tue | FUEL: " takes 35 of the 40 characters.
 test "an adviser is told, to the character, whether their answer would fit" with test_tabs {
   play(() => {
     tab = busy_day().ann.open_tab("/questions/4")
-    expect forecast_for(tab, 0, 7) == ""
-    expect forecast_for(tab, 7, 7) == "There's room for the full answer."
-    expect forecast_for(tab, 7, 8) == "There's room for the terse answer."
-    expect forecast_for(tab, each(8, 34), 50) == "There's no room in the next message."
+    expect forecast_for(tab, 0, 5) == ""
+    expect forecast_for(tab, 5, 5) == "There's room for the full answer."
+    expect forecast_for(tab, 5, 6) == "There's room for the terse answer."
+    expect forecast_for(tab, each(6, 34), 50) == "There's no room in the next message."
     expect forecast_for(tab, 37, 50) == "Too long for any message. Trim the terse answer by 3."
 
     tab.visit("/questions/3")
@@ -131,21 +131,21 @@ test "while a copy is held, an answer is measured against the message after it" 
     team = busy_day()
     _ = team.copy_draft()
     tab = team.ann.open_tab("/questions/4")
-    expect forecast_for(tab, 15, 15) == "There's room for the full answer."
+    expect forecast_for(tab, 14, 14) == "There's room for the full answer."
     tab.visit("/questions/3")
     expect forecast_for(tab, 32, 32) == "Too long for any message. Trim the terse answer by 1."
   })
 }
 
-// Tomorrow, "RIG UPD: Tack | FUEL: " takes 22 of the 40 characters.
+// Tomorrow, "RIG UPD: Tack | FUEL: " takes 23 of the 40 characters.
 test "an adviser is allowed no room that another answer's UPD will need" with test_tabs {
   play(() => {
     team = busy_day()
     _ = team.copy_draft()
     team.answer(3, "Tack", "Tack")
     tab = team.ann.open_tab("/questions/4")
-    expect forecast_for(tab, 19, 19) == "There's no room in the next message."
-    expect forecast_for(tab, 18, 18).starts_with("There's room for the full answer.")
+    expect forecast_for(tab, 18, 18) == "There's no room in the next message."
+    expect forecast_for(tab, 17, 17).starts_with("There's room for the full answer.")
   })
 }
 

@@ -21,10 +21,10 @@ test "the desk shows the message, its length, and where each question stands" {
   play(() => {
     tab = busy_day().ann.open_tab("/")
     expect tab.texts(css(".message-text")) == [busy_day_text]
-    expect tab.texts(css(".tally span")) == ["32 of 40 characters", "8 spare"]
+    expect tab.texts(css(".tally span")) == ["33 of 40 characters", "7 spare"]
     expect tab.attribute(css(".gauge"), "viewBox") == "0 0 40 1"
     expect tab.attribute(css(".fill-critical"), "width") == "17"
-    expect tab.attribute(css(".fill-urgent"), "x") == "20"
+    expect tab.attribute(css(".fill-urgent"), "x") == "21"
     expect tab.attribute(css(".fill-urgent"), "width") == "12"
 
     expect tab.texts(css(".group h2"))

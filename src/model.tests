@@ -12,7 +12,7 @@ pub table Answer | terse: Str          | full: Str {
   expandable     | "Reef"              | "Reef at once"
   reworded       | "Reef"              | "Reef 2 now"
   long           | "Steer 270° by Wed" | "Steer 270° until Wednesday night"
-  bracketed | "Wind ~35" | "[~35kt]"
+  bracketed      | "Wind ~35"          | "[~35kt]"
 }
 
 pub fn Answer.typed(self) -> Typed { Typed { full: @full, terse: @terse } }

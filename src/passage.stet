@@ -2,6 +2,7 @@
 import calls { Edit }
 import server/backend { Tx, User }
 import ../share/message { Allowance }
+import ../share/sms
 import ./access
 import ./state { Caption, Passage, State }
 
@@ -16,8 +17,8 @@ export query details(user: User, db: State) -> Details { Details(access.passage(
 export mutation update(user: User, edit db: State, edit tx: Tx, change: Edit<Details>) -> Details {
   access.check_coordinator(tx, "change the passage")
   Details { boat, sailor, route, allowance } = change.over(Details(access.passage(db, user)))
-  length = access.copied(db, user)?.message.text.char_count() else 0
-  if length > allowance {
+  length = sms.length(access.copied(db, user)?.message.text else "")
+  if allowance < access.passage(db, user).allowance and allowance < length {
     fail calls.invalid(
       "A message of {length} characters has been copied. Mark it sent or discard it first.",
       field: "allowance",

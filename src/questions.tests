@@ -68,6 +68,7 @@ test "a click beside the form loses nothing that's typed in a question" with tes
 test "raising a question's urgency moves its answer up the message" with test_tabs {
   play(() => {
     team = busy_day()
+    team.set_allowance(41)
     tab = team.cora.open_tab("/questions/1")
     tab.click("Edit question")
     tab.click(css("input[value=critical]"))
@@ -110,6 +111,7 @@ test "an answer that was lost at sea can be sent again, and isn't called an upda
     expect team.cora.send(again) fails e and e.message == "That answer hasn't been sent yet."
     team.send_message()
     expect team.ann.send(again) fails e and e.kind is :forbidden
+    team.set_allowance(41)
     team.cora.open_tab("/questions/3").click("Send again")
     expect team.outlook().draft.text == "RIG: Reef at once | CAT: The cat is well"
     expect team.cora.send(again) fails e and e.code == "changed_elsewhere"

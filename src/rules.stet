@@ -3,6 +3,7 @@ import time
 import server/saved_state { Tx }
 import ../share/message { Entry, Message, Part }
 import ../share/packing
+import ../share/sms
 import ./dispatch
 import ./meaning
 import ./roles
@@ -71,10 +72,12 @@ fn has_none_sent(db: State, number: Int) -> Bool {
   rows.all(((_, saved)) => saved.sent_on is none)
 }
 
+// A copy that's been held since every character counted as one may be over the allowance already.
 pub fn copy_fits(before: State, after: State) -> Bool {
-  if after.copied == before.copied and after.passage == before.passage { return true }
+  is_lowered = after.passage.allowance < before.passage.allowance
+  if after.copied == before.copied and not is_lowered { return true }
   copied = after.copied else return true
-  copied.message.text.char_count() <= after.passage.allowance
+  sms.length(copied.message.text) <= after.passage.allowance
 }
 
 // A copy can't be edited or replaced, since it may already be on its way.

@@ -2,6 +2,7 @@ import tasks
 import server/scenarios { kill, start, wait }
 import ../share/message { Allowance, Entry, Message }
 import ../share/packing
+import ../share/sms
 import ../share/wording { Wording }
 import ./main { play }
 import ./people { invited }
@@ -109,8 +110,8 @@ test "the allowance can't be lowered below a message that's on its way" {
   play(() => {
     team = busy_day()
     _ = team.copy_draft()
-    expect team.set_allowance(31) fails e and e.message.starts_with("A message of 32 characters")
-    team.set_allowance(32)
+    expect team.set_allowance(32) fails e and e.message.starts_with("A message of 33 characters")
+    team.set_allowance(33)
   })
 }
 
@@ -153,7 +154,7 @@ test "a message and its answers are marked together, even if the server or its d
   })
 }
 
-// Q1 to Q9 take 8 characters each, Q10 to Q99 take 9, and the rest 10, less one separator.
+// Q1 to Q9 take 9 characters each, Q10 to Q99 take 10, and the rest 11, less one separator.
 test "the largest allowance can be filled from the longest answers" {
   set_time_limit(2m)
   play(() => {
@@ -161,12 +162,12 @@ test "the largest allowance can be filled from the longest answers" {
     team.set_allowance(2_000)
     for number in 1..=220 { team.answer(team.ask("Q{number}"), "y", "⛵".repeat(2_000)) }
     team.send_message()
-    expect team.outlook().sent_today?.text.char_count() == 1_999
-    expect team.statuses().count(it => it is :sent) == 211
+    expect team.outlook().sent_today.map(it => sms.length(it.text)) == 2_000
+    expect team.statuses().count(it => it is :sent) == 192
   })
 }
 
-// With the shortest labels, a message has room for 254 answers.
+// With the shortest labels, a message has room for 226 answers.
 test "a draft of the most answers, each as large as can be, can be copied" {
   set_time_limit(2m)
   play(() => {
@@ -176,7 +177,7 @@ test "a draft of the most answers, each as large as can be, can be copied" {
     labels = symbols + symbols.flat_map(first => symbols.map(second => first + second))
     for label in labels[..254] { team.answer(team.ask(label), "👍", "👍".repeat(2_000)) }
     team.send_message()
-    expect team.outlook().sent_today?.text.char_count() == 1_993
+    expect team.outlook().sent_today.map(it => sms.length(it.text)) == 1_994
   })
 }
 

@@ -116,6 +116,18 @@ test "a copy has only whole answers, and stays within the allowance" {
   expect not is_allowed("cora", :copied, db => db.passage.allowance = 28)
 }
 
+test "a held copy that's over the allowance by today's count may stay, but gets no less room" {
+  var sample = sample_state(:drafting)
+  sample.copied = copy_of("WX: Calm [until Thursday]")
+  sample.passage.allowance = 25
+  for allowance in 24..=27 {
+    var after = copy sample
+    after.passage = Passage { boat: "Petrel", allowance }
+    expect rules.copy_fits(sample, after) == (allowance >= 25)
+    expect rules.copy_fits(sample_state(:drafting), after) == (allowance >= 27)
+  }
+}
+
 // The copy's text agrees with its parts, so only the parts are in question.
 fn copy_with(entries: [Entry]) -> Copied {
   copy_of(entries.map(it => it.heading + it.wording.full).join(" | "), entries)

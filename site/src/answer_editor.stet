@@ -1,6 +1,7 @@
 // The form in which an answer is written or revised.
 import editing { Draft }
 import widgets/toasts
+import ../../share/sms
 import ../../share/wording { Typed }
 import ../../src/answers
 
@@ -36,7 +37,7 @@ view WordingField(label: Str, hint: Str, edit text: Draft<Text>) {
     <small class="row muted">
       {hint}
       <span class="end count">
-        {wording.tidy(@text.text()).char_count().with_noun("character", "characters")}
+        {sms.length(wording.tidy(@text.text())).with_noun("character", "characters")}
       </span>
     </small>
   </div>
@@ -44,6 +45,6 @@ view WordingField(label: Str, hint: Str, edit text: Draft<Text>) {
 
 pub view UnusualCharacters() {
   <p class="alert warning">
-    "This has an accent, a symbol or an emoji. Each counts as one character here, but the boat's device may count it as more."
+    "This has an accent, a symbol or an emoji. Each counts as one character here, or € as two, but the boat's device may count it as more."
   </p>
 }

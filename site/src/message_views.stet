@@ -1,11 +1,12 @@
 // Draws a message, and how much of its allowance it takes.
 import ../../share/message { Message, separator, separator_length }
+import ../../share/sms
 
 // Both the draft and the record show `text` itself, and never a rebuilding of it from its parts.
 pub view MessageText(shown: Message) { <p class="message-text">{shown.text}</p> }
 
 pub view Gauge(shown: Message) {
-  live used = shown.text.char_count()
+  live used = sms.length(shown.text)
 
   <div class="gauge-block">
     <svg
@@ -25,7 +26,12 @@ pub view Gauge(shown: Message) {
     </svg>
     <small class="row tally">
       <span>"{@used} of {shown.allowance} characters"</span>
-      <span class="end muted">"{shown.allowance - @used} spare"</span>
+      // Only a message that was copied when every character counted as one can be over.
+      if @used > shown.allowance {
+        <span class="end warning">"{@used - shown.allowance} over"</span>
+      } else {
+        <span class="end muted">"{shown.allowance - @used} spare"</span>
+      }
     </small>
   </div>
 }

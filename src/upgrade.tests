@@ -1,0 +1,63 @@
+// This build starts on the data that the first release saved, which counted every character as one.
+//
+// first_release.store is that release's data/state.1, from a scene, less its trailing zeros. At an
+// allowance of 24, Cora holds a copy of RIG (1) and WX (2), and reworded WX after copying it.
+// FUEL (3) is waiting, with the terse "[ab]" and the full "abcde".
+import calls { Edit }
+import test_tabs { css }
+import server/scenarios { kill, move_clock, start, write_file }
+import ./account { signed_in }
+import ./logbook
+import ./main { play }
+import ./passage { Details }
+import ./team { Team }
+
+with scenarios, test_tabs
+
+const saved_store: [u8] = embed "first_release.store"
+const held_text: Text = "RIG: Reef | WX: Gale Tue"
+
+fn upgraded_team() -> Team {
+  kill()
+  write_file("old/state.0", "\n" + "-".repeat(62) + "\n")
+  write_file("old/state.1", saved_store)
+
+  // Each scene gives its calls the same keys, which the store remembers for a day.
+  move_clock(48h)
+  start(["DATA=old", "DATA_THERE=1"])
+  Team { cora: signed_in("cora"), ann: signed_in("ann") }
+}
+
+test "a copy that was held before the upgrade keeps its text, and can be marked sent" {
+  play(() => {
+    team = upgraded_team()
+    tab = team.cora.open_tab("/")
+    expect tab.texts(css(".tally span")) == ["25 of 24 characters", "1 over"]
+    tab.click("Sent today")
+    tab.click("Yes, it's sent")
+    expect team.ann.send(Server.logbook.list()).map(it => it.message.text) == [held_text]
+    expect team.statuses() == [:sent, :sent, :waiting]
+  })
+}
+
+test "a held copy that's over the allowance only stops that from being lowered" {
+  play(() => {
+    team = upgraded_team()
+    was = team.cora.send(Server.passage.details())
+    _ = team.cora.send(Server.passage.update(Edit.of(was, Details { ..was, boat: "Petrel" })))
+    expect team.set_allowance(23) fails e and e.message.starts_with("A message of 25 characters")
+    team.set_allowance(30)
+    expect team.set_allowance(24) fails e and e.message.starts_with("A message of 25 characters")
+  })
+}
+
+// In full, FUEL takes the last 15 of 40. Its terse wording would take 16.
+test "an old answer whose terse wording is now the longer goes wherever its full one fits" {
+  play(() => {
+    team = upgraded_team()
+    team.set_allowance(40)
+    expect team.outlook().draft.text == "{held_text} | FUEL: abcde"
+    team.set_allowance(39)
+    expect team.outlook().draft.text == held_text
+  })
+}
