@@ -8,7 +8,7 @@ import ./answers
 import ./dispatch { Outlook }
 import ./passage { Details }
 import ./people { invited }
-import ./questions
+import ./questions { Asked }
 import ./sending
 import ./thread { Status }
 
@@ -29,6 +29,18 @@ pub fn Team.answer(self, number: Int, terse: Str, full: Str) {
   history = @ann.send(Server.answers.history(number))
   current = history.first()?.wording.typed() else Typed {}
   _ = @ann.send(Server.answers.save(number, Edit.of(current, Typed { full, terse })))
+}
+
+fn Team.edit_question(self, number: Int, change: fn(edit Asked)) {
+  current = @cora.send(Server.questions.one(number))
+  was = Asked { label: current.label, text: current.text, urgency: current.urgency }
+  var asked = copy was
+  change(edit asked)
+  _ = @cora.send(Server.questions.update(number, Edit.of(was, asked)))
+}
+
+pub fn Team.relabel(self, number: Int, label: Label) {
+  @edit_question(number, asked => asked.label = label)
 }
 
 pub fn Team.statuses(self) -> List<Status> {
