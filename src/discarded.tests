@@ -1,7 +1,6 @@
 // A copy may have gone to the boat although someone discarded it.
 import test_tabs { css }
 import server/scenarios { becomes_true, kill, start, wait }
-import ./logbook
 import ./main { play }
 import ./people { invited }
 import ./sending

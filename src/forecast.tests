@@ -49,7 +49,7 @@ test "the forecast for any answer is what saving it would lead to" (seed: u32) {
   play(() => {
     var rng = random.new(seed)
     team = Team()
-    desk = sail_with(team, draw_events(edit rng))
+    desk = sail_with(team, draw_events(edit rng)).desk
     tab = team.ann.open_tab("/")
     for number in 1..=4 {
       tab.visit("/questions/{number}")

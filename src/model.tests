@@ -19,6 +19,7 @@ pub fn Answer.typed(self) -> Typed { Typed { full: @full, terse: @terse } }
 
 pub type Name = wx | rig
 pub type SmallAllowance = Int where 20 <= it <= 70
+pub type CopiesAgo = Int where 0 <= it <= 2
 pub type StatedDay = unstated | yesterday | today
 
 pub type Step =
@@ -32,6 +33,7 @@ pub type Step =
   | copy_draft
   | discard
   | mark_sent(StatedDay)
+  | mark_earlier(CopiesAgo, StatedDay)  // That copy may be held, discarded, logged or long gone.
 
 // `sent_on` has a day for each revision, and `had` has the answers that reached the sailor.
 pub data Question {
@@ -54,7 +56,14 @@ fn Question.revise(edit self, answer: Answer) {
   @sent_on.push(none)
 }
 
-pub data Line { number: Int, revision: Int, answer: Answer, heading: Text, words: Text }
+pub data Line {
+  number: Int,
+  revision: Int,
+  answer: Answer,
+  label: Text,
+  heading: Text,
+  words: Text,
+}
 
 fn written(lines: [Line]) -> Text { lines.map(it => it.heading + it.words).join(" | ") }
 
@@ -69,13 +78,14 @@ fn as_read(lines: [Line]) -> (Text, List<(Int, Int)>) {
 
 pub data Held { serial: Int, lines: List<Line>, day: Int }
 
-// Days count from 0, and the log has the newest first.
+// Days count from 0, and the log and the discarded copies have the newest first.
 pub data Desk {
   questions: List<Question>,
   allowance: Int,
   today: Int = 0,
-  copies_made: Int = 0,
+  copies: List<Held> = [],
   held: Held? = none,
+  discarded: List<Held> = [],
   log: List<(Int, Held)> = [],
 }
 
@@ -108,8 +118,9 @@ pub fn Desk.draft(self) -> List<Line> {
       if question.urgency != urgency or question.status() != :waiting { continue }
       answer = question.answer else panic("it's waiting")
       mark = if question.had.all(it => it == answer) { "" } else { " UPD" }
-      (heading, revision) = ("{question.label}{mark}: ", question.sent_on.size)
-      lines.push(Line { number: at + 1, revision, answer, heading, words: answer.terse })
+      (label, revision) = (question.label, question.sent_on.size)
+      heading = "{label}{mark}: "
+      lines.push(Line { number: at + 1, revision, answer, label, heading, words: answer.terse })
       if counted(lines) > @allowance { _ = lines.pop() }
     }
   }
@@ -150,14 +161,16 @@ pub fn Desk.apply(edit self, step: Step, seen: Desk) -> Bool {
     :copy_draft => {
       if @held is not none or @has_sent_on(@today) or @draft().is_empty() { return false }
       if as_read(@draft()) != as_read(seen.draft()) { return false }
-      @copies_made += 1
-      @held = Held { serial: @copies_made, lines: @draft(), day: @today }
+      held = Held { serial: @copies.size, lines: @draft(), day: @today }
+      @copies.push(held)
+      @held = held
     }
     :discard => {
       if @has_sent(seen.held) { return false }
-      if @held == seen.held { @held = none }
+      if @held == seen.held and @held.take() is some(held) { @discarded.insert(0, held) }
     }
-    :mark_sent(stated) => return @mark_sent(seen, stated)
+    :mark_sent(stated) => return @mark_sent(seen.held, seen, stated)
+    :mark_earlier(ago, stated) => return @mark_sent(seen.copies.reversed().get(ago), seen, stated)
   }
 
   true
@@ -178,8 +191,8 @@ fn Desk.reword(edit self, number: Int, seen: Desk, label: Text, urgency: Urgency
   true
 }
 
-fn Desk.mark_sent(edit self, seen: Desk, stated: StatedDay) -> Bool {
-  held = seen.held else return false
+fn Desk.mark_sent(edit self, chosen: Held?, seen: Desk, stated: StatedDay) -> Bool {
+  held = chosen else return false
   day = match stated {
     :unstated => held.day
     :yesterday => seen.today - 1
@@ -187,7 +200,9 @@ fn Desk.mark_sent(edit self, seen: Desk, stated: StatedDay) -> Bool {
   }
 
   if @log.has((day, held)) { return true }
-  if @held != held or day < held.day or @has_sent_on(day) { return false }
+  if @held != held and (@held is not none or not @discarded.has(held)) { return false }
+  if held.lines.any(it => it.label != @questions[it.number - 1].label) { return false }
+  if day < held.day or @has_sent_on(day) { return false }
   if stated is :unstated and held.day != @today { return false }
   for line in held.lines {
     @questions[line.number - 1].sent_on[line.revision - 1] = day
@@ -196,5 +211,6 @@ fn Desk.mark_sent(edit self, seen: Desk, stated: StatedDay) -> Bool {
 
   @log.insert(0, (day, held))
   @held = none
+  @discarded = []
   true
 }

@@ -6,21 +6,20 @@ import server/scenarios
 import ./main { play }
 import ./model { Desk, Sight, Step }
 import ./team { Team }
-import ./voyage { Event, Screen, attempt, draw_step, sail_with, sight_of }
+import ./voyage { Event, attempt, draw_step, sail_with, sight_of }
 
 with scenarios
 
 // Takes the `earlier` steps in turn, and then the others at once.
 fn race(earlier: [Step], steps: [Step]) -> Sight {
   team = Team()
-  desk = sail_with(team, earlier.map(step => Event.prompt(step)))
-  screen = Screen { outlook: team.outlook(), desk }
+  screen = sail_with(team, earlier.map(step => Event.prompt(step)))
   replies = simulate(only: [], () => {
     tasks.map_index(steps.size, i => (steps[i], attempt(team, steps[i], screen)))
   })
 
   sight = sight_of(team)
-  expect is_explained(desk, desk, replies, sight)
+  expect is_explained(screen.desk, screen.desk, replies, sight)
   sight
 }
 
@@ -58,13 +57,21 @@ test "an answer that's saved as the message is marked sent stays waiting" (_orde
   })
 }
 
-test "a copy that's discarded as it's marked sent either goes whole or waits whole" (_order: u32) {
+test "a copy that's discarded as it's marked sent still goes whole" (_order: u32) {
   set_time_limit(5m)
   play(() => {
     sight = race([:copy_draft], [:mark_sent(:unstated), :discard, :set_allowance(20)])
-    went = sight.log == [(0, seen_text)]
-    expect sight.held is none and (went or sight.log.is_empty())
-    expect sight.statuses[1..3].all(status => status == if went { :sent } else { :waiting })
+    expect sight.held is none and sight.log == [(0, seen_text)]
+    expect sight.statuses[1..3].all(status => status is :sent)
+  })
+}
+
+test "of two discarded copies that are marked sent at once, just one is logged" (_order: u32) {
+  set_time_limit(5m)
+  play(() => {
+    earlier: [Step] = [:copy_draft, :discard, :answer(4, :short), :copy_draft, :discard]
+    sight = race(earlier, [:mark_earlier(0, :today), :mark_earlier(1, :today), :relabel(4, :wx)])
+    expect sight.log.size == 1
   })
 }
 

@@ -85,6 +85,20 @@ pub fn copy_is_held_still(before: State, after: State) -> Bool {
   before.copied is none or after.copied is none or after.copied == before.copied
 }
 
+// Whoever discards a copy may not know that it has gone. Once another message is logged, it may
+// repeat that one's answers, or lack a UPD.
+pub fn discarded_copies_are_kept(before: State, after: State) -> Bool {
+  if not after.sent.all_changes(before.sent, (_, _, _) => false) {
+    return after.discarded.size() == 0
+  }
+
+  dropped = if after.copied is none { copy before.copied } else { none }
+  (dropped is not some(held) or after.discarded.get(held.id) == held)
+    and after.discarded.all_changes(before.discarded, (id, old_row, new_row) => {
+      old_row is none and new_row == dropped and dropped?.id == id
+    })
+}
+
 // Once it's held, the desk may move on, so this only judges a copy as it's made.
 pub fn copy_has_whole_answers(before: State, after: State) -> Bool {
   if before.copied is not none { return true }

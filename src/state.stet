@@ -81,6 +81,9 @@ pub type State {
 
   pub copied: Copied? = none,
 
+  // By id. These are the copies that have been discarded since a message was last marked sent.
+  pub discarded: store.Table<Text, Copied> = store.Table(),
+
   // By the day in UTC, so a day can't have two.
   pub sent: store.Table<time.Date, Sent> = store.Table(),
 }
@@ -109,7 +112,16 @@ pub State is saved_state.Stored {
   // nothing is saved. Each `proved require` shows that no mutation can break that rule.
   fn rules(before: State, after: State, edit tx: saved_state.Tx) {
     // A new table won't compile until it's listed here, as a reminder to give it a rule.
-    State { passage: _, names: _, questions: _, revisions: _, notes: _, copied: _, sent: _ } = after
+    State {
+      passage: _,
+      names: _,
+      questions: _,
+      revisions: _,
+      notes: _,
+      copied: _,
+      discarded: _,
+      sent: _,
+    } = after
 
     kept_roles = tx.keeps_rule(
       "only a coordinator can do a coordinator's work",
@@ -157,6 +169,12 @@ pub State is saved_state.Stored {
 
     kept_copy = tx.keeps_rule("a held copy never changes", rules.copy_is_held_still(before, after))
     proved require kept_copy
+
+    kept_discards = tx.keeps_rule(
+      "a discarded copy is kept until a message is next marked sent",
+      rules.discarded_copies_are_kept(before, after),
+    )
+    proved require kept_discards
 
     kept_text = tx.keeps_rule(
       "what's marked sent is what was copied",

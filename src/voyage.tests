@@ -19,8 +19,17 @@ import ./team { Team }
 
 with scenarios
 
-// What someone's screen was given, and the model as it was then.
-pub data Screen { outlook: Outlook, desk: Desk }
+// What someone's screen was given, and the model as it was then. `copy_ids` has the newest first.
+pub data Screen { outlook: Outlook, desk: Desk, copy_ids: List<Text> = [] }
+
+fn Screen.refreshed(self, team: Team, desk: Desk) -> Screen {
+  var screen = Screen { outlook: team.outlook(), desk, copy_ids: @copy_ids }
+  if screen.outlook.copied is some(held) and not @copy_ids.has(held.id) {
+    screen.copy_ids.insert(0, held.id)
+  }
+
+  screen
+}
 
 // Enters the model's questions, all but the last with an answer.
 fn set_sail(team: Team) -> Desk {
@@ -51,7 +60,7 @@ pub fn attempt(team: Team, step: Step, screen: Screen) -> Bool {
 }
 
 fn make_call(team: Team, step: Step, screen: Screen) {
-  Screen { outlook, desk } = screen
+  Screen { outlook, desk, copy_ids } = screen
   copy_id = outlook.copied?.id else "no copy"
   match step {
     :answer(number, answer) => {
@@ -80,15 +89,19 @@ fn make_call(team: Team, step: Step, screen: Screen) {
     }
     :copy_draft => _ = team.cora.send(Server.sending.copy_draft(Seen.of(outlook.draft.outline())))
     :discard => team.cora.send(Server.sending.discard(copy_id))
-    :mark_sent(stated) => {
-      day: time.Date? = match stated {
-        :unstated => none
-        :yesterday => outlook.today.plus_days(-1)
-        :today => outlook.today
-      }
-
-      team.cora.send(Server.sending.mark_sent(copy_id, day))
+    :mark_sent(stated) => team.cora.send(Server.sending.mark_sent(copy_id, date(stated, outlook)))
+    :mark_earlier(ago, stated) => {
+      id = copy_ids.get(ago) else "no copy"
+      team.cora.send(Server.sending.mark_sent(id, date(stated, outlook)))
     }
+  }
+}
+
+fn date(stated: StatedDay, outlook: Outlook) -> time.Date? {
+  match stated {
+    :unstated => none
+    :yesterday => outlook.today.plus_days(-1)
+    :today => outlook.today
   }
 }
 
@@ -118,14 +131,14 @@ pub fn sight_of(team: Team) -> Sight {
 // A step that's `late` is taken from the screen as it was before the step ahead of it.
 pub type Event = prompt(Step) | late(Step) | midnight | crash
 
-fn sail(events: [Event]) -> Desk { sail_with(Team(), events) }
+fn sail(events: [Event]) -> Desk { sail_with(Team(), events).desk }
 
-pub fn sail_with(first_team: Team, events: [Event]) -> Desk {
+pub fn sail_with(first_team: Team, events: [Event]) -> Screen {
   var team = copy first_team
   var desk = set_sail(team)
   var earlier = Screen { outlook: team.outlook(), desk }
   for event in events {
-    current = Screen { outlook: team.outlook(), desk }
+    current = earlier.refreshed(team, desk)
     match event {
       :prompt(step) => expect attempt(team, step, current) == desk.apply(step, current.desk)
       :late(step) => expect attempt(team, step, earlier) == desk.apply(step, earlier.desk)
@@ -148,16 +161,23 @@ pub fn sail_with(first_team: Team, events: [Event]) -> Desk {
     earlier = current
   }
 
-  desk
+  earlier.refreshed(team, desk)
 }
 
 // Generated lists are too short to reach a third message, so these are drawn. Each day has a try at
-// copying and at marking it sent, with anything at all before, between and after them.
+// copying and at marking it sent, with anything at all before, between and after them. On some
+// days the copy is discarded first.
 fn draw_days(seed: u32, days: Int) -> List<Event> {
   var rng = random.new(seed), events = List<Event>()
   for _ in 0..days {
-    marking = Step.mark_sent(if rng.chance(0.3) { :unstated } else { :today })
-    for planned in [Event.prompt(:copy_draft), :prompt(marking), :midnight] {
+    stated: StatedDay = if rng.chance(0.3) { :unstated } else { :today }
+    marking: List<Event> = if rng.chance(0.3) {
+      [:prompt(:discard), :prompt(:mark_earlier(0, stated))]
+    } else {
+      [:prompt(:mark_sent(stated))]
+    }
+
+    for planned in [Event.prompt(:copy_draft)] + marking + [Event.midnight] {
       for _ in 0..rng.below(5) { events.push(draw_event(edit rng)) }
       if planned is :midnight or rng.below(5) > 0 { events.push(planned) }
     }
@@ -176,7 +196,7 @@ fn draw_event(edit rng: random.Rng) -> Event {
 
 pub fn draw_step(edit rng: random.Rng) -> Step {
   number = 1 + rng.below(4)
-  match rng.below(16) {
+  match rng.below(18) {
     0..=3 => :answer(number, Answer.all[rng.below(Answer.all.size)])
     4 => :note(number)
     5 => :set_urgency(number, Urgency.all[rng.below(Urgency.all.size)])
@@ -186,6 +206,7 @@ pub fn draw_step(edit rng: random.Rng) -> Step {
     11 => :set_allowance(20 + rng.below(51))
     12 => :copy_draft
     13 => :discard
+    14 | 15 => :mark_earlier(rng.below(3), StatedDay.all[rng.below(StatedDay.all.size)])
     else => :mark_sent(StatedDay.all[rng.below(StatedDay.all.size)])
   }
 }
