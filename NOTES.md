@@ -1,7 +1,6 @@
 # Notes
 
 ## Open questions for the owner
-- **What if a copy is discarded after it has gone?** Any coordinator can discard another's copy. Whoever took it is warned, but it can't then be logged, and a second message can be copied that day. The alternative is to keep discarded copies, so that one can still be marked sent.
 - **Should correcting a question hold back its answer?** Here the old answer still goes, or stays sent, with no warning, and the log shows it beside the new question. The alternative is to have an adviser confirm the answer again.
 - **Should someone approve an answer?** Here anyone on the team can replace a colleague's answer, and it's in the draft at once. They can also take a colleague's name, so the history may not show who did. The alternatives are an approval, and names that are unique.
 - **How does the sailor know what Q4 is?** A blank label becomes the desk's own number, which the sailor has never seen and may not match theirs. The alternative is to require a label.
@@ -32,7 +31,8 @@
 - Marking a message sent freezes exactly the text that the coordinator saw and copied, whatever has changed since.
 - An answer that was left out, or has been revised since, stays waiting.
 - An answer that went stops waiting, and goes again only if it's revised or a coordinator has it sent again.
-- There's at most one message a day.
+- The log holds only texts that a coordinator copied, exactly. There's at most one message a day, and no revision is in two of them.
+- Every discarded copy is kept until a message is next marked sent.
 - A sent message is never changed or removed. Nor is a note, or any revision of an answer.
 
 ## Other rules that you'd notice
@@ -42,12 +42,13 @@
 - An answer is saved on one line, with single spaces and plain quotes and dashes, and without invisible characters such as direction marks. It can't contain `|`.
 - Copying the message holds its text, for everyone, until a coordinator marks it sent or discards it. Meanwhile the allowance can't be lowered below its length.
 - A message that was copied when every character counted as one keeps its text, and can be marked sent. Its gauge uses today's count, and so may say "2 over".
-- Any coordinator may discard a copy. Whoever took it is then warned, on the device where they took it, until they dismiss that, take another copy or sign out.
+- Any coordinator may discard a copy. Whoever took it is then warned, on the device where they took it, until they dismiss that, take another copy or sign out, or it's marked sent.
+- The Log page lists the discarded copies that are kept, for coordinators only, newest first. Any coordinator can mark one sent, as they would a held copy, whatever the allowance is by then. That's refused while another copy is held, or if a question that it answers now has another label.
 - If a day has begun since a message was copied, the coordinator says which day it went, which can be any from its copying up to today.
 - An answer that's revised after it has gone waits again, and goes as `WX UPD: …`. It has no UPD if it's the only wording that the sailor has been sent.
 - The allowance is from 20 to 2,000 characters, and starts at 160.
 - A question is never deleted. A coordinator can set it aside, which keeps it out of the draft until it's put back.
-- A label can't change while its answer is in a copied message, or once it has been sent. Editing a question leaves its answer as it is.
+- A label can't change while its answer is in the held copy, or once it has been sent. Editing a question leaves its answer as it is.
 - Marking a message sent can't be undone. If an answer never arrived, a coordinator can have it sent again.
 - An answer is in line for the message as soon as it's saved. Nobody approves it first.
 - A question may have 1,000 characters, each wording of an answer 2,000, and a note 4,000. There, every character counts as one.

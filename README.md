@@ -5,7 +5,7 @@ A shore team's desk for an ocean sailor's questions. The sailor can receive one 
 1. A **coordinator** types in each question, with an urgency and a short label.
 2. **Advisers** write a full answer and a terse one, and see as they type whether it would fit. Their discussion goes in notes.
 3. The desk fills the allowance with terse answers in order of urgency, and then expands them where there's room: `RIG: Reef at once | WX: Gale Tue`.
-4. The coordinator presses **Copy message**, which holds that text still, sends it outside the app, and presses **Mark sent**. Whatever was left out, or has been revised meanwhile, waits for the next day.
+4. The coordinator presses **Copy message**, which holds that text still, sends it outside the app, and presses **Mark sent**. Whatever was left out, or has been revised meanwhile, waits for the next day. If a copy went although someone discarded it, it can be marked sent from the **Log**.
 
 The desk counts as an SMS does: each of `| [ ] { } ~ ^ \ €` is two characters, so a separator is four. A character beyond ASCII can shorten an SMS to 70 characters. The desk warns of such a character, but doesn't count that.
 
@@ -36,16 +36,17 @@ In an answer that was saved under the old count, the full wording may be the sho
 
 Of the server's queries and mutations, for any saved data:
 - The draft is packed from every waiting answer and no other, into the current allowance. Each is under its own question's label, and says UPD exactly when a different wording has been sent.
-- The desk is given that draft, the held copy and today's frozen message. The log is given every frozen message, under its own day.
+- The desk is given that draft, the held copy and today's frozen message. The log is given every frozen message, under its own day, and a coordinator's is given the text of every discarded copy that's kept.
 - A copy is the current draft, and is refused unless that has exactly the text and the revisions that the coordinator's page says it showed. Otherwise a coordinator can always copy a draft that isn't empty, unless a copy is held or today's message has gone.
-- Marking sent and discarding act only on the copy that's named. Marking succeeds only if that copy is then in the log, under the day that the coordinator meant. A coordinator can mark a held copy sent on any day from its copying up to today, whatever has been revised since, if that day has no message yet.
+- Marking sent and discarding act only on the copy that's named. Marking succeeds only if that copy is then in the log, under the day that the coordinator meant. A coordinator can mark a held copy sent on any day from its copying up to today, whatever has been revised since, if that day has no message yet. So they can a discarded copy that's kept, whatever the allowance, unless another is held or one of its labels has changed.
 - When an answer is saved, what was typed, once it's tidied, is that question's newest answer, and the form is told so. Its terse wording isn't the longer.
 
 Of every change to the saved data, including any mutation that's added later:
 - A new copy is the draft, packed as above, and is made only on a day that has no message yet.
 - A new copy is made of whole answers that are waiting, in their newest revision. Each appears once, under its own question's label, with nothing else in its heading but a UPD that's due.
 - A new copy fits the allowance. A held copy never changes, and the allowance is never lowered below its length.
-- What's marked sent is exactly the copy that was held, under a day from when it was copied up to today. A day's message is never changed, replaced or removed.
+- A discarded copy is kept, unchanged, until a message is next marked sent, and no longer.
+- What's marked sent is exactly the copy that was held, or a discarded one while none is held and its labels are still its questions'. It's under a day from when it was copied up to today. A day's message is never changed, replaced or removed.
 - A revision is marked sent if a sent message carried it, and only then. So one that was left out, or was written later, isn't, and no revision is in two messages. Sending an answer again makes a new revision.
 - A label doesn't change while its answer is in the held copy, or once it has been sent.
 - No question, note or revision is removed, and no note or revision is reworded. A new revision comes after its question's others.
@@ -58,7 +59,7 @@ The compiler also checks that the code which drafts a message can't read a note,
 - They end at the server's replies. Nothing is proved about what the page draws, sends or puts on the clipboard.
 - That a copy is the draft that was *seen* is proved of `copy_draft` alone. Another mutation could copy the draft unseen, or discard a copy unasked.
 - They start from the answer as it's saved. It's proved to be the tidied text and never a shortening of that, but the tidying is only tested.
-- They cover this build's changes. Of rows that another release saved, a new build checks as it starts that what each message carried is marked with its day, and that the held copy's answers are unsent. It doesn't start if they aren't.
+- They cover this build's changes. Of rows that another release saved, a new build checks as it starts that what each message carried is marked with its day, and that the answers in a held or a discarded copy are unsent. It doesn't start if they aren't.
 
 ## What's only checked or tested
 
@@ -74,7 +75,7 @@ These are only tested:
 - What happens with a stale screen, a lost reply, midnight, a crash or a failing disk.
 
 Three files compare the real server with the slow, plain desk in src/model.tests:
-- src/voyage.tests draws runs of several days that mix revising, relabeling, setting aside, copying, discarding, sending, sending again, stale screens and crashes. After each step it checks the draft, the copy, the log and what's waiting. Its desk has four questions, and the largest message has a test of its own.
+- src/voyage.tests draws runs of several days that mix revising, relabeling, setting aside, copying, discarding, sending a held or a discarded copy, sending again, stale screens and crashes. After each step it checks the draft, the copies, the log and what's waiting. Its desk has four questions, and the largest message has a test of its own.
 - src/races.tests takes three steps at once, such as saving an answer while the message is copied or marked sent. The outcome has to match some order of those steps. With `--thorough`, each race is run about 200 times, in varied orders.
 - src/forecast.tests checks what an adviser is told as they type against what saving it would lead to.
 

@@ -51,6 +51,10 @@ pub fn heading(label: Label, answer: Wording, already_sent: [Wording]) -> Text {
   if already_sent.any(earlier => earlier != answer) { "{label} UPD: " } else { "{label}: " }
 }
 
+pub fn Entry.is_under(self, label: Label) -> Bool {
+  @heading == "{label}: " or @heading == "{label} UPD: "
+}
+
 pub fn Part.answer(self) -> Text {
   claim if @is_full { result == @entry.wording.full } else { result == @entry.wording.terse }
 

@@ -3,10 +3,10 @@
 // which a visitor doesn't have.
 import calls
 import time
-import server/backend { Tx, User }
+import server/backend { Staff, Tx, User }
 import server/private_rows
 import ./roles
-import ./state { Copied, Note, Passage, Sent, State }
+import ./state { Copied, Note, Passage, Question, Sent, State }
 import ./thread { Thread, all_threads, with_revisions }
 
 pub fn check_coordinator(tx: Tx, action: Str) {
@@ -18,11 +18,14 @@ pub fn passage(db: State, _user: User) -> Passage { db.passage }
 // Every question, oldest first.
 pub fn threads(db: State, _user: User) -> List<Thread> { all_threads(db) }
 
-pub fn thread(db: State, _user: User, number: Int) -> Thread {
+pub fn thread(db: State, user: User, number: Int) -> Thread {
   claim if succeeds { result.number == number and result.is_saved_in(db) }
 
-  question = db.questions.get(number) else fail calls.not_found("There's no such question.")
-  with_revisions(db, number, question)
+  with_revisions(db, number, question(db, user, number))
+}
+
+pub fn question(db: State, _user: User, number: Int) -> Question {
+  db.questions.get(number) else fail calls.not_found("There's no such question.")
 }
 
 // A question's notes, oldest first, each after its author's id.
@@ -36,6 +39,13 @@ pub fn notes(db: State, _user: User, number: Int) -> List<(Text, Note)> {
 pub fn note_count(db: State, _user: User, number: Int) -> Int { db.notes.count_under(number) }
 
 pub fn copied(db: State, _user: User) -> Copied? { db.copied }
+
+// The discarded copies that are still kept, newest first.
+pub fn all_discarded(db: State, _staff: Staff) -> List<Copied> {
+  db.discarded.all().reversed().values()
+}
+
+pub fn discarded(db: State, _user: User, id: Str) -> Copied? { db.discarded.get(id) }
 
 pub fn sent_on(db: State, _user: User, day: time.Date) -> Sent? { db.sent.get(day) }
 

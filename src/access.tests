@@ -1,6 +1,6 @@
 import calls { Seen }
 import server/access_test { Customer }
-import server/scenarios { anonymous }
+import server/scenarios { anonymous, move_clock }
 import server/two_worlds
 import ./account { joined, signed_in }
 import ./main { play }
@@ -86,7 +86,10 @@ fn set_up_users(name: Str) -> Customer {
   number = team.ask(name)
   team.answer(number, "Reef", "Reef at once")
   adviser.send(Server.notes.add(number, "A note from {name}"))
-  coordinator.send(Server.sending.discard(team.copy_draft()))
+  id = team.copy_draft()
+  coordinator.send(Server.sending.discard(id))
+  coordinator.send(Server.sending.mark_sent(id, team.outlook().today))
+  move_clock(24h)
 
   // The test needs the second call's draft to be as long as the first's.
   coordinator.send(Server.questions.set_aside(number, true))

@@ -1,10 +1,11 @@
 // A copy may have gone to the boat although someone discarded it.
-import test_tabs { css }
+import test_tabs { css, in_row }
 import server/scenarios { becomes_true, kill, start, wait }
+import ./logbook
 import ./main { play }
 import ./people { invited }
 import ./sending
-import ./team { Team }
+import ./team { Team, busy_day, busy_day_text }
 
 with scenarios, test_tabs
 
@@ -53,5 +54,59 @@ test "a discarded copy waits for a held one and for its label, and goes once ano
     wait(each(0h, 24h))
     expect devs.cora.send(Server.sending.mark_sent(second, team.outlook().today)) fails e
       and e.message.contains("no longer kept")
+  })
+}
+
+test "the warning leads to the log, where the copy is marked sent despite a lower allowance" {
+  play(() => {
+    team = busy_day()
+    tab = invited("dev", :coordinator).0.open_tab("/")
+    tab.click("Copy message")
+    team.cora.send(Server.sending.discard(team.outlook().copied?.id else ""))
+    team.set_allowance(20)
+    team.cora.send(Server.sending.discard(team.copy_draft()))
+    expect becomes_true(15s, () => tab.is_visible("mark it sent in the log"))
+    tab.click("mark it sent in the log")
+    expect tab.texts(css(".discarded .message-text")) == ["RIG: Reef at once", busy_day_text]
+    expect tab.texts(css(".discarded .muted")).map(it => Text(it.cut_last(',').0))
+      == ["Copied by cora, Mar 1, 2027", "Copied by dev, Mar 1, 2027"]
+
+    tab.click(in_row(busy_day_text, "Mark sent"))
+    expect tab.has_text(css("dialog"), "“{busy_day_text}” will be the log's message for Mar 1.")
+    tab.click("Yes, it's sent")
+    expect tab.texts(css(".message-text")) == [busy_day_text] and tab.count(css(".discarded")) == 0
+    expect team.statuses() == [:waiting, :sent, :sent, :unanswered]
+    tab.click("Desk")
+    expect tab.count(css(".alert")) == 0
+  })
+}
+
+test "a log that's left open past midnight asks which day a discarded copy went" {
+  play(() => {
+    team = Team()
+    _ = discard_and_revise(team)
+    wait(14h + 57m)
+    tab = team.cora.open_tab("/log")
+    wait(5m)
+    expect tab.texts(css(".discarded button")) == ["Sent on Mar 1", "Sent today"]
+    tab.click("Sent on Mar 1")
+    tab.click("Yes, it's sent")
+    expect team.ann.send(Server.logbook.list()).map(it => "{it.day}") == ["2027-03-01"]
+    team.send_message()
+    expect team.outlook().sent_today?.text == "WX UPD: Gale Wed"
+  })
+}
+
+test "the log gives the reason for a refusal, and shows an adviser no discarded copies" {
+  play(() => {
+    team = Team()
+    _ = discard_and_revise(team).0.copy_draft()
+    tab = team.cora.open_tab("/log")
+    tab.click("Mark sent")
+    tab.click("Yes, it's sent")
+    expect tab.has_text(css("body"), "dev has copied another message.")
+    expect tab.is_visible("Discarded copies")
+    expect not team.ann.open_tab("/log").is_visible("Discarded copies")
+    expect team.ann.send(Server.logbook.discarded()) fails e and e.kind is :forbidden
   })
 }

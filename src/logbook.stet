@@ -1,6 +1,6 @@
 // The record of what has gone to the boat.
 import time
-import server/backend { User }
+import server/backend { Now, Staff, User }
 import ../share/message { Message }
 import ./access
 import ./account
@@ -23,4 +23,28 @@ export query list(user: User, db: State) -> List<Logged> {
     marked_by: account.name_of(db, sent.marked_by),
     marked_at: sent.marked_at,
   })
+}
+
+// A Message has both wordings of each answer, which is too much to send for every copy.
+pub data DiscardedCopy { key id: Text, text: Text, copied_by: Text, copied_at: Moment }
+
+pub data Discarded { today: time.Date, copies: List<DiscardedCopy> }
+
+// The copies that may have gone, although they were discarded. Gives the newest first.
+export query discarded(staff: Staff, now: Now, db: State) -> Discarded {
+  // Each copy that's kept is listed, with its own text.
+  claim succeeds and every id: Text {
+    if db.discarded.row(id) is some(kept) {
+      result.copies.any(it => it.id == kept.id and it.text == kept.message.text)
+    }
+  }
+
+  copies = access.all_discarded(db, staff).map(kept => DiscardedCopy {
+    id: kept.id,
+    text: kept.message.text,
+    copied_by: account.name_of(db, kept.copied_by),
+    copied_at: kept.copied_at,
+  })
+
+  Discarded { today: time.date(now), copies }
 }

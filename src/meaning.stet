@@ -3,7 +3,7 @@
 import time
 import ../share/message { Entry, Message }
 import ../share/wording { Wording }
-import ./state { State }
+import ./state { Copied, State }
 
 // An answer waits if its newest revision hasn't been sent, and its question isn't set aside.
 pub spec fn is_waiting(db: State, number: Int, revision: Int) -> Bool {
@@ -56,9 +56,30 @@ pub spec fn is_on_record(db: State, carried: Message, sent_on: time.Date?) -> Bo
   }
 }
 
-// What each message carried is marked with its day, and what's in the held copy is still unsent.
+// Each of the message's answers is under the label that its question has now.
+pub spec fn has_current_labels(db: State, carried: Message) -> Bool {
+  every part in carried.parts {
+    db.questions.row(part.entry.number) is some(question)
+      and (part.entry.heading == "{question.label}: "
+        or part.entry.heading == "{question.label} UPD: ")
+  }
+}
+
+// The copy is held, or else it's been discarded and nothing stands in the way of logging it.
+pub spec fn may_be_logged(db: State, copied: Copied) -> Bool {
+  db.copied == copied
+    or (db.copied is none
+      and db.discarded.row(copied.id) == copied
+      and has_current_labels(db, copied.message))
+}
+
+// What each message carried is marked with its day, and what's in a held or a discarded copy is
+// still unsent.
 pub spec fn log_is_true(db: State) -> Bool {
   (if db.copied is some(copied) { is_on_record(db, copied.message, none) })
+    and every id: Text {
+      if db.discarded.row(id) is some(copied) { is_on_record(db, copied.message, none) }
+    }
     and every day: time.Date {
       if db.sent.row(day) is some(sent) { is_on_record(db, sent.copied.message, day) }
     }
@@ -71,6 +92,7 @@ pub proof fn nothing_goes_twice(db: State, day: time.Date, other_day: time.Date,
   require log_is_true(db), carries(db.sent.row(day)?.copied.message, key)
   claim not is_waiting(db, key.0, key.1)
   claim not carries(db.copied?.message, key)
+  claim every id: Text { not carries(db.discarded.row(id)?.message, key) }
   claim other_day == day or not carries(db.sent.row(other_day)?.copied.message, key)
 }
 

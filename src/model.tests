@@ -93,6 +93,7 @@ pub data Desk {
 pub data Sight {
   draft: Text,
   held: Text?,
+  discarded: List<Text>,
   sent_today: Text?,
   log: List<(Int, Text)>,
   statuses: List<Status>,
@@ -104,6 +105,7 @@ pub fn Desk.sight(self) -> Sight {
   Sight {
     draft: written(@draft()),
     held: @held.map(it => written(it.lines)),
+    discarded: @discarded.map(it => written(it.lines)),
     sent_today: log.first_where(it => it.0 == @today)?.1,
     log,
     statuses: @questions.map(it => it.status()),

@@ -7,7 +7,7 @@ import ../share/sms
 import ./dispatch
 import ./meaning
 import ./roles
-import ./state { Revision, State }
+import ./state { Copied, Revision, State }
 
 pub fn only_coordinators_coordinate(before: State, after: State, tx: Tx) -> Bool {
   roles.coordinates(tx.role)
@@ -15,6 +15,7 @@ pub fn only_coordinators_coordinate(before: State, after: State, tx: Tx) -> Bool
       and after.questions.all_changes(before.questions, (_, _, _) => false)
       and after.passage == before.passage
       and after.copied == before.copied
+      and after.discarded.all_changes(before.discarded, (_, _, _) => false)
       and after.sent.all_changes(before.sent, (_, _, _) => false))
 }
 
@@ -160,11 +161,20 @@ pub fn copy_is_the_days_draft(before: State, after: State, tx: Tx) -> Bool {
 pub fn sent_is_what_was_copied(before: State, after: State, tx: Tx) -> Bool {
   after.sent.all_changes(before.sent, (day, _, new_row) => {
     sent = new_row else return true
-    before.copied == sent.copied
+    may_be_logged(before, sent.copied)
       and after.copied is none
       and time.date(sent.copied.copied_at).day_number()
         <= day.day_number()
         <= time.date(tx.now).day_number()
+  })
+}
+
+fn may_be_logged(db: State, copied: Copied) -> Bool {
+  claim result == meaning.may_be_logged(db, copied)
+
+  if db.copied is not none { return db.copied == copied }
+  db.discarded.get(copied.id) == copied and copied.message.parts.all(part => {
+    db.questions.get(part.entry.number) is some(question) and part.entry.is_under(question.label)
   })
 }
 
@@ -186,6 +196,13 @@ pub fn all_that_went_is_marked(before: State, after: State) -> Bool {
 pub fn copy_is_unsent(db: State) -> Bool {
   copied = db.copied else return true
   is_marked(db, copied.message, none)
+}
+
+pub fn discarded_copies_are_unsent(before: State, after: State) -> Bool {
+  after.discarded.all_changes(before.discarded, (_, _, new_row) => {
+    copied = new_row else return true
+    is_marked(after, copied.message, none)
+  })
 }
 
 fn is_marked(db: State, carried: Message, sent_on: time.Date?) -> Bool {

@@ -9,6 +9,7 @@ import ../share/message { Outline, Part }
 import ./access
 import ./account
 import ./dispatch
+import ./meaning
 import ./roles
 import ./state { Copied, Revision, Sent, State }
 
@@ -50,9 +51,11 @@ export mutation copy_draft(user: User, edit db: State, edit tx: Tx, seen: Seen<O
   id
 }
 
-// `day` is when it went, which has to be said if it was copied before today.
+// The copy may be held or discarded. `day` is when it went, which has to be said if it was copied
+// before today.
 export mutation mark_sent(user: User, edit db: State, edit tx: Tx, id: Text, day: time.Date?) {
   spec today = time.date(old tx.now)
+  spec named = if old db.copied is none { (old db).discarded.row(id) } else { old db.copied }
 
   // Success means that this very copy is in the log, under the day that the coordinator meant.
   claim if succeeds {
@@ -64,18 +67,19 @@ export mutation mark_sent(user: User, edit db: State, edit tx: Tx, id: Text, day
   }
 
   // No other copy is ever sent in its place, and no other day is touched.
-  claim if old db.copied?.id != id { identical(db, old db) }
+  claim if named?.id != id { identical(db, old db) }
   claim every logged: time.Date {
     db.sent.row(logged) == (old db).sent.row(logged) or logged == (day else today)
   }
 
   // Whatever has happened on the desk since, a coordinator can mark the copy sent on any free day
-  // from its copying up to today.
+  // from its copying up to today. Only a held copy or a changed label stops a discarded one.
   claim if roles.coordinates(old tx.role)
-      and old db.copied is some(held)
-      and held.id == id
-      and (day is not none or time.date(held.copied_at) == today)
-      and time.date(held.copied_at).day_number()
+      and named is some(taken)
+      and taken.id == id
+      and meaning.may_be_logged(old db, taken)
+      and (day is not none or time.date(taken.copied_at) == today)
+      and time.date(taken.copied_at).day_number()
         <= (day else today).day_number()
         <= today.day_number()
       and (old db).sent.row(day else today) is none {
@@ -83,9 +87,9 @@ export mutation mark_sent(user: User, edit db: State, edit tx: Tx, id: Text, day
   }
 
   access.check_coordinator(tx, "mark the message sent")
-  copied = current_copy(db, user, id) else {
+  copied = current_copy(db, user, id) else discarded_copy(db, user, id) else {
     (logged_on, sent) = logged_copy(db, user, id)
-      else fail calls.invalid("That copy has been discarded, so its answers are still waiting.")
+      else fail calls.invalid("That copy was discarded, and is no longer kept.")
 
     if logged_on == (day else time.date(sent.copied.copied_at)) { return }
     fail calls.invalid("That message has already been marked sent, on {logged_on}.")
@@ -99,6 +103,30 @@ export mutation mark_sent(user: User, edit db: State, edit tx: Tx, id: Text, day
   mark_revisions(edit db.revisions, copied.message.parts, sent_on)
   db.sent.insert(sent_on, Sent { copied, marked_by: tx.user_id, marked_at: tx.now })
   db.copied = none
+  db.discarded.clear()
+}
+
+// Fails if the copy is kept, but can't be logged as things stand.
+fn discarded_copy(db: State, user: User, id: Str) -> Copied? {
+  copied = try access.discarded(db, user, id)
+  if copied.id != id { panic("a copy is kept under its own id") }
+  if access.copied(db, user) is some(held) {
+    holder = account.name_of(db, held.copied_by)
+    fail calls.invalid(
+      "{holder} has copied another message. Discard that first, unless it has gone."
+    )
+  }
+
+  for part in copied.message.parts {
+    label = access.question(db, user, part.entry.number).label
+    if not part.entry.is_under(label) {
+      fail calls.invalid(
+        "The question that's now {label} has another label in this copy. Change it back first."
+      )
+    }
+  }
+
+  copied
 }
 
 // Only the revisions that went are marked, so a newer one goes on waiting.
@@ -128,10 +156,10 @@ spec fn marked(row: Revision?, key: (Int, Int), parts: [Part], day: time.Date) -
   if went and revision.sent_on is none { Revision { ..revision, sent_on: day } } else { revision }
 }
 
-// For a copy that was never sent. The desk goes back to its draft.
+// The desk goes back to its draft. The copy is kept, in case it went after all.
 export mutation discard(user: User, edit db: State, edit tx: Tx, id: Text) {
   // Only the copy that's named goes, and its answers stay waiting.
-  claim identical(db, State { ..old db, copied: db.copied })
+  claim identical(db, State { ..old db, copied: db.copied, discarded: db.discarded })
   claim if succeeds and old db.copied?.id == id {
     db.copied is none
   } else {
@@ -143,10 +171,12 @@ export mutation discard(user: User, edit db: State, edit tx: Tx, id: Text) {
     fail calls.invalid("That message has already been marked sent.")
   }
 
-  if current_copy(db, user, id) is not none { db.copied = none }
+  copied = current_copy(db, user, id) else return
+  db.discarded.insert(id, copied)
+  db.copied = none
 }
 
-// A discarded copy isn't kept, so this is true of any that's neither held nor in the log.
+// A discarded copy isn't kept for good, so this is true of any that's neither held nor in the log.
 export query is_discarded(user: User, db: State, id: Text) -> Bool {
   current_copy(db, user, id) is none and logged_copy(db, user, id) is none
 }

@@ -96,7 +96,7 @@ test "a late press on a discarded copy does nothing to a newer one" {
     team.cora.send(Server.sending.discard(first))
     second = team.copy_draft()
     expect team.cora.send(Server.sending.mark_sent(first, none)) fails e
-      and e.message.contains("discarded")
+      and e.message.starts_with("cora has copied another message.")
     team.cora.send(Server.sending.discard(first))
     expect team.outlook().copied?.id == second and not team.statuses().has(:sent)
 

@@ -205,6 +205,10 @@ pub State is saved_state.Stored {
       after.revisions.all_old_rows(before.revisions, it => it.sent_on is none),
     )
     checks.guard_rule("a held copy's answers are unsent", rules.copy_is_unsent(after))
+    checks.guard_rule(
+      "a discarded copy's answers are unsent",
+      rules.discarded_copies_are_unsent(before, after),
+    )
     proved require if meaning.log_is_true(before) and checks.have_passed() {
       meaning.log_is_true(after)
     }

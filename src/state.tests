@@ -31,6 +31,12 @@ fn copy_of(
 fn force_logged(edit db: State, copied: Copied, day: time.Date = today) {
   db.sent.put(day, Sent { copied, marked_by: "cora", marked_at: Moment.epoch() })
   db.copied = none
+  db.discarded.clear()
+}
+
+fn force_discarded(edit db: State) {
+  db.discarded.put("copy", copy_of())
+  db.copied = none
 }
 
 fn force_sent(edit db: State, copied: Copied, day: time.Date = today) {
@@ -39,7 +45,7 @@ fn force_sent(edit db: State, copied: Copied, day: time.Date = today) {
 }
 
 // In each stage but the first, the answer has a second revision, which wasn't copied.
-type Stage = drafting | revised | copied | sent
+type Stage = drafting | revised | copied | discarded | sent
 
 fn sample_state(stage: Stage) -> State {
   var sample = State {}
@@ -48,6 +54,7 @@ fn sample_state(stage: Stage) -> State {
   sample.notes.insert((1, "first"), note_by("ann"))
   if stage is not :drafting { sample.revisions.insert((1, 2), revision_by("ann")) }
   if stage is :copied { sample.copied = copy_of() }
+  if stage is :discarded { force_discarded(edit sample) }
   if stage is :sent { force_sent(edit sample, copy_of()) }
   sample
 }
@@ -108,7 +115,7 @@ test "a label can change only until its answer is copied or sent" {
 
 test "a copy has only whole answers, and stays within the allowance" {
   expect is_allowed("cora", db => db.copied = copy_of())
-  expect not is_allowed("ann", :copied, db => db.copied = none)
+  expect not is_allowed("ann", :copied, db => force_discarded(edit db))
   expect not is_allowed("cora", db => db.copied = copy_of("WX: Calm until"))
   cut_short = Entry { ..first_entry(), wording: Wording { full: "Calm until", terse: "Calm" } }
   expect not is_allowed("cora", db => db.copied = copy_of("WX: Calm until", [cut_short]))
@@ -203,8 +210,30 @@ test "a new copy isn't backdated, or made once the day's message has gone" {
 test "a held copy can be discarded, but not replaced" {
   newer = copy_of(entries: [Entry { ..first_entry(), revision: 2 }])
   expect is_allowed("cora", :revised, db => db.copied = newer)
-  expect is_allowed("cora", :copied, db => db.copied = none)
+  expect is_allowed("cora", :copied, db => force_discarded(edit db))
   expect not is_allowed("cora", :copied, db => db.copied = newer)
+}
+
+test "a discarded copy is kept as it was, until a message is marked sent and no longer" {
+  expect not is_allowed("cora", :copied, db => db.copied = none)
+  expect not is_allowed("cora", db => db.discarded.put("copy", copy_of()))
+  expect not is_allowed("cora", :discarded, db => db.discarded.remove("copy"))
+  expect not is_allowed("cora", :discarded, db => db.discarded.put("copy", copy_of("WX: Gale")))
+  expect not is_allowed("cora", :discarded, db => {
+    force_sent(edit db, copy_of())
+    db.discarded.put("copy", copy_of())
+  })
+}
+
+test "a discarded copy can be logged exactly, unless another is held or its label has changed" {
+  expect is_allowed("cora", :discarded, db => force_sent(edit db, copy_of()))
+  expect not is_allowed("cora", :discarded, db => force_sent(edit db, copy_of("WX: Calm")))
+
+  var holding = sample_state(:discarded), relabeled = sample_state(:discarded)
+  holding.copied = Copied { ..copy_of(), id: "newer" }
+  relabeled.questions.put(1, question_by("cora", "MET"))
+  expect not is_allowed_from(holding, "cora", db => force_sent(edit db, copy_of()))
+  expect not is_allowed_from(relabeled, "cora", db => force_sent(edit db, copy_of()))
 }
 
 test "only what was copied can be marked sent, and not ahead of its day" {
@@ -244,6 +273,14 @@ test "a held copy of an answer that has already gone is refused" {
   expect is_allowed_from(sample, "cora", _ => {})
   sample.copied = copy_of()
   expect not is_allowed_from(sample, "cora", _ => {})
+}
+
+test "so is a discarded copy of one" {
+  (before, sent) = (State {}, sample_state(:sent))
+  var both = copy sent
+  force_discarded(edit both)
+  expect rules.discarded_copies_are_unsent(before, sample_state(:discarded))
+  expect not rules.discarded_copies_are_unsent(before, both)
 }
 
 fn note_by(author_id: Str) -> Private<Note> {

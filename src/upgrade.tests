@@ -10,6 +10,7 @@ import ./account { signed_in }
 import ./logbook
 import ./main { play }
 import ./passage { Details }
+import ./sending
 import ./team { Team }
 
 with scenarios, test_tabs
@@ -37,6 +38,16 @@ test "a copy that was held before the upgrade keeps its text, and can be marked 
     tab.click("Yes, it's sent")
     expect team.ann.send(Server.logbook.list()).map(it => it.message.text) == [held_text]
     expect team.statuses() == [:sent, :sent, :waiting]
+  })
+}
+
+test "it can be marked sent after it's discarded too" {
+  play(() => {
+    team = upgraded_team()
+    id = team.outlook().copied?.id else ""
+    team.cora.send(Server.sending.discard(id))
+    team.cora.send(Server.sending.mark_sent(id, team.outlook().today))
+    expect team.outlook().sent_today?.text == held_text
   })
 }
 

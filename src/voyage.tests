@@ -117,6 +117,7 @@ pub fn sight_of(team: Team) -> Sight {
   Sight {
     draft: outlook.draft.text,
     held: outlook.copied?.message.text,
+    discarded: team.cora.send(Server.logbook.discarded()).copies.map(it => it.text),
     sent_today: outlook.sent_today?.text,
     log: team.ann.send(Server.logbook.list())
       .map(it => (it.day.day_number() - first_day, it.message.text)),
@@ -220,7 +221,7 @@ test "over several days, the log and what's waiting agree with a plain desk" (se
 test "a crossing of three weeks agrees with a plain desk" {
   set_time_limit(2m)
   play(() => {
-    sent = sail(draw_days(1, 21)).sight().log.map(it => it.1)
+    sent = sail(draw_days(2, 21)).sight().log.map(it => it.1)
     expect sent.size >= 12
     expect sent.any(text => text.contains(" UPD: ")) and sent.any(text => text.contains(" | "))
   })

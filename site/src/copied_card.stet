@@ -1,11 +1,9 @@
 // A message that has been copied, while the coordinator sends it.
-import icons { Icon }
-import locale
-import time
 import widgets/dialog
 import widgets/relative_time { RelativeTime }
 import ../../src/dispatch { Outlook, ShownCopy }
 import ../../src/sending
+import ./mark_sent { MarkSentButtons }
 import ./message_views { Gauge, MessageText }
 import ./taken_copy { forget_copy, take_copy }
 
@@ -24,7 +22,12 @@ pub view CopiedCard(copied: ShownCopy, outlook: Outlook, is_coordinator: Bool) {
       </p>
     }
     if is_coordinator {
-      <MarkSentButtons copied={copied} today={outlook.today}/>
+      <MarkSentButtons
+        id={copied.id}
+        text={copied.message.text}
+        copied_at={copied.copied_at}
+        today={outlook.today}
+      />
       <div class="row">
         <button class="ghost" on.click={await take_copy(copied.id, copied.message.text)}>
           "Copy again"
@@ -33,39 +36,6 @@ pub view CopiedCard(copied: ShownCopy, outlook: Outlook, is_coordinator: Bool) {
       </div>
     }
   </div>
-}
-
-view MarkSentButtons(copied: ShownCopy, today: time.Date) {
-  live copied_on = time.date(copied.copied_at)
-
-  if @copied_on == today {
-    <button class="primary" on.click={await mark_sent(copied, none)}>
-      <Icon name={icons.check}/>"Mark sent"
-    </button>
-  } else {
-    <p>"A new day has begun since this was copied. When did it go, in UTC?"</p>
-    <div class="row">
-      for day in @copied_on.through(today) key day.day_number() {
-        <button on.click={await mark_sent(copied, day)}>
-          if day == today { "Sent today" } else { "Sent on {locale.date(day, :month_and_day)}" }
-        </button>
-      }
-    </div>
-  }
-}
-
-// A copy never changes, so its id is enough to say what the coordinator saw.
-fn mark_sent(copied: ShownCopy, day: time.Date?) {
-  date = locale.date(day else time.date(copied.copied_at), :month_and_day)
-  detail = "“{copied.message.text}” will be the log's message for {date}. This can't be undone."
-  if await dialog.confirm(
-    "Has it gone to the boat?",
-    detail: detail,
-    accept: "Yes, it's sent",
-    decline: "Not yet",
-  ) {
-    await Server.sending.mark_sent(copied.id, day)
-  }
 }
 
 fn discard(id: Text) {

@@ -4,7 +4,7 @@ import ../../src/account
 import ../../src/dispatch
 import ../../src/passage
 import ../../src/questions
-import ./layout { Shell }
+import ./layout { MidnightWatch, Shell }
 import ./message_panel { MessagePanel, next_message }
 import ./question_forms { NewQuestionDialog }
 import ./queue { Queue }
@@ -16,15 +16,8 @@ view DeskScreen() at "/" in Shell {
   live is_coordinator = await Server.account.is_coordinator()
   var is_adding = false
 
-  // Nothing is saved at midnight, so following changes wouldn't notice that a new day has begun.
-  task watch_for_midnight {
-    loop {
-      await sleep(1m)
-      Server.refresh()
-    }
-  }
-
   <title>"Desk"</title>
+  <MidnightWatch/>
   <header>
     <PassageHeading details={@details}/>
     if @is_coordinator {

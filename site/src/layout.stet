@@ -64,6 +64,16 @@ pub view Shell(children: view()) in Layout {
   </div>
 }
 
+// Nothing is saved at midnight, so following changes wouldn't notice that a new day has begun.
+pub view MidnightWatch() {
+  task refresh_each_minute {
+    loop {
+      await sleep(1m)
+      Server.refresh()
+    }
+  }
+}
+
 fn current(section: Str) -> Str? {
   if (router.segments().first() else "") == section { "page" } else { none }
 }

@@ -1,20 +1,24 @@
 // Every message that has been sent, exactly as it went.
 import locale
 import ../../share/message { Part }
+import ../../src/account
 import ../../src/logbook { Logged }
 import ../../src/questions { Summary }
 import ./badges { LabelTag, WordingBadge }
+import ./discarded_copies { DiscardedCopies }
 import ./layout { Shell }
 import ./message_views { Gauge, MessageText }
 
 view LogScreen() at "/log" in Shell {
   live days = await Server.logbook.list()
   live listed = await Server.questions.list()
+  live is_coordinator = await Server.account.is_coordinator()
 
   <title>"Log"</title>
   <header>
     <hgroup><h1>"Log"</h1><p>"Every message, exactly as it went to the boat."</p></hgroup>
   </header>
+  if @is_coordinator { <DiscardedCopies/> }
   if @days.is_empty() { <p class="empty">"Nothing has been sent yet."</p> }
   for logged in @days key logged.day.day_number() { <LoggedDay logged={logged} listed={@listed}/> }
 }

@@ -35,7 +35,9 @@ view WarningIfDiscarded(id: Text, holder: Text?) {
   if @is_discarded == true {
     <div class="alert danger" role="alert">
       <p>
-        "The message that you copied has since been discarded, so it can't be marked sent. "
+        "The message that you copied has since been discarded. If it went, "
+        <a href="/log">"mark it sent in the log"</a>
+        ", which keeps it until another message is marked sent. "
         "Check with {holder else "the other coordinators"} before you go on."
       </p>
       <button aria-label="Dismiss this warning" on.click={forget_copy(id)}>"Dismiss"</button>
