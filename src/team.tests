@@ -43,6 +43,14 @@ pub fn Team.relabel(self, number: Int, label: Label) {
   @edit_question(number, asked => asked.label = label)
 }
 
+pub fn Team.set_urgency(self, number: Int, urgency: Urgency) {
+  @edit_question(number, asked => asked.urgency = urgency)
+}
+
+pub fn Team.reword(self, number: Int, text: Text) {
+  @edit_question(number, asked => asked.text = text)
+}
+
 pub fn Team.statuses(self) -> List<Status> {
   @ann.send(Server.questions.list()).map(it => it.status)
 }

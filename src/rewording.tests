@@ -1,0 +1,64 @@
+// An answer may be wrong for a question whose words have changed since.
+import test_tabs { BrowserTab, css }
+import server/scenarios
+import ./main { play }
+import ./team { Team }
+import ./questions
+
+with scenarios, test_tabs
+
+const mark: Text = "Question changed since this answer"
+const with_warfarin: Text = "Can I take ibuprofen with warfarin?"
+
+// MED is question 1.
+fn ask_about_ibuprofen() -> Team {
+  team = Team()
+  number = team.cora.send(Server.questions.add("Can I take ibuprofen?", :routine, "MED"))
+  team.answer(number, "Yes 400mg", "Yes 400mg")
+  team
+}
+
+// The question's page and the desk have to agree.
+fn is_marked(tab: BrowserTab) -> Bool {
+  tab.visit("/questions/1")
+  is_on_its_page = tab.is_visible(mark)
+  tab.visit("/")
+  expect tab.count(css(".question"), showing: mark) == if is_on_its_page { 1 } else { 0 }
+  is_on_its_page
+}
+
+test "a reworded question is marked until its answer is revised, which goes meanwhile" {
+  play(() => {
+    team = ask_about_ibuprofen()
+    tab = team.ann.open_tab("/")
+    team.set_urgency(1, :urgent)
+    expect not is_marked(tab)
+
+    team.reword(1, with_warfarin)
+    expect is_marked(tab)
+    expect tab.texts(css(".panel .alert")) == ["{mark}: MED."]
+    expect tab.texts(css(".message-text")) == ["MED: Yes 400mg"]
+
+    team.answer(1, "Yes 400mg", "Yes 400mg")
+    expect is_marked(tab)
+    team.answer(1, "No", "No")
+    expect not is_marked(tab) and tab.count(css(".alert")) == 0
+    expect tab.texts(css(".message-text")) == ["MED: No"]
+  })
+}
+
+test "a question that's reworded once its answer has gone is back on the desk, and in the log" {
+  play(() => {
+    team = ask_about_ibuprofen()
+    team.send_message()
+    tab = team.ann.open_tab("/log")
+    expect tab.texts(css("li .badge")) == ["Full"]
+
+    team.reword(1, with_warfarin)
+    expect is_marked(tab) and tab.texts(css(".question .label")) == ["MED"]
+    expect tab.texts(css(".standing")) == ["Sent"]
+    expect tab.count(css(".empty")) == 0 and tab.count(css(".alert")) == 0
+    tab.click("Log")
+    expect tab.texts(css("li .badge")) == ["Question changed since this was copied", "Full"]
+  })
+}
