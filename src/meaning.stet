@@ -20,6 +20,17 @@ pub spec fn is_newest(db: State, number: Int, revision: Int) -> Bool {
   }
 }
 
+// `answer` is none if the question has never had one.
+pub spec fn is_newest_answer(db: State, number: Int, answer: Wording?) -> Bool {
+  if answer is none {
+    every revision: Int { db.revisions.row((number, revision)) is none }
+  } else {
+    any revision: Int {
+      is_newest(db, number, revision) and db.revisions.row((number, revision))?.wording == answer
+    }
+  }
+}
+
 // The entry is a waiting answer, whole, with its own question's urgency and label.
 pub spec fn is_waiting_answer(db: State, entry: Entry) -> Bool {
   is_waiting(db, entry.number, entry.revision)

@@ -4,6 +4,7 @@ import server/saved_state { Tx }
 import ../share/message { Entry, Message, Part }
 import ../share/packing
 import ../share/sms
+import ../share/wording { Wording }
 import ./dispatch
 import ./meaning
 import ./roles
@@ -54,6 +55,34 @@ fn has_none_after(db: State, number: Int, revision: Int) -> Bool {
   rows = db.revisions.all().under(number).to_list()
   prove every (key, saved) in rows { db.revisions.row((number, key.1)) == saved }
   rows.all(((key, _)) => key.1 <= revision)
+}
+
+// An answer that was right for the old words may be dangerous for the new ones.
+pub fn rewordings_are_marked(before: State, after: State) -> Bool {
+  after.questions.all_changes(before.questions, (number, old_row, new_row) => {
+    (some(was), some(now)) = (old_row, new_row) else return true
+    if now.text == was.text { return now.rewordings == was.rewordings }
+    now.rewordings > was.rewordings
+      and (newest_answer(before, number) is none or after.rechecks.get(number) is some(:needed))
+  })
+}
+
+pub fn marks_change_for_a_reason(before: State, after: State, tx: Tx) -> Bool {
+  after.rechecks.all_changes(before.rechecks, (number, _, new_row) => match new_row {
+    some(:needed) =>
+      after.questions.get(number)?.text != before.questions.get(number)?.text
+        and newest_answer(before, number) is not none
+    some(:stands(user_id)) => user_id == tx.user_id
+    none => newest_answer(after, number) != newest_answer(before, number)
+  })
+}
+
+fn newest_answer(db: State, number: Int) -> Wording? {
+  claim meaning.is_newest_answer(db, number, result)
+
+  rows = db.revisions.all().under(number).to_list()
+  prove every (key, saved) in rows { db.revisions.row((number, key.1)) == saved }
+  rows.last()?.1.wording
 }
 
 // A label is all that the sailor has to tell which question an answer or an update is for.

@@ -38,6 +38,7 @@ pub data Question {
   entered_by: Text,
   entered_at: Moment,
   is_set_aside: Bool = false,
+  rewordings: Int = 0,  // Words that were changed and then changed back count twice.
 }
 
 pub data QuestionIndexes { label: store.Index<Text> }
@@ -53,6 +54,10 @@ pub data Revision {
   written_at: Moment,
   sent_on: time.Date? = none,
 }
+
+// An answer needs another look once its question is reworded. `stands` has the id of whoever said
+// that it's still right.
+pub type Recheck = needed | stands(Text)
 
 pub type NoteText = Text
   where not it.is_blank() and it.char_count() <= 4_000, "Write a note of up to 4,000 characters."
@@ -75,6 +80,9 @@ pub type State {
 
   // By the question's number and then the revision's, which also counts up from 1.
   pub revisions: store.Table<(Int, Int), Revision> = store.Table(),
+
+  // By the question's number. This isn't part of a Question, which an adviser can't change.
+  pub rechecks: store.Table<Int, Recheck> = store.Table(),
 
   // By the question's number and then an id. A note's owner is its author.
   pub notes: store.Table<(Int, Text), Private<Note>> = store.Table(),
@@ -117,6 +125,7 @@ pub State is saved_state.Stored {
       names: _,
       questions: _,
       revisions: _,
+      rechecks: _,
       notes: _,
       copied: _,
       discarded: _,
@@ -144,6 +153,18 @@ pub State is saved_state.Stored {
       rules.new_revisions_come_last(before, after),
     )
     proved require kept_order
+
+    kept_rewordings = tx.keeps_rule(
+      "rewording a question is counted, and marks its answer",
+      rules.rewordings_are_marked(before, after),
+    )
+    proved require kept_rewordings
+
+    kept_marks = tx.keeps_rule(
+      "a mark comes with new words, and goes with a different answer or someone's say-so",
+      rules.marks_change_for_a_reason(before, after, tx),
+    )
+    proved require kept_marks
 
     kept_labels = tx.keeps_rule(
       "a label that the sailor may know never changes",

@@ -292,3 +292,42 @@ test "a note is in its author's name, and is never removed" {
   expect not is_allowed("bo", db => db.notes.put((1, "second"), note_by("ann")))
   expect not is_allowed(each("ann", "cora"), db => db.notes.remove((1, "first")))
 }
+
+fn force_reworded(edit db: State) {
+  db.questions.put(1, Question { ..question_by("cora", "WX"), text: "Why not?", rewordings: 1 })
+}
+
+test "rewording an answered question is counted and marked, and nothing else is" {
+  (is_reworded, is_counted, is_marked) = (each(true, false), each(true, false), each(true, false))
+  text = if is_reworded { "Why not?" } else { "Why?" }
+  question = Question { ..question_by("cora", "GALE"), text, rewordings: Int(is_counted) }
+  is_fair = is_counted == is_reworded and is_marked == is_reworded
+  expect is_fair == is_allowed("cora", db => {
+    db.questions.put(1, question)
+    if is_marked { db.rechecks.put(1, :needed) }
+  })
+}
+
+test "a question with no answer is reworded with no mark" {
+  var sample = State {}
+  sample.questions.insert(1, question_by("cora", "WX"))
+  is_marked = each(true, false)
+  expect is_marked != is_allowed_from(sample, "cora", db => {
+    force_reworded(edit db)
+    if is_marked { db.rechecks.put(1, :needed) }
+  })
+}
+
+test "a mark goes only with a different answer, or when someone says in their own name that it stands" {
+  var sample = sample_state(:drafting)
+  sample.rechecks.put(1, :needed)
+  expect is_allowed_from(sample, "bo", db => db.rechecks.put(1, :stands("bo")))
+  expect not is_allowed_from(sample, "bo", db => db.rechecks.put(1, :stands("ann")))
+  expect not is_allowed_from(sample, "cora", db => db.rechecks.remove(1))
+
+  wording = each(calm, Wording { full: "Gale", terse: "Gale" })
+  expect (wording != calm) == is_allowed_from(sample, "bo", db => {
+    db.revisions.put((1, 2), Revision { ..revision_by("bo"), wording })
+    db.rechecks.remove(1)
+  })
+}
