@@ -1,7 +1,6 @@
 # Notes
 
 ## Open questions for the owner
-- **Should correcting a question hold back its answer?** Here the old answer still goes, or stays sent, with no warning, and the log shows it beside the new question. The alternative is to have an adviser confirm the answer again.
 - **Should someone approve an answer?** Here anyone on the team can replace a colleague's answer, and it's in the draft at once. They can also take a colleague's name, so the history may not show who did. The alternatives are an approval, and names that are unique.
 - **How does the sailor know what Q4 is?** A blank label becomes the desk's own number, which the sailor has never seen and may not match theirs. The alternative is to require a label.
 - **When does the boat's day begin?** The brief says one text a day, and names no time zone. The desk uses midnight UTC, as ships' logs do. In the Caribbean that's early evening, so two messages can go minutes apart.
@@ -35,6 +34,10 @@
 - Every discarded copy is kept until a message is next marked sent.
 - A sent message is never changed or removed. Nor is a note, or any revision of an answer.
 
+### Reworded questions
+- An answer to a question that has since been reworded is marked until someone revises it or says that it stands. It still goes meanwhile.
+- The log says, for good, where a question's words changed after that message was copied.
+
 ## Other rules that you'd notice
 - Each question has a label of up to 10 letters or digits, in capitals, which no other question has. Left blank, it's Q and the question's number, or the next number that's free.
 - A message reads `RIG: Reef now | WX: Gale Tue`. Of two answers that are equally urgent, the older question's goes first.
@@ -49,6 +52,8 @@
 - The allowance is from 20 to 2,000 characters, and starts at 160.
 - A question is never deleted. A coordinator can set it aside, which keeps it out of the draft until it's put back.
 - A label can't change while its answer is in the held copy, or once it has been sent. Editing a question leaves its answer as it is.
+- Any change to an answered question's text marks it "Question changed since this answer", on its page and on the desk. A change of label or urgency doesn't, and nor do edits from before marks existed. The mark outlasts changing the words back, sending, sending again and setting aside.
+- The desk lists a marked question that's sent or set aside under "Needs another look". The message panel names each marked label that's in the draft or the held copy.
 - Marking a message sent can't be undone. If an answer never arrived, a coordinator can have it sent again.
 - An answer is in line for the message as soon as it's saved. Nobody approves it first.
 - A question may have 1,000 characters, each wording of an answer 2,000, and a note 4,000. There, every character counts as one.

@@ -9,6 +9,8 @@ A shore team's desk for an ocean sailor's questions. The sailor can receive one 
 
 The desk counts as an SMS does: each of `| [ ] { } ~ ^ \ €` is two characters, so a separator is four. A character beyond ASCII can shorten an SMS to 70 characters. The desk warns of such a character, but doesn't count that.
 
+If a question's words change once it has an answer, the desk marks it until someone revises the answer.
+
 One server is one desk, for one passage. NOTES.md has the rules, and the open questions.
 
 ## Starting it
@@ -17,7 +19,7 @@ One server is one desk, for one passage. NOTES.md has the rules, and the open qu
 
 Sign in at http://127.0.0.1:8081, set the allowance under Passage, and invite the team under People. With no mail settings, each invitation is printed in the terminal. The server also starts with no settings at all, but nobody can sign in until there's an admin. Admins can demote or disable each other.
 
-`stet prove` proves the claims, and `stet test --scripts` runs the tests. The tests and `--watch` need Node 22.15 or later, and one test needs Chromium. Run `stet accept` after changing a saved type.
+`stet prove` proves the claims, and `stet test --scripts` runs the tests. The tests and `--watch` need Node 22.15 or later, and one test needs Chromium. Run `stet accept` after changing a saved type. The first release won't start on data that this one has saved, so back that up before you upgrade.
 
 Start reading at share/packing.stet, which fills a message, and src/sending.stet, which freezes one. src/state.stet has the data, src/rules.stet its rules, and site/src/ the page.
 
@@ -39,6 +41,7 @@ Of the server's queries and mutations, for any saved data:
 - The desk is given that draft, the held copy and today's frozen message. The log is given every frozen message, under its own day, and a coordinator's is given the text of every discarded copy that's kept.
 - A copy is the current draft, and is refused unless that has exactly the text and the revisions that the coordinator's page says it showed. Otherwise a coordinator can always copy a draft that isn't empty, unless a copy is held or today's message has gone.
 - Marking sent and discarding act only on the copy that's named. Marking succeeds only if that copy is then in the log, under the day that the coordinator meant. A coordinator can mark a held copy sent on any day from its copying up to today, whatever has been revised since, if that day has no message yet. So they can a discarded copy that's kept, whatever the allowance, unless another is held or one of its labels has changed.
+- The desk and a question's page are told whether it's marked.
 - When an answer is saved, what was typed, once it's tidied, is that question's newest answer, and the form is told so. Its terse wording isn't the longer.
 
 Of every change to the saved data, including any mutation that's added later:
@@ -49,6 +52,8 @@ Of every change to the saved data, including any mutation that's added later:
 - What's marked sent is exactly the copy that was held, or a discarded one while none is held and its labels are still its questions'. It's under a day from when it was copied up to today. A day's message is never changed, replaced or removed.
 - A revision is marked sent if a sent message carried it, and only then. So one that was left out, or was written later, isn't, and no revision is in two messages. Sending an answer again makes a new revision.
 - A label doesn't change while its answer is in the held copy, or once it has been sent.
+- Changing an answered question's words marks it, and nothing else does. The mark goes only with a different answer, or when someone says in their own name that the answer stands.
+- Each rewording is counted, and a new copy records each of its questions' counts.
 - No question, note or revision is removed, and no note or revision is reworded. A new revision comes after its question's others.
 - An adviser can't change a question or the passage, or copy, discard or send a message. Nobody can sign a question, an answer, a note or a message with another's account.
 
@@ -69,13 +74,14 @@ These are only tested:
 - What each screen shows, including each question's status and the forecast for an adviser, and that the clipboard gets the text that's held.
 - Which characters count as two. The proofs take that from share/sms.stet, which is tested on every character there is.
 - That a question is saved with the words and the urgency that were given.
+- That the log names the questions that have been reworded since a message was copied.
 - That tidying an answer keeps every word and drops what can't be seen, and that labels are put in capitals.
 - That other fair requests are accepted, such as revising an answer, setting one aside or sending one again.
 - That visitors and people who have left are refused and can't tell what's on the desk, that advisers can't tell anyone's email address, and who may invite, disable or promote whom.
 - What happens with a stale screen, a lost reply, midnight, a crash or a failing disk.
 
 Three files compare the real server with the slow, plain desk in src/model.tests:
-- src/voyage.tests draws runs of several days that mix revising, relabeling, setting aside, copying, discarding, sending a held or a discarded copy, sending again, stale screens and crashes. After each step it checks the draft, the copies, the log and what's waiting. Its desk has four questions, and the largest message has a test of its own.
+- src/voyage.tests draws runs of several days that mix revising, rewording, relabeling, setting aside, copying, discarding, sending a held or a discarded copy, sending again, stale screens and crashes. After each step it checks the draft, the copies, the log, the marks and what's waiting. Its desk has four questions, and the largest message has a test of its own.
 - src/races.tests takes three steps at once, such as saving an answer while the message is copied or marked sent. The outcome has to match some order of those steps. With `--thorough`, each race is run about 200 times, in varied orders.
 - src/forecast.tests checks what an adviser is told as they type against what saving it would lead to.
 

@@ -9,8 +9,15 @@ pub const separator_length = 4
 
 pub type Allowance = Int where 20 <= it <= 2_000, "Choose from 20 to 2,000 characters."
 
-// One revision of an answer that's waiting to go. `number` is its question's.
-pub data Entry { number: Int, revision: Int, heading: Text, urgency: Urgency, wording: Wording }
+// One revision of an answer that's waiting to go. `number` and `rewordings` are its question's.
+pub data Entry {
+  number: Int,
+  revision: Int,
+  heading: Text,
+  urgency: Urgency,
+  wording: Wording,
+  rewordings: Int = 0,
+}
 
 pub fn Entry.key(self) -> (Int, Int) { (@number, @revision) }
 

@@ -28,6 +28,14 @@ pub fn question(db: State, _user: User, number: Int) -> Question {
   db.questions.get(number) else fail calls.not_found("There's no such question.")
 }
 
+pub fn rewordings(db: State, _user: User, number: Int) -> Int {
+  db.questions.get(number)?.rewordings else panic("a question is never removed")
+}
+
+pub fn needs_recheck(db: State, _user: User, number: Int) -> Bool {
+  db.rechecks.get(number) is some(:needed)
+}
+
 // A question's notes, oldest first, each after its author's id.
 pub fn notes(db: State, _user: User, number: Int) -> List<(Text, Note)> {
   db.notes.all().under(number).values().map(stored => {

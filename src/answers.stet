@@ -56,8 +56,12 @@ export mutation save(
   current = found.newest()?.wording.typed() else Typed {}
   revised = change.over(current).wording()
 
-  // Saving an answer as it was mustn't send it to the boat again.
-  if revised.typed() != current { add_revision(edit db, tx, found, revised) }
+  // Saving an answer as it was mustn't send it to the boat again, or clear its mark.
+  if revised.typed() != current {
+    add_revision(edit db, tx, found, revised)
+    db.rechecks.remove(number)
+  }
+
   revised.typed()
 }
 

@@ -6,7 +6,14 @@ import ./access
 import ./account
 import ./state { State }
 
-pub data Logged { key day: time.Date, message: Message, marked_by: Text, marked_at: Moment }
+// `reworded` has the numbers of the questions whose words have changed since it was copied.
+pub data Logged {
+  key day: time.Date,
+  message: Message,
+  marked_by: Text,
+  marked_at: Moment,
+  reworded: List<Int>,
+}
 
 // Gives the newest first. A crossing takes weeks, at one message a day, so there's no paging.
 export query list(user: User, db: State) -> List<Logged> {
@@ -22,6 +29,9 @@ export query list(user: User, db: State) -> List<Logged> {
     message: sent.copied.message,
     marked_by: account.name_of(db, sent.marked_by),
     marked_at: sent.marked_at,
+    reworded: sent.copied.message.parts
+      .filter(part => access.rewordings(db, user, part.entry.number) > part.entry.rewordings)
+      .map(part => part.entry.number),
   })
 }
 

@@ -17,6 +17,11 @@ pub table Answer | terse: Str          | full: Str {
 
 pub fn Answer.typed(self) -> Typed { Typed { full: @full, terse: @terse } }
 
+pub table Words | text: Str {
+  original      | "Why?"
+  corrected     | "Why not?"
+}
+
 pub type Name = wx | rig
 pub type SmallAllowance = Int where 20 <= it <= 70
 pub type CopiesAgo = Int where 0 <= it <= 2
@@ -27,6 +32,7 @@ pub type Step =
   | note(Number)
   | set_urgency(Number, Urgency)
   | relabel(Number, Name)
+  | reword(Number, Words)
   | set_aside(Number, Bool)
   | send_again(Number)
   | set_allowance(SmallAllowance)
@@ -39,6 +45,9 @@ pub type Step =
 pub data Question {
   label: Text,
   urgency: Urgency,
+  words: Words = :original,
+  is_marked: Bool = false,
+  copies_before_rewording: Int = 0,
   is_set_aside: Bool = false,
   answer: Answer? = none,
   sent_on: List<Int?> = [],
@@ -96,7 +105,9 @@ pub data Sight {
   discarded: List<Text>,
   sent_today: Text?,
   log: List<(Int, Text)>,
+  reworded_in_log: List<List<Int>>,
   statuses: List<Status>,
+  marks: List<Bool>,
   sent_on: List<List<Int?>>,
 }
 
@@ -108,7 +119,12 @@ pub fn Desk.sight(self) -> Sight {
     discarded: @discarded.map(it => written(it.lines)),
     sent_today: log.first_where(it => it.0 == @today)?.1,
     log,
+    reworded_in_log: @log.map(((_, sent)) => {
+      numbers = sent.lines.map(it => it.number)
+      numbers.filter(number => sent.serial < @questions[number - 1].copies_before_rewording)
+    }),
     statuses: @questions.map(it => it.status()),
+    marks: @questions.map(it => it.is_marked),
     sent_on: @questions.map(it => it.sent_on),
   }
 }
@@ -141,13 +157,16 @@ pub fn Desk.apply(edit self, step: Step, seen: Desk) -> Bool {
     :answer(number, answer) => {
       edit question = @questions[number - 1]
       if question.answer != seen.questions[number - 1].answer { return false }
-      if question.answer != answer { question.revise(answer) }
+      if question.answer != answer {
+        question.revise(answer)
+        question.is_marked = false
+      }
     }
     :note(_) => {}
-    :set_urgency(number, urgency) =>
-      return @reword(number, seen, seen.questions[number - 1].label, urgency)
+    :set_urgency(number, urgency) => return @edit_question(number, seen, it => it.urgency = urgency)
     :relabel(number, name) =>
-      return @reword(number, seen, name.name.upper_ascii(), seen.questions[number - 1].urgency)
+      return @edit_question(number, seen, it => it.label = name.name.upper_ascii())
+    :reword(number, words) => return @edit_question(number, seen, it => it.words = words)
     :set_aside(number, is_set_aside) => @questions[number - 1].is_set_aside = is_set_aside
     :send_again(number) => {
       edit question = @questions[number - 1]
@@ -181,15 +200,23 @@ pub fn Desk.apply(edit self, step: Step, seen: Desk) -> Bool {
 fn Desk.has_sent_on(self, day: Int) -> Bool { @log.any(it => it.0 == day) }
 fn Desk.has_sent(self, held: Held?) -> Bool { @log.any(it => it.1 == held) }
 
-fn Desk.reword(edit self, number: Int, seen: Desk, label: Text, urgency: Urgency) -> Bool {
+fn Desk.edit_question(edit self, number: Int, seen: Desk, change: fn(edit Question)) -> Bool {
   (was, now) = (seen.questions[number - 1], copy @questions[number - 1])
-  if (now.label, now.urgency) != (was.label, was.urgency) { return false }
+  if (now.label, now.urgency, now.words) != (was.label, was.urgency, was.words) { return false }
+  var edited = copy now
+  change(edit edited)
+  label = copy edited.label
   if label != now.label {
     is_held = @held is some(held) and held.lines.any(it => it.number == number)
     if is_held or not now.had.is_empty() or @questions.any(it => it.label == label) { return false }
   }
 
-  @questions[number - 1] = Question { ..now, label, urgency }
+  if edited.words != now.words {
+    edited.is_marked = now.answer is not none
+    edited.copies_before_rewording = @copies.size
+  }
+
+  @questions[number - 1] = edited
   true
 }
 

@@ -19,6 +19,7 @@ pub data Summary {
   status: Status,
   revision: Int,  // This is 0 until there's an answer.
   terse_answer: Text?,
+  needs_recheck: Bool,
   note_count: Int,
 }
 
@@ -34,15 +35,25 @@ fn Summary.new(db: State, user: User, found: Thread) -> Summary {
     status: found.status(),
     revision: found.newest_number(),
     terse_answer: found.newest()?.wording.terse,
+    needs_recheck: access.needs_recheck(db, user, found.number),
     note_count: access.note_count(db, user, found.number),
   }
 }
 
 export query list(user: User, db: State) -> List<Summary> {
+  // The desk is told of every mark, whatever has become of the answer.
+  claim succeeds and every shown in result {
+    shown.needs_recheck == (db.rechecks.row(shown.number) is some(:needed))
+  }
+
   access.threads(db, user).map(found => Summary(db, user, found))
 }
 
 export query one(user: User, db: State, number: Int) -> Summary {
+  claim if succeeds {
+    result.needs_recheck == (db.rechecks.row(number) is some(:needed))
+  }
+
   Summary(db, user, access.thread(db, user, number))
 }
 
@@ -79,14 +90,18 @@ export mutation update(
   change: Edit<Asked>,
 ) -> Asked {
   access.check_coordinator(tx, "edit a question")
-  saved = access.thread(db, user, number).question
+  found = access.thread(db, user, number)
+  saved = found.question
   var asked = change.over(Asked { label: saved.label, text: saved.text, urgency: saved.urgency })
   asked.label = changed_label(db, user, number, asked.label)
+  is_reworded = asked.text != saved.text
+  if is_reworded and found.newest() is not none { db.rechecks.put(number, :needed) }
   db.questions.put(number, Question {
     ..saved,
     label: asked.label,
     text: asked.text,
     urgency: asked.urgency,
+    rewordings: saved.rewordings + Int(is_reworded),
   })
 
   asked

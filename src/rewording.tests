@@ -1,7 +1,11 @@
 // An answer may be wrong for a question whose words have changed since.
+import calls { Seen }
 import test_tabs { BrowserTab, css }
 import server/scenarios
+import ./answers
+import ./logbook
 import ./main { play }
+import ./sending
 import ./team { Team }
 import ./questions
 
@@ -60,5 +64,47 @@ test "a question that's reworded once its answer has gone is back on the desk, a
     expect tab.count(css(".empty")) == 0 and tab.count(css(".alert")) == 0
     tab.click("Log")
     expect tab.texts(css("li .badge")) == ["Question changed since this was copied", "Full"]
+  })
+}
+
+test "a mark outlasts changing the words back, sending again and setting aside" {
+  play(() => {
+    team = ask_about_ibuprofen()
+    team.send_message()
+    team.reword(1, with_warfarin)
+    team.reword(1, "Can I take ibuprofen?")
+    team.cora.send(Server.answers.send_again(1, Seen.of(1)))
+    tab = team.ann.open_tab("/")
+    expect is_marked(tab)
+    team.cora.send(Server.questions.set_aside(1, true))
+    expect is_marked(tab) and tab.texts(css(".standing")) == ["Set aside"]
+    expect team.ann.send(Server.logbook.list()).map(it => it.reworded) == [[1]]
+  })
+}
+
+test "the panel names a marked answer in the held copy or the draft, and no other" {
+  play(() => {
+    team = ask_about_ibuprofen()
+    _ = team.copy_draft()
+    team.answer(team.ask("WX"), "Gale", "Gale")
+    team.answer(team.ask("LONG"), "x".repeat(160), "x".repeat(160))
+    for number in 1..=3 { team.reword(number, "And now?") }
+    team.cora.send(Server.questions.set_aside(1, true))
+    tab = team.cora.open_tab("/")
+    expect tab.is_visible("{mark}: MED and WX.")
+    expect tab.count(css(".question"), showing: mark) == 3
+  })
+}
+
+test "the log goes by when a message was copied, and not by when it was marked sent" {
+  play(() => {
+    team = ask_about_ibuprofen()
+    team.answer(team.ask("WX"), "Gale", "Gale")
+    team.reword(2, "Any gales?")
+    id = team.copy_draft()
+    if each(true, false) { team.cora.send(Server.sending.discard(id)) }
+    team.reword(1, with_warfarin)
+    team.cora.send(Server.sending.mark_sent(id, none))
+    expect team.ann.send(Server.logbook.list()).map(it => it.reworded) == [[1]]
   })
 }

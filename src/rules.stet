@@ -69,9 +69,8 @@ pub fn rewordings_are_marked(before: State, after: State) -> Bool {
 
 pub fn marks_change_for_a_reason(before: State, after: State, tx: Tx) -> Bool {
   after.rechecks.all_changes(before.rechecks, (number, _, new_row) => match new_row {
-    some(:needed) =>
-      after.questions.get(number)?.text != before.questions.get(number)?.text
-        and newest_answer(before, number) is not none
+    some(:needed) => after.questions.get(number)?.text != before.questions.get(number)?.text
+      and newest_answer(before, number) is not none
     some(:stands(user_id)) => user_id == tx.user_id
     none => newest_answer(after, number) != newest_answer(before, number)
   })
@@ -82,7 +81,10 @@ fn newest_answer(db: State, number: Int) -> Wording? {
 
   rows = db.revisions.all().under(number).to_list()
   prove every (key, saved) in rows { db.revisions.row((number, key.1)) == saved }
-  rows.last()?.1.wording
+  (key, newest) = rows.last() else return none
+  prove every (at, _) in rows { at.1 <= key.1 }
+  prove meaning.is_newest(db, number, key.1)
+  newest.wording
 }
 
 // A label is all that the sailor has to tell which question an answer or an update is for.
@@ -165,6 +167,7 @@ fn is_due(db: State, entry: Entry) -> Bool {
     and newest.sent_on is none
     and newest.wording == entry.wording
     and entry.urgency == question.urgency
+    and entry.rewordings == question.rewordings
     and entry.heading == if is_update { "{question.label} UPD: " } else { "{question.label}: " }
 }
 
@@ -216,6 +219,14 @@ pub fn only_what_went_is_marked(before: State, after: State) -> Bool {
 }
 
 pub fn all_that_went_is_marked(before: State, after: State) -> Bool {
+  claim if result and after.sent.has_same_origin(before.sent) {
+    every day: time.Date {
+      if before.sent.row(day) is none and after.sent.row(day) is some(sent) {
+        meaning.is_on_record(after, sent.copied.message, day)
+      }
+    }
+  }
+
   after.sent.all_changes(before.sent, (day, _, new_row) => {
     sent = new_row else return true
     is_marked(after, sent.copied.message, day)
@@ -223,11 +234,21 @@ pub fn all_that_went_is_marked(before: State, after: State) -> Bool {
 }
 
 pub fn copy_is_unsent(db: State) -> Bool {
+  claim if result and db.copied is some(held) { meaning.is_on_record(db, held.message, none) }
+
   copied = db.copied else return true
   is_marked(db, copied.message, none)
 }
 
 pub fn discarded_copies_are_unsent(before: State, after: State) -> Bool {
+  claim if result and after.discarded.has_same_origin(before.discarded) {
+    every id: Text {
+      if before.discarded.row(id) is none and after.discarded.row(id) is some(kept) {
+        meaning.is_on_record(after, kept.message, none)
+      }
+    }
+  }
+
   after.discarded.all_changes(before.discarded, (_, _, new_row) => {
     copied = new_row else return true
     is_marked(after, copied.message, none)

@@ -157,6 +157,7 @@ test "a copied answer is under its own question's label, and nothing else" {
   expect not may_copy(sample, [Entry { ..first_entry(), heading }])
   expect not may_copy(sample, [Entry { ..first_entry(), number: 2, heading: "RIG: " }])
   expect not may_copy(sample, [Entry { ..first_entry(), urgency: :critical }])
+  expect not may_copy(sample, [Entry { ..first_entry(), rewordings: 1 }])
 }
 
 test "a copied answer says UPD exactly when the sailor has had a different one" {

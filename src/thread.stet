@@ -84,6 +84,7 @@ pub fn Thread.waiting_entry(self) -> Entry? {
     heading: message.heading(@question.label, wording, @already_sent()),
     urgency: @question.urgency,
     wording,
+    rewordings: @question.rewordings,
   }
 }
 

@@ -10,6 +10,7 @@ import ./account { signed_in }
 import ./logbook
 import ./main { play }
 import ./passage { Details }
+import ./questions
 import ./sending
 import ./team { Team }
 
@@ -41,7 +42,20 @@ test "a copy that was held before the upgrade keeps its text, and can be marked 
   })
 }
 
-test "it can be marked sent after it's discarded too" {
+test "only a rewording since the upgrade marks an answer, or shows in the log" {
+  play(() => {
+    team = upgraded_team()
+    team.reword(1, "Reef or heave to?")
+    expect team.ann.send(Server.questions.list()).map(it => it.needs_recheck)
+      == [true, false, false]
+    team.cora.send(
+      Server.sending.mark_sent(team.outlook().copied?.id else "", team.outlook().today)
+    )
+    expect team.ann.send(Server.logbook.list()).map(it => it.reworded) == [[1]]
+  })
+}
+
+test "a copy from before the upgrade can be marked sent once it's discarded" {
   play(() => {
     team = upgraded_team()
     id = team.outlook().copied?.id else ""

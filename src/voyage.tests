@@ -10,7 +10,7 @@ import ./answers
 import ./dispatch { Outlook }
 import ./logbook
 import ./main { play }
-import ./model { Answer, Desk, Name, Question, Sight, StatedDay, Step }
+import ./model { Answer, Desk, Name, Question, Sight, StatedDay, Step, Words }
 import ./notes
 import ./passage { Details }
 import ./questions { Asked }
@@ -77,6 +77,11 @@ fn make_call(team: Team, step: Step, screen: Screen) {
       change = Edit.of(was, Asked { ..was, label: name.name.upper_ascii() })
       _ = team.cora.send(Server.questions.update(number, change))
     }
+    :reword(number, words) => {
+      was = asked(desk.questions[number - 1])
+      change = Edit.of(was, Asked { ..was, text: words.text })
+      _ = team.cora.send(Server.questions.update(number, change))
+    }
     :set_aside(number, is_set_aside) =>
       team.cora.send(Server.questions.set_aside(number, is_set_aside))
     :send_again(number) => {
@@ -106,7 +111,7 @@ fn date(stated: StatedDay, outlook: Outlook) -> time.Date? {
 }
 
 fn asked(question: Question) -> Asked {
-  Asked { label: question.label, text: "Why?", urgency: question.urgency }
+  Asked { label: question.label, text: question.words.text, urgency: question.urgency }
 }
 
 // Scenes begin on this day.
@@ -114,14 +119,16 @@ const first_day = time.Date.parse("2027-03-01")?.day_number() else 0
 
 pub fn sight_of(team: Team) -> Sight {
   (outlook, listed) = (team.outlook(), team.ann.send(Server.questions.list()))
+  log = team.ann.send(Server.logbook.list())
   Sight {
     draft: outlook.draft.text,
     held: outlook.copied?.message.text,
     discarded: team.cora.send(Server.logbook.discarded()).copies.map(it => it.text),
     sent_today: outlook.sent_today?.text,
-    log: team.ann.send(Server.logbook.list())
-      .map(it => (it.day.day_number() - first_day, it.message.text)),
+    log: log.map(it => (it.day.day_number() - first_day, it.message.text)),
+    reworded_in_log: log.map(it => it.reworded),
     statuses: listed.map(it => it.status),
+    marks: listed.map(it => it.needs_recheck),
     sent_on: listed.map(question => {
       history = team.ann.send(Server.answers.history(question.number)).reversed()
       history.map(it => it.sent_on.map(day => day.day_number() - first_day))
@@ -197,7 +204,7 @@ fn draw_event(edit rng: random.Rng) -> Event {
 
 pub fn draw_step(edit rng: random.Rng) -> Step {
   number = 1 + rng.below(4)
-  match rng.below(18) {
+  match rng.below(20) {
     0..=3 => :answer(number, Answer.all[rng.below(Answer.all.size)])
     4 => :note(number)
     5 => :set_urgency(number, Urgency.all[rng.below(Urgency.all.size)])
@@ -208,6 +215,7 @@ pub fn draw_step(edit rng: random.Rng) -> Step {
     12 => :copy_draft
     13 => :discard
     14 | 15 => :mark_earlier(rng.below(3), StatedDay.all[rng.below(StatedDay.all.size)])
+    16 | 17 => :reword(number, Words.all[rng.below(Words.all.size)])
     else => :mark_sent(StatedDay.all[rng.below(StatedDay.all.size)])
   }
 }

@@ -33,6 +33,8 @@ table status_tone(status: Status) -> Literal {
   :set_aside  => ""
 }
 
+pub const recheck_title: Text = "Question changed since this answer"
+
 pub view WordingBadge(is_full: Bool) {
   <span class="badge" class.success={is_full}>
     if is_full { "Full" } else { "Terse" }

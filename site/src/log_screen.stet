@@ -39,18 +39,25 @@ view LoggedDay(logged: Logged, listed: [Summary]) {
       <ul class="list">
         for part in logged.message.parts key part.entry.number {
           question = listed.first_where(it => it.number == part.entry.number) else continue
-          <PartRow part={part} question={question}/>
+          <PartRow
+            part={part}
+            question={question}
+            is_reworded={logged.reworded.has(question.number)}
+          />
         }
       </ul>
     </div>
   </section>
 }
 
-view PartRow(part: Part, question: Summary) {
+view PartRow(part: Part, question: Summary, is_reworded: Bool) {
   <li>
     <div>
       <a href="/questions/{question.number}"><LabelTag label={question.label}/></a>
       <small>{question.text}</small>
+      if is_reworded {
+        <span class="badge warning">"Question changed since this was copied"</span>
+      }
     </div>
     if question.revision > part.entry.revision {
       <span class="badge warning">"Has a newer revision"</span>

@@ -8,6 +8,7 @@ import ../../src/dispatch { Outlook }
 import ../../src/questions { Summary }
 import ../../src/sending
 import ./answer_editor { UnusualCharacters }
+import ./badges { recheck_title }
 import ./copied_card { CopiedCard }
 import ./message_views { Gauge, MessageText }
 import ./taken_copy { DiscardWarning, take_copy }
@@ -29,6 +30,7 @@ pub view MessagePanel(outlook: Outlook, listed: [Summary], is_coordinator: Bool)
     if outlook.sent_today is some(sent) { <SentCard sent={sent}/> }
     if is_coordinator { <DiscardWarning holder={outlook.copied?.copied_by}/> }
     <Warnings shown={next_message(outlook)} listed={listed}/>
+    <RecheckWarning outlook={outlook} listed={listed}/>
     if outlook.copied is some(copied) {
       <CopiedCard
         copied={copied}
@@ -94,4 +96,15 @@ view Warnings(shown: Message, listed: [Summary]) {
     </p>
   }
   if not wording.is_ascii(shown.text) { <UnusualCharacters/> }
+}
+
+view RecheckWarning(outlook: Outlook, listed: [Summary]) {
+  live marked = listed.filter(it => {
+    it.needs_recheck
+      and (outlook.draft.answers(it.number) or outlook.copied?.message.answers(it.number) == true)
+  })
+
+  if not @marked.is_empty() {
+    <p class="alert warning">"{recheck_title}: {locale.list(@marked.map(it => it.label))}."</p>
+  }
 }

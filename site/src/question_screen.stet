@@ -8,7 +8,7 @@ import ../../src/dispatch
 import ../../src/notes
 import ../../src/questions { Summary }
 import ./answer_editor { AnswerEditor }
-import ./badges { LabelTag, StatusMark, UrgencyBadge }
+import ./badges { LabelTag, StatusMark, UrgencyBadge, recheck_title }
 import ./forecast_line { ForecastLine, is_copied }
 import ./layout { Shell }
 import ./notes_panel { NotesPanel }
@@ -29,6 +29,7 @@ view QuestionScreen(number: Int) at "/questions/{number}" in Shell {
   <QuestionHeader question={@question} is_coordinator={@is_coordinator}/>
   <div class="workspace">
     <div class="stack">
+      if @question.needs_recheck { <p class="alert warning">{recheck_title}</p> }
       <AnswerEditor number={number} saved={@saved}>
         view prospects(typed) {
           is_unchanged = typed.tidied() == @saved

@@ -2,7 +2,7 @@
 import widgets/relative_time { RelativeTime }
 import ../../src/dispatch { Outlook }
 import ../../src/questions { Summary }
-import ./badges { LabelTag, UrgencyBadge, WordingBadge }
+import ./badges { LabelTag, StatusMark, UrgencyBadge, WordingBadge, recheck_title }
 import ./message_panel { next_message }
 
 pub view Queue(listed: [Summary], outlook: Outlook) {
@@ -12,15 +12,24 @@ pub view Queue(listed: [Summary], outlook: Outlook) {
   live answered = @in_order.filter(it => it.status is :waiting)
   live included = @in_order.filter(it => @shown.part_for(it.number, it.revision) is not none)
   live left_out = @answered.filter(it => @shown.part_for(it.number, it.revision) is none)
+
+  // These would otherwise be off the desk, where nobody would see their mark.
+  live to_recheck = @in_order.filter(it => {
+    it.needs_recheck
+      and it.status is :sent | :set_aside
+      and @shown.part_for(it.number, it.revision) is none
+  })
+
   live set_aside = listed.count(it => it.status is :set_aside)
 
   <div class="stack queue">
-    if @unanswered.is_empty() and @answered.is_empty() {
+    if @unanswered.is_empty() and @answered.is_empty() and @to_recheck.is_empty() {
       <p class="empty">
         "No open questions. When the sailor asks something, a coordinator enters it here."
       </p>
     }
     <Group id="unanswered" title="Needs an answer" members={@unanswered} outlook={outlook}/>
+    <Group id="to-recheck" title="Needs another look" members={@to_recheck} outlook={outlook}/>
     <Group
       id="included"
       title={if outlook.sent_today is none { "In the message" } else { "In tomorrow's message" }}
@@ -76,6 +85,8 @@ view QuestionCard(question: Summary, outlook: Outlook) {
           <WordingBadge is_full={part.is_full}/>
         } else if question.status is :unanswered {
           <span class="call-to-answer">"Answer →"</span>
+        } else if question.status is :sent | :set_aside {
+          <StatusMark status={question.status}/>
         } else {
           <span class="badge warning">{why_left_out(question, outlook)}</span>
         }
@@ -83,5 +94,6 @@ view QuestionCard(question: Summary, outlook: Outlook) {
     </div>
     <a href="/questions/{question.number}">{question.text}</a>
     if question.terse_answer is some(terse) { <p class="answer">{@part?.answer() else terse}</p> }
+    if question.needs_recheck { <p><span class="badge warning">{recheck_title}</span></p> }
   </li>
 }
