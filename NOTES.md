@@ -13,7 +13,7 @@
 
 ### Who may do what
 - A visitor sees nothing but the sign-in form. People join only by invitation.
-- An **adviser** sees every question, answer, note and message. They write and revise answers, and add notes.
+- An **adviser** sees every question, answer, note and message. They write and revise answers, say that an answer still stands, and add notes.
 - A **coordinator** may also enter and edit questions, set their urgency, set the allowance, copy the message and mark it sent. They invite and disable advisers, and see the team's email addresses.
 - An **admin** may also give out roles.
 - Nobody can put anything under someone else's account.
@@ -53,6 +53,7 @@
 - A question is never deleted. A coordinator can set it aside, which keeps it out of the draft until it's put back.
 - A label can't change while its answer is in the held copy, or once it has been sent. Editing a question leaves its answer as it is.
 - Any change to an answered question's text marks it "Question changed since this answer", on its page and on the desk. A change of label or urgency doesn't, and nor do edits from before marks existed. The mark outlasts changing the words back, sending, sending again and setting aside.
+- Anyone on the team clears the mark by saving a different answer, or by pressing "Answer still stands". That makes no revision, and is refused if the question has been reworded, or the answer has a new revision, since the page showed them.
 - The desk lists a marked question that's sent or set aside under "Needs another look". The message panel names each marked label that's in the draft or the held copy.
 - Marking a message sent can't be undone. If an answer never arrived, a coordinator can have it sent again.
 - An answer is in line for the message as soon as it's saved. Nobody approves it first.

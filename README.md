@@ -9,7 +9,7 @@ A shore team's desk for an ocean sailor's questions. The sailor can receive one 
 
 The desk counts as an SMS does: each of `| [ ] { } ~ ^ \ €` is two characters, so a separator is four. A character beyond ASCII can shorten an SMS to 70 characters. The desk warns of such a character, but doesn't count that.
 
-If a question's words change once it has an answer, the desk marks it until someone revises the answer.
+If a question's words change once it has an answer, the desk marks it until someone revises the answer or presses **Answer still stands**.
 
 One server is one desk, for one passage. NOTES.md has the rules, and the open questions.
 
@@ -42,6 +42,7 @@ Of the server's queries and mutations, for any saved data:
 - A copy is the current draft, and is refused unless that has exactly the text and the revisions that the coordinator's page says it showed. Otherwise a coordinator can always copy a draft that isn't empty, unless a copy is held or today's message has gone.
 - Marking sent and discarding act only on the copy that's named. Marking succeeds only if that copy is then in the log, under the day that the coordinator meant. A coordinator can mark a held copy sent on any day from its copying up to today, whatever has been revised since, if that day has no message yet. So they can a discarded copy that's kept, whatever the allowance, unless another is held or one of its labels has changed.
 - The desk and a question's page are told whether it's marked.
+- Saying that an answer stands clears that question's mark and changes nothing else. It's refused if the question has been reworded, or the answer revised, since the versions that the page says it showed.
 - When an answer is saved, what was typed, once it's tidied, is that question's newest answer, and the form is told so. Its terse wording isn't the longer.
 
 Of every change to the saved data, including any mutation that's added later:
@@ -76,12 +77,12 @@ These are only tested:
 - That a question is saved with the words and the urgency that were given.
 - That the log names the questions that have been reworded since a message was copied.
 - That tidying an answer keeps every word and drops what can't be seen, and that labels are put in capitals.
-- That other fair requests are accepted, such as revising an answer, setting one aside or sending one again.
+- That other fair requests are accepted, such as revising an answer, saying that one stands, setting one aside or sending one again.
 - That visitors and people who have left are refused and can't tell what's on the desk, that advisers can't tell anyone's email address, and who may invite, disable or promote whom.
 - What happens with a stale screen, a lost reply, midnight, a crash or a failing disk.
 
 Three files compare the real server with the slow, plain desk in src/model.tests:
-- src/voyage.tests draws runs of several days that mix revising, rewording, relabeling, setting aside, copying, discarding, sending a held or a discarded copy, sending again, stale screens and crashes. After each step it checks the draft, the copies, the log, the marks and what's waiting. Its desk has four questions, and the largest message has a test of its own.
+- src/voyage.tests draws runs of several days that mix revising, rewording, confirming, relabeling, setting aside, copying, discarding, sending a held or a discarded copy, sending again, stale screens and crashes. After each step it checks the draft, the copies, the log, the marks and what's waiting. Its desk has four questions, and the largest message has a test of its own.
 - src/races.tests takes three steps at once, such as saving an answer while the message is copied or marked sent. The outcome has to match some order of those steps. With `--thorough`, each race is run about 200 times, in varied orders.
 - src/forecast.tests checks what an adviser is told as they type against what saving it would lead to.
 

@@ -2,7 +2,9 @@ import calls { Seen }
 import server/access_test { Customer }
 import server/scenarios { anonymous, move_clock }
 import server/two_worlds
+import ../share/urgency { Urgency }
 import ./account { joined, signed_in }
+import ./answers { Versions }
 import ./main { play }
 import ./people { invited }
 import ./dispatch
@@ -46,12 +48,18 @@ test "neither a visitor nor someone who has left can tell what's on the desk" wi
   two_worlds.run(play, worlds => {
     (team, (leaver, leaver_id)) = (Team(), invited("bo"))
     team.cora.send(Server.people.set_disabled(leaver_id, true))
-    _ = worlds.secretly(owner: team.cora, outsiders: [leaver, anonymous()], () => {
+    _ = worlds.secretly(owner: team.cora, outsiders: [copy leaver, anonymous()], () => {
       number = team.ask("ARM")
       team.answer(number, "Splint", "Splint it")
       team.send_message()
       team.ann.post_call(Server.notes.add(number, "It sounds broken."))
     })
+
+    // The test can't make up arguments for this one.
+    seen = Seen.of(Versions { rewordings: 0, revision: 1 })
+    for outsider in [copy leaver, anonymous()] {
+      _ = outsider.post_call(Server.answers.confirm(1, seen))
+    }
   })
 }
 
@@ -65,7 +73,7 @@ const only_for_coordinators = """
   /_calls/* except /_calls/account/* /_calls/reset/* /_calls/session /_calls/sign_out
   /_calls/questions/list /_calls/questions/one /_calls/answers/history /_calls/answers/save
   /_calls/passage/details /_calls/dispatch/outlook /_calls/notes/list /_calls/notes/add
-  /_calls/logbook/list /_calls/sending/is_discarded
+  /_calls/answers/confirm /_calls/logbook/list /_calls/sending/is_discarded
   """
 
 const only_for_the_team = """
@@ -85,6 +93,9 @@ fn set_up_users(name: Str) -> Customer {
   team = Team { cora: copy coordinator, ann: copy adviser }
   number = team.ask(name)
   team.answer(number, "Reef", "Reef at once")
+  for urgency in Urgency.all { team.set_urgency(number, urgency) }
+  team.reword(number, "Reef or heave to?")
+  adviser.send(Server.answers.confirm(number, Seen.of(Versions { rewordings: 1, revision: 1 })))
   adviser.send(Server.notes.add(number, "A note from {name}"))
   id = team.copy_draft()
   coordinator.send(Server.sending.discard(id))

@@ -65,6 +65,36 @@ export mutation save(
   revised.typed()
 }
 
+// Which words of a question, and which revision of its answer, someone has in front of them.
+pub data Versions { rewordings: Int, revision: Int }
+
+// Says that the answer is still right, although its question has been reworded.
+export mutation confirm(
+  user: User,
+  edit db: State,
+  edit tx: Tx,
+  number: Int,
+  seen: Seen<Versions>,
+) {
+  // It's only for the words and the answer that were seen.
+  claim if succeeds {
+    (old db).questions.row(number)?.rewordings == seen.value.rewordings
+      and is_newest(old db, number, seen.value.revision)
+  }
+
+  // That question's mark goes and nothing else changes, so nothing is sent again.
+  claim if succeeds { db.rechecks.row(number) is not some(:needed) }
+  claim db.rechecks.differs_only_at((old db).rechecks, number)
+  claim identical(db, State { ..old db, rechecks: db.rechecks })
+
+  found = access.thread(db, user, number)
+  seen.check_unchanged(
+    Versions { rewordings: found.question.rewordings, revision: found.newest_number() },
+    message: "The question or its answer has just changed. Read them again.",
+  )
+  if access.needs_recheck(db, user, number) { db.rechecks.put(number, :stands(tx.user_id)) }
+}
+
 // For an answer that never arrived. It waits again as a new revision, so the record stays true.
 export mutation send_again(
   user: User,

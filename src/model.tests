@@ -33,6 +33,7 @@ pub type Step =
   | set_urgency(Number, Urgency)
   | relabel(Number, Name)
   | reword(Number, Words)
+  | confirm(Number)
   | set_aside(Number, Bool)
   | send_again(Number)
   | set_allowance(SmallAllowance)
@@ -46,6 +47,7 @@ pub data Question {
   label: Text,
   urgency: Urgency,
   words: Words = :original,
+  rewordings: Int = 0,
   is_marked: Bool = false,
   copies_before_rewording: Int = 0,
   is_set_aside: Bool = false,
@@ -167,6 +169,13 @@ pub fn Desk.apply(edit self, step: Step, seen: Desk) -> Bool {
     :relabel(number, name) =>
       return @edit_question(number, seen, it => it.label = name.name.upper_ascii())
     :reword(number, words) => return @edit_question(number, seen, it => it.words = words)
+    :confirm(number) => {
+      was = seen.questions[number - 1]
+      edit question = @questions[number - 1]
+      if question.rewordings != was.rewordings { return false }
+      if question.sent_on.size != was.sent_on.size { return false }
+      question.is_marked = false
+    }
     :set_aside(number, is_set_aside) => @questions[number - 1].is_set_aside = is_set_aside
     :send_again(number) => {
       edit question = @questions[number - 1]
@@ -212,6 +221,7 @@ fn Desk.edit_question(edit self, number: Int, seen: Desk, change: fn(edit Questi
   }
 
   if edited.words != now.words {
+    edited.rewordings += 1
     edited.is_marked = now.answer is not none
     edited.copies_before_rewording = @copies.size
   }

@@ -13,6 +13,7 @@ pub data Summary {
   key number: Int,
   label: Label,
   text: QuestionText,
+  rewordings: Int,
   urgency: Urgency,
   entered_by: Text,
   entered_at: Moment,
@@ -24,11 +25,12 @@ pub data Summary {
 }
 
 fn Summary.new(db: State, user: User, found: Thread) -> Summary {
-  Question { label, text, urgency, entered_by, entered_at, .. } = found.question
+  Question { label, text, rewordings, urgency, entered_by, entered_at, .. } = found.question
   Summary {
     number: found.number,
     label,
     text,
+    rewordings,
     urgency,
     entered_by: account.name_of(db, entered_by),
     entered_at,

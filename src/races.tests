@@ -75,6 +75,14 @@ test "of two discarded copies that are marked sent at once, just one is logged" 
   })
 }
 
+test "a question that's reworded as its answer is confirmed stays marked" (_order: u32) {
+  set_time_limit(5m)
+  play(() => {
+    sight = race([:reword(2, :corrected)], [:confirm(2), :reword(2, :original), :copy_draft])
+    expect sight.marks == [false, true, false, false] and sight.held == seen_text
+  })
+}
+
 test "any two steps can race with copying or marking the message" (seed: u32) {
   set_time_limit(5m)
   var rng = random.new(seed)

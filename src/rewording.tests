@@ -1,8 +1,8 @@
 // An answer may be wrong for a question whose words have changed since.
 import calls { Seen }
 import test_tabs { BrowserTab, css }
-import server/scenarios
-import ./answers
+import server/scenarios { becomes_true }
+import ./answers { Versions }
 import ./logbook
 import ./main { play }
 import ./sending
@@ -106,5 +106,56 @@ test "the log goes by when a message was copied, and not by when it was marked s
     team.reword(1, with_warfarin)
     team.cora.send(Server.sending.mark_sent(id, none))
     expect team.ann.send(Server.logbook.list()).map(it => it.reworded) == [[1]]
+  })
+}
+
+test "an answer stands only for the words that were shown, and isn't sent again" {
+  play(() => {
+    team = ask_about_ibuprofen()
+    team.send_message()
+    team.reword(1, with_warfarin)
+    stale = team.ann.open_tab("/questions/1")
+
+    // The new words reach either the server or the page just ahead of the press.
+    newest = "Can I take ibuprofen with warfarin and rum?"
+    refusal = if each(true, false) {
+      stale.set_network(:late_request(2s))
+      stale.click("Answer still stands")
+      team.reword(1, newest)
+      "The question or its answer has just changed."
+    } else {
+      team.reword(1, newest)
+      expect becomes_true(15s, () => stale.is_visible(newest))
+      stale.click("Answer still stands")
+      "That wasn't saved, because this has changed"
+    }
+
+    expect becomes_true(10s, () => stale.has_text(css("body"), refusal))
+    stale.close()
+    tab = team.ann.open_tab("/")
+    expect is_marked(tab)
+
+    tab.click(newest)
+    tab.click("Answer still stands")
+    expect not is_marked(tab) and tab.has_text(css("main"), "No open questions.")
+    expect team.statuses() == [:sent] and team.ann.send(Server.answers.history(1)).size == 1
+    expect team.outlook().draft.text == ""
+    tab.click("Log")
+    expect tab.is_visible("Question changed since this was copied")
+  })
+}
+
+test "nor does it stand for an answer that wasn't shown, or for a later rewording" {
+  play(() => {
+    team = ask_about_ibuprofen()
+    team.answer(1, "No", "No")
+    team.reword(1, with_warfarin)
+    first = Server.answers.confirm(1, Seen.of(Versions { rewordings: 1, revision: 1 }))
+    expect team.ann.send(first) fails e and e.code == "changed_elsewhere"
+    team.ann.send(Server.answers.confirm(1, Seen.of(Versions { rewordings: 1, revision: 2 })))
+    tab = team.cora.open_tab("/")
+    expect not is_marked(tab)
+    team.reword(1, "Can I take ibuprofen?")
+    expect is_marked(tab)
   })
 }

@@ -6,7 +6,7 @@ import server/scenarios { kill, move_clock, start }
 import ../share/urgency { Urgency }
 import ../share/wording { Typed }
 import ./account { signed_in }
-import ./answers
+import ./answers { Versions }
 import ./dispatch { Outlook }
 import ./logbook
 import ./main { play }
@@ -81,6 +81,11 @@ fn make_call(team: Team, step: Step, screen: Screen) {
       was = asked(desk.questions[number - 1])
       change = Edit.of(was, Asked { ..was, text: words.text })
       _ = team.cora.send(Server.questions.update(number, change))
+    }
+    :confirm(number) => {
+      was = desk.questions[number - 1]
+      versions = Versions { rewordings: was.rewordings, revision: was.sent_on.size }
+      team.ann.send(Server.answers.confirm(number, Seen.of(versions)))
     }
     :set_aside(number, is_set_aside) =>
       team.cora.send(Server.questions.set_aside(number, is_set_aside))
@@ -204,7 +209,7 @@ fn draw_event(edit rng: random.Rng) -> Event {
 
 pub fn draw_step(edit rng: random.Rng) -> Step {
   number = 1 + rng.below(4)
-  match rng.below(20) {
+  match rng.below(21) {
     0..=3 => :answer(number, Answer.all[rng.below(Answer.all.size)])
     4 => :note(number)
     5 => :set_urgency(number, Urgency.all[rng.below(Urgency.all.size)])
@@ -216,6 +221,7 @@ pub fn draw_step(edit rng: random.Rng) -> Step {
     13 => :discard
     14 | 15 => :mark_earlier(rng.below(3), StatedDay.all[rng.below(StatedDay.all.size)])
     16 | 17 => :reword(number, Words.all[rng.below(Words.all.size)])
+    18 => :confirm(number)
     else => :mark_sent(StatedDay.all[rng.below(StatedDay.all.size)])
   }
 }

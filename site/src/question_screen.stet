@@ -1,9 +1,10 @@
 // One question, where its answer is worked out.
+import calls
 import locale
 import widgets/relative_time { RelativeTime }
 import ../../share/wording { Typed }
 import ../../src/account
-import ../../src/answers { ShownRevision }
+import ../../src/answers { ShownRevision, Versions }
 import ../../src/dispatch
 import ../../src/notes
 import ../../src/questions { Summary }
@@ -29,7 +30,7 @@ view QuestionScreen(number: Int) at "/questions/{number}" in Shell {
   <QuestionHeader question={@question} is_coordinator={@is_coordinator}/>
   <div class="workspace">
     <div class="stack">
-      if @question.needs_recheck { <p class="alert warning">{recheck_title}</p> }
+      <RecheckNotice question={@question}/>
       <AnswerEditor number={number} saved={@saved}>
         view prospects(typed) {
           is_unchanged = typed.tidied() == @saved
@@ -70,6 +71,20 @@ view QuestionHeader(question: Summary, is_coordinator: Bool) {
       "Entered by {question.entered_by}, " <RelativeTime at={question.entered_at} is_past={true}/>
     </small>
   </div>
+}
+
+view RecheckNotice(question: Summary) {
+  live decision =
+    calls.deciding_on(Versions { rewordings: question.rewordings, revision: question.revision })
+
+  if question.needs_recheck {
+    <div class="alert warning recheck">
+      <p>{recheck_title}</p>
+      <button on.click={await Server.answers.confirm(question.number, @decision.seen)}>
+        "Answer still stands"
+      </button>
+    </div>
+  }
 }
 
 view RevisionRow(shown: ShownRevision) {
