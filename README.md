@@ -58,11 +58,14 @@ Of every change to the saved data, including any mutation that's added later:
 - No question, note or revision is removed, and no note or revision is reworded. A new revision comes after its question's others.
 - An adviser can't change a question or the passage, or copy, discard or send a message. Nobody can sign a question, an answer, a note or a message with another's account.
 
+Of the page:
+- Taking a copy puts its text to the clipboard once, and then shows one notice. That says "Copied" if the browser took the text, and "It isn't on your clipboard" if it didn't. No other code writes to the clipboard.
+
 The compiler also checks that the code which drafts a message can't read a note, and that no change skips these proofs.
 
 ### Where the proofs stop
 - They take Stet's store and its handling of calls on trust, and say nothing of a call that panics.
-- They end at the server's replies. Nothing is proved about what the page draws, sends or puts on the clipboard.
+- Apart from that notice, they end at the server's replies. Nothing is proved about what the page draws or sends, or which text it gives to `take_copy`.
 - That a copy is the draft that was *seen* is proved of `copy_draft` alone. Another mutation could copy the draft unseen, or discard a copy unasked.
 - They start from the answer as it's saved. It's proved to be the tidied text and never a shortening of that, but the tidying is only tested.
 - They cover this build's changes. Of rows that another release saved, a new build checks as it starts that what each message carried is marked with its day, and that the answers in a held or a discarded copy are unsent. It doesn't start if they aren't.
@@ -90,7 +93,7 @@ src/upgrade.tests starts this build on data that the first release saved.
 
 src/handover.tests draws runs with two coordinators, and checks when one is warned that their copy was discarded.
 
-No test covers a browser that refuses to use the clipboard. The page says so, and the held text can then be selected with a pointer, but has no control that selects it from the keyboard.
+A test's browser can't be made to refuse the clipboard, so only the proof covers that. The held text can then be selected with a pointer, but has no control that selects it from the keyboard.
 
 ## Stet's parts
 

@@ -12,6 +12,10 @@ import ./question_screen
 import ./questions_screen
 import ./reset_screens
 import ./sign_in { SignInForm }
+import ./taken_copy
+
+// Its claims say what a coordinator is told, so nothing may go around it.
+claim never uses Clipboard.write except [taken_copy.take_copy]
 
 // The page's settings, which an ordinary app leaves as they are.
 const config = site.Config {}

@@ -8,6 +8,21 @@ live taken_id = storage.slot<Text?>("taken_copy", none)
 
 // It counts as taken even if the clipboard is refused, since the text can be selected by hand.
 pub fn take_copy(id: Text, text: Text) {
+  // A coordinator who isn't told that the clipboard was refused would paste an older message.
+  claim before toasts.show(notice, _, _) {
+    if last Clipboard.write(text) returned true {
+      notice == "Copied. Send it, and then mark it sent."
+    } else {
+      notice.starts_with("It isn't on your clipboard")
+    }
+  }
+
+  claim if succeeds {
+    Clipboard.write.calls.size == 1 and toasts.show.calls.size == 1
+  }
+
+  claim before Clipboard.write(written) { written == text and toasts.show never called }
+
   @taken_id.set(id)
   if await Clipboard.write(text) {
     toasts.show("Copied. Send it, and then mark it sent.", kind: :success)
