@@ -1,13 +1,7 @@
 # Notes
 
 ## Open questions for the owner
-- **Should someone approve an answer?** Here anyone on the team can replace a colleague's answer, and it's in the draft at once. They can also take a colleague's name, so the history may not show who did. The alternatives are an approval, and names that are unique.
-- **How does the sailor know what Q4 is?** A blank label becomes the desk's own number, which the sailor has never seen and may not match theirs. The alternative is to require a label.
-- **When does the boat's day begin?** The brief says one text a day, and names no time zone. The desk uses midnight UTC, as ships' logs do. In the Caribbean that's early evening, so two messages can go minutes apart.
-- **What does the boat's device count as a character?** The desk counts Unicode code points. Some devices charge more for an accent or an emoji, so the page warns about anything that isn't plain ASCII, but allows it.
-- **Should an urgent answer that doesn't fit hold up the rest?** Here it doesn't. It's passed over, shorter ones take the room, and the desk warns if it was critical.
-- **Is a question done once its terse answer has gone?** Here it is. The full answer doesn't follow on a later day. If only the full answer is then revised, the same terse words may go again, as an UPD.
-- **Should a sign-in last the whole crossing?** It ends after 30 days. What was being typed is kept.
+- **Should saving an answer be refused if its question was reworded while it was being typed?** Here it isn't. The page shows the new words as they come, but the answer counts as written for them, so it has no mark even if its author didn't notice. The alternative is to stop the first save, as "Answer still stands" is stopped.
 
 ## Rules that must always hold
 
@@ -39,8 +33,12 @@
 - The log says, for good, where a question's words changed after that message was copied.
 
 ## Other rules that you'd notice
-- Each question has a label of up to 10 letters or digits, in capitals, which no other question has. Left blank, it's Q and the question's number, or the next number that's free.
+- Each question has a label of up to 10 letters or digits, in capitals, which no other question has. Left blank, it's Q and the question's number, or the next number that's free, although the sailor has never seen that number.
 - A message reads `RIG: Reef now | WX: Gale Tue`. Of two answers that are equally urgent, the older question's goes first.
+- An answer that doesn't fit is passed over, however urgent it is. Shorter ones take the room, and the desk warns if it was critical.
+- A character is a Unicode code point. The page warns about any that isn't ASCII, but allows it.
+- The boat's day begins at midnight UTC, so two messages can go minutes apart.
+- A question is done once either wording of its answer has gone. The full one doesn't follow on a later day. If only the full one is then revised, the same terse words may go again, as an UPD.
 - A question has one answer, which anyone on the team may revise. Both wordings are needed, and the terse one can't be the longer, by the message's count. In an older answer it may be, and the full one then goes wherever it fits.
 - An answer is saved on one line, with single spaces and plain quotes and dashes, and without invisible characters such as direction marks. It can't contain `|`.
 - Copying the message holds its text, for everyone, until a coordinator marks it sent or discards it. Meanwhile the allowance can't be lowered below its length.
@@ -56,7 +54,7 @@
 - Anyone on the team clears the mark by saving a different answer, or by pressing "Answer still stands". That makes no revision, and is refused if the question has been reworded, or the answer has a new revision, since the page showed them.
 - The desk lists a marked question that's sent or set aside under "Needs another look". The message panel names each marked label that's in the draft or the held copy.
 - Marking a message sent can't be undone. If an answer never arrived, a coordinator can have it sent again.
-- An answer is in line for the message as soon as it's saved. Nobody approves it first.
+- An answer is in line for the message as soon as it's saved. Nobody approves it first, even if it replaces a colleague's.
 - A question may have 1,000 characters, each wording of an answer 2,000, and a note 4,000. There, every character counts as one.
-- A sign-in lasts 30 days, so on a long crossing people have to sign in again.
+- A sign-in lasts 30 days, so on a long crossing people have to sign in again. What was being typed is kept.
 - People choose the name that's shown for them. Names needn't be unique, and a new one shows on their earlier work too.
