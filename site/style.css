@@ -89,6 +89,8 @@ h2 { font-size: 1.25rem }
 .asked { overflow-wrap: anywhere }
 @media (min-width: 48rem) { .asked { padding-block: 0.4rem } }
 
+.discarded { --gap: 0.75rem }
+.discarded > * { margin-block: 0 }
 .log-day { border-top: 1px solid var(--border) }
 .logged { --column-width: 20rem; align-items: start; overflow-wrap: anywhere }
 
