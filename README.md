@@ -40,8 +40,8 @@ Of the server's queries and mutations, for any saved data:
 - The draft is packed from every waiting answer and no other, into the current allowance. Each is under its own question's label, and says UPD exactly when a different wording has been sent.
 - The desk is given that draft, the held copy and today's frozen message. The log is given every frozen message, under its own day, and a coordinator's is given the text of every discarded copy that's kept.
 - A copy is the current draft, and is refused unless that has exactly the text and the revisions that the coordinator's page says it showed. Otherwise a coordinator can always copy a draft that isn't empty, unless a copy is held or today's message has gone.
-- Marking sent and discarding act only on the copy that's named. Marking succeeds only if that copy is then in the log, under the day that the coordinator meant. A coordinator can mark a held copy sent on any day from its copying up to today, whatever has been revised since, if that day has no message yet. So they can a discarded copy that's kept, whatever the allowance, unless another is held or one of its labels has changed.
-- The desk and a question's page are told whether it's marked.
+- Marking sent and discarding act only on the copy that's named. Marking succeeds only if that copy is then in the log, under the day that the coordinator meant. A coordinator can mark a held copy sent on any day from its copying up to today, whatever has been revised since, if that day has no message yet. The same goes for a discarded copy that's kept, whatever the allowance, unless another is held or one of its labels has changed.
+- Each question that the desk or its own page is given says truly whether it's marked.
 - Saying that an answer stands clears that question's mark and changes nothing else. It's refused if the question has been reworded, or the answer revised, since the versions that the page says it showed.
 - When an answer is saved, what was typed, once it's tidied, is that question's newest answer, and the form is told so. Its terse wording isn't the longer.
 
@@ -59,14 +59,14 @@ Of every change to the saved data, including any mutation that's added later:
 - An adviser can't change a question or the passage, or copy, discard or send a message. Nobody can sign a question, an answer, a note or a message with another's account.
 
 Of the page:
-- Taking a copy puts its text to the clipboard once, and then shows one notice. That says "Copied" if the browser took the text, and "It isn't on your clipboard" if it didn't. No other code writes to the clipboard.
+- Taking a copy offers its text to the clipboard once, and then shows one notice. That says "Copied" if the browser took the text, and "It isn't on your clipboard" if it didn't. No other code writes to the clipboard.
 
 The compiler also checks that the code which drafts a message can't read a note, and that no change skips these proofs.
 
 ### Where the proofs stop
 - They take Stet's store and its handling of calls on trust, and say nothing of a call that panics.
 - Apart from that notice, they end at the server's replies. Nothing is proved about what the page draws or sends, or which text it gives to `take_copy`.
-- That a copy is the draft that was *seen* is proved of `copy_draft` alone. Another mutation could copy the draft unseen, or discard a copy unasked.
+- That a copy is the draft that was *seen* is proved of `copy_draft` alone. Another mutation could copy the draft unseen, discard a copy unasked, or say for its caller that an answer stands.
 - They start from the answer as it's saved. It's proved to be the tidied text and never a shortening of that, but the tidying is only tested.
 - They cover this build's changes. Of rows that another release saved, a new build checks as it starts that what each message carried is marked with its day, and that the answers in a held or a discarded copy are unsent. It doesn't start if they aren't.
 
