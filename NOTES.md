@@ -1,13 +1,13 @@
 # Notes
 
 ## Open questions for the owner
-- **Should saving an answer be refused if its question was reworded while it was being typed?** Here it isn't. The page shows the new words as they come, but the answer counts as written for them, so it has no mark even if its author didn't notice. The alternative is to stop the first save, as "Answer still stands" is stopped.
+- **While a copy is held, which day is "the next message" in an adviser's forecast?** The forecast already assumes that the held copy goes first. So here it's tomorrow if the copy was taken today, and a last day of today is called too early. If the copy was taken on an earlier day, it may have gone then, so it's today. The desk and Send again go by the draft's day, whatever is held.
 
 ## Rules that must always hold
 
 ### Who may do what
 - A visitor sees nothing but the sign-in form. People join only by invitation.
-- An **adviser** sees every question, answer, note and message. They write and revise answers, say that an answer still stands, and add notes.
+- An **adviser** sees every question, answer, note and message. They write and revise answers, set their last days, say that an answer still stands, and add notes.
 - A **coordinator** may also enter and edit questions, set their urgency, set the allowance, copy the message and mark it sent. They invite and disable advisers, and see the team's email addresses.
 - An **admin** may also give out roles.
 - Nobody can put anything under someone else's account.
@@ -28,18 +28,32 @@
 - Every discarded copy is kept until a message is next marked sent.
 - A sent message is never changed or removed. Nor is a note, or any revision of an answer.
 
+### Last days
+- The draft's day is today, or tomorrow once today's message has gone. A waiting answer whose last day is before that is out of date. It's in no draft and takes no room, however urgent it is, and no earlier revision goes instead.
+- No new copy carries an answer whose last day has passed.
+- An answer that's out of date is never lost. It stays waiting, and counts as sent only if a logged message carried it.
+- A last day never puts an answer ahead of a more urgent one, and never changes a copy or a sent message. It never goes to the boat.
+- A copy keeps the last days that its answers had when it was taken. The log says, for good, where one went after its last day.
+
 ### Reworded questions
+- An answer isn't saved if its question was reworded while it was being typed, until its author has been told.
 - An answer to a question that has since been reworded is marked until someone revises it or says that it stands. It still goes meanwhile.
 - The log says, for good, where a question's words changed after that message was copied.
 
 ## Other rules that you'd notice
 - Each question has a label of up to 10 letters or digits, in capitals, which no other question has. Left blank, it's Q and the question's number, or the next number that's free, although the sailor has never seen that number.
-- A message reads `RIG: Reef now | WX: Gale Tue`. Of two answers that are equally urgent, the older question's goes first.
+- A message reads `RIG: Reef now | WX: Gale Tue`. Among equally urgent answers, the earlier last day goes first, those with none go last, and then the older question's wins. That one order governs filling, expanding and the text.
 - An answer that doesn't fit is passed over, however urgent it is. Shorter ones take the room, and the desk warns if it was critical.
 - A character is a Unicode code point. The page warns about any that isn't ASCII, but allows it.
 - The boat's day begins at midnight UTC, so two messages can go minutes apart.
 - A question is done once either wording of its answer has gone. The full one doesn't follow on a later day. If only the full one is then revised, the same terse words may go again, as an UPD.
-- A question has one answer, which anyone on the team may revise. Both wordings are needed, and the terse one can't be the longer, by the message's count. In an older answer it may be, and the full one then goes wherever it fits.
+- A question has one answer, which anyone on the team may revise. Both wordings are needed, and the terse one can't be the longer, by the message's count. In an older answer it may be, and the full one then goes wherever it fits. Its last day can be changed without mending that.
+- An answer may have a last day, in UTC, which shows on its question's page and the desk. Saving with one before today is refused, even if it was there already.
+- Changing only the last day makes no revision, brings no UPD, doesn't put a sent answer back in line and doesn't clear a mark. "Answer still stands" leaves the day alone.
+- The desk lists an out-of-date answer under "Out of date" alone, even if it's in the held copy. It warns if one is critical and isn't in the message shown. A later day, or none, puts it back in line.
+- The message panel names each waiting answer whose last day is the draft's day, and whose newest revision isn't in the message shown.
+- The forecast uses the day that's in the form, and says when that's too early for the next message. An open desk or question's page follows midnight within a minute.
+- A held or discarded copy names each answer whose last day, as copied, is before today, by the label that it has in that copy. It can still be marked sent.
 - An answer is saved on one line, with single spaces and plain quotes and dashes, and without invisible characters such as direction marks. It can't contain `|`.
 - Copying the message holds its text, for everyone, until a coordinator marks it sent or discards it. Meanwhile the allowance can't be lowered below its length.
 - A message that was copied when every character counted as one keeps its text, and can be marked sent. Its gauge uses today's count, and so may say "2 over".
@@ -52,8 +66,9 @@
 - A label can't change while its answer is in the held copy, or once it has been sent. Editing a question leaves its answer as it is.
 - Any change to an answered question's text marks it "Question changed since this answer", on its page and on the desk. A change of label or urgency doesn't, and nor do edits from before marks existed. The mark outlasts changing the words back, sending, sending again and setting aside.
 - Anyone on the team clears the mark by saving a different answer, or by pressing "Answer still stands". That makes no revision, and is refused if the question has been reworded, or the answer has a new revision, since the page showed them.
+- Typing an answer begins with the first change to any of its fields, the last day included, and goes on through a reload. A rewording after that refuses one save, and keeps what was typed. Saving again succeeds once the page shows the new words, unless they've changed again.
 - The desk lists a marked question that's sent or set aside under "Needs another look". The message panel names each marked label that's in the draft or the held copy.
-- Marking a message sent can't be undone. If an answer never arrived, a coordinator can have it sent again.
+- Marking a message sent can't be undone. If an answer never arrived, a coordinator can have it sent again, unless it would be out of date.
 - An answer is in line for the message as soon as it's saved. Nobody approves it first, even if it replaces a colleague's.
 - A question may have 1,000 characters, each wording of an answer 2,000, and a note 4,000. There, every character counts as one.
 - A sign-in lasts 30 days, so on a long crossing people have to sign in again. What was being typed is kept.
