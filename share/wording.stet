@@ -1,5 +1,6 @@
 // An answer, in its two lengths.
 import calls
+import time
 import unicode
 import ./sms
 
@@ -9,12 +10,25 @@ pub type AnswerText = Text where not it.is_blank() and it.char_count() <= 2_000 
 // longer.
 pub data Wording { full: AnswerText, terse: AnswerText }
 
-// What's in the answer form. Both are blank for a question that has no answer yet.
-pub data Typed { full: Text = "", terse: Text = "" }
+// What's in the answer form. It's all blank for a question that has no answer yet.
+pub data Typed { full: Text = "", terse: Text = "", last_day: time.Date? = none }
 
-pub fn Wording.typed(self) -> Typed { Typed { full: @full, terse: @terse } }
+pub fn Wording.typed(self, last_day: time.Date?) -> Typed {
+  Typed { full: @full, terse: @terse, last_day }
+}
 
-pub fn Typed.tidied(self) -> Typed { Typed { full: tidy(@full), terse: tidy(@terse) } }
+pub fn Typed.tidied(self) -> Typed { Typed { ..self, full: tidy(@full), terse: tidy(@terse) } }
+
+// Whether this has the saved answer's words, whatever its last day.
+pub fn Typed.repeats(self, saved: Wording?) -> Bool { saved?.typed(@last_day) == @tidied() }
+
+// Words that are left as they were aren't judged again, so an old answer can be given a last day.
+pub fn Typed.wording_over(self, saved: Wording?) -> Wording {
+  claim if succeeds { result.typed(@last_day) == @tidied() }
+  claim if succeeds and result != saved { sms.length(result.terse) <= sms.length(result.full) }
+
+  if saved is some(kept) and @repeats(kept) { kept } else { @wording() }
+}
 
 // Tidies what was typed, or fails with what the adviser has to change.
 pub fn Typed.wording(self) -> Wording {

@@ -9,7 +9,7 @@ import ./main { play }
 import ./people { invited }
 import ./dispatch
 import ./sending
-import ./team { Team }
+import ./team { Team, march }
 import ./notes
 import ./questions
 
@@ -92,7 +92,7 @@ fn set_up_users(name: Str) -> Customer {
 
   team = Team { cora: copy coordinator, ann: copy adviser }
   number = team.ask(name)
-  team.answer(number, "Reef", "Reef at once")
+  team.answer(number, "Reef", "Reef at once", until: march(31))
   for urgency in Urgency.all { team.set_urgency(number, urgency) }
   team.reword(number, "Reef or heave to?")
   adviser.send(Server.answers.confirm(number, Seen.of(Versions { rewordings: 1, revision: 1 })))

@@ -2,9 +2,11 @@
 import calls { Edit, Seen }
 import time
 import server/backend { Tx, User }
+import ../share/last_day { is_stale_on }
 import ../share/wording { Typed, Wording }
 import ./access
 import ./account
+import ./dispatch
 import ./meaning { is_newest }
 import ./state { Revision, State }
 import ./thread { Thread }
@@ -48,21 +50,45 @@ export mutation save(
   claim if succeeds {
     any revision: Int {
       is_newest(db, number, revision)
-        and db.revisions.row((number, revision))?.wording.typed() == result
+        and db.revisions.row((number, revision))?.wording.typed(db.last_days.row(number)) == result
+    }
+  }
+
+  // If the words are as they were, all that can change is this answer's last day.
+  claim db.last_days.differs_only_at((old db).last_days, number)
+  claim if succeeds {
+    every revision: Int {
+      if is_newest(old db, number, revision)
+          and (old db).revisions.row((number, revision))?.wording.typed(result.last_day) == result {
+        identical(db, State { ..old db, last_days: db.last_days })
+      }
     }
   }
 
   found = access.thread(db, user, number)
-  current = found.newest()?.wording.typed() else Typed {}
-  revised = change.over(current).wording()
+  current = found.newest()?.wording
+  typed = change.over(current?.typed(found.last_day) else Typed {})
+  revised = typed.wording_over(current)
+  if is_stale_on(time.date(tx.now), typed.last_day) {
+    fail calls.invalid(
+      "That day has passed. Choose today or later, in UTC, or leave it blank.",
+      field: "last_day",
+    )
+  }
 
-  // Saving an answer as it was mustn't send it to the boat again, or clear its mark.
-  if revised.typed() != current {
+  // Saving the words as they were mustn't send them to the boat again, or clear their mark.
+  if revised != current {
     add_revision(edit db, tx, found, revised)
     db.rechecks.remove(number)
   }
 
-  revised.typed()
+  if typed.last_day is some(day) {
+    db.last_days.put(number, day)
+  } else {
+    db.last_days.remove(number)
+  }
+
+  revised.typed(typed.last_day)
 }
 
 // Which words of a question, and which revision of its answer, someone has in front of them.
@@ -108,6 +134,12 @@ export mutation send_again(
   seen_revision.check_unchanged(found.newest_number())
   latest = found.newest() else fail calls.invalid("That question has no answer yet.")
   if latest.sent_on is none { fail calls.invalid("That answer hasn't been sent yet.") }
+  if is_stale_on(dispatch.draft_day(db, time.date(tx.now)), found.last_day) {
+    fail calls.invalid(
+      "That answer would be out of date, since its last day is before the next message. Give it a later day, or none."
+    )
+  }
+
   add_revision(edit db, tx, found, latest.wording)
 }
 

@@ -78,3 +78,12 @@ pub fn draft(db: State) -> Message {
 
   packing.compose(waiting(db), db.passage.allowance)
 }
+
+// The day that the draft is for.
+pub fn draft_day(db: State, today: time.Date) -> time.Date {
+  claim result.day_number() == meaning.draft_day_number(db, today)
+
+  if db.sent.has(today) { day_after(today) } else { today }
+}
+
+fn day_after(day: time.Date) -> time.Date { day.plus_days(1) else panic("the calendar has ended") }

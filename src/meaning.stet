@@ -14,6 +14,11 @@ pub spec fn is_waiting(db: State, number: Int, revision: Int) -> Bool {
     and is_newest(db, number, revision)
 }
 
+// The draft is for today, or for tomorrow once today's message has gone.
+pub spec fn draft_day_number(db: State, today: time.Date) -> Int {
+  if db.sent.row(today) is none { today.day_number() } else { today.day_number() + 1 }
+}
+
 pub spec fn is_newest(db: State, number: Int, revision: Int) -> Bool {
   every later: Int {
     later <= revision or db.revisions.row((number, later)) is none

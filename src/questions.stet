@@ -1,5 +1,6 @@
 // The sailor's questions, which a coordinator types in.
 import calls { Edit }
+import time
 import server/backend { Tx, User }
 import ../share/label { Label }
 import ../share/urgency { Urgency }
@@ -20,6 +21,7 @@ pub data Summary {
   status: Status,
   revision: Int,  // This is 0 until there's an answer.
   terse_answer: Text?,
+  last_day: time.Date?,
   needs_recheck: Bool,
   note_count: Int,
 }
@@ -37,6 +39,7 @@ fn Summary.new(db: State, user: User, found: Thread) -> Summary {
     status: found.status(),
     revision: found.newest_number(),
     terse_answer: found.newest()?.wording.terse,
+    last_day: found.last_day,
     needs_recheck: access.needs_recheck(db, user, found.number),
     note_count: access.note_count(db, user, found.number),
   }

@@ -76,6 +76,22 @@ pub fn marks_change_for_a_reason(before: State, after: State, tx: Tx) -> Bool {
   })
 }
 
+// So a revised forecast can't inherit a day that would keep it from ever going.
+pub fn nothing_is_saved_stale(before: State, after: State, tx: Tx) -> Bool {
+  after.last_days.all_changes(before.last_days, (number, _, new_row) => {
+    new_row is none or (newest_answer(after, number) is not none and lasts(after, number, tx))
+  })
+    and after.revisions.all_changes(before.revisions, ((number, _), old_row, _) => {
+      old_row is not none or lasts(after, number, tx)
+    })
+}
+
+// The answer's last day, if it has one, is today or later.
+fn lasts(db: State, number: Int, tx: Tx) -> Bool {
+  last_day = db.last_days.get(number) else return true
+  time.date(tx.now).day_number() <= last_day.day_number()
+}
+
 fn newest_answer(db: State, number: Int) -> Wording? {
   claim meaning.is_newest_answer(db, number, result)
 

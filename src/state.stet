@@ -84,6 +84,9 @@ pub type State {
   // By the question's number. This isn't part of a Question, which an adviser can't change.
   pub rechecks: store.Table<Int, Recheck> = store.Table(),
 
+  // By the question's number. It's the newest revision's, and changing it makes no new one.
+  pub last_days: store.Table<Int, time.Date> = store.Table(),
+
   // By the question's number and then an id. A note's owner is its author.
   pub notes: store.Table<(Int, Text), Private<Note>> = store.Table(),
 
@@ -126,6 +129,7 @@ pub State is saved_state.Stored {
       questions: _,
       revisions: _,
       rechecks: _,
+      last_days: _,
       notes: _,
       copied: _,
       discarded: _,
@@ -165,6 +169,12 @@ pub State is saved_state.Stored {
       rules.marks_change_for_a_reason(before, after, tx),
     )
     proved require kept_marks
+
+    kept_last_days = tx.keeps_rule(
+      "a last day belongs to an answer, and neither is saved once that day has passed",
+      rules.nothing_is_saved_stale(before, after, tx),
+    )
+    proved require kept_last_days
 
     kept_labels = tx.keeps_rule(
       "a label that the sailor may know never changes",

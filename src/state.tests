@@ -332,3 +332,16 @@ test "a mark goes only with a different answer, or when someone says in their ow
     db.rechecks.remove(1)
   })
 }
+
+test "a last day is set only on an answer, and never in the past" {
+  days = each(-1, 0, 1)
+  day = time.date(Moment.epoch() + 24h * days)
+  expect is_allowed("bo", db => db.last_days.put(1, day)) == (days >= 0)
+  expect not is_allowed("bo", db => db.last_days.put(2, day))
+
+  var sample = sample_state(:drafting)
+  sample.last_days.put(1, day)
+  expect is_allowed_from(sample, "bo", db => db.last_days.remove(1))
+  expect is_allowed_from(sample, "bo", db => db.revisions.put((1, 2), revision_by("bo")))
+    == (days >= 0)
+}

@@ -1,5 +1,6 @@
 // The people whom the scenes are about, and shortcuts for what they do.
 import calls { Edit, Seen }
+import time
 import server/scenarios { TestClient }
 import ../share/label { Label }
 import ../share/urgency { Urgency }
@@ -25,11 +26,25 @@ pub fn Team.ask(self, label: Label, urgency: Urgency = :routine) -> Int {
 }
 
 // Has Ann write an answer, or revise the one that's there.
-pub fn Team.answer(self, number: Int, terse: Str, full: Str) {
-  history = @ann.send(Server.answers.history(number))
-  current = history.first()?.wording.typed() else Typed {}
-  _ = @ann.send(Server.answers.save(number, Edit.of(current, Typed { full, terse })))
+pub fn Team.answer(self, number: Int, terse: Str, full: Str, until: time.Date? = none) {
+  @edit_answer(number, typed => typed = Typed { full, terse, last_day: until })
 }
+
+pub fn Team.set_last_day(self, number: Int, last_day: time.Date?) {
+  @edit_answer(number, typed => typed.last_day = last_day)
+}
+
+fn Team.edit_answer(self, number: Int, change: fn(edit Typed)) {
+  question = @ann.send(Server.questions.one(number))
+  history = @ann.send(Server.answers.history(number))
+  was = history.first()?.wording.typed(question.last_day) else Typed {}
+  var typed = copy was
+  change(edit typed)
+  _ = @ann.send(Server.answers.save(number, Edit.of(was, typed)))
+}
+
+// Scenes begin on March 1.
+pub fn march(day: Int) -> time.Date { time.Date.of(2027, 3, day) else panic("it's not in March") }
 
 fn Team.edit_question(self, number: Int, change: fn(edit Asked)) {
   current = @cora.send(Server.questions.one(number))

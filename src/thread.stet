@@ -8,11 +8,17 @@ import ./state { Question, Revision, State }
 pub type Status = unanswered | waiting | sent | set_aside
 
 // `revisions` has the oldest first, each under the key that it's saved by.
-pub data Thread { number: Int, question: Question, revisions: List<((Int, Int), Revision)> }
+pub data Thread {
+  number: Int,
+  question: Question,
+  revisions: List<((Int, Int), Revision)>,
+  last_day: time.Date?,
+}
 
 // The thread is what's saved for its question, with every revision, in order.
 pub spec fn Thread.is_saved_in(self, db: State) -> Bool {
   db.questions.row(@number) == @question
+    and db.last_days.row(@number) == @last_day
     and every (key, saved) in @revisions { key.0 == @number and db.revisions.row(key) == saved }
     and every revision: Int {
       db.revisions.row((@number, revision)) is none
@@ -38,7 +44,12 @@ pub fn with_revisions(db: State, number: Int, question: Question) -> Thread {
   claim result.number == number
   claim if db.questions.row(number) == question { result.is_saved_in(db) }
 
-  Thread { number, question, revisions: db.revisions.all().under(number).to_list() }
+  Thread {
+    number,
+    question,
+    revisions: db.revisions.all().under(number).to_list(),
+    last_day: db.last_days.get(number),
+  }
 }
 
 pub fn Thread.newest(self) -> Revision? { @revisions.last()?.1 }

@@ -12,7 +12,7 @@ import ./main { play }
 import ./passage { Details }
 import ./questions
 import ./sending
-import ./team { Team }
+import ./team { Team, march }
 
 with scenarios, test_tabs
 
@@ -84,5 +84,14 @@ test "an old answer whose terse wording is now the longer goes wherever its full
     expect team.outlook().draft.text == "{held_text} | FUEL: abcde"
     team.set_allowance(39)
     expect team.outlook().draft.text == held_text
+  })
+}
+
+test "such an answer can be given a last day as it is, but new words have to mend it" {
+  play(() => {
+    team = upgraded_team()
+    team.set_last_day(3, march(9))
+    expect team.ann.send(Server.questions.one(3)).revision == 1
+    expect team.answer(3, "[ab]", "abcdz") fails e and e.message.starts_with("The terse answer")
   })
 }

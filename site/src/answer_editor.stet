@@ -8,7 +8,11 @@ import ../../src/answers
 // `prospects` says what would become of what has been typed.
 pub view AnswerEditor(number: Int, saved: Typed, prospects: view(Typed)) {
   var draft = Draft.of(saved)
-  live typed = Typed { full: @draft.full.text(), terse: @draft.terse.text() }
+  live typed = Typed {
+    full: @draft.full.text(),
+    terse: @draft.terse.text(),
+    last_day: @draft.last_day.value(),
+  }
 
   <form
     class="card"
@@ -26,6 +30,10 @@ pub view AnswerEditor(number: Int, saved: Typed, prospects: view(Typed)) {
       text={edit @draft.full}
     />
     <WordingField label="Terse answer" hint="Just enough to act on." text={edit @draft.terse}/>
+    <div class="wording">
+      <label>"Last day" <input type="date" value={edit @draft.last_day}/></label>
+      <small class="muted">"Optional. The last day, in UTC, on which this is worth sending."</small>
+    </div>
     if not wording.is_ascii(wording.tidy(@typed.full + @typed.terse)) { <UnusualCharacters/> }
     <footer>prospects(@typed) <button class="primary">"Save answer"</button></footer>
   </form>

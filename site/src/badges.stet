@@ -1,4 +1,6 @@
 // The small marks that say which question this is, and how it stands.
+import locale
+import time
 import ../../share/urgency { Urgency }
 import ../../src/thread { Status }
 
@@ -31,6 +33,12 @@ table status_tone(status: Status) -> Literal {
   :waiting    => "primary"
   :sent       => "success"
   :set_aside  => ""
+}
+
+pub view LastDayBadge(last_day: time.Date?) {
+  if last_day is some(day) {
+    <span class="badge last-day">"Last day {locale.date(day)}"</span>
+  }
 }
 
 pub const recheck_title: Text = "Question changed since this answer"

@@ -9,7 +9,7 @@ import ../../src/dispatch
 import ../../src/notes
 import ../../src/questions { Summary }
 import ./answer_editor { AnswerEditor }
-import ./badges { LabelTag, StatusMark, UrgencyBadge, recheck_title }
+import ./badges { LabelTag, LastDayBadge, StatusMark, UrgencyBadge, recheck_title }
 import ./forecast_line { ForecastLine, is_copied }
 import ./layout { Shell }
 import ./notes_panel { NotesPanel }
@@ -21,7 +21,7 @@ view QuestionScreen(number: Int) at "/questions/{number}" in Shell {
   live discussion = await Server.notes.list(number)
   live is_coordinator = await Server.account.is_coordinator()
   live outlook = await Server.dispatch.outlook()
-  live saved = @history.first()?.wording.typed() else Typed {}
+  live saved = @history.first()?.wording.typed(@question.last_day) else Typed {}
   live sent = @history
     .filter(it => it.sent_on is not none or is_copied(@outlook, number, it.revision))
     .map(it => it.wording)
@@ -33,7 +33,7 @@ view QuestionScreen(number: Int) at "/questions/{number}" in Shell {
       <RecheckNotice question={@question}/>
       <AnswerEditor number={number} saved={@saved}>
         view prospects(typed) {
-          is_unchanged = typed.tidied() == @saved
+          is_unchanged = typed.repeats(@history.first()?.wording)
           if is_unchanged and is_copied(@outlook, number, @question.revision) {
             <p class="forecast muted">
               "This is in the copied message. A change would wait for the next."
@@ -64,6 +64,7 @@ view QuestionHeader(question: Summary, is_coordinator: Bool) {
       <LabelTag label={question.label}/>
       <UrgencyBadge urgency={question.urgency}/>
       <StatusMark status={question.status}/>
+      <LastDayBadge last_day={question.last_day}/>
       if is_coordinator { <QuestionActions question={question}/> }
     </div>
     <h1>{question.text}</h1>

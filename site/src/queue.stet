@@ -2,7 +2,7 @@
 import widgets/relative_time { RelativeTime }
 import ../../src/dispatch { Outlook }
 import ../../src/questions { Summary }
-import ./badges { LabelTag, StatusMark, UrgencyBadge, WordingBadge, recheck_title }
+import ./badges { LabelTag, LastDayBadge, StatusMark, UrgencyBadge, WordingBadge, recheck_title }
 import ./message_panel { next_message }
 
 pub view Queue(listed: [Summary], outlook: Outlook) {
@@ -76,6 +76,7 @@ view QuestionCard(question: Summary, outlook: Outlook) {
     <div class="row">
       <LabelTag label={question.label}/>
       <UrgencyBadge urgency={question.urgency}/>
+      <LastDayBadge last_day={question.last_day}/>
       <small class="muted wide-only"><RelativeTime at={question.entered_at} is_past={true}/></small>
       if question.note_count > 0 {
         <small class="muted note-count">{question.note_count.with_noun("note", "notes")}</small>

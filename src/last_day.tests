@@ -1,0 +1,107 @@
+// An answer may have a last day, after which it isn't worth sending.
+import calls { Seen }
+import test_tabs { css }
+import server/scenarios { move_clock }
+import ./answers { Versions }
+import ./main { play }
+import ./questions
+import ./team { Team, march }
+
+with scenarios, test_tabs
+
+// WX is question 1.
+fn gale_until(day: Int) -> Team {
+  team = Team()
+  team.answer(team.ask("WX"), "Gale Tue", "Gale Tue", until: march(day))
+  team
+}
+
+test "a last day is set, changed and cleared in the form, and shown with no new revision" {
+  play(() => {
+    team = Team()
+    tab = team.ann.open_tab("/questions/{team.ask("WX")}")
+    tab.type("Full answer", "Gale Tue")
+    tab.type("Terse answer", "Gale Tue")
+    days: [(Str, List<Text>)] = [
+      ("2027-03-01", ["Last day Mar 1, 2027"]),
+      ("9999-12-31", ["Last day Dec 31, 9999"]),
+      ("", []),
+    ]
+
+    for (typed, shown) in days {
+      tab.type("Last day", typed)
+      tab.click("Save answer")
+      expect tab.texts(css(".last-day")) == shown and tab.count(css(".revisions li")) == 1
+      tab.click("Desk")
+      expect tab.texts(css(".last-day")) == shown
+      expect tab.texts(css(".message-text")) == ["WX: Gale Tue"]
+      tab.click("What about WX?")
+      expect tab.value("Last day") == typed
+    }
+  })
+}
+
+test "a last day that has passed is refused, even if it was there already" {
+  play(() => {
+    team = gale_until(1)
+    move_clock(24h)
+    tab = team.ann.open_tab("/questions/1")
+    tab.type("Full answer", "Gale Wed")
+    tab.type("Terse answer", "Gale Wed")
+    tab.click("Save answer")
+    expect tab.texts(css(".wording .field-error"))
+      == ["That day has passed. Choose today or later, in UTC, or leave it blank."]
+    expect tab.count(css(".revisions li")) == 1
+
+    tab.type("Last day", each("2027-03-02", ""))
+    tab.click("Save answer")
+    expect team.outlook().draft.text == "WX: Gale Wed"
+  })
+}
+
+test "an adviser is shown a colleague's last day before they can save over it" {
+  play(() => {
+    team = gale_until(2)
+    tab = team.cora.open_tab("/questions/1")
+    tab.type("Last day", "2027-03-09")
+    team.set_last_day(1, march(1))
+    tab.click("Save answer")
+    expect tab.has_text(css("form.card"), "while you were editing")
+    expect team.ann.send(Server.questions.one(1)).last_day == march(1)
+  })
+}
+
+test "a sent answer is sent again only if it would be in date, and a new day doesn't send it" {
+  play(() => {
+    team = gale_until(1)
+    team.send_message()
+    tab = team.cora.open_tab("/questions/1")
+    tab.click("Send again")
+    expect tab.has_text(css("body"), "That answer would be out of date, since its last day is")
+    tab.close()
+
+    move_clock(24h)
+    again = Server.answers.send_again(1, Seen.of(1))
+    expect team.cora.send(again) fails e and e.message.contains("would be out of date")
+    expect team.statuses() == [:sent] and team.ann.open_tab("/").count(css(".group")) == 0
+
+    team.set_last_day(1, march(each(2, 3)))
+    expect team.statuses() == [:sent] and team.outlook().draft.text == ""
+    team.cora.send(again)
+    expect team.outlook().draft.text == "WX: Gale Tue"
+  })
+}
+
+test "a new last day doesn't clear a mark, and clearing the mark leaves the day" {
+  play(() => {
+    team = gale_until(2)
+    team.reword(1, "Any gales?")
+    team.set_last_day(1, march(3))
+    expect team.ann.send(Server.questions.one(1)).needs_recheck
+
+    move_clock(each(0h, 72h))
+    team.ann.send(Server.answers.confirm(1, Seen.of(Versions { rewordings: 1, revision: 1 })))
+    shown = team.ann.send(Server.questions.one(1))
+    expect not shown.needs_recheck and shown.last_day == march(3)
+  })
+}
