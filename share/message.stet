@@ -1,4 +1,5 @@
 // What a message is made of, and how it's written out, as in "RIG: Reef now | WX: Gale Tue".
+import time
 import ./label { Label }
 import ./sms
 import ./urgency { Urgency }
@@ -17,6 +18,7 @@ pub data Entry {
   urgency: Urgency,
   wording: Wording,
   rewordings: Int = 0,
+  last_day: time.Date? = none,
 }
 
 pub fn Entry.key(self) -> (Int, Int) { (@number, @revision) }

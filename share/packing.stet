@@ -1,5 +1,6 @@
 // Fits answers into the allowance. The server composes the real message with this, and the page
 // uses it to tell an adviser how their answer would fare.
+import ./last_day { place_in_line }
 import ./message { Allowance, Entry, Message, Part, separator_length }
 import ./sms
 
@@ -24,6 +25,11 @@ fn pack(waiting: [Entry], allowance: Allowance) -> List<Part> {
   claim if has_one_per_question(waiting) { has_one_per_question(result.map(part => part.entry)) }
   claim is_in_line(result.map(part => part.entry))
 
+  // No last day puts an answer ahead of a more urgent one.
+  claim every j in 0..result.size {
+    every i in 0..j { result[i].entry.urgency.rank <= result[j].entry.urgency.rank }
+  }
+
   // An answer is left out only if the terse answers that are ahead of it leave it no room.
   claim every entry in waiting {
     result.map(part => part.entry).has(entry)
@@ -41,7 +47,7 @@ fn pack(waiting: [Entry], allowance: Allowance) -> List<Part> {
 
   // Each part's cost includes a separator, and the last one's isn't written.
   budget = allowance + separator_length
-  queue = waiting.sorted_by(entry => (entry.urgency.rank, entry.number))
+  queue = waiting.sorted_by(entry => place_in_line(entry.urgency, entry.last_day, entry.number))
   expand(choose(queue, budget), budget)
 }
 
@@ -116,9 +122,16 @@ fn growth(entry: Entry) -> Int {
   max(sms.length(entry.wording.full) - sms.length(entry.wording.terse), 0)
 }
 
-// The more urgent answer is ahead, or of two that are equally urgent, the older question's.
+// The more urgent answer is ahead. Of two that are equally urgent, it's the one with the earlier
+// last day, or the only one that has a last day, or else the older question's.
 spec fn is_ahead(a: Entry, b: Entry) -> Bool {
-  if a.urgency == b.urgency { a.number < b.number } else { a.urgency.rank < b.urgency.rank }
+  if a.urgency != b.urgency { return a.urgency.rank < b.urgency.rank }
+  match (a.last_day?.day_number(), b.last_day?.day_number()) {
+    (some(x), some(y)) => if x == y { a.number < b.number } else { x < y }
+    (some(_), none) => true
+    (none, some(_)) => false
+    (none, none) => a.number < b.number
+  }
 }
 
 spec fn is_in_line(entries: [Entry]) -> Bool {

@@ -1,3 +1,4 @@
+import time
 import ./sms
 import ./urgency { Urgency }
 import ./wording { Wording }
@@ -24,6 +25,23 @@ test "of two answers that are equally urgent, the older question's goes first" {
   expect packed(waiting, 20) == "Q4: Go south"
 }
 
+fn until(day: Int, lasting: Entry) -> Entry {
+  Entry { ..lasting, last_day: time.Date.from_day_number(day) }
+}
+
+test "among equals the earlier last day goes first, in filling, expanding and the text" {
+  waiting = [
+    entry(1, :routine, "a", "aaa"),
+    until(2_000_000, entry(2, :routine, "b", "bbb")),
+    until(7, entry(3, :routine, "c", "ccc")),
+    until(7, entry(4, :routine, "d", "ddd")),
+    until(6, entry(5, :low, "e", "eee")),
+  ]
+
+  expect packed(waiting, 25) == "Q3: ccc | Q4: d | Q2: b"
+  expect packed(waiting, 45) == "Q3: ccc | Q4: ddd | Q2: b | Q1: a | Q5: e"
+}
+
 test "an answer that's too long is passed over, and not cut" {
   long = "Cut away the rigging"
   expect packed([entry(1, :critical, long, long), entry(2, :low, "Yes", "Yes")], 23) == "Q2: Yes"
@@ -35,11 +53,15 @@ test "the allowance counts characters, and not bytes" {
   expect packed([entry(1, :urgent, course, course)], 20) == ""
 }
 
+const last_days = ["2027-02-28", "2027-03-01", "2028-01-01"].filter_map(it => time.Date.parse(it))
+
 // This does no sums. It writes out each message that it considers, and measures that.
 fn packed_by_trial(waiting: [Entry], allowance: Int) -> Text {
   var chosen = List<Entry>(), lines = List<Text>()
   for urgency in [Urgency.critical, :urgent, :routine, :low] {
-    for next in waiting.filter(it => it.urgency == urgency) {
+    equals = waiting.filter(it => it.urgency == urgency)
+    dated = last_days.flat_map(day => equals.filter(it => it.last_day == day))
+    for next in dated + equals.filter(it => it.last_day is none) {
       lines.push("{next.heading}{next.wording.terse}")
       if sms.length(lines.join(" | ")) <= allowance { chosen.push(next) } else { _ = lines.pop() }
     }
@@ -53,12 +75,12 @@ fn packed_by_trial(waiting: [Entry], allowance: Int) -> Text {
   lines.join(" | ")
 }
 
-test "packing agrees with trial and error" (answers: List<(Urgency, u8, u8)>, spare: u8) {
+test "packing agrees with trial and error" (answers: List<(Urgency, u8, u8, u8)>, spare: u8) {
   var waiting = List<Entry>()
-  for at, (urgency, length, extra) in answers {
+  for at, (urgency, length, extra, day) in answers {
     terse = "é".repeat(length % 60 + 1) + "€".repeat(length / 60)
     full = terse + "x".repeat(extra % 40) + "~".repeat(extra / 40)
-    waiting.push(entry(at + 1, urgency, terse, full))
+    waiting.push(Entry { ..entry(at + 1, urgency, terse, full), last_day: last_days.get(day % 4) })
   }
 
   allowance = 20 + Int(spare)

@@ -105,3 +105,25 @@ test "a new last day doesn't clear a mark, and clearing the mark leaves the day"
     expect not shown.needs_recheck and shown.last_day == march(3)
   })
 }
+
+fn three_routine_answers() -> Team {
+  team = Team()
+  team.set_allowance(32)
+  team.answer(team.ask("FUEL"), "Motor 2h", "Motor 2h")
+  team.answer(team.ask("WX"), "Gale Tue", "Gale Tue", until: march(2))
+  team.answer(team.ask("NET"), "8104 at 12Z", "8104 at 12Z", until: march(1))
+  team
+}
+
+test "the earlier last day goes first, but never ahead of a more urgent answer" {
+  play(() => {
+    team = three_routine_answers()
+    tab = team.cora.open_tab("/")
+    expect tab.texts(css(".message-text")) == ["NET: 8104 at 12Z | WX: Gale Tue"]
+    expect tab.texts(css(".question .label")) == ["NET", "WX", "FUEL"]
+
+    team.set_urgency(1, :urgent)
+    tab.reload()
+    expect tab.texts(css(".message-text")) == ["FUEL: Motor 2h | WX: Gale Tue"]
+  })
+}

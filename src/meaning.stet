@@ -36,13 +36,15 @@ pub spec fn is_newest_answer(db: State, number: Int, answer: Wording?) -> Bool {
   }
 }
 
-// The entry is a waiting answer, whole, with its own question's urgency, label and rewordings.
+// The entry is a waiting answer, whole, with its last day and its own question's urgency, label and
+// rewordings.
 pub spec fn is_waiting_answer(db: State, entry: Entry) -> Bool {
   is_waiting(db, entry.number, entry.revision)
     and db.revisions.row((entry.number, entry.revision))?.wording == entry.wording
     and db.questions.row(entry.number) is some(question)
     and entry.urgency == question.urgency
     and entry.rewordings == question.rewordings
+    and entry.last_day == db.last_days.row(entry.number)
     and if is_update(db, entry.number, entry.wording) {
       entry.heading == "{question.label} UPD: "
     } else {

@@ -184,6 +184,7 @@ fn is_due(db: State, entry: Entry) -> Bool {
     and newest.wording == entry.wording
     and entry.urgency == question.urgency
     and entry.rewordings == question.rewordings
+    and entry.last_day == db.last_days.get(entry.number)
     and entry.heading == if is_update { "{question.label} UPD: " } else { "{question.label}: " }
 }
 

@@ -158,6 +158,7 @@ test "a copied answer is under its own question's label, and nothing else" {
   expect not may_copy(sample, [Entry { ..first_entry(), number: 2, heading: "RIG: " }])
   expect not may_copy(sample, [Entry { ..first_entry(), urgency: :critical }])
   expect not may_copy(sample, [Entry { ..first_entry(), rewordings: 1 }])
+  expect not may_copy(sample, [Entry { ..first_entry(), last_day: today }])
 }
 
 test "a copied answer says UPD exactly when the sailor has had a different one" {

@@ -96,6 +96,7 @@ pub fn Thread.waiting_entry(self) -> Entry? {
     urgency: @question.urgency,
     wording,
     rewordings: @question.rewordings,
+    last_day: @last_day,
   }
 }
 

@@ -33,6 +33,7 @@ fn entry_for(typed: Typed, question: Summary, sent: [Wording]) -> Entry? {
     heading: message.heading(question.label, proposed, sent),
     urgency: question.urgency,
     wording: proposed,
+    last_day: typed.last_day,
   }
 }
 

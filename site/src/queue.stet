@@ -1,5 +1,6 @@
 // The desk's lists of open questions.
 import widgets/relative_time { RelativeTime }
+import ../../share/last_day { place_in_line }
 import ../../src/dispatch { Outlook }
 import ../../src/questions { Summary }
 import ./badges { LabelTag, LastDayBadge, StatusMark, UrgencyBadge, WordingBadge, recheck_title }
@@ -7,7 +8,7 @@ import ./message_panel { next_message }
 
 pub view Queue(listed: [Summary], outlook: Outlook) {
   live shown = next_message(outlook)
-  live in_order = listed.sorted_by(it => (it.urgency.rank, it.number))
+  live in_order = listed.sorted_by(it => place_in_line(it.urgency, it.last_day, it.number))
   live unanswered = @in_order.filter(it => it.status is :unanswered)
   live answered = @in_order.filter(it => it.status is :waiting)
   live included = @in_order.filter(it => @shown.part_for(it.number, it.revision) is not none)
