@@ -1,6 +1,7 @@
 // What a message is made of, and how it's written out, as in "RIG: Reef now | WX: Gale Tue".
 import time
 import ./label { Label }
+import ./last_day { is_stale_on }
 import ./sms
 import ./urgency { Urgency }
 import ./wording { Wording }
@@ -22,6 +23,11 @@ pub data Entry {
 }
 
 pub fn Entry.key(self) -> (Int, Int) { (@number, @revision) }
+
+// The entries that are still worth sending on that day.
+pub fn in_date(entries: [Entry], day: time.Date) -> List<Entry> {
+  entries.filter(entry => not is_stale_on(day, entry.last_day))
+}
 
 // A part has no text of its own, only a choice of wording, so there's no way to cut one short.
 pub data Part { entry: Entry, is_full: Bool }

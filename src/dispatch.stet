@@ -5,7 +5,7 @@ import ../share/message { Entry, Message }
 import ../share/packing
 import ./access
 import ./account
-import ./meaning { is_waiting, is_waiting_answer }
+import ./meaning { is_in_date, is_waiting, is_waiting_answer }
 import ./state { State }
 import ./thread
 
@@ -16,6 +16,7 @@ pub data ShownCopy { id: Text, message: Message, copied_by: Text, copied_at: Mom
 pub data Outlook {
   today: time.Date,
   next_in_line: List<Entry>,
+  draft_day: time.Date,
   draft: Message,
   copied: ShownCopy?,
   sent_today: Message?,
@@ -23,7 +24,8 @@ pub data Outlook {
 
 export query outlook(user: User, now: Now, db: State) -> Outlook {
   // The desk is given the real draft, the held copy under its own id, and today's frozen message.
-  claim succeeds and result.draft == draft(db)
+  claim succeeds and result.draft == draft(db, time.date(now))
+  claim succeeds and result.draft_day.day_number() == meaning.draft_day_number(db, time.date(now))
   claim succeeds
     and result.copied.map(it => (it.id, it.message)) == db.copied.map(it => (it.id, it.message))
   claim succeeds and result.sent_today == db.sent.row(time.date(now))?.copied.message
@@ -32,7 +34,8 @@ export query outlook(user: User, now: Now, db: State) -> Outlook {
   Outlook {
     today,
     next_in_line: next_in_line(db, user, today),
-    draft: draft(db),
+    draft_day: draft_day(db, today),
+    draft: draft(db, today),
     copied: access.copied(db, user).map(saved => ShownCopy {
       id: saved.id,
       message: saved.message,
@@ -61,6 +64,24 @@ fn waiting(db: State) -> List<Entry> {
   threads.filter_map(found => found.waiting_entry())
 }
 
+// Every waiting answer that isn't out of date, once, and no other.
+fn eligible(db: State, today: time.Date) -> List<Entry> {
+  claim every entry in result {
+    is_waiting_answer(db, entry) and is_in_date(db, entry.number, today)
+  }
+
+  claim packing.has_one_per_question(result)
+  claim every number: Int {
+    every revision: Int {
+      if is_waiting(db, number, revision) and is_in_date(db, number, today) {
+        result.any(entry => entry.key() == (number, revision))
+      }
+    }
+  }
+
+  message.in_date(waiting(db), draft_day(db, today))
+}
+
 // An answer that has been revised since it was copied will need room for UPD by then.
 fn next_in_line(db: State, user: User, today: time.Date) -> List<Entry> {
   copied = access.copied(db, user) else return waiting(db)
@@ -68,15 +89,18 @@ fn next_in_line(db: State, user: User, today: time.Date) -> List<Entry> {
 }
 
 // The draft is the same for everyone, and `State.rules` holds each new copy to it.
-pub fn draft(db: State) -> Message {
+pub fn draft(db: State, today: time.Date) -> Message {
   // Notes never go to the boat.
   claim never uses access.notes
 
-  claim result == packing.compose(waiting(db), db.passage.allowance)
-  claim every part in result.parts { is_waiting_answer(db, part.entry) }
+  claim result == packing.compose(eligible(db, today), db.passage.allowance)
+  claim every part in result.parts {
+    is_waiting_answer(db, part.entry) and is_in_date(db, part.entry.number, today)
+  }
+
   claim packing.has_one_per_question(result.parts.map(part => part.entry))
 
-  packing.compose(waiting(db), db.passage.allowance)
+  packing.compose(eligible(db, today), db.passage.allowance)
 }
 
 // The day that the draft is for.

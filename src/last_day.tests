@@ -1,10 +1,11 @@
 // An answer may have a last day, after which it isn't worth sending.
 import calls { Seen }
 import test_tabs { css }
-import server/scenarios { move_clock }
+import server/scenarios { becomes_true, move_clock, wait }
 import ./answers { Versions }
 import ./main { play }
 import ./questions
+import ./sending
 import ./team { Team, march }
 
 with scenarios, test_tabs
@@ -121,9 +122,99 @@ test "the earlier last day goes first, but never ahead of a more urgent answer" 
     tab = team.cora.open_tab("/")
     expect tab.texts(css(".message-text")) == ["NET: 8104 at 12Z | WX: Gale Tue"]
     expect tab.texts(css(".question .label")) == ["NET", "WX", "FUEL"]
+    expect tab.count(css(".alert")) == 0
 
     team.set_urgency(1, :urgent)
     tab.reload()
     expect tab.texts(css(".message-text")) == ["FUEL: Motor 2h | WX: Gale Tue"]
+    expect tab.texts(css(".panel .alert")) == ["Last day, and not in this message: NET."]
+  })
+}
+
+test "once today's message has gone, an answer for today is out of date until it has a later day" {
+  play(() => {
+    team = three_routine_answers()
+    team.set_urgency(1, :urgent)
+    team.send_message()
+    tab = team.ann.open_tab("/")
+    expect team.outlook().draft.text == "" and team.statuses() == [:sent, :sent, :waiting]
+    expect tab.texts(css(".group h2")) == ["Out of date 1"] and tab.count(css(".alert")) == 0
+    expect tab.texts(css("#out-of-date .label")) == ["NET"]
+
+    team.set_last_day(3, march(2))
+    tab.reload()
+    expect tab.texts(css(".group h2")) == ["In tomorrow's message 1"]
+    expect tab.texts(css(".draft .message-text")) == ["NET: 8104 at 12Z"]
+    expect team.ann.send(Server.answers.history(3)).size == 1
+
+    team.answer(team.ask("RIG", :urgent), "Reef at once", "Reef at once")
+    tab.reload()
+    expect tab.texts(css(".panel .alert")) == ["Last day, and not in this message: NET."]
+  })
+}
+
+test "at midnight even a critical answer gives up its room, and an open desk follows" {
+  play(() => {
+    team = gale_until(1)
+    team.set_allowance(20)
+    team.set_urgency(1, :critical)
+    team.answer(team.ask("CAT", :low), "Cat is well", "Cat is well")
+    wait(14h + 57m)
+    (tab, shown) = (team.cora.open_tab("/"), team.outlook().draft.outline())
+    expect tab.texts(css(".message-text")) == ["WX: Gale Tue"]
+
+    wait(3m)
+    expect team.cora.send(Server.sending.copy_draft(Seen.of(shown))) fails e
+      and e.message.starts_with("The draft has just changed.")
+    expect becomes_true(61s, () => tab.texts(css(".message-text")) == ["CAT: Cat is well"])
+    expect tab.texts(css("#out-of-date .label")) == ["WX"]
+    expect tab.texts(css(".standing")) == ["Needs a new day", "Full"]
+    expect tab.texts(css(".panel .alert")) == ["Critical, and not in this message: WX."]
+
+    expect team.answer(1, "Gale Wed", "Gale Wed", until: march(1)) fails e
+      and e.message.starts_with("That day has passed.")
+    team.answer(1, "Gale Wed", "Gale Wed", until: march(2))
+    expect team.outlook().draft.text == "WX: Gale Wed"
+  })
+}
+
+test "no earlier revision goes instead, and clearing the day brings back the update and its mark" {
+  play(() => {
+    team = Team()
+    team.answer(team.ask("WX"), "Gale Tue", "Gale Tue")
+    team.send_message()
+    team.answer(1, "Gale Thu", "Gale Thu")
+    team.answer(1, "Gale Wed", "Gale Wed", until: march(2))
+    move_clock(48h)
+    tab = team.ann.open_tab("/")
+    expect team.outlook().draft.text == "" and tab.texts(css("#out-of-date .label")) == ["WX"]
+
+    tab.click("What about WX?")
+    team.reword(1, "Any gales?")
+    expect becomes_true(15s, () => tab.is_visible("Any gales?"))
+    tab.type("Last day", "")
+    tab.click("Save answer")
+    expect team.outlook().draft.text == "WX UPD: Gale Wed"
+    expect tab.is_visible("Question changed since this answer")
+  })
+}
+
+test "a last day is warned of if the held copy lacks that revision, and not if it's set aside" {
+  play(() => {
+    team = three_routine_answers()
+    team.set_last_day(2, march(1))
+    _ = team.copy_draft()
+    team.set_last_day(1, march(1))
+    team.answer(3, "8104 at 13Z", "8104 at 13Z", until: march(1))
+    tab = team.ann.open_tab("/")
+    expect tab.is_visible("Last day, and not in this message: FUEL and NET.")
+
+    team.cora.send(Server.questions.set_aside(1, true))
+    tab.reload()
+    expect tab.is_visible("Last day, and not in this message: NET.")
+    move_clock(24h)
+    tab.reload()
+    expect tab.texts(css(".question .label")) == ["WX", "NET"]
+    expect tab.texts(css("#out-of-date .standing")) == ["In the copy", "Needs a new day"]
   })
 }

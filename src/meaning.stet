@@ -19,6 +19,15 @@ pub spec fn draft_day_number(db: State, today: time.Date) -> Int {
   if db.sent.row(today) is none { today.day_number() } else { today.day_number() + 1 }
 }
 
+// The answer has no last day, or that's no earlier than the draft's.
+pub spec fn is_in_date(db: State, number: Int, today: time.Date) -> Bool {
+  if db.last_days.row(number) is some(last) {
+    draft_day_number(db, today) <= last.day_number()
+  } else {
+    true
+  }
+}
+
 pub spec fn is_newest(db: State, number: Int, revision: Int) -> Bool {
   every later: Int {
     later <= revision or db.revisions.row((number, later)) is none

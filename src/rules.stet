@@ -202,9 +202,16 @@ fn has_no_repeats(parts: [Part]) -> Bool {
 pub fn copy_is_the_days_draft(before: State, after: State, tx: Tx) -> Bool {
   if before.copied is not none { return true }
   copied = after.copied else return true
-  copied.message == dispatch.draft(before)
+  copied.message == dispatch.draft(before, time.date(tx.now))
     and copied.copied_at == tx.now
     and not before.sent.has(time.date(tx.now))
+}
+
+// Stale advice misleads the sailor. This goes by the rows and the clock, and not by the draft.
+pub fn copy_is_in_date(before: State, after: State, tx: Tx) -> Bool {
+  if before.copied is not none { return true }
+  copied = after.copied else return true
+  copied.message.parts.all(part => lasts(after, part.entry.number, tx))
 }
 
 pub fn sent_is_what_was_copied(before: State, after: State, tx: Tx) -> Bool {

@@ -16,7 +16,7 @@ import ./state { Copied, Revision, Sent, State }
 // `seen` comes from the browser, so it's only compared. What's saved is the server's own draft.
 // Returns the copy's id.
 export mutation copy_draft(user: User, edit db: State, edit tx: Tx, seen: Seen<Outline>) -> Text {
-  spec current = dispatch.draft(old db)
+  spec current = dispatch.draft(old db, time.date(old tx.now))
 
   // The copy is the draft that the coordinator saw, and that draft is up to date.
   claim if succeeds {
@@ -40,7 +40,7 @@ export mutation copy_draft(user: User, edit db: State, edit tx: Tx, seen: Seen<O
     fail calls.invalid("Today's message has been sent. The next can go after 00:00 UTC.")
   }
 
-  draft = dispatch.draft(db)
+  draft = dispatch.draft(db, time.date(tx.now))
   seen.check_unchanged(
     draft.outline(),
     message: "The draft has just changed. Read it, and copy it again.",

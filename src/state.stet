@@ -198,6 +198,12 @@ pub State is saved_state.Stored {
     )
     proved require kept_draft
 
+    kept_fresh = tx.keeps_rule(
+      "no new copy carries an answer whose last day has passed",
+      rules.copy_is_in_date(before, after, tx),
+    )
+    proved require kept_fresh
+
     kept_copy = tx.keeps_rule("a held copy never changes", rules.copy_is_held_still(before, after))
     proved require kept_copy
 

@@ -346,3 +346,17 @@ test "a last day is set only on an answer, and never in the past" {
   expect is_allowed_from(sample, "bo", db => db.revisions.put((1, 2), revision_by("bo")))
     == (days >= 0)
 }
+
+test "a new copy has no answer whose last day has passed" {
+  days = each(-1, 0, 1)
+  last_day = time.date(Moment.epoch() + 24h * days)
+  var before = sample_state(:drafting)
+  before.last_days.put(1, last_day)
+  var after = copy before
+  after.copied = copy_with([Entry { ..first_entry(), last_day }])
+
+  // The rule about the draft refuses this copy too, and mustn't hide a slip in this one.
+  tx = saved_state.fake_tx("cora", Moment.epoch(), Role.coordinator.rank())
+  expect rules.copy_is_in_date(before, after, tx) == (days >= 0)
+  expect is_allowed_from(before, "cora", db => db.copied = after.copied) == (days >= 0)
+}

@@ -2,6 +2,7 @@
 import calls { Seen }
 import icons { Icon }
 import locale
+import ../../share/last_day { is_stale_on }
 import ../../share/message { Message }
 import ../../share/wording
 import ../../src/dispatch { Outlook }
@@ -15,6 +16,10 @@ import ./taken_copy { DiscardWarning, take_copy }
 
 // The message that the desk is working on. A copy takes the draft's place.
 pub fn next_message(outlook: Outlook) -> Message { outlook.copied?.message else outlook.draft }
+
+pub fn is_out_of_date(question: Summary, outlook: Outlook) -> Bool {
+  question.status is :waiting and is_stale_on(outlook.draft_day, question.last_day)
+}
 
 pub view MessagePanel(outlook: Outlook, listed: [Summary], is_coordinator: Bool) {
   // The server holds the text first, so a draft that it refuses never reaches the clipboard.
@@ -30,6 +35,7 @@ pub view MessagePanel(outlook: Outlook, listed: [Summary], is_coordinator: Bool)
     if outlook.sent_today is some(sent) { <SentCard sent={sent}/> }
     if is_coordinator { <DiscardWarning holder={outlook.copied?.copied_by}/> }
     <Warnings shown={next_message(outlook)} listed={listed}/>
+    <LastDayWarning outlook={outlook} listed={listed}/>
     <RecheckWarning outlook={outlook} listed={listed}/>
     if outlook.copied is some(copied) {
       <CopiedCard
@@ -96,6 +102,21 @@ view Warnings(shown: Message, listed: [Summary]) {
     </p>
   }
   if not wording.is_ascii(shown.text) { <UnusualCharacters/> }
+}
+
+view LastDayWarning(outlook: Outlook, listed: [Summary]) {
+  live shown = next_message(outlook)
+  live missing = listed.filter(it => {
+    it.status is :waiting
+      and it.last_day == outlook.draft_day
+      and @shown.part_for(it.number, it.revision) is none
+  })
+
+  if not @missing.is_empty() {
+    <p class="alert warning">
+      "Last day, and not in this message: {locale.list(@missing.map(it => it.label))}."
+    </p>
+  }
 }
 
 view RecheckWarning(outlook: Outlook, listed: [Summary]) {

@@ -4,15 +4,18 @@ import ../../share/last_day { place_in_line }
 import ../../src/dispatch { Outlook }
 import ../../src/questions { Summary }
 import ./badges { LabelTag, LastDayBadge, StatusMark, UrgencyBadge, WordingBadge, recheck_title }
-import ./message_panel { next_message }
+import ./message_panel { is_out_of_date, next_message }
 
 pub view Queue(listed: [Summary], outlook: Outlook) {
   live shown = next_message(outlook)
   live in_order = listed.sorted_by(it => place_in_line(it.urgency, it.last_day, it.number))
   live unanswered = @in_order.filter(it => it.status is :unanswered)
   live answered = @in_order.filter(it => it.status is :waiting)
-  live included = @in_order.filter(it => @shown.part_for(it.number, it.revision) is not none)
-  live left_out = @answered.filter(it => @shown.part_for(it.number, it.revision) is none)
+  live out_of_date = @in_order.filter(it => is_out_of_date(it, outlook))
+  live in_date = @in_order.filter(it => not is_out_of_date(it, outlook))
+  live included = @in_date.filter(it => @shown.part_for(it.number, it.revision) is not none)
+  live left_out =
+    @in_date.filter(it => it.status is :waiting and @shown.part_for(it.number, it.revision) is none)
 
   // These would otherwise be off the desk, where nobody would see their mark.
   live to_recheck = @in_order.filter(it => {
@@ -31,6 +34,7 @@ pub view Queue(listed: [Summary], outlook: Outlook) {
     }
     <Group id="unanswered" title="Needs an answer" members={@unanswered} outlook={outlook}/>
     <Group id="to-recheck" title="Needs another look" members={@to_recheck} outlook={outlook}/>
+    <Group id="out-of-date" title="Out of date" members={@out_of_date} outlook={outlook}/>
     <Group
       id="included"
       title={if outlook.sent_today is none { "In the message" } else { "In tomorrow's message" }}
@@ -83,7 +87,11 @@ view QuestionCard(question: Summary, outlook: Outlook) {
         <small class="muted note-count">{question.note_count.with_noun("note", "notes")}</small>
       }
       <span class="end standing">
-        if @part is some(part) {
+        if is_out_of_date(question, outlook) {
+          <span class="badge warning">
+            if @part is none { "Needs a new day" } else { "In the copy" }
+          </span>
+        } else if @part is some(part) {
           <WordingBadge is_full={part.is_full}/>
         } else if question.status is :unanswered {
           <span class="call-to-answer">"Answer →"</span>
