@@ -11,11 +11,12 @@ import ./thread
 
 pub data ShownCopy { id: Text, message: Message, copied_by: Text, copied_at: Moment }
 
-// `next_in_line` has the answers that the next copy will be packed from, if any held copy goes
-// first.
+// `next_in_line` has the answers that will be waiting for the next copy, and `next_day` is the
+// first day that it could go, if any held copy goes first.
 pub data Outlook {
   today: time.Date,
   next_in_line: List<Entry>,
+  next_day: time.Date,
   draft_day: time.Date,
   draft: Message,
   copied: ShownCopy?,
@@ -34,6 +35,7 @@ export query outlook(user: User, now: Now, db: State) -> Outlook {
   Outlook {
     today,
     next_in_line: next_in_line(db, user, today),
+    next_day: next_day(db, user, today),
     draft_day: draft_day(db, today),
     draft: draft(db, today),
     copied: access.copied(db, user).map(saved => ShownCopy {
@@ -86,6 +88,12 @@ fn eligible(db: State, today: time.Date) -> List<Entry> {
 fn next_in_line(db: State, user: User, today: time.Date) -> List<Entry> {
   copied = access.copied(db, user) else return waiting(db)
   access.threads(db, user).filter_map(it => it.once_sent(copied.message, today).waiting_entry())
+}
+
+// A copy from an earlier day may have gone then, which would leave today free.
+fn next_day(db: State, user: User, today: time.Date) -> time.Date {
+  is_copied_today = access.copied(db, user) is some(held) and time.date(held.copied_at) == today
+  if is_copied_today { day_after(today) } else { draft_day(db, today) }
 }
 
 // The draft is the same for everyone, and `State.rules` holds each new copy to it.

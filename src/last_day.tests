@@ -1,6 +1,6 @@
 // An answer may have a last day, after which it isn't worth sending.
 import calls { Seen }
-import test_tabs { css }
+import test_tabs { BrowserTab, css }
 import server/scenarios { becomes_true, move_clock, wait }
 import ./answers { Versions }
 import ./main { play }
@@ -216,5 +216,46 @@ test "a last day is warned of if the held copy lacks that revision, and not if i
     tab.reload()
     expect tab.texts(css(".question .label")) == ["WX", "NET"]
     expect tab.texts(css("#out-of-date .standing")) == ["In the copy", "Needs a new day"]
+  })
+}
+
+fn forecast(tab: BrowserTab) -> Text { tab.texts(css(".forecast")).join("") }
+
+test "the forecast goes by the day in the form, and follows midnight" {
+  play(() => {
+    team = three_routine_answers()
+    wait(14h + 57m)
+    tab = team.ann.open_tab("/questions/1")
+    expect forecast(tab) == "There's no room in the next message."
+    tab.type("Last day", "2027-02-28")
+    expect forecast(tab) == "That last day is too early for the next message, on Mar 1."
+    tab.type("Last day", "2027-03-01")
+    expect forecast(tab) == "There's room for the full answer. It would push out 1 other answer."
+
+    wait(5m)
+    expect forecast(tab) == "That last day is too early for the next message, on Mar 2."
+    tab.type("Last day", "")
+    expect forecast(tab) == "There's room for the full answer."
+  })
+}
+
+test "today is too early once its message is copied, and a new day doesn't recall what's in that" {
+  play(() => {
+    team = three_routine_answers()
+    id = team.copy_draft()
+    has_gone = each(false, true)
+    if has_gone { team.cora.send(Server.sending.mark_sent(id, none)) }
+    tab = team.ann.open_tab("/questions/1")
+    tab.type("Last day", "2027-03-01")
+    expect forecast(tab) == "That last day is too early for the next message, on Mar 2."
+
+    tab.visit("/questions/2")
+    tab.type("Last day", "2027-03-05")
+    expect forecast(tab)
+      == if has_gone {
+        "This has been sent. A new last day won't send it again."
+      } else {
+        "This is in the copied message. A new last day won't change that."
+      }
   })
 }

@@ -1,5 +1,6 @@
 // A slow, plain desk, written from SPEC.md and NOTES.md. It calls none of the server's code, and
 // voyage.tests compares the two.
+import time
 import ../share/urgency { Urgency }
 import ../share/wording { Typed }
 import ./thread { Status }
@@ -15,7 +16,23 @@ pub table Answer | terse: Str          | full: Str {
   bracketed      | "Wind ~35"          | "[~35kt]"
 }
 
-pub fn Answer.typed(self) -> Typed { Typed { full: @full, terse: @terse } }
+// Scenes begin on this day.
+pub const first_day = time.Date.parse("2027-03-01")?.day_number() else 0
+
+pub fn Answer.typed(self, last_day: Int?) -> Typed {
+  date = last_day.map(day => time.Date.from_day_number(first_day + day))
+  Typed { full: @full, terse: @terse, last_day: date }
+}
+
+pub table Until | days_ahead: Int? {
+  no_day        | none
+  yesterday     | -1
+  today         | 0
+  tomorrow      | 1
+  day_after     | 2
+}
+
+pub fn Until.day(self, today: Int) -> Int? { @days_ahead.map(days => today + days) }
 
 pub table Words | text: Str {
   original      | "Why?"
@@ -28,7 +45,9 @@ pub type CopiesAgo = Int where 0 <= it <= 2
 pub type StatedDay = unstated | yesterday | today
 
 pub type Step =
-  | answer(Number, Answer)
+  | answer(Number, Answer)  // This leaves the last day as it is in the form.
+  | answer_until(Number, Answer, Until)
+  | set_last_day(Number, Until)
   | note(Number)
   | set_urgency(Number, Urgency)
   | relabel(Number, Name)
@@ -52,6 +71,7 @@ pub data Question {
   copies_before_rewording: Int = 0,
   is_set_aside: Bool = false,
   answer: Answer? = none,
+  last_day: Int? = none,
   sent_on: List<Int?> = [],
   had: List<Answer> = [],
 }
@@ -61,6 +81,8 @@ fn Question.status(self) -> Status {
   newest = @sent_on.last() else return :unanswered
   if newest is none { :waiting } else { :sent }
 }
+
+pub fn Question.ends_before(self, day: Int) -> Bool { @last_day is some(last) and last < day }
 
 fn Question.revise(edit self, answer: Answer) {
   @answer = answer
@@ -74,6 +96,7 @@ pub data Line {
   label: Text,
   heading: Text,
   words: Text,
+  last_day: Int?,
 }
 
 fn written(lines: [Line]) -> Text { lines.map(it => it.heading + it.words).join(" | ") }
@@ -110,6 +133,7 @@ pub data Sight {
   reworded_in_log: List<List<Int>>,
   statuses: List<Status>,
   marks: List<Bool>,
+  last_days: List<Int?>,
   sent_on: List<List<Int?>>,
 }
 
@@ -127,20 +151,39 @@ pub fn Desk.sight(self) -> Sight {
     }),
     statuses: @questions.map(it => it.status()),
     marks: @questions.map(it => it.is_marked),
+    last_days: @questions.map(it => it.last_day),
     sent_on: @questions.map(it => it.sent_on),
   }
 }
 
+pub fn Desk.draft_day(self) -> Int {
+  if @has_sent_on(@today) { @today + 1 } else { @today }
+}
+
 pub fn Desk.draft(self) -> List<Line> {
+  // No step gives a later day than these, and an answer with an earlier one is out of date.
+  days = [Until.today, :tomorrow, :day_after, :no_day].map(it => it.day(@draft_day()))
   var lines = List<Line>()
-  for urgency in [Urgency.critical, :urgent, :routine, :low] {
+  for (urgency, last_day) in [Urgency.critical, :urgent, :routine, :low].flat_map(
+    urgency => days.map(day => (urgency, day))
+  ) {
     for at, question in @questions {
-      if question.urgency != urgency or question.status() != :waiting { continue }
+      if question.urgency != urgency or question.last_day != last_day { continue }
+      if question.status() != :waiting { continue }
       answer = question.answer else panic("it's waiting")
       mark = if question.had.all(it => it == answer) { "" } else { " UPD" }
       (label, revision) = (question.label, question.sent_on.size)
       heading = "{label}{mark}: "
-      lines.push(Line { number: at + 1, revision, answer, label, heading, words: answer.terse })
+      lines.push(Line {
+        number: at + 1,
+        revision,
+        answer,
+        label,
+        heading,
+        words: answer.terse,
+        last_day,
+      })
+
       if counted(lines) > @allowance { _ = lines.pop() }
     }
   }
@@ -156,13 +199,13 @@ pub fn Desk.draft(self) -> List<Line> {
 // Takes a step for someone whose screen shows `seen`, and returns false if it's refused.
 pub fn Desk.apply(edit self, step: Step, seen: Desk) -> Bool {
   match step {
-    :answer(number, answer) => {
-      edit question = @questions[number - 1]
-      if question.answer != seen.questions[number - 1].answer { return false }
-      if question.answer != answer {
-        question.revise(answer)
-        question.is_marked = false
-      }
+    :answer(number, answer) =>
+      return @save(number, seen, answer, seen.questions[number - 1].last_day)
+    :answer_until(number, answer, until) =>
+      return @save(number, seen, answer, until.day(seen.today))
+    :set_last_day(number, until) => {
+      answer = seen.questions[number - 1].answer else return false
+      return @save(number, seen, answer, until.day(seen.today))
     }
     :note(_) => {}
     :set_urgency(number, urgency) => return @edit_question(number, seen, it => it.urgency = urgency)
@@ -178,6 +221,7 @@ pub fn Desk.apply(edit self, step: Step, seen: Desk) -> Bool {
     }
     :set_aside(number, is_set_aside) => @questions[number - 1].is_set_aside = is_set_aside
     :send_again(number) => {
+      if @questions[number - 1].ends_before(@draft_day()) { return false }
       edit question = @questions[number - 1]
       if question.sent_on.size != seen.questions[number - 1].sent_on.size { return false }
       if question.sent_on.last() is not some(some(_)) { return false }
@@ -208,6 +252,20 @@ pub fn Desk.apply(edit self, step: Step, seen: Desk) -> Bool {
 
 fn Desk.has_sent_on(self, day: Int) -> Bool { @log.any(it => it.0 == day) }
 fn Desk.has_sent(self, held: Held?) -> Bool { @log.any(it => it.1 == held) }
+
+fn Desk.save(edit self, number: Int, seen: Desk, answer: Answer, last_day: Int?) -> Bool {
+  if last_day is some(day) and day < @today { return false }
+  was = seen.questions[number - 1]
+  edit question = @questions[number - 1]
+  if (question.answer, question.last_day) != (was.answer, was.last_day) { return false }
+  question.last_day = last_day
+  if question.answer != answer {
+    question.revise(answer)
+    question.is_marked = false
+  }
+
+  true
+}
 
 fn Desk.edit_question(edit self, number: Int, seen: Desk, change: fn(edit Question)) -> Bool {
   (was, now) = (seen.questions[number - 1], copy @questions[number - 1])

@@ -83,6 +83,20 @@ test "a question that's reworded as its answer is confirmed stays marked" (_orde
   })
 }
 
+test "a last day that's changed as the message is marked sent doesn't change what went" (
+  _order: u32,
+) {
+  set_time_limit(5m)
+  play(() => {
+    sight = race(
+      [:copy_draft],
+      [:mark_sent(:unstated), :set_last_day(2, :today), :set_last_day(1, :today)],
+    )
+    expect sight.log == [(0, seen_text)] and sight.draft == ""
+    expect sight.statuses == [:waiting, :sent, :sent, :unanswered]
+  })
+}
+
 test "any two steps can race with copying or marking the message" (seed: u32) {
   set_time_limit(5m)
   var rng = random.new(seed)

@@ -10,7 +10,7 @@ import ./answers { Versions }
 import ./dispatch { Outlook }
 import ./logbook
 import ./main { play }
-import ./model { Answer, Desk, Name, Question, Sight, StatedDay, Step, Words }
+import ./model { Answer, Desk, Name, Question, Sight, StatedDay, Step, Until, Words, first_day }
 import ./notes
 import ./passage { Details }
 import ./questions { Asked }
@@ -63,10 +63,10 @@ fn make_call(team: Team, step: Step, screen: Screen) {
   Screen { outlook, desk, copy_ids } = screen
   copy_id = outlook.copied?.id else "no copy"
   match step {
-    :answer(number, answer) => {
-      was = desk.questions[number - 1].answer?.typed() else Typed {}
-      _ = team.ann.send(Server.answers.save(number, Edit.of(was, answer.typed())))
-    }
+    :answer(number, answer) => save(team, desk, number, answer, desk.questions[number - 1].last_day)
+    :answer_until(number, answer, until) => save(team, desk, number, answer, until.day(desk.today))
+    :set_last_day(number, until) =>
+      save(team, desk, number, desk.questions[number - 1].answer, until.day(desk.today))
     :note(number) => team.ann.send(Server.notes.add(number, "Between us"))
     :set_urgency(number, urgency) => {
       was = asked(desk.questions[number - 1])
@@ -107,6 +107,14 @@ fn make_call(team: Team, step: Step, screen: Screen) {
   }
 }
 
+fn save(team: Team, desk: Desk, number: Int, answer: Answer?, last_day: Int?) {
+  question = desk.questions[number - 1]
+  was = question.answer?.typed(question.last_day) else Typed {}
+  _ = team.ann.send(
+    Server.answers.save(number, Edit.of(was, answer?.typed(last_day) else Typed {}))
+  )
+}
+
 fn date(stated: StatedDay, outlook: Outlook) -> time.Date? {
   match stated {
     :unstated => none
@@ -118,9 +126,6 @@ fn date(stated: StatedDay, outlook: Outlook) -> time.Date? {
 fn asked(question: Question) -> Asked {
   Asked { label: question.label, text: question.words.text, urgency: question.urgency }
 }
-
-// Scenes begin on this day.
-const first_day = time.Date.parse("2027-03-01")?.day_number() else 0
 
 pub fn sight_of(team: Team) -> Sight {
   (outlook, listed) = (team.outlook(), team.ann.send(Server.questions.list()))
@@ -134,6 +139,7 @@ pub fn sight_of(team: Team) -> Sight {
     reworded_in_log: log.map(it => it.reworded),
     statuses: listed.map(it => it.status),
     marks: listed.map(it => it.needs_recheck),
+    last_days: listed.map(it => it.last_day.map(day => day.day_number() - first_day)),
     sent_on: listed.map(question => {
       history = team.ann.send(Server.answers.history(question.number)).reversed()
       history.map(it => it.sent_on.map(day => day.day_number() - first_day))
@@ -209,7 +215,7 @@ fn draw_event(edit rng: random.Rng) -> Event {
 
 pub fn draw_step(edit rng: random.Rng) -> Step {
   number = 1 + rng.below(4)
-  match rng.below(21) {
+  match rng.below(26) {
     0..=3 => :answer(number, Answer.all[rng.below(Answer.all.size)])
     4 => :note(number)
     5 => :set_urgency(number, Urgency.all[rng.below(Urgency.all.size)])
@@ -222,6 +228,12 @@ pub fn draw_step(edit rng: random.Rng) -> Step {
     14 | 15 => :mark_earlier(rng.below(3), StatedDay.all[rng.below(StatedDay.all.size)])
     16 | 17 => :reword(number, Words.all[rng.below(Words.all.size)])
     18 => :confirm(number)
+    19..=21 => :answer_until(
+      number,
+      Answer.all[rng.below(Answer.all.size)],
+      Until.all[rng.below(Until.all.size)],
+    )
+    22 | 23 => :set_last_day(number, Until.all[rng.below(Until.all.size)])
     else => :mark_sent(StatedDay.all[rng.below(StatedDay.all.size)])
   }
 }
@@ -235,7 +247,7 @@ test "over several days, the log and what's waiting agree with a plain desk" (se
 test "a crossing of three weeks agrees with a plain desk" {
   set_time_limit(2m)
   play(() => {
-    sent = sail(draw_days(2, 21)).sight().log.map(it => it.1)
+    sent = sail(draw_days(1, 21)).sight().log.map(it => it.1)
     expect sent.size >= 12
     expect sent.any(text => text.contains(" UPD: ")) and sent.any(text => text.contains(" | "))
   })

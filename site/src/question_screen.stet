@@ -11,7 +11,7 @@ import ../../src/questions { Summary }
 import ./answer_editor { AnswerEditor }
 import ./badges { LabelTag, LastDayBadge, StatusMark, UrgencyBadge, recheck_title }
 import ./forecast_line { ForecastLine, is_copied }
-import ./layout { Shell }
+import ./layout { MidnightWatch, Shell }
 import ./notes_panel { NotesPanel }
 import ./question_actions { QuestionActions }
 
@@ -21,29 +21,50 @@ view QuestionScreen(number: Int) at "/questions/{number}" in Shell {
   live discussion = await Server.notes.list(number)
   live is_coordinator = await Server.account.is_coordinator()
   live outlook = await Server.dispatch.outlook()
-  live saved = @history.first()?.wording.typed(@question.last_day) else Typed {}
+  live newest = @history.first()?.wording
+  live saved = @newest?.typed(@question.last_day) else Typed {}
   live sent = @history
     .filter(it => it.sent_on is not none or is_copied(@outlook, number, it.revision))
     .map(it => it.wording)
 
   <title>"Question {@question.label}"</title>
+  <MidnightWatch/>
   <QuestionHeader question={@question} is_coordinator={@is_coordinator}/>
   <div class="workspace">
     <div class="stack">
       <RecheckNotice question={@question}/>
       <AnswerEditor number={number} saved={@saved}>
         view prospects(typed) {
-          is_unchanged = typed.repeats(@history.first()?.wording)
+          is_unchanged = typed.repeats(@newest)
+          has_new_day = typed.last_day != @saved.last_day
           if is_unchanged and is_copied(@outlook, number, @question.revision) {
             <p class="forecast muted">
-              "This is in the copied message. A change would wait for the next."
+              "This is in the copied message. "
+              if has_new_day {
+                "A new last day won't change that."
+              } else {
+                "A change would wait for the next."
+              }
             </p>
           } else if is_unchanged and @history.first()?.sent_on is not none {
-            <p class="forecast muted">"This has been sent. A change would wait as an update."</p>
+            <p class="forecast muted">
+              "This has been sent. "
+              if has_new_day {
+                "A new last day won't send it again."
+              } else {
+                "A change would wait as an update."
+              }
+            </p>
           } else if @question.status is :set_aside {
             <p class="forecast muted">"This won't go while the question is set aside."</p>
           } else {
-            <ForecastLine typed={typed} question={@question} sent={@sent} outlook={@outlook}/>
+            <ForecastLine
+              typed={typed}
+              saved={@newest}
+              question={@question}
+              sent={@sent}
+              outlook={@outlook}
+            />
           }
         }
       </AnswerEditor>
