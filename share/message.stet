@@ -45,6 +45,11 @@ pub fn Message.part_for(self, number: Int, revision: Int) -> Part? {
   @parts.first_where(part => part.entry.key() == (number, revision))
 }
 
+// The labels, as they're written here, of the answers whose last day was before that day.
+pub fn Message.stale_labels(self, day: time.Date) -> List<Text> {
+  @parts.filter(it => is_stale_on(day, it.entry.last_day)).map(it => it.entry.label())
+}
+
 // What tells one draft from another. A Message also has both wordings of each answer, which can
 // come to more than a request may hold.
 pub data Outline { text: Text, revisions: List<(Int, Int)> }
@@ -65,6 +70,8 @@ pub fn Entry.length_alone(self) -> Int {
 pub fn heading(label: Label, answer: Wording, already_sent: [Wording]) -> Text {
   if already_sent.any(earlier => earlier != answer) { "{label} UPD: " } else { "{label}: " }
 }
+
+fn Entry.label(self) -> Text { @heading.cut(':').0.cut(' ').0 }
 
 pub fn Entry.is_under(self, label: Label) -> Bool {
   @heading == "{label}: " or @heading == "{label} UPD: "

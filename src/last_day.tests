@@ -1,7 +1,7 @@
 // An answer may have a last day, after which it isn't worth sending.
 import calls { Seen }
 import test_tabs { BrowserTab, css }
-import server/scenarios { becomes_true, move_clock, wait }
+import server/scenarios { becomes_true, kill, move_clock, start, wait }
 import ./answers { Versions }
 import ./main { play }
 import ./questions
@@ -257,5 +257,62 @@ test "today is too early once its message is copied, and a new day doesn't recal
       } else {
         "This is in the copied message. A new last day won't change that."
       }
+  })
+}
+
+test "a copy keeps its last days, is warned of after midnight, and is logged as late if it was" {
+  play(() => {
+    (is_discarded, went_late) = (each(false, true), each(false, true))
+    team = gale_until(1)
+    wait(14h + 58m)
+    id = team.copy_draft()
+    if is_discarded { team.cora.send(Server.sending.discard(id)) }
+    team.answer(1, "Gale Wed", "Gale Wed", until: march(3))
+    kill()
+    start([])
+    tab = team.cora.open_tab(if is_discarded { "/log" } else { "/" })
+    expect tab.count(css(".alert.danger")) == 0
+
+    wait(7m)
+    expect tab.texts(css(".message-text")) == ["WX: Gale Tue"]
+    expect tab.texts(css(".alert.danger")) == ["Out of date in this copy: WX."]
+    tab.click(if went_late { "Sent today" } else { "Sent on Mar 1" })
+    tab.click("Yes, it's sent")
+    tab.visit("/")
+    expect tab.texts(css(".draft .message-text")) == ["WX UPD: Gale Wed"]
+    expect tab.texts(css(".draft h2"))
+      == [if went_late { "Tomorrow's message" } else { "Today's message" }]
+
+    // Neither a later change of the day nor its passing alters the log.
+    team.set_last_day(1, none)
+    tab.close()
+    move_clock(96h)
+    log = team.ann.open_tab("/log")
+    expect log.texts(css(".message-text")) == ["WX: Gale Tue"]
+    expect log.is_visible("Went after its last day") == went_late
+  })
+}
+
+test "a copy names just its stale answers, by the labels that it has for them" {
+  play(() => {
+    team = gale_until(1)
+    team.send_message()
+    move_clock(24h)
+    team.answer(1, "Gale Wed", "Gale Wed", until: march(2))
+    team.answer(team.ask("NET"), "8104", "8104", until: march(2))
+    team.answer(team.ask("TIDE"), "HW 06Z", "HW 06Z", until: march(3))
+    team.answer(team.ask("FUEL"), "Motor", "Motor")
+    team.cora.send(Server.sending.discard(team.copy_draft()))
+    team.set_last_day(4, march(2))
+    team.relabel(2, "RADIO")
+    move_clock(24h)
+    tab = team.cora.open_tab("/log")
+    expect tab.texts(css(".discarded .alert")) == ["Out of date in this copy: WX and NET."]
+
+    team.relabel(2, "NET")
+    tab.click("Sent today")
+    tab.click("Yes, it's sent")
+    expect tab.texts(css("li")).map(it => it.contains("Went after its last day"))
+      == [true, true, false, false, false]
   })
 }

@@ -36,7 +36,13 @@ export query list(user: User, db: State) -> List<Logged> {
 }
 
 // A Message has both wordings of each answer, which is too much to send for every copy.
-pub data DiscardedCopy { key id: Text, text: Text, copied_by: Text, copied_at: Moment }
+pub data DiscardedCopy {
+  key id: Text,
+  text: Text,
+  stale_labels: List<Text>,
+  copied_by: Text,
+  copied_at: Moment,
+}
 
 pub data Discarded { today: time.Date, copies: List<DiscardedCopy> }
 
@@ -52,6 +58,7 @@ export query discarded(staff: Staff, now: Now, db: State) -> Discarded {
   copies = access.all_discarded(db, staff).map(kept => DiscardedCopy {
     id: kept.id,
     text: kept.message.text,
+    stale_labels: kept.message.stale_labels(time.date(now)),
     copied_by: account.name_of(db, kept.copied_by),
     copied_at: kept.copied_at,
   })

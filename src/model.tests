@@ -106,6 +106,10 @@ fn counted(lines: [Line]) -> Int {
   text.char_count() + text.chars.list().count(it => `|[]{}~^\€`.contains("{it}"))
 }
 
+fn past_on(day: Int, lines: [Line]) -> List<Text> {
+  lines.filter(it => it.last_day is some(last) and last < day).map(it => it.label)
+}
+
 fn as_read(lines: [Line]) -> (Text, List<(Int, Int)>) {
   (written(lines), lines.map(it => (it.number, it.revision)))
 }
@@ -128,9 +132,12 @@ pub data Sight {
   draft: Text,
   held: Text?,
   discarded: List<Text>,
+  stale_in_held: List<Text>?,
+  stale_in_discarded: List<List<Text>>,
   sent_today: Text?,
   log: List<(Int, Text)>,
   reworded_in_log: List<List<Int>>,
+  late_in_log: List<List<Text>>,
   statuses: List<Status>,
   marks: List<Bool>,
   last_days: List<Int?>,
@@ -143,12 +150,15 @@ pub fn Desk.sight(self) -> Sight {
     draft: written(@draft()),
     held: @held.map(it => written(it.lines)),
     discarded: @discarded.map(it => written(it.lines)),
+    stale_in_held: @held.map(it => past_on(@today, it.lines)),
+    stale_in_discarded: @discarded.map(it => past_on(@today, it.lines)),
     sent_today: log.first_where(it => it.0 == @today)?.1,
     log,
     reworded_in_log: @log.map(((_, sent)) => {
       numbers = sent.lines.map(it => it.number)
       numbers.filter(number => sent.serial < @questions[number - 1].copies_before_rewording)
     }),
+    late_in_log: @log.map(((day, sent)) => past_on(day, sent.lines)),
     statuses: @questions.map(it => it.status()),
     marks: @questions.map(it => it.is_marked),
     last_days: @questions.map(it => it.last_day),
@@ -163,10 +173,9 @@ pub fn Desk.draft_day(self) -> Int {
 pub fn Desk.draft(self) -> List<Line> {
   // No step gives a later day than these, and an answer with an earlier one is out of date.
   days = [Until.today, :tomorrow, :day_after, :no_day].map(it => it.day(@draft_day()))
+  urgencies = [Urgency.critical, :urgent, :routine, :low]
   var lines = List<Line>()
-  for (urgency, last_day) in [Urgency.critical, :urgent, :routine, :low].flat_map(
-    urgency => days.map(day => (urgency, day))
-  ) {
+  for (urgency, last_day) in urgencies.flat_map(urgency => days.map(day => (urgency, day))) {
     for at, question in @questions {
       if question.urgency != urgency or question.last_day != last_day { continue }
       if question.status() != :waiting { continue }

@@ -130,13 +130,17 @@ fn asked(question: Question) -> Asked {
 pub fn sight_of(team: Team) -> Sight {
   (outlook, listed) = (team.outlook(), team.ann.send(Server.questions.list()))
   log = team.ann.send(Server.logbook.list())
+  discarded = team.cora.send(Server.logbook.discarded()).copies
   Sight {
     draft: outlook.draft.text,
     held: outlook.copied?.message.text,
-    discarded: team.cora.send(Server.logbook.discarded()).copies.map(it => it.text),
+    discarded: discarded.map(it => it.text),
+    stale_in_held: outlook.copied?.message.stale_labels(outlook.today),
+    stale_in_discarded: discarded.map(it => it.stale_labels),
     sent_today: outlook.sent_today?.text,
     log: log.map(it => (it.day.day_number() - first_day, it.message.text)),
     reworded_in_log: log.map(it => it.reworded),
+    late_in_log: log.map(it => it.message.stale_labels(it.day)),
     statuses: listed.map(it => it.status),
     marks: listed.map(it => it.needs_recheck),
     last_days: listed.map(it => it.last_day.map(day => day.day_number() - first_day)),

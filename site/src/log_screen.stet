@@ -1,5 +1,6 @@
 // Every message that has been sent, exactly as it went.
 import locale
+import ../../share/last_day { is_stale_on }
 import ../../share/message { Part }
 import ../../src/account
 import ../../src/logbook { Logged }
@@ -43,6 +44,7 @@ view LoggedDay(logged: Logged, listed: [Summary]) {
             part={part}
             question={question}
             is_reworded={logged.reworded.has(question.number)}
+            went_late={is_stale_on(logged.day, part.entry.last_day)}
           />
         }
       </ul>
@@ -50,7 +52,7 @@ view LoggedDay(logged: Logged, listed: [Summary]) {
   </section>
 }
 
-view PartRow(part: Part, question: Summary, is_reworded: Bool) {
+view PartRow(part: Part, question: Summary, is_reworded: Bool, went_late: Bool) {
   <li>
     <div>
       <a href="/questions/{question.number}"><LabelTag label={question.label}/></a>
@@ -58,6 +60,7 @@ view PartRow(part: Part, question: Summary, is_reworded: Bool) {
       if is_reworded {
         <span class="badge warning">"Question changed since this was copied"</span>
       }
+      if went_late { <span class="badge danger">"Went after its last day"</span> }
     </div>
     if question.revision > part.entry.revision {
       <span class="badge warning">"Has a newer revision"</span>
