@@ -35,11 +35,13 @@ export query history(user: User, db: State, number: Int) -> List<ShownRevision> 
   shown
 }
 
+// `seen_rewordings` says which words of the question the answer was written for.
 export mutation save(
   user: User,
   edit db: State,
   edit tx: Tx,
   number: Int,
+  seen_rewordings: Seen<Int>,
   change: Edit<Typed>,
 ) -> Typed {
   // The form is told that what was typed was saved, whole, and that's the question's newest answer.
@@ -54,6 +56,10 @@ export mutation save(
     }
   }
 
+  claim if succeeds {
+    (old db).questions.row(number)?.rewordings == seen_rewordings.value
+  }
+
   // If the words are as they were, all that can change is this answer's last day.
   claim db.last_days.differs_only_at((old db).last_days, number)
   claim if succeeds {
@@ -66,6 +72,11 @@ export mutation save(
   }
 
   found = access.thread(db, user, number)
+  if seen_rewordings.value != found.question.rewordings {
+    reason = "The question was reworded while you were typing. Read it again before you save."
+    fail calls.invalid(reason).with_code("reworded")
+  }
+
   current = found.newest()?.wording
   typed = change.over(current?.typed(found.last_day) else Typed {})
   revised = typed.wording_over(current)

@@ -17,7 +17,7 @@ test "each revision is kept with its author, and saving no change adds none" {
     team.answer(rig, " Reef", "Reef\nnow")
     change =
       Edit.of(Typed { full: "Reef now", terse: "Reef" }, Typed { full: "Tack now", terse: "Tack" })
-    _ = team.cora.send(Server.answers.save(rig, change))
+    _ = team.cora.send(Server.answers.save(rig, Seen.of(0), change))
 
     kept = team.ann.send(Server.answers.history(rig))
     expect kept.map(it => "{it.revision} {it.author} {it.wording.terse}")
@@ -36,7 +36,11 @@ test "of two people who answer at once, one is refused, and nothing is overwritt
     simulate(only: [], () => {
       replies = tasks.map_index(2, i => {
         people[i].post_call(
-          Server.answers.save(rig, Edit.of(Typed {}, Typed { full: "Plan {i}", terse: "{i}" }))
+          Server.answers.save(
+            rig,
+            Seen.of(0),
+            Edit.of(Typed {}, Typed { full: "Plan {i}", terse: "{i}" }),
+          )
         )
       })
 
@@ -50,7 +54,7 @@ test "of two people who answer at once, one is refused, and nothing is overwritt
 test "a question that doesn't exist can't be answered" {
   play(() => {
     change = Edit.of(Typed {}, Typed { full: "Yes", terse: "Y" })
-    expect Team().ann.send(Server.answers.save(7, change)) fails e
+    expect Team().ann.send(Server.answers.save(7, Seen.of(0), change)) fails e
       and e.message == "There's no such question."
   })
 }

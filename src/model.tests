@@ -267,6 +267,7 @@ fn Desk.save(edit self, number: Int, seen: Desk, answer: Answer, last_day: Int?)
   was = seen.questions[number - 1]
   edit question = @questions[number - 1]
   if (question.answer, question.last_day) != (was.answer, was.last_day) { return false }
+  if question.rewordings != was.rewordings { return false }
   question.last_day = last_day
   if question.answer != answer {
     question.revise(answer)

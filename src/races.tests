@@ -83,6 +83,16 @@ test "a question that's reworded as its answer is confirmed stays marked" (_orde
   })
 }
 
+test "an answer that's saved as its question is reworded is either refused or marked" (
+  _order: u32,
+) {
+  set_time_limit(5m)
+  play(() => {
+    sight = race([], [:answer(4, :short), :reword(4, :corrected), :note(4)])
+    expect sight.marks[3] or sight.statuses[3] is :unanswered
+  })
+}
+
 test "a last day that's changed as the message is marked sent doesn't change what went" (
   _order: u32,
 ) {

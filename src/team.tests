@@ -40,7 +40,7 @@ fn Team.edit_answer(self, number: Int, change: fn(edit Typed)) {
   was = history.first()?.wording.typed(question.last_day) else Typed {}
   var typed = copy was
   change(edit typed)
-  _ = @ann.send(Server.answers.save(number, Edit.of(was, typed)))
+  _ = @ann.send(Server.answers.save(number, Seen.of(question.rewordings), Edit.of(was, typed)))
 }
 
 // Scenes begin on March 1.

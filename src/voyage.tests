@@ -111,7 +111,11 @@ fn save(team: Team, desk: Desk, number: Int, answer: Answer?, last_day: Int?) {
   question = desk.questions[number - 1]
   was = question.answer?.typed(question.last_day) else Typed {}
   _ = team.ann.send(
-    Server.answers.save(number, Edit.of(was, answer?.typed(last_day) else Typed {}))
+    Server.answers.save(
+      number,
+      Seen.of(question.rewordings),
+      Edit.of(was, answer?.typed(last_day) else Typed {}),
+    )
   )
 }
 

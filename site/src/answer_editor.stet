@@ -1,29 +1,52 @@
 // The form in which an answer is written or revised.
+import calls { Edit, Seen }
 import editing { Draft }
+import form_state
 import widgets/toasts
 import ../../share/sms
 import ../../share/wording { Typed }
 import ../../src/answers
+import ../../src/questions
 
-// `prospects` says what would become of what has been typed.
-pub view AnswerEditor(number: Int, saved: Typed, prospects: view(Typed)) {
+// `rewordings` is the question's, and `prospects` says what would become of what has been typed.
+pub view AnswerEditor(number: Int, rewordings: Int, saved: Typed, prospects: view(Typed)) {
   var draft = Draft.of(saved)
+  var begun_on: Int? = none  // The question's rewordings when the typing began.
   live typed = Typed {
     full: @draft.full.text(),
     terse: @draft.terse.text(),
     last_day: @draft.last_day.value(),
   }
 
+  // This is entered in a field, so that it comes back with the typing after a reload or Back.
+  fn write_for(count: Int) { await form_state.enter("answer", "written_for", "{count}") }
+
+  fn save(written_for: Int?, change: Edit<Typed>) {
+    // After a refusal, the new words may have yet to reach the page.
+    seen = Seen.of(min(written_for else rewordings, rewordings))
+    await Server.answers.save(number, seen, change) catch e {
+      if e.code == "reworded" {
+        latest = await Server.questions.one(number)
+        await write_for(latest.rewordings)
+      }
+
+      fail e
+    }
+
+    @begun_on = none
+    toasts.show("Answer saved", kind: :success)
+  }
+
   <form
+    id="answer"
     class="card"
     edits={edit @draft}
     key={number}
-    on.submit={
-      await Server.answers.save(number, form)
-      toasts.show("Answer saved", kind: :success)
-    }
+    on.input={if @begun_on is none { await write_for(rewordings) }}
+    on.submit={await save(form)}
   >
     <h2>"Answer"</h2>
+    <input type="hidden" name="written_for" value={edit @begun_on}/>
     <WordingField
       label="Full answer"
       hint="Goes when there's room for it."

@@ -33,7 +33,7 @@ view QuestionScreen(number: Int) at "/questions/{number}" in Shell {
   <div class="workspace">
     <div class="stack">
       <RecheckNotice question={@question}/>
-      <AnswerEditor number={number} saved={@saved}>
+      <AnswerEditor number={number} rewordings={@question.rewordings} saved={@saved}>
         view prospects(typed) {
           is_unchanged = typed.repeats(@newest)
           has_new_day = typed.last_day != @saved.last_day
