@@ -1,8 +1,12 @@
-// This build starts on the data that the first release saved, which counted every character as one.
+// This build starts on the data that earlier releases saved. The first counted every character as
+// one, and the second had no last days.
 //
 // first_release.store is that release's data/state.1, from a scene, less its trailing zeros. At an
 // allowance of 24, Cora holds a copy of RIG (1) and WX (2), and reworded WX after copying it.
 // FUEL (3) is waiting, with the terse "[ab]" and the full "abcde".
+//
+// second_release.store was made in the same way. At an allowance of 32, RIG (1) went on March 1. On
+// March 2, a copy of WX (2) was discarded, WX was revised and copied again, and FUEL (3) came in.
 import calls { Edit }
 import test_tabs { css }
 import server/scenarios { kill, move_clock, start, write_file }
@@ -16,16 +20,17 @@ import ./team { Team, march }
 
 with scenarios, test_tabs
 
-const saved_store: [u8] = embed "first_release.store"
+const first_store: [u8] = embed "first_release.store"
+const second_store: [u8] = embed "second_release.store"
 const held_text: Text = "RIG: Reef | WX: Gale Tue"
 
-fn upgraded_team() -> Team {
+fn upgraded_team(saved_store: [u8] = first_store) -> Team {
   kill()
   write_file("old/state.0", "\n" + "-".repeat(62) + "\n")
   write_file("old/state.1", saved_store)
 
   // Each scene gives its calls the same keys, which the store remembers for a day.
-  move_clock(48h)
+  move_clock(72h)
   start(["DATA=old", "DATA_THERE=1"])
   Team { cora: signed_in("cora"), ann: signed_in("ann") }
 }
@@ -93,5 +98,24 @@ test "such an answer can be given a last day as it is, but new words have to men
     team.set_last_day(3, march(9))
     expect team.ann.send(Server.questions.one(3)).revision == 1
     expect team.answer(3, "[ab]", "abcdz") fails e and e.message.starts_with("The terse answer")
+  })
+}
+
+test "data from before last days has none, and its draft, copies and log are as they were" {
+  play(() => {
+    team = upgraded_team(second_store)
+    expect team.ann.send(Server.questions.list()).map(it => it.last_day) == [none, none, none]
+    expect team.outlook().draft.text == "WX: Gale Wed | FUEL: Motor 2h"
+    tab = team.cora.open_tab("/log")
+    expect tab.texts(css(".message-text")) == ["WX: Gale Tue", "RIG: Reef at once"]
+    expect tab.texts(css("li .badge")) == ["Full"] and tab.count(css(".alert")) == 0
+
+    tab.click("Desk")
+    expect tab.count(css(".alert.danger")) == 0
+    tab.click("Sent today")
+    tab.click("Yes, it's sent")
+    expect tab.texts(css(".message-text")) == ["WX: Gale Wed", "FUEL: Motor 2h"]
+    tab.click("Log")
+    expect tab.texts(css("li .badge")) == ["Full", "Full"]
   })
 }
