@@ -21,8 +21,15 @@ pub view AnswerEditor(number: Int, rewordings: Int, saved: Typed, prospects: vie
   // This is entered in a field, so that it comes back with the typing after a reload or Back.
   fn write_for(count: Int) { await form_state.enter("answer", "written_for", "{count}") }
 
+  action begin() {
+    skip if running
+
+    await write_for(rewordings)
+  }
+
   fn save(written_for: Int?, change: Edit<Typed>) {
     // After a refusal, the new words may have yet to reach the page.
+    // allow(unchecked-edit): this is the count from before any refresh that came during the typing.
     seen = Seen.of(min(written_for else rewordings, rewordings))
     await Server.answers.save(number, seen, change) catch e {
       if e.code == "reworded" {
@@ -42,7 +49,7 @@ pub view AnswerEditor(number: Int, rewordings: Int, saved: Typed, prospects: vie
     class="card"
     edits={edit @draft}
     key={number}
-    on.input={if @begun_on is none { await write_for(rewordings) }}
+    on.input={if @begun_on is none { begin() }}
     on.submit={await save(form)}
   >
     <h2>"Answer"</h2>
