@@ -93,6 +93,7 @@ h2 { font-size: 1.25rem }
 .discarded { --gap: 0.75rem }
 .discarded > * { margin-block: 0 }
 .log-day { border-top: 1px solid var(--border) }
+.logged div > .badge { margin-inline-end: 0.4rem }
 .logged { --column-width: 20rem; align-items: start; overflow-wrap: anywhere }
 
 .doorway { display: grid; grid-template-columns: minmax(0, 24rem); place-content: center; padding: 1rem; min-height: 100dvh; background: linear-gradient(var(--background) 35%, var(--selected)) }

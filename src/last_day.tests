@@ -168,7 +168,7 @@ test "at midnight even a critical answer gives up its room, and an open desk fol
       and e.message.starts_with("The draft has just changed.")
     expect becomes_true(61s, () => tab.texts(css(".message-text")) == ["CAT: Cat is well"])
     expect tab.texts(css("#out-of-date .label")) == ["WX"]
-    expect tab.texts(css(".standing")) == ["Needs a new day", "Full"]
+    expect tab.texts(css(".standing")) == ["Too late", "Full"]
     expect tab.texts(css(".panel .alert")) == ["Critical, and not in this message: WX."]
 
     expect team.answer(1, "Gale Wed", "Gale Wed", until: march(1)) fails e
@@ -215,7 +215,7 @@ test "a last day is warned of if the held copy lacks that revision, and not if i
     move_clock(24h)
     tab.reload()
     expect tab.texts(css(".question .label")) == ["WX", "NET"]
-    expect tab.texts(css("#out-of-date .standing")) == ["In the copy", "Needs a new day"]
+    expect tab.texts(css("#out-of-date .standing")) == ["In the copy", "Too late"]
   })
 }
 

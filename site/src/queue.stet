@@ -89,7 +89,7 @@ view QuestionCard(question: Summary, outlook: Outlook) {
       <span class="end standing">
         if is_out_of_date(question, outlook) {
           <span class="badge warning">
-            if @part is none { "Needs a new day" } else { "In the copy" }
+            if @part is none { "Too late" } else { "In the copy" }
           </span>
         } else if @part is some(part) {
           <WordingBadge is_full={part.is_full}/>
