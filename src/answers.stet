@@ -7,7 +7,7 @@ import ../share/wording { Typed, Wording }
 import ./access
 import ./account
 import ./dispatch
-import ./meaning { is_newest }
+import ./meaning { is_in_date, is_newest }
 import ./state { Revision, State }
 import ./thread { Thread }
 
@@ -140,6 +140,8 @@ export mutation send_again(
   number: Int,
   seen_revision: Seen<Int>,
 ) {
+  claim if succeeds { is_in_date(db, number, time.date(tx.now)) }
+
   access.check_coordinator(tx, "send an answer again")
   found = access.thread(db, user, number)
   seen_revision.check_unchanged(found.newest_number())
