@@ -11,6 +11,10 @@ The desk counts as an SMS does: each of `| [ ] { } ~ ^ \ €` is two characters,
 
 If a question's words change once it has an answer, the desk marks it until someone revises the answer or presses **Answer still stands**.
 
+An answer can have a **Last day**, in UTC. Among equally urgent answers, the earlier last day goes first. Once it's too late for the draft, the answer waits under **Out of date** until it's given a later day, or none.
+
+If a question is reworded while someone is typing its answer, their first save is stopped.
+
 One server is one desk, for one passage. NOTES.md has the rules, and the open questions.
 
 ## Starting it
@@ -19,35 +23,39 @@ One server is one desk, for one passage. NOTES.md has the rules, and the open qu
 
 Sign in at http://127.0.0.1:8081, set the allowance under Passage, and invite the team under People. With no mail settings, each invitation is printed in the terminal. The server also starts with no settings at all, but nobody can sign in until there's an admin. Admins can demote or disable each other.
 
-`stet prove` proves the claims, and `stet test --scripts` runs the tests. The tests and `--watch` need Node 22.15 or later, and one test needs Chromium. Run `stet accept` after changing a saved type. The first release won't start on data that this one has saved, so back that up before you upgrade.
+`stet prove` proves the claims, and `stet test --scripts` runs the tests. The tests and `--watch` need Node 22.15 or later, and one test needs Chromium. Run `stet accept` after changing a saved type. An earlier release won't start on data that this one has saved, so back that up before you upgrade.
 
 Start reading at share/packing.stet, which fills a message, and src/sending.stet, which freezes one. src/state.stet has the data, src/rules.stet its rules, and site/src/ the page.
 
 ## What's proved
 
-An answer is *waiting* if its newest revision hasn't been sent and its question isn't set aside. src/meaning.stet says so in terms of the saved rows, for the claims to use.
+An answer is *waiting* if its newest revision hasn't been sent and its question isn't set aside. It's *out of date* if its last day is before the draft's day, which is today, or tomorrow once today's message has gone. src/meaning.stet says so in terms of the saved rows, for the claims to use.
 
 Of the packing, for any waiting answers and any allowance:
 - The text never exceeds the allowance, counting labels and separators, as an SMS counts them.
 - It has only whole answers, terse or full, with their labels and separators, and none of them twice.
-- They're in order of urgency, and the older question's is first in a tie.
+- They're in order of urgency, whatever their last days. Among equals the earlier last day is first, those with none are last, and the older question's is first in a tie.
 - An answer is left out only if the terse answers that are ahead of it leave it no room.
 - Answers are expanded in the same order. Each is expanded exactly when it would fit with those after it left terse.
 
 In an answer that was saved under the old count, the full wording may be the shorter. It then stands in for the terse one.
 
 Of the server's queries and mutations, for any saved data:
-- The draft is packed from every waiting answer and no other, into the current allowance. Each is under its own question's label, and says UPD exactly when a different wording has been sent.
-- The desk is given that draft, the held copy and today's frozen message. The log is given every frozen message, under its own day, and a coordinator's is given the text of every discarded copy that's kept.
+- The draft is packed from every waiting answer that isn't out of date, and no other, into the current allowance. Each is under its own question's label, and says UPD exactly when a different wording has been sent.
+- The desk is given that draft and its day, the held copy and today's frozen message. The log is given every frozen message, under its own day, and a coordinator's is given the text of every discarded copy that's kept.
 - A copy is the current draft, and is refused unless that has exactly the text and the revisions that the coordinator's page says it showed. Otherwise a coordinator can always copy a draft that isn't empty, unless a copy is held or today's message has gone.
 - Marking sent and discarding act only on the copy that's named. Marking succeeds only if that copy is then in the log, under the day that the coordinator meant. A coordinator can mark a held copy sent on any day from its copying up to today, whatever has been revised since, if that day has no message yet. The same goes for a discarded copy that's kept, whatever the allowance, unless another is held or one of its labels has changed.
 - Each question that the desk or its own page is given says truly whether it's marked.
 - Saying that an answer stands clears that question's mark and changes nothing else. It's refused if the question has been reworded, or the answer revised, since the versions that the page says it showed.
-- When an answer is saved, what was typed, once it's tidied, is that question's newest answer, and the form is told so. Its terse wording isn't the longer.
+- When an answer is saved, what was typed, once it's tidied, is that question's newest answer and its last day, and the form is told so. If its words are new, the terse wording isn't the longer. If they aren't, nothing changes but that answer's last day.
+- An answer isn't saved if its question has been reworded since the words that the page says it was written for.
+- An answer that would be out of date isn't sent again.
 
 Of every change to the saved data, including any mutation that's added later:
 - A new copy is the draft, packed as above, and is made only on a day that has no message yet.
 - A new copy is made of whole answers that are waiting, in their newest revision. Each appears once, under its own question's label, with nothing else in its heading but a UPD that's due.
+- No new copy carries an answer whose last day has passed, and each records its answers' last days.
+- A last day is only set on an answer, and never before today. No revision is added under one that has passed.
 - A new copy fits the allowance. A held copy never changes, and the allowance is never lowered below its length.
 - A discarded copy is kept, unchanged, until a message is next marked sent, and no longer.
 - What's marked sent is exactly the copy that was held, or a discarded one while none is held and its labels are still its questions'. It's under a day from when it was copied up to today. A day's message is never changed, replaced or removed.
@@ -66,7 +74,7 @@ The compiler also checks that the code which drafts a message can't read a note,
 ### Where the proofs stop
 - They take Stet's store and its handling of calls on trust, and say nothing of a call that panics.
 - Apart from that notice, they end at the server's replies. Nothing is proved about what the page draws or sends, or which text it gives to `take_copy`.
-- That a copy is the draft that was *seen* is proved of `copy_draft` alone. Another mutation could copy the draft unseen, discard a copy unasked, or say for its caller that an answer stands.
+- That a copy is the draft that was *seen* is proved of `copy_draft` alone. Another mutation could copy the draft unseen, discard a copy unasked, say for its caller that an answer stands, or change a last day unasked.
 - They start from the answer as it's saved. It's proved to be the tidied text and never a shortening of that, but the tidying is only tested.
 - They cover this build's changes. Of rows that another release saved, a new build checks as it starts that what each message carried is marked with its day, and that the answers in a held or a discarded copy are unsent. It doesn't start if they aren't.
 
@@ -79,17 +87,19 @@ These are only tested:
 - Which characters count as two. The proofs take that from share/sms.stet, which is tested on every character there is.
 - That a question is saved with the words and the urgency that were given.
 - That the log names the questions that have been reworded since a message was copied.
+- Which answers the desk calls out of date or on their last day, which ones a copy warns of, and which the log says went after their last day.
+- That the answer form knows which words its typing began on, stops one save and keeps what was typed.
 - That tidying an answer keeps every word and drops what can't be seen, and that labels are put in capitals.
 - That other fair requests are accepted, such as revising an answer, saying that one stands, setting one aside or sending one again.
 - That visitors and people who have left are refused and can't tell what's on the desk, that advisers can't tell anyone's email address, and who may invite, disable or promote whom.
 - What happens with a stale screen, a lost reply, midnight, a crash or a failing disk.
 
 Three files compare the real server with the slow, plain desk in src/model.tests:
-- src/voyage.tests draws runs of several days that mix revising, rewording, confirming, relabeling, setting aside, copying, discarding, sending a held or a discarded copy, sending again, stale screens and crashes. After each step it checks the draft, the copies, the log, the marks and what's waiting. Its desk has four questions, and the largest message has a test of its own.
+- src/voyage.tests draws runs of several days that mix revising, changing last days, rewording, confirming, relabeling, setting aside, copying, discarding, sending a held or a discarded copy, sending again, stale screens and crashes. After each step it checks the draft, the copies, the log, the marks, the last days and what's waiting. Its desk has four questions, and the largest message has a test of its own.
 - src/races.tests takes three steps at once, such as saving an answer while the message is copied or marked sent. The outcome has to match some order of those steps. With `--thorough`, each race is run about 200 times, in varied orders.
 - src/forecast.tests checks what an adviser is told as they type against what saving it would lead to.
 
-src/upgrade.tests starts this build on data that the first release saved.
+src/upgrade.tests starts this build on data that each of the two earlier releases saved.
 
 src/handover.tests draws runs with two coordinators, and checks when one is warned that their copy was discarded.
 
