@@ -1,7 +1,7 @@
 # Notes
 
 ## Open questions for the owner
-- **While a copy is held, which day is "the next message" in an adviser's forecast?** The forecast already assumes that the held copy goes first. So here it's tomorrow if the copy was taken today, and a last day of today is called too early. If the copy was taken on an earlier day, it may have gone then, so it's today. The desk and Send again go by the draft's day, whatever is held.
+- **Should an answer ever wait so that `+2 more` can fit?** The ending takes 11 characters, or 12 from `+10 more`, and the terse answers may leave fewer. Here the message then goes without it, so a message with no ending may still have left answers out. Making room would break the rule that terse answers go in first: a low answer that didn't fit could push a critical one out, just to be counted.
 
 ## Rules that must always hold
 
@@ -13,10 +13,12 @@
 - Nobody can put anything under someone else's account.
 
 ### The message
-- No new copy exceeds the allowance, counting labels and separators. Each of `| [ ] { } ~ ^ \ €` counts as two, and any other character as one, so a separator takes four.
+- No new copy exceeds the allowance, counting labels, separators and any ending. Each of `| [ ] { } ~ ^ \ €` counts as two, and any other character as one, so a separator takes four.
 - No answer is ever cut short. It goes whole, in its terse or its full wording, or it waits.
 - Terse answers go in first, most urgent first. An answer never loses its place to a less urgent one, or to anyone's full wording.
-- Answers are then expanded, most urgent first, wherever there's room.
+- A draft that leaves answers out ends with their number, as in `RIG: Reef now | +2 more`, if its terse answers leave room for that. No answer loses its place to the ending.
+- The number in a draft's ending is exactly how many waiting answers it leaves out, apart from those that are out of date. A message that leaves nothing out has no ending, and keeps no room for one.
+- Answers are then expanded, most urgent first, wherever there's room beside the ending.
 - Each answer is a waiting question's newest, goes at most once in a message, and is under that question's label.
 - Notes never go to the boat.
 
@@ -44,15 +46,18 @@
 - Each question has a label of up to 10 letters or digits, in capitals, which no other question has. Left blank, it's Q and the question's number, or the next number that's free, although the sailor has never seen that number.
 - A message reads `RIG: Reef now | WX: Gale Tue`. Among equally urgent answers, the earlier last day goes first, those with none go last, and then the older question's wins. That one order governs filling, expanding and the text.
 - An answer that doesn't fit is passed over, however urgent it is. Shorter ones take the room, and the desk warns if it was critical.
+- The ending counts an answer of any urgency, even one that's too long for any message. It never goes alone: a draft with no answers is empty, and can't be copied.
+- The ending is part of the text, on the desk, the clipboard and the log. A copy keeps the ending that it was taken with, or its lack of one.
 - A character is a Unicode code point. The page warns about any that isn't ASCII, but allows it.
 - The boat's day begins at midnight UTC, so two messages can go minutes apart.
 - A question is done once either wording of its answer has gone. The full one doesn't follow on a later day. If only the full one is then revised, the same terse words may go again, as an UPD.
 - A question has one answer, which anyone on the team may revise. Both wordings are needed, and the terse one can't be the longer, by the message's count. In an older answer it may be, and the full one then goes wherever it fits. Its last day can be changed without mending that.
 - An answer may have a last day, in UTC, which shows on its question's page and the desk. Saving with one before today is refused, even if it was there already.
 - Changing only the last day makes no revision, brings no UPD, doesn't put a sent answer back in line and doesn't clear a mark. "Answer still stands" leaves the day alone.
-- The desk lists an out-of-date answer under "Out of date" alone, even if it's in the held copy. It warns if one is critical and isn't in the message shown. A later day, or none, puts it back in line.
+- The desk lists an out-of-date answer under "Out of date" alone, even if it's in the held copy, and its question's page says that in place of "Waiting to go". The desk warns if one is critical and isn't in the message shown. A later day, or none, puts it back in line.
 - The message panel names each waiting answer whose last day is the draft's day, and whose newest revision isn't in the message shown.
 - The forecast uses the day that's in the form, and says when that's too early for the next message. An open desk or question's page follows midnight within a minute.
+- While a copy is held, the forecast's next message is tomorrow's if the copy was taken today, and today's if it was taken earlier. The desk and Send again go by the draft's day, whatever is held.
 - A held or discarded copy names each answer whose last day, as copied, is before today, by the label that it has in that copy. It can still be marked sent.
 - An answer is saved on one line, with single spaces and plain quotes and dashes, and without invisible characters such as direction marks. It can't contain `|`.
 - Copying the message holds its text, for everyone, until a coordinator marks it sent or discards it. Meanwhile the allowance can't be lowered below its length.
