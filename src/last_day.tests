@@ -219,6 +219,38 @@ test "a last day is warned of if the held copy lacks that revision, and not if i
   })
 }
 
+fn status(tab: BrowserTab) -> Text { tab.texts(css(".question-header .status")).join("") }
+
+test "a question's page says that its answer is out of date from midnight, until it has a later day" {
+  play(() => {
+    team = gale_until(1)
+    if each(false, true) { _ = team.copy_draft() }
+    wait(14h + 57m)
+    tab = team.ann.open_tab("/questions/1")
+    expect status(tab) == "Waiting to go"
+    wait(5m)
+    expect status(tab) == "Out of date"
+
+    tab.type("Last day", each("2027-03-02", ""))
+    tab.click("Save answer")
+    expect status(tab) == "Waiting to go"
+  })
+}
+
+test "that goes by the draft's day, and isn't said of an answer that's sent or set aside" {
+  play(() => {
+    team = three_routine_answers()
+    team.set_urgency(1, :urgent)
+    team.set_last_day(1, march(1))
+    team.send_message()
+    expect status(team.ann.open_tab("/questions/1")) == "Sent"
+    tab = team.cora.open_tab("/questions/3")
+    expect status(tab) == "Out of date"
+    tab.click("Set aside")
+    expect status(tab) == "Set aside"
+  })
+}
+
 fn forecast(tab: BrowserTab) -> Text { tab.texts(css(".forecast")).join("") }
 
 test "the forecast goes by the day in the form, and follows midnight" {

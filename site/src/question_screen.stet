@@ -5,13 +5,14 @@ import widgets/relative_time { RelativeTime }
 import ../../share/wording { Typed }
 import ../../src/account
 import ../../src/answers { ShownRevision, Versions }
-import ../../src/dispatch
+import ../../src/dispatch { Outlook }
 import ../../src/notes
 import ../../src/questions { Summary }
 import ./answer_editor { AnswerEditor }
 import ./badges { LabelTag, LastDayBadge, StatusMark, UrgencyBadge, recheck_title }
 import ./forecast_line { ForecastLine, is_copied }
 import ./layout { MidnightWatch, Shell }
+import ./message_panel { is_out_of_date }
 import ./notes_panel { NotesPanel }
 import ./question_actions { QuestionActions }
 
@@ -29,7 +30,7 @@ view QuestionScreen(number: Int) at "/questions/{number}" in Shell {
 
   <title>"Question {@question.label}"</title>
   <MidnightWatch/>
-  <QuestionHeader question={@question} is_coordinator={@is_coordinator}/>
+  <QuestionHeader question={@question} outlook={@outlook} is_coordinator={@is_coordinator}/>
   <div class="workspace">
     <div class="stack">
       <RecheckNotice question={@question}/>
@@ -79,12 +80,16 @@ view QuestionScreen(number: Int) at "/questions/{number}" in Shell {
   </div>
 }
 
-view QuestionHeader(question: Summary, is_coordinator: Bool) {
+view QuestionHeader(question: Summary, outlook: Outlook, is_coordinator: Bool) {
   <div class="stack question-header">
     <div class="row">
       <LabelTag label={question.label}/>
       <UrgencyBadge urgency={question.urgency}/>
-      <StatusMark status={question.status}/>
+      if is_out_of_date(question, outlook) {
+        <span class="status warning">"Out of date"</span>
+      } else {
+        <StatusMark status={question.status}/>
+      }
       <LastDayBadge last_day={question.last_day}/>
       if is_coordinator { <QuestionActions question={question}/> }
     </div>
