@@ -1,4 +1,4 @@
-// What a message is made of, and how it's written out, as in "RIG: Reef now | WX: Gale Tue".
+// What a message is made of, and how it's written out, as in "RIG: Reef | WX: Gale Tue | +1 more".
 import time
 import ./label { Label }
 import ./last_day { is_stale_on }
@@ -124,7 +124,12 @@ pub fn text(parts: [Part]) -> Text {
   written
 }
 
-fn append(edit written: Text, more: Str) {
+// What follows the last answer, to tell the sailor how many others are waiting.
+pub fn ending(left_out: Int) -> Text {
+  if left_out > 0 { "{separator}+{left_out} more" } else { "" }
+}
+
+pub fn append(edit written: Text, more: Str) {
   claim written.bytes == (old written).bytes + more.bytes
   claim sms.length(written) == sms.length(old written) + sms.length(more)
 

@@ -5,50 +5,72 @@ import ./message { Allowance, Entry, Message, Part, separator_length }
 import ./sms
 
 pub fn compose(waiting: [Entry], allowance: Allowance) -> Message {
-  claim result.allowance == allowance and result.text == message.text(result.parts)
-  claim result.parts == pack(waiting, allowance)
+  spec packed = pack(waiting, allowance)
+
+  claim result.allowance == allowance and result.parts == packed.parts
+  claim result.text.bytes == message.text(packed.parts).bytes + packed.ending.bytes
   claim sms.length(result.text) <= allowance
 
-  parts = pack(waiting, allowance)
-  Message { text: message.text(parts), parts, allowance }
+  Packed { parts, ending } = pack(waiting, allowance)
+  var text = message.text(parts)
+  message.append(edit text, ending)
+  Message { text, parts, allowance }
 }
 
-// Fills the allowance with terse answers in order of urgency, and then expands them, in the same
-// order, where room remains.
-fn pack(waiting: [Entry], allowance: Allowance) -> List<Part> {
+data Packed { parts: List<Part>, ending: Text }
+
+// Fills the allowance with terse answers in order of urgency. Where room remains, it adds the
+// ending, and then expands the answers in the same order.
+fn pack(waiting: [Entry], allowance: Allowance) -> Packed {
   spec room = allowance + separator_length
 
-  claim sms.length(message.text(result)) <= allowance
-  claim every part in result { waiting.has(part.entry) }
+  claim sms.length(message.text(result.parts)) + sms.length(result.ending) <= allowance
+  claim every part in result.parts { waiting.has(part.entry) }
 
   // No answer goes twice, and they're in order of urgency.
-  claim if has_one_per_question(waiting) { has_one_per_question(result.map(part => part.entry)) }
-  claim is_in_line(result.map(part => part.entry))
+  claim if has_one_per_question(waiting) {
+    has_one_per_question(result.parts.map(part => part.entry))
+  }
+
+  claim is_in_line(result.parts.map(part => part.entry))
 
   // No last day puts an answer ahead of a more urgent one.
-  claim every j in 0..result.size {
-    every i in 0..j { result[i].entry.urgency.rank <= result[j].entry.urgency.rank }
+  claim every j in 0..result.parts.size {
+    every i in 0..j {
+      result.parts[i].entry.urgency.rank <= result.parts[j].entry.urgency.rank
+    }
   }
 
-  // An answer is left out only if the terse answers that are ahead of it leave it no room.
+  // An answer is left out only if the terse answers that are ahead of it leave it no room. So none
+  // loses its place to the ending.
   claim every entry in waiting {
-    result.map(part => part.entry).has(entry)
-      or room_taken(result.map(part => part.entry), entry) + terse_cost(entry) > room
+    result.parts.map(part => part.entry).has(entry)
+      or room_taken(result.parts.map(part => part.entry), entry) + terse_cost(entry) > room
   }
 
-  // An answer is expanded exactly when it would fit with all those after it left terse. So a less
-  // urgent answer is never expanded at a more urgent one's expense.
-  claim every at, part in result { part.is_full == (room_if_expanded(result, at) <= room) }
+  // An answer is expanded exactly when it would fit with the ending, and all those after it left
+  // terse. So a less urgent answer is never expanded at a more urgent one's expense.
+  claim every at, part in result.parts {
+    part.is_full == (room_if_expanded(result.parts, at) + sms.length(result.ending) <= room)
+  }
 
   // An answer stays terse only if its full wording wouldn't fit.
-  claim every part in result {
-    part.is_full or result.sum(other => other.cost()) + growth(part.entry) > room
+  claim every part in result.parts {
+    part.is_full
+      or result.parts.sum(other => other.cost()) + growth(part.entry) + sms.length(result.ending)
+        > room
   }
 
   // Each part's cost includes a separator, and the last one's isn't written.
   budget = allowance + separator_length
   queue = waiting.sorted_by(entry => place_in_line(entry.urgency, entry.last_day, entry.number))
-  expand(choose(queue, budget), budget)
+  chosen = choose(queue, budget)
+
+  // Making room for the ending would let an answer that can't go push out a more urgent one.
+  wanted = message.ending(waiting.size - chosen.size)
+  fits = not chosen.is_empty() and chosen.sum(terse_cost) + sms.length(wanted) <= budget
+  ending = if fits { wanted } else { "" }
+  Packed { parts: expand(chosen, budget - sms.length(ending)), ending }
 }
 
 // An answer that doesn't fit is passed over, so that one long answer can't hold up the rest.

@@ -13,7 +13,7 @@ expect packed([], 160) == ""
 
 test "terse answers go in first, and are expanded in order of urgency" {
   waiting = [entry(1, :low, "Cat ok", "The cat is ok"), entry(2, :critical, "Reef", "Reef at once")]
-  expect packed(waiting, each(20, 21)) == "Q2: Reef at once"
+  expect packed(waiting, each(20, 21)) == "Q2: Reef | +1 more"
   expect packed(waiting, each(22, 28)) == "Q2: Reef | Q1: Cat ok"
   expect packed(waiting, 29) == "Q2: Reef | Q1: The cat is ok"
   expect packed(waiting, each(30, 36)) == "Q2: Reef at once | Q1: Cat ok"
@@ -44,7 +44,32 @@ test "among equals the earlier last day goes first, in filling, expanding and th
 
 test "an answer that's too long is passed over, and not cut" {
   long = "Cut away the rigging"
-  expect packed([entry(1, :critical, long, long), entry(2, :low, "Yes", "Yes")], 23) == "Q2: Yes"
+  expect packed([entry(1, :critical, long, long), entry(2, :low, "Yes", "Yes")], 23)
+    == "Q2: Yes | +1 more"
+}
+
+fn too_long(number: Int) -> Entry { entry(number, :low, "x".repeat(2_000), "x".repeat(2_000)) }
+
+test "the ending comes after every terse answer that fits, and before any full wording" {
+  waiting = [
+    entry(1, :critical, "Reef", "Reef now"), entry(2, :urgent, "Gale", "Gale"), too_long(3),
+  ]
+  expect packed(waiting, each(20, 23)) == "Q1: Reef | Q2: Gale"
+  expect packed(waiting, each(24, 30)) == "Q1: Reef now | Q2: Gale"
+  expect packed(waiting, each(31, 34)) == "Q1: Reef | Q2: Gale | +1 more"
+  expect packed(waiting, 35) == "Q1: Reef now | Q2: Gale | +1 more"
+  expect packed(waiting[..2], each(24, 31, 35)) == "Q1: Reef now | Q2: Gale"
+}
+
+test "a second digit takes room too, and the ending never goes alone" {
+  var waiting = List<Entry>()
+  for number in 2..=10 { waiting.push(too_long(number)) }
+  expect packed(waiting, 160) == ""
+  waiting.push(entry(1, :low, "Sleep", "Sleep"))
+  expect packed(waiting, 20) == "Q1: Sleep | +9 more"
+  waiting.push(too_long(11))
+  expect packed(waiting, 20) == "Q1: Sleep"
+  expect packed(waiting, 21) == "Q1: Sleep | +10 more"
 }
 
 test "the allowance counts characters, and not bytes" {
@@ -65,6 +90,11 @@ fn packed_by_trial(waiting: [Entry], allowance: Int) -> Text {
       lines.push("{next.heading}{next.wording.terse}")
       if sms.length(lines.join(" | ")) <= allowance { chosen.push(next) } else { _ = lines.pop() }
     }
+  }
+
+  if 0 < chosen.size < waiting.size {
+    lines.push("+{waiting.size - chosen.size} more")
+    if sms.length(lines.join(" | ")) > allowance { _ = lines.pop() }
   }
 
   for at, next in chosen {

@@ -100,18 +100,18 @@ fn forecast_for(tab: BrowserTab, terse_length: Int, full_length: Int) -> Text {
   tab.texts(css(".forecast")).join("")
 }
 
-// "RIG: Reef | WX: Gale Tue | FUEL: " takes 35 of the 40 characters.
+// "RIG: Reef | WX: Gale Tue | FUEL: " takes 35 of the 44 characters.
 test "an adviser is told, to the character, whether their answer would fit" with test_tabs {
   play(() => {
     tab = busy_day().ann.open_tab("/questions/4")
     expect forecast_for(tab, 0, 5) == ""
-    expect forecast_for(tab, 5, 5) == "There's room for the full answer."
-    expect forecast_for(tab, 5, 6) == "There's room for the terse answer."
-    expect forecast_for(tab, each(6, 34), 50) == "There's no room in the next message."
-    expect forecast_for(tab, 37, 50) == "Too long for any message. Trim the terse answer by 3."
+    expect forecast_for(tab, 9, 9) == "There's room for the full answer."
+    expect forecast_for(tab, 9, 10) == "There's room for the terse answer."
+    expect forecast_for(tab, each(10, 38), 50) == "There's no room in the next message."
+    expect forecast_for(tab, 41, 50) == "Too long for any message. Trim the terse answer by 3."
 
     tab.visit("/questions/3")
-    expect forecast_for(tab, 21, 21)
+    expect forecast_for(tab, 25, 25)
       == "There's room for the full answer. It would push out 1 other answer."
   })
 }
@@ -126,7 +126,7 @@ test "an adviser is told when an answer is already on its way, or has gone" with
     expect tab.has_text(css(".forecast"), "This has been sent.") and tab.is_visible("Sent Mar 1")
 
     // "RIG UPD: " takes 9.
-    expect forecast_for(tab, 32, 32) == "Too long for any message. Trim the terse answer by 1."
+    expect forecast_for(tab, 36, 36) == "Too long for any message. Trim the terse answer by 1."
   })
 }
 
@@ -135,21 +135,21 @@ test "while a copy is held, an answer is measured against the message after it" 
     team = busy_day()
     _ = team.copy_draft()
     tab = team.ann.open_tab("/questions/4")
-    expect forecast_for(tab, 14, 14) == "There's room for the full answer."
+    expect forecast_for(tab, 18, 18) == "There's room for the full answer."
     tab.visit("/questions/3")
-    expect forecast_for(tab, 32, 32) == "Too long for any message. Trim the terse answer by 1."
+    expect forecast_for(tab, 36, 36) == "Too long for any message. Trim the terse answer by 1."
   })
 }
 
-// Tomorrow, "RIG UPD: Tack | FUEL: " takes 23 of the 40 characters.
+// Tomorrow, "RIG UPD: Tack | FUEL: " takes 23 of the 44 characters.
 test "an adviser is allowed no room that another answer's UPD will need" with test_tabs {
   play(() => {
     team = busy_day()
     _ = team.copy_draft()
     team.answer(3, "Tack", "Tack")
     tab = team.ann.open_tab("/questions/4")
-    expect forecast_for(tab, 18, 18) == "There's no room in the next message."
-    expect forecast_for(tab, 17, 17).starts_with("There's room for the full answer.")
+    expect forecast_for(tab, 22, 22) == "There's no room in the next message."
+    expect forecast_for(tab, 21, 21).starts_with("There's room for the full answer.")
   })
 }
 

@@ -13,7 +13,7 @@ test "a separator takes four of the allowance" {
     team.answer(team.ask("WX", :urgent), "Gale Tue", "Gale Tue")
     team.set_allowance(24)
     tab = team.cora.open_tab("/")
-    expect tab.texts(css(".message-text")) == ["RIG: Reef"]
+    expect tab.texts(css(".message-text")) == ["RIG: Reef | +1 more"]
     expect tab.texts(css("#left-out .label")) == ["WX"]
 
     team.set_allowance(25)

@@ -67,7 +67,7 @@ test "the warning leads to the log, where the copy is marked sent despite a lowe
     team.cora.send(Server.sending.discard(team.copy_draft()))
     expect becomes_true(15s, () => tab.is_visible("mark it sent in the log"))
     tab.click("mark it sent in the log")
-    expect tab.texts(css(".discarded .message-text")) == ["RIG: Reef at once", busy_day_text]
+    expect tab.texts(css(".discarded .message-text")) == ["RIG: Reef | +2 more", busy_day_text]
     expect tab.texts(css(".discarded .muted")).map(it => Text(it.cut_last(',').0))
       == ["Copied by cora, Mar 1, 2027", "Copied by dev, Mar 1, 2027"]
 

@@ -21,8 +21,8 @@ test "the desk shows the message, its length, and where each question stands" {
   play(() => {
     tab = busy_day().ann.open_tab("/")
     expect tab.texts(css(".message-text")) == [busy_day_text]
-    expect tab.texts(css(".tally span")) == ["33 of 40 characters", "7 spare"]
-    expect tab.attribute(css(".gauge"), "viewBox") == "0 0 40 1"
+    expect tab.texts(css(".tally span")) == ["44 of 44 characters", "0 spare"]
+    expect tab.attribute(css(".gauge"), "viewBox") == "0 0 44 1"
     expect tab.attribute(css(".fill-critical"), "width") == "17"
     expect tab.attribute(css(".fill-urgent"), "x") == "21"
     expect tab.attribute(css(".fill-urgent"), "width") == "12"
@@ -41,10 +41,10 @@ test "the desk warns of critical questions that the message doesn't answer" {
     team = busy_day()
     tab = team.cora.open_tab("/")
     (leak, _) = (team.ask("LEAK", :critical), team.ask("ARM", :critical))
-    team.answer(leak, "x".repeat(35), "x".repeat(35))
+    team.answer(leak, "x".repeat(39), "x".repeat(39))
     expect becomes_true(15s, () => tab.texts(css("#left-out .standing")) == ["Too long", "No room"])
     expect tab.is_visible("Critical, and not in this message: LEAK and ARM.")
-    expect tab.texts(css(".message-text")) == [busy_day_text]
+    expect tab.texts(css(".message-text")) == ["RIG: Reef at once | WX: Gale Tue | +2 more"]
   })
 }
 
@@ -162,7 +162,8 @@ test "a coordinator is warned if another has replaced the text on their clipboar
     expect becomes_true(15s, () => tab.has_text(css(".panel"), "Check with cora"))
     wait(1s)
     tab.click("Copy again")
-    expect tab.copied() == "RIG: Tack at once | WX: Gale Tue" and tab.count(css(".alert")) == 0
+    expect tab.copied() == "RIG: Tack at once | WX: Gale Tue | +1 more"
+      and tab.count(css(".alert")) == 0
   })
 }
 
@@ -199,7 +200,7 @@ test "yesterday's copy that's sent today uses up today's message, and leaves no 
 test "an answer that would just fit alone isn't called too long, and a symbol gets a warning" {
   play(() => {
     team = busy_day()
-    team.answer(1, "x".repeat(35), "x".repeat(35))
+    team.answer(1, "x".repeat(39), "x".repeat(39))
     team.answer(2, "270°", "270°")
     tab = team.cora.open_tab("/")
     expect tab.texts(css("#left-out .standing")) == ["No room"]

@@ -22,7 +22,8 @@ fn once_copy_has_gone(desk: Desk) -> Desk {
 fn check_forecast(shown: Str, desk: Desk, number: Int, typed: Answer, until: Until) {
   var saved = copy desk
   expect saved.apply(:answer_until(number, typed, until), desk)
-  (before, after) = (once_copy_has_gone(desk).draft(), once_copy_has_gone(saved).draft())
+  (before, after) =
+    (once_copy_has_gone(desk).draft().lines, once_copy_has_gone(saved).draft().lines)
   words = after.first_where(it => it.number == number)?.words
   expect shown.contains("There's room") == (words is not none)
   expect shown.contains("room for the full") == (words == typed.full)

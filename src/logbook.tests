@@ -22,7 +22,7 @@ test "the log has each message as it went, against the allowance of its day"
     expect tab.has_text(css("main"), "Marked sent by cora, Mar 1, 2027")
     expect tab.texts(css(".message-text")) == ["WX UPD: Calm", busy_day_text]
     expect tab.texts(css(".tally span"))
-      == ["12 of 20 characters", "8 spare", "33 of 40 characters", "7 spare"]
+      == ["12 of 20 characters", "8 spare", "44 of 44 characters", "0 spare"]
     expect tab.texts(css("li .label")) == ["WX", "RIG", "WX"]
     expect tab.texts(css("li .badge")) == ["Full", "Full", "Has a newer revision", "Terse"]
   })

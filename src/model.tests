@@ -99,10 +99,17 @@ pub data Line {
   last_day: Int?,
 }
 
-fn written(lines: [Line]) -> Text { lines.map(it => it.heading + it.words).join(" | ") }
+// `more` is the number in the ending, or 0 if there's none.
+pub data Draft { lines: List<Line> = [], more: Int = 0 }
 
-fn counted(lines: [Line]) -> Int {
-  text = written(lines)
+fn Draft.written(self) -> Text {
+  var pieces = @lines.map(it => it.heading + it.words)
+  if @more > 0 { pieces.push("+{@more} more") }
+  pieces.join(" | ")
+}
+
+fn Draft.counted(self) -> Int {
+  text = @written()
   text.char_count() + text.chars.list().count(it => `|[]{}~^\€`.contains("{it}"))
 }
 
@@ -110,11 +117,11 @@ fn past_on(day: Int, lines: [Line]) -> List<Text> {
   lines.filter(it => it.last_day is some(last) and last < day).map(it => it.label)
 }
 
-fn as_read(lines: [Line]) -> (Text, List<(Int, Int)>) {
-  (written(lines), lines.map(it => (it.number, it.revision)))
+fn Draft.as_read(self) -> (Text, List<(Int, Int)>) {
+  (@written(), @lines.map(it => (it.number, it.revision)))
 }
 
-pub data Held { serial: Int, lines: List<Line>, day: Int }
+pub data Held { serial: Int, text: Text, length: Int, lines: List<Line>, day: Int }
 
 // Days count from 0, and the log and the discarded copies have the newest first.
 pub data Desk {
@@ -145,11 +152,11 @@ pub data Sight {
 }
 
 pub fn Desk.sight(self) -> Sight {
-  log = @log.map(((day, sent)) => (day, written(sent.lines)))
+  log = @log.map(((day, sent)) => (day, sent.text))
   Sight {
-    draft: written(@draft()),
-    held: @held.map(it => written(it.lines)),
-    discarded: @discarded.map(it => written(it.lines)),
+    draft: @draft().written(),
+    held: @held?.text,
+    discarded: @discarded.map(it => it.text),
     stale_in_held: @held.map(it => past_on(@today, it.lines)),
     stale_in_discarded: @discarded.map(it => past_on(@today, it.lines)),
     sent_today: log.first_where(it => it.0 == @today)?.1,
@@ -170,11 +177,11 @@ pub fn Desk.draft_day(self) -> Int {
   if @has_sent_on(@today) { @today + 1 } else { @today }
 }
 
-pub fn Desk.draft(self) -> List<Line> {
+pub fn Desk.draft(self) -> Draft {
   // No step gives a later day than these, and an answer with an earlier one is out of date.
   days = [Until.today, :tomorrow, :day_after, :no_day].map(it => it.day(@draft_day()))
   urgencies = [Urgency.critical, :urgent, :routine, :low]
-  var lines = List<Line>()
+  var draft = Draft {}, left_out = 0
   for (urgency, last_day) in urgencies.flat_map(urgency => days.map(day => (urgency, day))) {
     for at, question in @questions {
       if question.urgency != urgency or question.last_day != last_day { continue }
@@ -183,7 +190,7 @@ pub fn Desk.draft(self) -> List<Line> {
       mark = if question.had.all(it => it == answer) { "" } else { " UPD" }
       (label, revision) = (question.label, question.sent_on.size)
       heading = "{label}{mark}: "
-      lines.push(Line {
+      draft.lines.push(Line {
         number: at + 1,
         revision,
         answer,
@@ -193,16 +200,22 @@ pub fn Desk.draft(self) -> List<Line> {
         last_day,
       })
 
-      if counted(lines) > @allowance { _ = lines.pop() }
+      if draft.counted() > @allowance {
+        _ = draft.lines.pop()
+        left_out += 1
+      }
     }
   }
 
-  for at in 0..lines.size {
-    lines[at].words = lines[at].answer.full
-    if counted(lines) > @allowance { lines[at].words = lines[at].answer.terse }
+  draft.more = left_out
+  if draft.lines.is_empty() or draft.counted() > @allowance { draft.more = 0 }
+
+  for at in 0..draft.lines.size {
+    draft.lines[at].words = draft.lines[at].answer.full
+    if draft.counted() > @allowance { draft.lines[at].words = draft.lines[at].answer.terse }
   }
 
-  lines
+  draft
 }
 
 // Takes a step for someone whose screen shows `seen`, and returns false if it's refused.
@@ -238,13 +251,15 @@ pub fn Desk.apply(edit self, step: Step, seen: Desk) -> Bool {
     }
     :set_allowance(allowance) => {
       if @allowance != seen.allowance { return false }
-      if @held is some(held) and counted(held.lines) > allowance { return false }
+      if @held is some(held) and held.length > allowance { return false }
       @allowance = allowance
     }
     :copy_draft => {
-      if @held is not none or @has_sent_on(@today) or @draft().is_empty() { return false }
-      if as_read(@draft()) != as_read(seen.draft()) { return false }
-      held = Held { serial: @copies.size, lines: @draft(), day: @today }
+      draft = @draft()
+      if @held is not none or @has_sent_on(@today) or draft.lines.is_empty() { return false }
+      if draft.as_read() != seen.draft().as_read() { return false }
+      (text, length) = (draft.written(), draft.counted())
+      held = Held { serial: @copies.size, text, length, lines: draft.lines, day: @today }
       @copies.push(held)
       @held = held
     }

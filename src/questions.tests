@@ -75,7 +75,7 @@ test "raising a question's urgency moves its answer up the message" with test_ta
     tab.type("Label", "pet")
     tab.click("Save question")
     expect tab.texts(css(".urgency")) == ["Critical"]
-    expect team.outlook().draft.text == "PET: The cat is well | RIG: Reef at once"
+    expect team.outlook().draft.text == "PET: Cat is well | RIG: Reef | +1 more"
   })
 }
 

@@ -35,7 +35,7 @@ fn is_explained(desk: Desk, seen: Desk, replies: [(Step, Bool)], sight: Sight) -
   false
 }
 
-const seen_text: Text = "Q2: Reef at once | Q3: Reef at once"
+const seen_text: Text = "Q2: Reef at once | Q3: Reef | +1 more"
 
 // `_order` is only there so that each of its values is run in another order of the tasks.
 test "an answer that's saved during the copy is never in it, and stays waiting" (_order: u32) {
@@ -43,7 +43,7 @@ test "an answer that's saved during the copy is never in it, and stays waiting" 
   play(() => {
     sight = race([], [:copy_draft, :answer(2, :short), :answer(4, :short)])
     expect sight.held is none or sight.held == seen_text
-    expect sight.draft == "Q4: Ok | Q2: Ok | Q3: Reef at once"
+    expect sight.draft == "Q4: Ok | Q2: Ok | Q3: Reef | +1 more"
   })
 }
 

@@ -148,13 +148,29 @@ pub fn discarded_copies_are_kept(before: State, after: State) -> Bool {
 }
 
 // Once it's held, the desk may move on, so this only judges a copy as it's made.
-pub fn copy_has_whole_answers(before: State, after: State) -> Bool {
+pub fn copy_has_whole_answers(before: State, after: State, tx: Tx) -> Bool {
   if before.copied is not none { return true }
-  Message { text, parts, .. } = after.copied?.message else return true
-  not parts.is_empty()
-    and text == message.text(parts)
-    and parts.all(part => is_due(after, part.entry))
-    and has_no_repeats(parts)
+  carried = after.copied?.message else return true
+  answers = message.text(carried.parts)
+  not carried.parts.is_empty()
+    and (carried.text == answers
+      or carried.text == answers + message.ending(count_left_out(before, carried, tx)))
+    and carried.parts.all(part => is_due(after, part.entry))
+    and has_no_repeats(carried.parts)
+}
+
+// Like `is_due`, this reads the rows for itself.
+fn count_left_out(db: State, carried: Message, tx: Tx) -> Int {
+  db.questions.all().to_list().count(((number, _)) => {
+    has_waiting_answer(db, number) and lasts(db, number, tx) and not carried.answers(number)
+  })
+}
+
+fn has_waiting_answer(db: State, number: Int) -> Bool {
+  question = db.questions.get(number) else return false
+  rows = db.revisions.all().under(number).to_list()
+  (_, newest) = rows.last() else return false
+  not question.is_set_aside and newest.sent_on is none
 }
 
 // This reads the rows for itself, so that a slip in drafting the message can't get past it too.

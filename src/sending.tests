@@ -21,7 +21,7 @@ test "the copy is frozen, and an answer that's left out or since revised stays w
     team.cora.send(Server.sending.mark_sent(id, none))
     expect team.outlook().sent_today?.text == busy_day_text
     expect team.statuses() == [:waiting, :waiting, :sent, :waiting]
-    expect team.outlook().draft.text == "WX UPD: Gale Wed | FUEL: Ok"
+    expect team.outlook().draft.text == "WX UPD: Gale Wed | FUEL: Ok | +1 more"
 
     team.answer(3, "Tack", "Tack")
     team.set_allowance(20)
@@ -110,8 +110,9 @@ test "the allowance can't be lowered below a message that's on its way" {
   play(() => {
     team = busy_day()
     _ = team.copy_draft()
-    expect team.set_allowance(32) fails e and e.message.starts_with("A message of 33 characters")
-    team.set_allowance(33)
+    team.set_allowance(50)
+    expect team.set_allowance(43) fails e and e.message.starts_with("A message of 44 characters")
+    team.set_allowance(44)
   })
 }
 

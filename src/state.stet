@@ -187,8 +187,8 @@ pub State is saved_state.Stored {
     proved require kept_allowance
 
     kept_answers = tx.keeps_rule(
-      "a message is made of whole, waiting answers, each under its own label",
-      rules.copy_has_whole_answers(before, after),
+      "a message is made of whole, waiting answers, each under its own label, and any true ending",
+      rules.copy_has_whole_answers(before, after, tx),
     )
     proved require kept_answers
 

@@ -136,15 +136,19 @@ test "a held copy that's over the allowance by today's count may stay, but gets 
 }
 
 // The copy's text agrees with its parts, so only the parts are in question.
-fn copy_with(entries: [Entry]) -> Copied {
-  copy_of(entries.map(it => it.heading + it.wording.full).join(" | "), entries)
+fn copy_with(entries: [Entry], ending: Str = "") -> Copied {
+  copy_of(entries.map(it => it.heading + it.wording.full).join(" | ") + ending, entries)
+}
+
+fn coras_tx() -> saved_state.Tx {
+  saved_state.fake_tx("cora", Moment.epoch(), Role.coordinator.rank())
 }
 
 // The rule about the draft refuses these copies too, and mustn't hide a slip in this one.
-fn may_copy(before: State, entries: [Entry]) -> Bool {
+fn may_copy(before: State, entries: [Entry], ending: Str = "") -> Bool {
   var after = copy before
-  after.copied = copy_with(entries)
-  is_whole = rules.copy_has_whole_answers(before, after)
+  after.copied = copy_with(entries, ending)
+  is_whole = rules.copy_has_whole_answers(before, after, coras_tx())
   expect is_allowed_from(before, "cora", db => db.copied = after.copied) == is_whole
   is_whole
 }
@@ -185,6 +189,28 @@ test "a copy can't have an answer that's been revised, sent or set aside" {
 test "a copy can't be empty, or have an answer twice" {
   expect not may_copy(sample_state(:drafting), [])
   expect not may_copy(sample_state(:drafting), [first_entry(), first_entry()])
+}
+
+test "a copy's ending counts just the waiting answers that are left out and in date" {
+  var sample = sample_state(:drafting)
+  expect not may_copy(sample, [first_entry()], each(" | +0 more", " | +1 more"))
+
+  // Of questions 2 to 6, only the first counts. The last has no answer.
+  too_long = Wording { full: "x".repeat(160), terse: "x".repeat(160) }
+  for number in 2..=6 {
+    sample.questions.insert(number, question_by("cora", "Q{number}"))
+  }
+
+  for number in 2..=4 {
+    sample.revisions.insert((number, 1), Revision { ..revision_by("ann"), wording: too_long })
+  }
+
+  sample.questions.put(3, Question { ..question_by("cora", "Q3"), is_set_aside: true })
+  sample.last_days.put(4, time.date(Moment.epoch() - 24h))
+  sample.revisions.insert((5, 1), revision_by("ann", sent_on: today))
+  expect may_copy(sample, [first_entry()], " | +1 more")
+  expect not may_copy(sample, [first_entry()], each(" | +2 more", " | +1 more soon", " | +1"))
+  expect not is_allowed_from(sample, "cora", db => db.copied = copy_of())
 }
 
 test "a new copy has every answer that fits, in order" {
@@ -356,7 +382,6 @@ test "a new copy has no answer whose last day has passed" {
   after.copied = copy_with([Entry { ..first_entry(), last_day }])
 
   // The rule about the draft refuses this copy too, and mustn't hide a slip in this one.
-  tx = saved_state.fake_tx("cora", Moment.epoch(), Role.coordinator.rank())
-  expect rules.copy_is_in_date(before, after, tx) == (days >= 0)
+  expect rules.copy_is_in_date(before, after, coras_tx()) == (days >= 0)
   expect is_allowed_from(before, "cora", db => db.copied = after.copied) == (days >= 0)
 }

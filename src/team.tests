@@ -87,7 +87,7 @@ pub fn Team.send_message(self) { @cora.send(Server.sending.mark_sent(@copy_draft
 // Of questions 1 to 4, CAT is left out, WX fits tersely, RIG fits in full and FUEL has no answer.
 pub fn busy_day() -> Team {
   team = Team()
-  team.set_allowance(40)
+  team.set_allowance(44)
   team.answer(team.ask("CAT", :low), "Cat is well", "The cat is well")
   team.answer(team.ask("WX", :urgent), "Gale Tue", "Gale from the west on Tuesday")
   team.answer(team.ask("RIG", :critical), "Reef", "Reef at once")
@@ -95,4 +95,4 @@ pub fn busy_day() -> Team {
   team
 }
 
-pub const busy_day_text: Text = "RIG: Reef at once | WX: Gale Tue"
+pub const busy_day_text: Text = "RIG: Reef at once | WX: Gale Tue | +1 more"

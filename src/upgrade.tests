@@ -88,7 +88,7 @@ test "an old answer whose terse wording is now the longer goes wherever its full
     team.set_allowance(40)
     expect team.outlook().draft.text == "{held_text} | FUEL: abcde"
     team.set_allowance(39)
-    expect team.outlook().draft.text == held_text
+    expect team.outlook().draft.text == "{held_text} | +1 more"
   })
 }
 

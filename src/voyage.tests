@@ -258,6 +258,7 @@ test "a crossing of three weeks agrees with a plain desk" {
     sent = sail(draw_days(1, 21)).sight().log.map(it => it.1)
     expect sent.size >= 12
     expect sent.any(text => text.contains(" UPD: ")) and sent.any(text => text.contains(" | "))
+    expect sent.any(text => text.ends_with(" more"))
   })
 }
 
@@ -270,6 +271,6 @@ test "a copy that's forgotten for a month can still be marked sent" {
   month = List.filled(30, Event.midnight)
   play(() => {
     desk = sail([Event.prompt(:copy_draft)] + month + [Event.prompt(:mark_sent(:yesterday))])
-    expect desk.sight().log == [(29, "Q2: Reef at once | Q3: Reef at once")]
+    expect desk.sight().log == [(29, "Q2: Reef at once | Q3: Reef | +1 more")]
   })
 }
