@@ -39,6 +39,7 @@ h2 { font-size: 1.25rem }
 .fill-urgent, .edge-urgent { --urgency: #e8a33d }
 .fill-routine, .edge-routine { --urgency: #4c9fdb }
 .fill-low, .edge-low { --urgency: #93a4b3 }
+.fill-ending { --urgency: #dfe9d3 }
 
 .queue { --gap: 1.75rem }
 .group { --gap: 0.6rem }

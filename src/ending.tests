@@ -29,10 +29,13 @@ test "the draft says how many answers it leaves out, and has no ending once they
     tab = team.cora.open_tab("/")
     expect tab.texts(css(".message-text")) == ["{both} | +1 more"]
     expect tab.texts(css(".tally span")) == ["40 of 50 characters", "10 spare"]
+    expect tab.attribute(css(".fill-ending"), "x") == "33"
+    expect tab.attribute(css(".fill-ending"), "width") == "7"
 
     team.set_allowance(each(65, 160))
     tab.reload()
     expect tab.texts(css(".message-text")) == ["{both} | FUEL: {motor}"]
+    expect tab.count(css(".fill-ending")) == 0
   })
 }
 

@@ -14,6 +14,7 @@ pub view StaleCopyWarning(labels: [Text]) {
 
 pub view Gauge(shown: Message) {
   live used = sms.length(shown.text)
+  live ending_at = shown.parts.sum(part => part.cost())
 
   <div class="gauge-block">
     <svg
@@ -29,6 +30,9 @@ pub view Gauge(shown: Message) {
           width={part.cost() - separator_length}
           height="1"
         />
+      }
+      if @used > @ending_at {
+        <rect class="fill-ending" x={@ending_at} width={@used - @ending_at} height="1"/>
       }
     </svg>
     <small class="row tally">
