@@ -1,5 +1,5 @@
 // This build starts on the data that earlier releases saved. The first counted every character as
-// one, and the second had no last days.
+// one, the second had no last days, and the third put no ending on a message.
 //
 // first_release.store is that release's data/state.1, from a scene, less its trailing zeros. At an
 // allowance of 24, Cora holds a copy of RIG (1) and WX (2), and reworded WX after copying it.
@@ -7,6 +7,9 @@
 //
 // second_release.store was made in the same way. At an allowance of 32, RIG (1) went on March 1. On
 // March 2, a copy of WX (2) was discarded, WX was revised and copied again, and FUEL (3) came in.
+//
+// So was third_release.store. At an allowance of 50, Cora holds a copy of RIG (1) and WX (2), which
+// left out FUEL (3).
 import calls { Edit }
 import test_tabs { css }
 import server/scenarios { kill, move_clock, start, write_file }
@@ -22,6 +25,7 @@ with scenarios, test_tabs
 
 const first_store: [u8] = embed "first_release.store"
 const second_store: [u8] = embed "second_release.store"
+const third_store: [u8] = embed "third_release.store"
 const held_text: Text = "RIG: Reef | WX: Gale Tue"
 
 fn upgraded_team(saved_store: [u8] = first_store) -> Team {
@@ -117,5 +121,26 @@ test "data from before last days has none, and its draft, copies and log are as 
     expect tab.texts(css(".message-text")) == ["WX: Gale Wed", "FUEL: Motor 2h"]
     tab.click("Log")
     expect tab.texts(css("li .badge")) == ["Full", "Full"]
+  })
+}
+
+test "a copy from before endings gets none, whether it's held, discarded or logged" {
+  play(() => {
+    (team, copied) = (upgraded_team(third_store), "RIG: Reef now | WX: Gale Tue")
+    expect team.outlook().draft.text == "{copied} | +1 more"
+    tab = team.cora.open_tab("/")
+    tab.click("Copy again")
+    expect tab.copied() == copied and tab.texts(css(".message-text")) == [copied]
+    if each(false, true) {
+      tab.click("Discard copy")
+      tab.click("Discard")
+      tab.click("Log")
+    }
+
+    tab.click("Sent today")
+    tab.click("Yes, it's sent")
+    tab.visit("/log")
+    expect tab.texts(css(".message-text")) == [copied] and tab.count(css(".fill-ending")) == 0
+    expect team.statuses() == [:sent, :sent, :waiting]
   })
 }
