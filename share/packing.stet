@@ -48,6 +48,19 @@ fn pack(waiting: [Entry], allowance: Allowance) -> Packed {
       or room_taken(result.parts.map(part => part.entry), entry) + terse_cost(entry) > room
   }
 
+  // The ending has the number that are left out. It's missing only if that's none or all of them,
+  // or if the terse answers leave it no room.
+  claim if has_one_per_question(waiting) {
+    kept = result.parts.map(part => part.entry)
+    count = count_left_out(waiting, kept)
+    due = " | +{count} more"
+    if count == 0 or kept.is_empty() or kept.sum(terse_cost) + sms.length(due) > room {
+      result.ending == ""
+    } else {
+      result.ending == due
+    }
+  }
+
   // An answer is expanded exactly when it would fit with the ending, and all those after it left
   // terse. So a less urgent answer is never expanded at a more urgent one's expense.
   claim every at, part in result.parts {
@@ -79,6 +92,7 @@ fn choose(queue: [Entry], room: Size) -> List<Entry> {
   claim result.sum(terse_cost) <= room
   claim every entry in result { queue.has(entry) }
   claim if has_one_per_question(queue) { has_one_per_question(result) }
+  claim if has_one_per_question(queue) { count_left_out(queue, result) == queue.size - result.size }
   claim is_in_line(result)
   claim every entry in queue {
     result.has(entry) or room_taken(result, entry) + terse_cost(entry) > room
@@ -166,6 +180,10 @@ pub spec fn has_one_per_question(entries: [Entry]) -> Bool {
   every j in 0..entries.size {
     every i in 0..j { entries[i].number != entries[j].number }
   }
+}
+
+pub spec fn count_left_out(waiting: [Entry], kept: [Entry]) -> Int {
+  waiting.count(entry => kept.all(it => it.number != entry.number))
 }
 
 // The room that the terse answers take up, leaving out those that `next` is ahead of.

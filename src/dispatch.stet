@@ -51,6 +51,7 @@ export query outlook(user: User, now: Now, db: State) -> Outlook {
 // Every waiting answer, once, and no other.
 fn waiting(db: State) -> List<Entry> {
   claim every entry in result { is_waiting_answer(db, entry) }
+  claim result.map(entry => entry.number) == meaning.waiting_numbers(db)
   claim packing.has_one_per_question(result)
   claim every number: Int {
     every revision: Int {
@@ -61,6 +62,10 @@ fn waiting(db: State) -> List<Entry> {
   threads = thread.all_threads(db)
   prove every found in threads { found.offers_what_waits(db) } by {
     thread.saved_thread_offers_what_waits(db, found)
+  }
+
+  prove every found in threads {
+    (found.waiting_entry() is not none) == meaning.has_waiting_answer(db, found.number)
   }
 
   threads.filter_map(found => found.waiting_entry())
@@ -80,6 +85,9 @@ fn eligible(db: State, today: time.Date) -> List<Entry> {
       }
     }
   }
+
+  claim result.map(entry => entry.number)
+    == meaning.waiting_numbers(db).filter(number => is_in_date(db, number, today))
 
   message.in_date(waiting(db), draft_day(db, today))
 }
@@ -108,7 +116,22 @@ pub fn draft(db: State, today: time.Date) -> Message {
 
   claim packing.has_one_per_question(result.parts.map(part => part.entry))
 
-  packing.compose(eligible(db, today), db.passage.allowance)
+  // The sailor is never told a wrong number, or of more when there are none.
+  claim result.text == message.text(result.parts) or {
+    count = meaning.count_left_out(db, today, result)
+    count > 0 and result.text.bytes == message.text(result.parts).bytes + " | +{count} more".bytes
+  }
+
+  entries = eligible(db, today)
+  composed = packing.compose(entries, db.passage.allowance)
+  spec kept = composed.parts.map(part => part.entry)
+  prove packing.count_left_out(entries, kept)
+    == entries.count(entry => composed.parts.all(part => part.entry.number != entry.number))
+  prove packing.count_left_out(entries, kept) == entries
+    .map(entry => entry.number)
+    .count(number => composed.parts.all(part => part.entry.number != number))
+  prove packing.count_left_out(entries, kept) == meaning.count_left_out(db, today, composed)
+  composed
 }
 
 // The day that the draft is for.

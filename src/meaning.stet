@@ -28,6 +28,21 @@ pub spec fn is_in_date(db: State, number: Int, today: time.Date) -> Bool {
   }
 }
 
+// How many questions have an answer that's waiting and in date, and isn't in the message.
+pub spec fn count_left_out(db: State, today: time.Date, carried: Message) -> Int {
+  waiting_numbers(db)
+    .filter(number => is_in_date(db, number, today))
+    .count(number => carried.parts.all(part => part.entry.number != number))
+}
+
+pub spec fn waiting_numbers(db: State) -> [Int] {
+  db.questions.all().to_list().map(row => row.0).filter(number => has_waiting_answer(db, number))
+}
+
+pub spec fn has_waiting_answer(db: State, number: Int) -> Bool {
+  any revision: Int { is_waiting(db, number, revision) }
+}
+
 pub spec fn is_newest(db: State, number: Int, revision: Int) -> Bool {
   every later: Int {
     later <= revision or db.revisions.row((number, later)) is none

@@ -1,6 +1,7 @@
 // The tests behind `State.rules`. Each compares the data before a change with the data after it.
 import time
 import server/saved_state { Tx }
+import ../share/last_day { is_stale_on }
 import ../share/message { Entry, Message, Part }
 import ../share/packing
 import ../share/sms
@@ -152,24 +153,35 @@ pub fn copy_has_whole_answers(before: State, after: State, tx: Tx) -> Bool {
   if before.copied is not none { return true }
   carried = after.copied?.message else return true
   answers = message.text(carried.parts)
+  ending = message.ending(count_left_out(before, time.date(tx.now), carried))
   not carried.parts.is_empty()
-    and (carried.text == answers
-      or carried.text == answers + message.ending(count_left_out(before, carried, tx)))
+    and (carried.text == answers or carried.text == answers + ending)
     and carried.parts.all(part => is_due(after, part.entry))
     and has_no_repeats(carried.parts)
 }
 
 // Like `is_due`, this reads the rows for itself.
-fn count_left_out(db: State, carried: Message, tx: Tx) -> Int {
-  db.questions.all().to_list().count(((number, _)) => {
-    has_waiting_answer(db, number) and lasts(db, number, tx) and not carried.answers(number)
-  })
+fn count_left_out(db: State, today: time.Date, carried: Message) -> Int {
+  claim result == meaning.count_left_out(db, today, carried)
+
+  day = dispatch.draft_day(db, today)
+  numbers = db.questions.all().to_list().map(row => row.0)
+  waiting = numbers.filter(number => has_waiting_answer(db, number))
+  in_date = waiting.filter(number => not is_stale_on(day, db.last_days.get(number)))
+  prove identical(waiting, meaning.waiting_numbers(db))
+  prove identical(in_date, waiting.filter(number => meaning.is_in_date(db, number, today)))
+  in_date.count(number => not carried.answers(number))
 }
 
 fn has_waiting_answer(db: State, number: Int) -> Bool {
+  claim result == meaning.has_waiting_answer(db, number)
+
   question = db.questions.get(number) else return false
   rows = db.revisions.all().under(number).to_list()
-  (_, newest) = rows.last() else return false
+  prove every (key, saved) in rows { db.revisions.row((number, key.1)) == saved }
+  (key, newest) = rows.last() else return false
+  prove every (at, _) in rows { at.1 <= key.1 }
+  prove meaning.is_newest(db, number, key.1)
   not question.is_set_aside and newest.sent_on is none
 }
 

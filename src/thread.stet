@@ -29,6 +29,7 @@ pub spec fn Thread.is_saved_in(self, db: State) -> Bool {
 // Every question, oldest first.
 pub fn all_threads(db: State) -> List<Thread> {
   claim every found in result { found.is_saved_in(db) }
+  claim result.map(found => found.number) == db.questions.all().to_list().map(row => row.0)
   claim every number: Int {
     db.questions.row(number) is none or result.any(found => found.number == number)
   }
