@@ -47,7 +47,7 @@
 - A message reads `RIG: Reef now | WX: Gale Tue`. Among equally urgent answers, the earlier last day goes first, those with none go last, and then the older question's wins. That one order governs filling, expanding and the text.
 - An answer that doesn't fit is passed over, however urgent it is. Shorter ones take the room, and the desk warns if it was critical.
 - The ending counts an answer of any urgency, even one that's too long for any message. It never goes alone: a draft with no answers is empty, and can't be copied.
-- The ending is part of the text, on the desk, the clipboard and the log. A copy keeps the ending that it was taken with, or its lack of one.
+- The ending is part of the text, on the desk, the clipboard and the log. A copy keeps the ending that it was taken with, or its lack of one. If the draft's ending then differs, the held copy says that the desk has changed.
 - A character is a Unicode code point. The page warns about any that isn't ASCII, but allows it.
 - The boat's day begins at midnight UTC, so two messages can go minutes apart.
 - A question is done once either wording of its answer has gone. The full one doesn't follow on a later day. If only the full one is then revised, the same terse words may go again, as an UPD.

@@ -4,8 +4,10 @@ A shore team's desk for an ocean sailor's questions. The sailor can receive one 
 
 1. A **coordinator** types in each question, with an urgency and a short label.
 2. **Advisers** write a full answer and a terse one, and see as they type whether it would fit. Their discussion goes in notes.
-3. The desk fills the allowance with terse answers in order of urgency, and then expands them where there's room: `RIG: Reef at once | WX: Gale Tue`.
+3. The desk fills the allowance with terse answers in order of urgency, and then expands them where there's room: `RIG: Reef at once | WX: Gale Tue`. If answers are left out, the message ends with their number, as in `| +1 more`.
 4. The coordinator presses **Copy message**, which holds that text still, sends it outside the app, and presses **Mark sent**. Whatever was left out, or has been revised meanwhile, waits for the next day. If a copy went although someone discarded it, it can be marked sent from the **Log**.
+
+The ending takes its room before any full wording, but never from a terse answer. So a message that's full of terse answers goes without it, even if it leaves some out.
 
 The desk counts as an SMS does: each of `| [ ] { } ~ ^ \ €` is two characters, so a separator is four. A character beyond ASCII can shorten an SMS to 70 characters. The desk warns of such a character, but doesn't count that.
 
@@ -32,16 +34,18 @@ Start reading at share/packing.stet, which fills a message, and src/sending.stet
 An answer is *waiting* if its newest revision hasn't been sent and its question isn't set aside. It's *out of date* if its last day is before the draft's day, which is today, or tomorrow once today's message has gone. src/meaning.stet says so in terms of the saved rows, for the claims to use.
 
 Of the packing, for any waiting answers and any allowance:
-- The text never exceeds the allowance, counting labels and separators, as an SMS counts them.
-- It has only whole answers, terse or full, with their labels and separators, and none of them twice.
+- The text never exceeds the allowance, counting labels, separators and the ending, as an SMS counts them.
+- It has only whole answers, terse or full, with their labels and separators, and none of them twice. Nothing but the ending follows them.
 - They're in order of urgency, whatever their last days. Among equals the earlier last day is first, those with none are last, and the older question's is first in a tie.
-- An answer is left out only if the terse answers that are ahead of it leave it no room.
-- Answers are expanded in the same order. Each is expanded exactly when it would fit with those after it left terse.
+- An answer is left out only if the terse answers that are ahead of it leave it no room, so none is left out for the ending's sake.
+- It ends with `+N more` exactly when it has an answer, leaves N out, and its terse answers leave room for that. If nothing is left out, there's no ending.
+- Answers are expanded in the same order. Each is expanded exactly when it would fit with any ending, and with those after it left terse.
 
 In an answer that was saved under the old count, the full wording may be the shorter. It then stands in for the terse one.
 
 Of the server's queries and mutations, for any saved data:
 - The draft is packed from every waiting answer that isn't out of date, and no other, into the current allowance. Each is under its own question's label, and says UPD exactly when a different wording has been sent.
+- The number in the draft's ending is exactly how many waiting answers it leaves out, apart from those that are out of date.
 - The desk is given that draft and its day, the held copy and today's frozen message. The log is given every frozen message, under its own day, and a coordinator's is given the text of every discarded copy that's kept.
 - A copy is the current draft, and is refused unless that has exactly the text and the revisions that the coordinator's page says it showed. Otherwise a coordinator can always copy a draft that isn't empty, unless a copy is held or today's message has gone.
 - Marking sent and discarding act only on the copy that's named. Marking succeeds only if that copy is then in the log, under the day that the coordinator meant. A coordinator can mark a held copy sent on any day from its copying up to today, whatever has been revised since, if that day has no message yet. The same goes for a discarded copy that's kept, whatever the allowance, unless another is held or one of its labels has changed.
@@ -53,7 +57,7 @@ Of the server's queries and mutations, for any saved data:
 
 Of every change to the saved data, including any mutation that's added later:
 - A new copy is the draft, packed as above, and is made only on a day that has no message yet.
-- A new copy is made of whole answers that are waiting, in their newest revision. Each appears once, under its own question's label, with nothing else in its heading but a UPD that's due.
+- A new copy is made of whole answers that are waiting, in their newest revision. Each appears once, under its own question's label, with nothing else in its heading but a UPD that's due. Any ending has the true number.
 - No new copy carries an answer whose last day has passed, and each records its answers' last days.
 - A last day is only set on an answer, and never before today. No revision is added under one that has passed.
 - A new copy fits the allowance. A held copy never changes, and the allowance is never lowered below its length.
@@ -99,7 +103,7 @@ Three files compare the real server with the slow, plain desk in src/model.tests
 - src/races.tests takes three steps at once, such as saving an answer while the message is copied or marked sent. The outcome has to match some order of those steps. With `--thorough`, each race is run about 200 times, in varied orders.
 - src/forecast.tests checks what an adviser is told as they type against what saving it would lead to.
 
-src/upgrade.tests starts this build on data that each of the two earlier releases saved.
+src/upgrade.tests starts this build on data that each of the three earlier releases saved.
 
 src/handover.tests draws runs with two coordinators, and checks when one is warned that their copy was discarded.
 
