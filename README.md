@@ -31,54 +31,60 @@ Start reading at share/packing.stet, which fills a message, and src/sending.stet
 
 ## What's proved
 
-An answer is *waiting* if its newest revision hasn't been sent and its question isn't set aside. It's *out of date* if its last day is before the draft's day, which is today, or tomorrow once today's message has gone. src/meaning.stet says so in terms of the saved rows, for the claims to use.
+These words are used below. src/meaning.stet defines the first two for the claims.
+- An answer is *waiting* if its newest revision hasn't been sent and its question isn't set aside.
+- It's *out of date* if its last day is before the draft's day, which is today, or tomorrow once today's message has gone.
+- A copy is *held* from **Copy message** until it's marked sent or discarded.
+- A question's *mark* is the warning "Question changed since this answer".
 
-Of the packing, for any waiting answers and any allowance:
-- The text never exceeds the allowance, counting labels, separators and the ending, as an SMS counts them.
+Of how a message is filled, for any waiting answers and any allowance:
+- The text never exceeds the allowance, counting labels, separators and the ending. That's by the desk's count. An accent, an emoji or a backtick can make a real SMS hold less, and the desk doesn't warn of a backtick.
 - It has only whole answers, terse or full, with their labels and separators, and none of them twice. Nothing but the ending follows them.
 - They're in order of urgency, whatever their last days. Among equals the earlier last day is first, those with none are last, and the older question's is first in a tie.
 - An answer is left out only if the terse answers that are ahead of it leave it no room, so none is left out for the ending's sake.
-- It ends with `+N more` exactly when it has an answer, leaves N out, and its terse answers leave room for that. If nothing is left out, there's no ending.
-- Answers are expanded in the same order. Each is expanded exactly when it would fit with any ending, and with those after it left terse.
+- A message that leaves N answers out ends with `+N more`, if its terse answers leave room for that. So one with no ending may still have left some out. There's no ending if nothing is left out, or if no answer fits.
+- Answers are expanded in the same order. Each goes in full exactly when that fits beside the ending, with those after it left terse.
 
-In an answer that was saved under the old count, the full wording may be the shorter. It then stands in for the terse one.
+Early releases counted every character as one, so an old answer's full wording may now be the shorter. It then stands in for the terse one.
 
-Of the server's queries and mutations, for any saved data:
+Of what the server does when the page asks, for any saved data:
 - The draft is packed from every waiting answer that isn't out of date, and no other, into the current allowance. Each is under its own question's label, and says UPD exactly when a different wording has been sent.
 - The number in the draft's ending is exactly how many waiting answers it leaves out, apart from those that are out of date.
-- The desk is given that draft and its day, the held copy and today's frozen message. The log is given every frozen message, under its own day, and a coordinator's is given the text of every discarded copy that's kept.
-- A copy is the current draft, and is refused unless that has exactly the text and the revisions that the coordinator's page says it showed. Otherwise a coordinator can always copy a draft that isn't empty, unless a copy is held or today's message has gone.
-- Marking sent and discarding act only on the copy that's named. Marking succeeds only if that copy is then in the log, under the day that the coordinator meant. A coordinator can mark a held copy sent on any day from its copying up to today, whatever has been revised since, if that day has no message yet. The same goes for a discarded copy that's kept, whatever the allowance, unless another is held or one of its labels has changed.
-- Each question that the desk or its own page is given says truly whether it's marked.
-- Saying that an answer stands clears that question's mark and changes nothing else. It's refused if the question has been reworded, or the answer revised, since the versions that the page says it showed.
-- When an answer is saved, what was typed, once it's tidied, is that question's newest answer and its last day, and the form is told so. If its words are new, the terse wording isn't the longer. If they aren't, nothing changes but that answer's last day.
-- An answer isn't saved if its question has been reworded since the words that the page says it was written for.
-- An answer that would be out of date isn't sent again.
+- The desk is given that draft and its day, the held copy and today's frozen message. The log is given every frozen message, under its own day. A coordinator's log is also given the text of every discarded copy that's kept.
+- Copying holds the current draft. It's refused if that differs from the one that the coordinator saw, in its text or its revisions. It's also refused if the draft is empty, a copy is held or today's message has gone, and a coordinator is refused for no other reason.
+- Only the copy that the coordinator chose is marked sent or discarded. If marking succeeds, that copy is in the log, under the day that they meant.
+- A coordinator can mark a held copy sent on any day from its copying up to today, whatever has been revised since, if that day has no message yet. The same goes for a discarded copy that's kept, whatever the allowance, unless another is held or one of its labels has changed.
+- The desk and a question's page are told truly whether a question has a mark.
+- Saying that an answer stands clears that question's mark and changes nothing else. It's refused if the question has been reworded, or the answer revised, since they were seen.
+- Saving makes what was typed, once it's tidied, the question's newest answer and last day. If the words are as they were, only the last day changes.
+- An answer isn't saved if its question has been reworded since the typing began. The server relies on the page to say when that was, and the page can get it wrong: see bug 1 in REVIEWS.md.
+- **Send again** is refused for an answer that would be out of date.
 
-Of every change to the saved data, including any mutation that's added later:
+Of every change to the saved data, even by code that's added later:
 - A new copy is the draft, packed as above, and is made only on a day that has no message yet.
 - A new copy is made of whole answers that are waiting, in their newest revision. Each appears once, under its own question's label, with nothing else in its heading but a UPD that's due. Any ending has the true number.
 - No new copy carries an answer whose last day has passed, and each records its answers' last days.
 - A last day is only set on an answer, and never before today. No revision is added under one that has passed.
 - A new copy fits the allowance. A held copy never changes, and the allowance is never lowered below its length.
 - A discarded copy is kept, unchanged, until a message is next marked sent, and no longer.
-- What's marked sent is exactly the copy that was held, or a discarded one while none is held and its labels are still its questions'. It's under a day from when it was copied up to today. A day's message is never changed, replaced or removed.
-- A revision is marked sent if a sent message carried it, and only then. So one that was left out, or was written later, isn't, and no revision is in two messages. Sending an answer again makes a new revision.
+- What's marked sent is exactly the held copy. If none is held, it may be a discarded one whose labels haven't changed. It's logged under a day from its copying up to today. A day's message is never changed, replaced or removed.
+- A revision counts as sent exactly when a sent message carried it, so one that was left out or written later doesn't. No revision is in two messages, since sending an answer again makes a new one.
 - A label doesn't change while its answer is in the held copy, or once it has been sent.
 - Changing an answered question's words marks it, and nothing else does. The mark goes only with a different answer, or when someone says in their own name that the answer stands.
-- Each rewording is counted, and a new copy records each of its questions' counts.
+- A new copy records how often each of its questions has been reworded, so that a later rewording can be noticed.
 - No question, note or revision is removed, and no note or revision is reworded. A new revision comes after its question's others.
-- An adviser can't change a question or the passage, or copy, discard or send a message. Nobody can sign a question, an answer, a note or a message with another's account.
+- An adviser can't change a question or the passage, or copy, discard or send a message. Nobody can sign a question, an answer, a note or a message with another's account, though they can take the same name.
 
 Of the page:
-- Taking a copy offers its text to the clipboard once, and then shows one notice. That says "Copied" if the browser took the text, and "It isn't on your clipboard" if it didn't. No other code writes to the clipboard.
+- Once the server says that it holds a copy, the text is offered to the clipboard once, and one notice follows. That says "Copied" if the browser took the text, and "It isn't on your clipboard" if it didn't. No other code writes to the clipboard.
 
 The compiler also checks that the code which drafts a message can't read a note, and that no change skips these proofs.
 
 ### Where the proofs stop
 - They take Stet's store and its handling of calls on trust, and say nothing of a call that panics.
-- Apart from that notice, they end at the server's replies. Nothing is proved about what the page draws or sends, or which text it gives to `take_copy`.
-- That a copy is the draft that was *seen* is proved of `copy_draft` alone. Another mutation could copy the draft unseen, discard a copy unasked, say for its caller that an answer stands, or change a last day unasked.
+- Apart from that notice, they end at the server's replies. Nothing is proved about what the page draws or sends, or which text it offers to the clipboard. So what someone "saw" is what their page says that it showed.
+- That a copy is the draft that was seen is proved of **Copy message** alone.
+- Most actions aren't proved to do only what was asked. A slip in one could copy or discard the message, set a question aside, change an urgency or a last day, or say that an answer stands. So an answer that's left out is proved to stay unsent, but that it stays in line is only tested.
 - They start from the answer as it's saved. It's proved to be the tidied text and never a shortening of that, but the tidying is only tested.
 - They cover this build's changes. Of rows that another release saved, a new build checks as it starts that what each message carried is marked with its day, and that the answers in a held or a discarded copy are unsent. It doesn't start if they aren't.
 
@@ -87,9 +93,10 @@ The compiler also checks that the code which drafts a message can't read a note,
 The rules about every change are also checked as each one is saved. That no two questions share a label is only checked, by the store.
 
 These are only tested:
-- What each screen shows, including each question's status and the forecast for an adviser, and that the clipboard gets the text that's held.
+- What each screen shows, including that every question is listed, its status and the forecast for an adviser, and that the clipboard gets the text that's held.
 - Which characters count as two. The proofs take that from share/sms.stet, which is tested on every character there is.
-- That a question is saved with the words and the urgency that were given.
+- That a question is saved with the words and the urgency that were given, and that **Send again** repeats the same words.
+- That saving refuses new words if the terse ones are the longer. The comparison is proved, but not that saving makes it.
 - That the log names the questions that have been reworded since a message was copied.
 - Which answers the desk calls out of date or on their last day, which ones a copy warns of, and which the log says went after their last day.
 - That the answer form knows which words its typing began on, stops one save and keeps what was typed.
