@@ -42,3 +42,43 @@ Each of these was seen. None breaks a rule in NOTES.md, but each could hurt some
 - **Limits and odd text:** the longest question, answer and note, in emoji; an invisible answer; an answer that ends in "+3 more"; clashing and blank labels; 234 people; and 500 long answers, where the desk's message took 14 ms and a key about 25 ms.
 - **Chromium:** a whole day over plain HTTP; a refused clipboard, which gives the proved notice; double clicks on Save answer, Set aside, Send again and Copy message; half-typed and far-off last days; and random steps.
 - **Scenes:** midnight or a discard while Mark sent is asking; typing during a slow save; leaving the desk during a slow copy; two people revising at once; a session that ends; going offline; and relabeling after a discard.
+
+## 2027-01-09, second review, of ee64e4d
+
+This one looked where the first didn't. The code is the same, so the two bugs above are still open.
+
+### Bugs
+
+**1. Giving an old answer a last day sends it again as an UPD, and clears its mark, if it has an invisible character.**
+
+This only affects answers that were saved before c5516a2, when such characters were kept. An emoji such as ⚠️ has one, and so can pasted text.
+
+Input:
+1. With the build of df473ae, enter MED, "Ibuprofen?". Paste `Yes 400mg` with a zero-width space (U+200B) after it as the full answer, and `Yes` as the terse one. Copy the message and mark it sent.
+2. Start today's build on that data.
+3. Reword MED to "Ibuprofen with warfarin?". It's marked "Question changed since this answer".
+4. An adviser sets Last day to a later date, touches nothing else, and presses Save answer.
+
+MED should stay sent and marked. NOTES.md says: "Changing only the last day makes no revision, brings no UPD, doesn't put a sent answer back in line and doesn't clear a mark."
+
+The program adds revision 2 in that adviser's name, and clears the mark. Tomorrow's draft has `MED UPD: Yes 400mg`, with no warning about the rewording, so the sailor would take the old answer for a new one that allows for the warfarin.
+
+- With no rewording, a sent `⚠️ Gale Tue` (U+26A0 U+FE0F) goes again as `WX UPD: ⚠ Gale Tue`.
+- A plain `Reef now`, on the same data, stays sent as it should.
+- Seen in Chromium, with both built servers.
+
+### For the owner to decide
+Each of these was seen in Chromium. None breaks a rule in NOTES.md, but each could hurt someone.
+
+- **Right-to-left answers can show beside the wrong label.** Label two questions 1 and 2, as the form suggests, and answer them `כן 270` (yes) and `לא` (no), after an answer in English. The desk draws the "no" straight after `1:`, and the "yes" at the far end. The text itself is in the right order. No real device was tried.
+- **A reload skips the stop on a colleague's change, if it was to the other wording.** Ann changes the terse answer to `Yes, 2`, while Bo saves only a new full one, `Only if he is off warfarin`. Her save is stopped once if she stays on the page. If she reloads first, his words are in the form with nothing to point them out, and the mixed answer is saved.
+- **Setting aside an answer that's in the held copy is easy to miss.** The desk still lists it under "In the message", as "Full". The only warning is "The desk has changed since this was copied", which any new answer brings too, and which doesn't name it.
+- **Escape throws away a question that's being typed,** without asking or quoting it. A reload or Back quotes it.
+- **Send again shows the coordinator as the author.** Ann's words become revision "2. bo", with nothing to say that he only had them sent again.
+
+### What else was tried, and held
+- **The stop on a reworded question, with typed answers:** a double click, a double tap and Enter twice on Save answer; two reloads; Back twice; Back and then a reload; a session that ends meanwhile; and a slow refusal followed by another question.
+- **Two people at once:** editing one question, editing the passage, and replacing both wordings while the other reloads or is on another screen.
+- **Accounts:** inviting a member's address in capitals; a disabled invitation's link, before and after enabling; someone else signing in over an ended session; restarting with the first admin disabled or demoted; a new ADMIN_EMAIL; and SITE_URL with a slash or a path.
+- **Screens:** the Questions table's search, sorts, filters and bad addresses; odd allowances, such as `1,000` and `160.5`; a question of several lines; time zones of UTC−10 and UTC+14; a phone's width, with a message of nearly 2,000 characters; and an open desk through a restart.
+- **Putting it online:** `stet release` passes. Its `--verify` step, `stet deploy docker` and so out/backup couldn't be tried, since this toolchain lacks their tools.
