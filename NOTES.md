@@ -1,7 +1,7 @@
 # Notes
 
 ## Open questions for the owner
-- **Should an answer ever wait so that `+2 more` can fit?** The ending takes 11 characters, or 12 from `+10 more`, and the terse answers may leave fewer. Here the message then goes without it, so a message with no ending may still have left answers out. Making room would break the rule that terse answers go in first: a low answer that didn't fit could push a critical one out, just to be counted.
+None.
 
 ## Rules that must always hold
 
@@ -16,7 +16,7 @@
 - No new copy exceeds the allowance, counting labels, separators and any ending. Each of `| [ ] { } ~ ^ \ €` counts as two, and any other character as one, so a separator takes four.
 - No answer is ever cut short. It goes whole, in its terse or its full wording, or it waits.
 - Terse answers go in first, most urgent first. An answer never loses its place to a less urgent one, or to anyone's full wording.
-- A draft that leaves answers out ends with their number, as in `RIG: Reef now | +2 more`, if its terse answers leave room for that. No answer loses its place to the ending.
+- A draft that leaves answers out ends with their number, as in `RIG: Reef now | +2 more`, if its terse answers leave room for that. No answer ever waits so that the ending can fit, so a message with no ending may still have left answers out.
 - The number in a draft's ending is exactly how many waiting answers it leaves out, apart from those that are out of date. A message that leaves nothing out has no ending, and keeps no room for one.
 - Answers are then expanded, most urgent first, wherever there's room beside the ending.
 - Each answer is a waiting question's newest, goes at most once in a message, and is under that question's label.
