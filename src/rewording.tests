@@ -262,3 +262,45 @@ test "a save isn't stopped by a new label or urgency, or by words that came befo
     expect team.outlook().draft.text == "DOC: No"
   })
 }
+
+fn reload_or_come_back(tab: BrowserTab) {
+  if each(true, false) { return tab.reload() }
+  tab.click("Desk")
+  tab.back()
+}
+
+test "a pasted answer is stopped after a reload or Back, as a typed one is" {
+  play(() => {
+    team = Team()
+    _ = team.cora.send(Server.questions.add("Can I take ibuprofen?", :routine, "MED"))
+    tab = team.ann.open_tab("/questions/1")
+    tab.paste("Full answer", "Yes 400mg")
+    tab.type("Terse answer", "Yes")
+    team.reword(1, with_warfarin)
+    reload_or_come_back(tab)
+    tab.click("Save answer")
+    expect tab.is_visible(stopped) and team.outlook().draft.text == ""
+    expect tab.value("Full answer") == "Yes 400mg" and tab.value("Terse answer") == "Yes"
+
+    tab.click("Save answer")
+    expect team.outlook().draft.text == "MED: Yes 400mg"
+  })
+}
+
+test "so is a correction of one key, which leaves the mark until it's saved" {
+  play(() => {
+    team = ask_about_ibuprofen()
+    team.answer(1, "Yes", "Yes 20")
+    tab = team.ann.open_tab("/questions/1")
+    tab.press_in("Full answer", "end")
+    tab.press("0")
+    team.reword(1, with_warfarin)
+    reload_or_come_back(tab)
+    tab.click("Save answer")
+    expect tab.is_visible(stopped) and tab.is_visible(mark)
+    expect team.outlook().draft.text == "MED: Yes 20"
+
+    tab.click("Save answer")
+    expect team.outlook().draft.text == "MED: Yes 200" and not is_marked(tab)
+  })
+}
