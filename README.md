@@ -57,7 +57,7 @@ Of what the server does when the page asks, for any saved data:
 - The desk and a question's page are told truly whether a question has a mark.
 - Saying that an answer stands clears that question's mark and changes nothing else. It's refused if the question has been reworded, or the answer revised, since they were seen.
 - Saving makes what was typed, once it's tidied, the question's newest answer and last day. If the words are as they were, only the last day changes.
-- An answer isn't saved if its question has been reworded since the typing began. The server relies on the page to say when that was, and the page can get it wrong: see bug 1 in REVIEWS.md.
+- An answer isn't saved if its question has been reworded since the typing began. The server relies on the page to say when that was, which is only tested.
 - **Send again** is refused for an answer that would be out of date.
 
 Of every change to the saved data, even by code that's added later:
@@ -112,13 +112,15 @@ Three files compare the real server with the slow, plain desk in src/model.tests
 
 src/upgrade.tests starts this build on data that each of the three earlier releases saved.
 
+src/typing.tests draws runs in which an adviser types or pastes, and reloads, goes Back, follows a link or reopens the tab, while the question is reworded. It checks which saves are stopped, and what the form holds.
+
 src/handover.tests draws runs with two coordinators, and checks when one is warned that their copy was discarded.
 
 A test's browser can't be made to refuse the clipboard, so only the proof covers that. The held text can then be selected with a pointer, but has no control that selects it from the keyboard.
 
 ## Stet's parts
 
-The page uses the look, extra/data_table, dialog, toasts, relative_time, avatar and icons. It leaves out three that might have fitted: extra/sortable, since urgency sets the order; extra/diff_view, since a revision is a line or two, which is easier to read whole; and extra/code_view, since its copy button wouldn't hold the text.
+The page uses the look, extra/data_table, drafts, dialog, toasts, relative_time, avatar and icons. It leaves out three that might have fitted: extra/sortable, since urgency sets the order; extra/diff_view, since a revision is a line or two, which is easier to read whole; and extra/code_view, since its copy button wouldn't hold the text.
 
 ## Putting it online
 Stet's pages are experimental.

@@ -10,14 +10,26 @@ pub type AnswerText = Text where not it.is_blank() and it.char_count() <= 2_000 
 // longer.
 pub data Wording { full: AnswerText, terse: AnswerText }
 
-// What's in the answer form. It's all blank for a question that has no answer yet.
-pub data Typed { full: Text = "", terse: Text = "", last_day: time.Date? = none }
+// What's in the answer form. It's all blank for a question that has no answer yet. `basis` is only
+// for the page, and is here so that the device can't keep the typing without it.
+pub data Typed {
+  full: Text = "",
+  terse: Text = "",
+  last_day: time.Date? = none,
+  basis: Basis? = none,
+}
+
+// What some typing was written for. It's noted as that begins, and moves on only when its author is
+// told of a change.
+pub data Basis { rewordings: Int }
 
 pub fn Wording.typed(self, last_day: time.Date?) -> Typed {
   Typed { full: @full, terse: @terse, last_day }
 }
 
-pub fn Typed.tidied(self) -> Typed { Typed { ..self, full: tidy(@full), terse: tidy(@terse) } }
+pub fn Typed.tidied(self) -> Typed {
+  Typed { full: tidy(@full), terse: tidy(@terse), last_day: @last_day }
+}
 
 // Whether this has the saved answer's words, whatever its last day.
 pub fn Typed.repeats(self, saved: Wording?) -> Bool { saved?.typed(@last_day) == @tidied() }

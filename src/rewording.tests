@@ -1,7 +1,8 @@
 // An answer may be wrong for a question whose words have changed since.
 import calls { Seen }
 import test_tabs { BrowserTab, css }
-import server/scenarios { becomes_true, wait }
+import server/scenarios { becomes_true, move_clock, wait }
+import ./account { sign_in_by_form, signed_in }
 import ./answers { Versions }
 import ./logbook
 import ./main { play }
@@ -302,5 +303,31 @@ test "so is a correction of one key, which leaves the mark until it's saved" {
 
     tab.click("Save answer")
     expect team.outlook().draft.text == "MED: Yes 200" and not is_marked(tab)
+  })
+}
+
+test "the typing and its stop outlast a sign-in that runs out" {
+  play(() => {
+    (team, tab) = begin_answering()
+    team.reword(1, with_warfarin)
+    move_clock(31 * 24h)
+    wait(2m)
+    if each(true, false) { tab.reload() }
+    sign_in_by_form(tab, "ann", "a-password")
+    tab.click("Save answer")
+    expect tab.is_visible(stopped) and tab.value("Full answer") == "Yes 400mg"
+    expect signed_in("cora").send(Server.questions.one(1)).revision == 0
+  })
+}
+
+test "signing out takes an unsaved answer off the device, from any screen or tab" {
+  play(() => {
+    (team, first) = begin_answering()
+    if each(true, false) { first.click("Desk") }
+    tab = if each(true, false) { copy first } else { team.ann.open_tab("/log") }
+    tab.click("Sign out")
+    sign_in_by_form(tab, "ann", "a-password")
+    tab.visit("/questions/1")
+    expect tab.value("Full answer") == "" and not tab.screen().contains("400mg")
   })
 }

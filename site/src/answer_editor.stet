@@ -1,59 +1,48 @@
 // The form in which an answer is written or revised.
 import calls { Edit, Seen }
+import drafts
 import editing { Draft }
-import form_state
 import widgets/toasts
 import ../../share/sms
-import ../../share/wording { Typed }
+import ../../share/wording { Basis, Typed }
 import ../../src/answers
 import ../../src/questions
 
 // `rewordings` is the question's, and `prospects` says what would become of what has been typed.
 pub view AnswerEditor(number: Int, rewordings: Int, saved: Typed, prospects: view(Typed)) {
   var draft = Draft.of(saved)
-  var begun_on: Int? = none  // The question's rewordings when the typing began.
+  live basis = @draft.basis.value()
   live typed = Typed {
     full: @draft.full.text(),
     terse: @draft.terse.text(),
     last_day: @draft.last_day.value(),
   }
 
-  // This is entered in a field, so that it comes back with the typing after a reload or Back.
-  fn write_for(count: Int) { await form_state.enter("answer", "written_for", "{count}") }
-
-  action begin() {
-    skip if running
-
-    await write_for(rewordings)
-  }
-
-  fn save(written_for: Int?, change: Edit<Typed>) {
+  fn save(change: Edit<Typed>) {
     // After a refusal, the new words may have yet to reach the page.
     // allow(unchecked-edit): this is the count from before any refresh that came during the typing.
-    seen = Seen.of(min(written_for else rewordings, rewordings))
+    seen = Seen.of(min(@basis?.rewordings else rewordings, rewordings))
     await Server.answers.save(number, seen, change) catch e {
-      if e.code == "reworded" {
+      if e.code == "reworded" and @basis is not none {
         latest = await Server.questions.one(number)
-        await write_for(latest.rewordings)
+        @draft.basis.rewordings.set(latest.rewordings)
       }
 
       fail e
     }
 
-    @begun_on = none
     toasts.show("Answer saved", kind: :success)
   }
 
   <form
-    id="answer"
     class="card"
     edits={edit @draft}
     key={number}
-    on.input={if @begun_on is none { begin() }}
+    on.input={if @basis is none { @draft.basis.set(Basis { rewordings }) }}
     on.submit={await save(form)}
   >
     <h2>"Answer"</h2>
-    <input type="hidden" name="written_for" value={edit @begun_on}/>
+    <drafts.Autosave name="answer"/>
     <WordingField
       label="Full answer"
       hint="Goes when there's room for it."

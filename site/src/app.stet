@@ -17,6 +17,9 @@ import ./taken_copy
 // Its claims say what a coordinator is told, so nothing may go around it.
 claim never uses Clipboard.write except [taken_copy.take_copy]
 
+// It erases unsaved answers first.
+claim never uses Server.sign_out except [layout.sign_out]
+
 // The page's settings, which an ordinary app leaves as they are.
 const config = site.Config {}
 

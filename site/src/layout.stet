@@ -1,5 +1,6 @@
 // The frames that go around the screens.
 import avatar { Avatar }
+import drafts
 import icons { Icon }
 import router
 import widgets/dialog
@@ -55,13 +56,19 @@ pub view Shell(children: view()) in Layout {
           <Avatar name={@name}/>
           <span class="wide-only">{@name}</span>
         </a>
-        <button class="ghost icon" aria-label="Sign out" on.click={Server.sign_out("/")}>
+        <button class="ghost icon" aria-label="Sign out" on.click={sign_out()}>
           <Icon name={icons.log_out}/>
         </button>
       </div>
     </header>
-    <main class="flow">children()</main>
+    <main class="flow"><drafts.UnsavedDrafts/> children()</main>
   </div>
+}
+
+// An unsaved answer would otherwise stay on a device that someone else may use next.
+pub fn sign_out() {
+  for draft in copy drafts.all { drafts.discard(draft) }
+  Server.sign_out("/")
 }
 
 // Nothing is saved at midnight, so following changes wouldn't notice that a new day has begun.
