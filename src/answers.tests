@@ -2,7 +2,8 @@ import tasks
 import test_tabs { BrowserTab, css }
 import server/scenarios
 import ./main { play }
-import ./team { Team, busy_day }
+import ./people { invited }
+import ./team { Team, busy_day, march, reload_or_come_back }
 import ./sending
 import ./questions
 
@@ -91,6 +92,75 @@ test "an adviser is shown a colleague's answer before they can replace it" with 
     expect tab.has_text(css("form"), "This changed to “Reef now” while you were editing")
     expect tab.value("Full answer") == "Tack now"
     expect team.ann.send(Server.answers.history(rig)).size == 1
+  })
+}
+
+const overtaken: Text =
+  "That wasn't saved, because this has changed since you opened it. Please check it and try again."
+
+// Ann has changed MED's terse answer, and hasn't saved it. In the team, Bo takes her place.
+fn begin_revising() -> (Team, BrowserTab) {
+  team = Team()
+  team.answer(team.ask("MED"), "Yes", "Yes, with food")
+  tab = team.ann.open_tab("/questions/1")
+  tab.type("Terse answer", "Yes, 2")
+  (Team { ..team, ann: invited("bo").0 }, tab)
+}
+
+fn pointed_out(tab: BrowserTab) -> List<Text> {
+  tab.texts(css(".wording", showing: "while you were editing")).map(it => it.cut(' ').0)
+}
+
+test "a colleague's other wording stops one save, even after a reload or Back" with test_tabs {
+  play(() => {
+    (team, tab) = begin_revising()
+    team.answer(1, "Yes", "Only if he is off warfarin")
+    reload_or_come_back(tab)
+    tab.click("Save answer")
+    expect tab.is_visible(overtaken) and pointed_out(tab) == ["Full"]
+    expect tab.value("Full answer") == "Only if he is off warfarin"
+    expect tab.value("Terse answer") == "Yes, 2" and tab.count(css(".revisions li")) == 2
+
+    tab.click("Save answer")
+    expect tab.count(css(".revisions li")) == 3
+    expect tab.texts(css(".revisions dd"))[..2] == ["Only if he is off warfarin", "Yes, 2"]
+  })
+}
+
+test "so does their last day, which the second save keeps" with test_tabs {
+  play(() => {
+    (team, tab) = begin_revising()
+    team.set_last_day(1, march(4))
+    reload_or_come_back(tab)
+    tab.click("Save answer")
+    expect tab.is_visible(overtaken) and pointed_out(tab) == ["Last"]
+    expect tab.count(css(".revisions li")) == 1
+
+    tab.click("Save answer")
+    saved = team.ann.send(Server.questions.one(1))
+    expect saved.terse_answer == "Yes, 2" and saved.last_day == march(4)
+  })
+}
+
+test "if they changed both wordings, both are pointed out, and she chooses" with test_tabs {
+  play(() => {
+    (team, tab) = begin_revising()
+    team.answer(1, "No", "Not with warfarin")
+    reload_or_come_back(tab)
+    tab.click("Save answer")
+    expect pointed_out(tab) == ["Full", "Terse"] and tab.value("Terse answer") == "Yes, 2"
+
+    tab.click("Use theirs")
+    expect tab.value("Terse answer") == "No" and tab.count(css(".revisions li")) == 2
+  })
+}
+
+test "if nobody changed anything, the first save after a reload or Back succeeds" with test_tabs {
+  play(() => {
+    (team, tab) = begin_revising()
+    reload_or_come_back(tab)
+    tab.click("Save answer")
+    expect team.ann.send(Server.questions.one(1)).terse_answer == "Yes, 2"
   })
 }
 

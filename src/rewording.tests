@@ -7,7 +7,7 @@ import ./answers { Versions }
 import ./logbook
 import ./main { play }
 import ./sending
-import ./team { Team }
+import ./team { Team, reload_or_come_back }
 import ./questions
 
 with scenarios, test_tabs
@@ -262,12 +262,6 @@ test "a save isn't stopped by a new label or urgency, or by words that came befo
     tab.click("Save answer")
     expect team.outlook().draft.text == "DOC: No"
   })
-}
-
-fn reload_or_come_back(tab: BrowserTab) {
-  if each(true, false) { return tab.reload() }
-  tab.click("Desk")
-  tab.back()
 }
 
 test "a pasted answer is stopped after a reload or Back, as a typed one is" {
