@@ -1,9 +1,11 @@
 // Ann works on an answer in her own way, and goes where she likes, while the desk moves on.
 import random
-import test_tabs { BrowserTab }
-import server/scenarios { wait }
+import test_tabs { BrowserTab, css }
+import time
+import server/scenarios { TestClient, wait }
 import ./answers
 import ./main { play }
+import ./people { invited }
 import ./questions
 import ./team { Team, march }
 
@@ -13,13 +15,17 @@ const labels: List<Text> = ["Full answer", "Terse answer", "Last day"]
 
 type Way = keys | paste | one_key | date
 type Detour = reloads | comes_back | follows_a_link | reopens
-type Turn = enters(Way) | leaves(Detour) | cora_rewords | saves
+type Change = rewording | full | terse | last_day
+type Turn = enters(Way) | leaves(Detour, Change?) | stays_through(Change) | saves
 
-// `entered` has what Ann has put in each field since her last save.
+// Bo is the team's adviser. `entered` has what Ann has put in each field since her last save, and
+// `known` what was saved when she began, or was last told of a change.
 data Sitting {
   team: Team,
+  ann: TestClient,
   tab: BrowserTab,
   entered: Map<Text, Text> = Map(),
+  known: List<Text> = [],
   is_reworded: Bool = false,
 }
 
@@ -41,6 +47,7 @@ fn Sitting.enter(edit self, way: Way, step: Int) {
     :date => ("Last day", "{march(step + 1)}")
   }
 
+  if @entered.is_empty() { @known = @saved() }
   if way is :paste {
     @tab.press_in(label, "ctrl+a")
     @tab.paste(label, text)
@@ -51,26 +58,41 @@ fn Sitting.enter(edit self, way: Way, step: Int) {
   @entered[label] = text
 }
 
-fn Sitting.reword(edit self, step: Int) {
-  @team.reword(1, "Question {step}?")
-  @is_reworded = not @entered.is_empty()
+fn Sitting.change(edit self, change: Change, step: Int) {
+  var saved = @saved()
+  if saved[0] == "" { saved = ["Bo's first", "B", ""] }
+  match change {
+    :rewording => {
+      @is_reworded = not @entered.is_empty()
+      return @team.reword(1, "Question {step}?")
+    }
+    :full => saved[0] = "Bo's {step}"
+    :terse => saved[1] = "{step}"
+    :last_day => saved[2] = "2027-04-{(step + 1).zero_pad(2)}"
+  }
+
+  @team.answer(1, saved[1], saved[0], until: time.Date.parse(saved[2]))
 }
 
-// The rewording, if there is one, comes while she's away.
-fn Sitting.leave(edit self, detour: Detour, step: Int, is_reworded: Bool) {
+fn Sitting.leave(edit self, detour: Detour, meanwhile: Change?, step: Int) {
   match detour {
     :reloads => {}
     :comes_back | :follows_a_link => @tab.click("Questions")
     :reopens => @tab.close()
   }
 
-  if is_reworded { @reword(step) }
+  if meanwhile is some(change) { @change(change, step) }
   match detour {
     :reloads => @tab.reload()
     :comes_back => @tab.back()
     :follows_a_link => @tab.click("MED")
-    :reopens => @tab = @team.ann.open_tab("/questions/1")
+    :reopens => @tab = @ann.open_tab("/questions/1")
   }
+}
+
+fn Sitting.keep_mine(self, at: Int) {
+  @tab.click(css(".wording:nth-child({at + 1} of .wording) button", text: "Keep mine"))
+  wait(1s)
 }
 
 fn Sitting.save(edit self) {
@@ -78,6 +100,15 @@ fn Sitting.save(edit self) {
   @tab.click("Save answer")
   if typed[..2].has("") {
     expect @saved() == before
+  } else if not @entered.is_empty() and before != @known {
+    expect @saved() == before and @tab.screen().contains("has changed since you opened it")
+    for at, label in labels {
+      field = css(".wording", showing: label)
+      expect @tab.has_text(field, "while you were editing") == (before[at] != @known[at])
+      if @tab.has_text(field, "Keep mine") { @keep_mine(at) }
+    }
+
+    @known = before
   } else if @is_reworded {
     expect @saved() == before and @tab.screen().contains("reworded while you were typing")
     @is_reworded = false
@@ -88,10 +119,13 @@ fn Sitting.save(edit self) {
 }
 
 fn draw_turn(edit rng: random.Rng) -> Turn {
-  match rng.below(10) {
+  change = Change.all[rng.below(Change.all.size)]
+  detour = Detour.all[rng.below(Detour.all.size)]
+  match rng.below(11) {
     0..=2 => :enters(Way.all[rng.below(Way.all.size)])
-    3..=5 => :leaves(Detour.all[rng.below(Detour.all.size)])
-    6 => :cora_rewords
+    3 | 4 => :leaves(detour, none)
+    5 | 6 => :leaves(detour, change)
+    7 => :stays_through(change)
     else => :saves
   }
 }
@@ -100,15 +134,16 @@ test "a save is stopped exactly when its author hasn't been told of a change" (s
   set_time_limit(5m)
   play(() => {
     var rng = random.new(seed)
-    team = Team()
+    Team { cora, ann } = Team()
+    team = Team { cora, ann: invited("bo").0 }
     _ = team.ask("MED")
     if rng.chance(0.5) { team.answer(1, "Yes", "Yes, with food") }
-    var sitting = Sitting { team, tab: team.ann.open_tab("/questions/1") }
+    var sitting = Sitting { team, ann, tab: ann.open_tab("/questions/1") }
     for step in 0..26 {
       match draw_turn(edit rng) {
         :enters(way) => sitting.enter(way, step)
-        :leaves(detour) => sitting.leave(detour, step, rng.chance(0.3))
-        :cora_rewords => sitting.reword(step)
+        :leaves(detour, meanwhile) => sitting.leave(detour, meanwhile, step)
+        :stays_through(change) => sitting.change(change, step)
         :saves => sitting.save()
       }
 
