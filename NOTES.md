@@ -37,8 +37,8 @@ None.
 - A last day never puts an answer ahead of a more urgent one, and never changes a copy or a sent message. It never goes to the boat.
 - A copy keeps the last days that its answers had when it was taken. The log says, for good, where one went after its last day.
 
-### Reworded questions
-- However an answer was entered, and wherever its author went meanwhile, it isn't saved past a rewording that came after the typing began, until they've been told.
+### Reworded questions and colleagues' changes
+- However an answer was entered, and wherever its author went meanwhile, it isn't saved past a rewording or a colleague's change that came after the typing began, until they've been told.
 - An answer to a question that has since been reworded is marked until someone revises it or says that it stands. It still goes meanwhile.
 - The log says, for good, where a question's words changed after that message was copied.
 
@@ -72,6 +72,7 @@ None.
 - Any change to an answered question's text marks it "Question changed since this answer", on its page and on the desk. A change of label or urgency doesn't, and nor do edits from before marks existed. The mark outlasts changing the words back, sending, sending again and setting aside.
 - Anyone on the team clears the mark by saving a different answer, or by pressing "Answer still stands". That makes no revision, and is refused if the question has been reworded, or the answer has a new revision, since the page showed them.
 - Typing an answer begins with the first change to any of its fields, the last day included, whether by a key or a paste. It goes on until it's saved or discarded. A rewording meanwhile refuses one save, and keeps what was typed. Saving again succeeds once the page shows the new words, unless they've changed again.
+- A colleague's change to either wording or the last day meanwhile stops one save too, and is pointed out. The form has their change, and keeps what was typed. If both changed the same field, it asks which to keep. If the author typed over the change and then reloaded, the save is still stopped, but it doesn't ask.
 - An unsaved answer is back in its form after a reload, Back, a link or a closed tab, with a button to discard it. Another tab offers to continue it. It stays on the device until its author signs out, or for six months.
 - The desk lists a marked question that's sent or set aside under "Needs another look". The message panel names each marked label that's in the draft or the held copy.
 - Marking a message sent can't be undone. If an answer never arrived, a coordinator can have it sent again, unless it would be out of date.

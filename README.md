@@ -15,7 +15,7 @@ If a question's words change once it has an answer, the desk marks it until some
 
 An answer can have a **Last day**, in UTC. Among equally urgent answers, the earlier last day goes first. Once it's too late for the draft, the answer waits under **Out of date** until it's given a later day, or none.
 
-If a question is reworded while someone is typing its answer, their first save is stopped.
+If a question is reworded while someone is typing its answer, or a colleague changes that answer, their first save is stopped, even if they've reloaded or left the page meanwhile.
 
 One server is one desk, for one passage. NOTES.md has the rules, and the open questions.
 
@@ -99,7 +99,7 @@ These are only tested:
 - That saving refuses new words if the terse ones are the longer. The comparison is proved, but not that saving makes it.
 - That the log names the questions that have been reworded since a message was copied.
 - Which answers the desk calls out of date or on their last day, which ones a copy warns of, and which the log says went after their last day.
-- That the answer form knows which words its typing began on, stops one save and keeps what was typed.
+- That the answer form knows which words of the question, and which answer, its typing began on, stops one save if either has changed, and keeps what was typed.
 - That tidying an answer keeps every word and drops what can't be seen, and that labels are put in capitals.
 - That other fair requests are accepted, such as revising an answer, saying that one stands, setting one aside or sending one again.
 - That visitors and people who have left are refused and can't tell what's on the desk, that advisers can't tell anyone's email address, and who may invite, disable or promote whom.
@@ -112,7 +112,7 @@ Three files compare the real server with the slow, plain desk in src/model.tests
 
 src/upgrade.tests starts this build on data that each of the three earlier releases saved.
 
-src/typing.tests draws runs in which an adviser types or pastes, and reloads, goes Back, follows a link or reopens the tab, while the question is reworded. It checks which saves are stopped, and what the form holds.
+src/typing.tests draws runs in which an adviser types or pastes, and reloads, goes Back, follows a link or reopens the tab, while the question is reworded and a colleague changes the answer. It checks which saves are stopped, which fields are pointed out, and what the form holds.
 
 src/handover.tests draws runs with two coordinators, and checks when one is warned that their copy was discarded.
 

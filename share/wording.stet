@@ -19,9 +19,15 @@ pub data Typed {
   basis: Basis? = none,
 }
 
-// What some typing was written for. It's noted as that begins, and moves on only when its author is
-// told of a change.
-pub data Basis { rewordings: Int }
+// The question's rewordings, and its saved answer, that some typing was written for. They're noted
+// as it begins, and move on only when its author is told of a change. No other typing has its `id`.
+pub data Basis { id: Text, rewordings: Int, full: Text, terse: Text, last_day: time.Date? }
+
+pub fn Basis.new(id: Text, rewordings: Int, saved: Typed) -> Basis {
+  Basis { id, rewordings, full: saved.full, terse: saved.terse, last_day: saved.last_day }
+}
+
+pub fn Basis.answer(self) -> Typed { Typed { full: @full, terse: @terse, last_day: @last_day } }
 
 pub fn Wording.typed(self, last_day: time.Date?) -> Typed {
   Typed { full: @full, terse: @terse, last_day }

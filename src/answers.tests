@@ -1,6 +1,6 @@
 import tasks
 import test_tabs { BrowserTab, css }
-import server/scenarios
+import server/scenarios { becomes_true, wait }
 import ./main { play }
 import ./people { invited }
 import ./team { Team, busy_day, march, reload_or_come_back }
@@ -152,6 +152,86 @@ test "if they changed both wordings, both are pointed out, and she chooses" with
 
     tab.click("Use theirs")
     expect tab.value("Terse answer") == "No" and tab.count(css(".revisions li")) == 2
+  })
+}
+
+test "a change that she has typed over is still pointed out after a reload" with test_tabs {
+  play(() => {
+    (team, tab) = begin_revising()
+    team.answer(1, "Yes", "Not with warfarin")
+    expect becomes_true(15s, () => tab.value("Full answer") == "Not with warfarin")
+    tab.type("Full answer", "Yes, with food")
+    reload_or_come_back(tab)
+    tab.click("Save answer")
+    expect tab.is_visible(overtaken) and tab.has_text(css("form"), "changed to “Not with warfarin”")
+
+    tab.click("Save answer")
+    expect tab.texts(css(".revisions dd"))[..2] == ["Yes, with food", "Yes, 2"]
+  })
+}
+
+test "she's stopped only once, whether by the page or by the server" with test_tabs {
+  play(() => {
+    (team, tab) = begin_revising()
+    if each(true, false) {
+      tab.set_network(:late_request(2s))
+      tab.click("Save answer")
+      team.set_last_day(1, march(4))
+    } else {
+      team.set_last_day(1, march(4))
+      expect becomes_true(15s, () => tab.value("Last day") == "2027-03-04")
+      tab.click("Save answer")
+    }
+
+    expect becomes_true(15s, () => pointed_out(tab) == ["Last"])
+    wait(1s)
+    if each(true, false) { tab.reload() }
+    tab.click("Save answer")
+    expect team.ann.send(Server.questions.one(1)).terse_answer == "Yes, 2"
+  })
+}
+
+test "a press that's refused for a field doesn't count as telling her" with test_tabs {
+  play(() => {
+    (team, tab) = begin_revising()
+    team.answer(1, "Yes", "Not with warfarin")
+    (label, unfit, fit) = each(("Terse answer", "", "Yes, 2"), ("Last day", "275760-01-01", ""))
+    tab.reload()
+    tab.type(label, unfit)
+    tab.click("Save answer")
+    tab.reload()
+    tab.type(label, fit)
+    tab.click("Save answer")
+    expect tab.is_visible(overtaken) and pointed_out(tab) == ["Full"]
+  })
+}
+
+test "typing that's continued from another tab is stopped too" with test_tabs {
+  play(() => {
+    team = Team()
+    team.answer(team.ask("MED"), "Yes", "Yes, with food")
+    (first, second) = (team.cora.open_tab("/questions/1"), team.cora.open_tab("/questions/1"))
+    first.type("Terse answer", "Yes, 2")
+    if each(true, false) { second.type("Terse answer", "Yes, 3") }
+    team.answer(1, "Yes", "Not with warfarin")
+    wait(15s)
+    second.click("Continue here")
+    second.click("Save answer")
+    expect pointed_out(second) == ["Full"] and second.value("Terse answer") == "Yes, 2"
+  })
+}
+
+test "her own save isn't taken for a colleague's, if she reloads before its reply" with test_tabs {
+  play(() => {
+    (_, tab) = begin_revising()
+    tab.set_network(:late_reply(20s))
+    tab.click("Save answer")
+    tab.reload()
+    wait(1m)
+    expect tab.value("Terse answer") == "Yes, 2"
+    tab.type("Terse answer", "Yes, 3")
+    tab.click("Save answer")
+    expect tab.count(css(".revisions li")) == 3
   })
 }
 

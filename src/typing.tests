@@ -26,6 +26,7 @@ data Sitting {
   tab: BrowserTab,
   entered: Map<Text, Text> = Map(),
   known: List<Text> = [],
+  typed_over: Set<Text> = Set(),  // The fields where she has replaced a change of Bo's, untold.
   is_reworded: Bool = false,
 }
 
@@ -48,6 +49,8 @@ fn Sitting.enter(edit self, way: Way, step: Int) {
   }
 
   if @entered.is_empty() { @known = @saved() }
+  at = labels.find(label) else panic("it's a label")
+  if not @entered.has(label) and @saved()[at] != @known[at] { @typed_over.add(label) }
   if way is :paste {
     @tab.press_in(label, "ctrl+a")
     @tab.paste(label, text)
@@ -90,8 +93,11 @@ fn Sitting.leave(edit self, detour: Detour, meanwhile: Change?, step: Int) {
   }
 }
 
-fn Sitting.keep_mine(self, at: Int) {
-  @tab.click(css(".wording:nth-child({at + 1} of .wording) button", text: "Keep mine"))
+// She's asked about a field that both have changed.
+fn Sitting.keep_mine(self, position: Int) {
+  button = css(".wording:nth-child({position} of .wording) button", text: "Keep mine")
+  if @tab.count(button) == 0 { return }
+  @tab.click(button)
   wait(1s)
 }
 
@@ -102,13 +108,14 @@ fn Sitting.save(edit self) {
     expect @saved() == before
   } else if not @entered.is_empty() and before != @known {
     expect @saved() == before and @tab.screen().contains("has changed since you opened it")
+    pointed_out = @tab.texts(css(".wording")).map(it => it.contains("while you were editing"))
+    expect pointed_out.has(true)
     for at, label in labels {
-      field = css(".wording", showing: label)
-      expect @tab.has_text(field, "while you were editing") == (before[at] != @known[at])
-      if @tab.has_text(field, "Keep mine") { @keep_mine(at) }
+      expect pointed_out[at] == (before[at] != @known[at]) or @typed_over.has(label)
     }
 
-    @known = before
+    for at in 1..=3 { @keep_mine(at) }
+    (@known, @typed_over) = (before, Set())
   } else if @is_reworded {
     expect @saved() == before and @tab.screen().contains("reworded while you were typing")
     @is_reworded = false
