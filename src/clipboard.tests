@@ -1,8 +1,10 @@
 // A coordinator who took the held copy to be on their clipboard could send an older message.
+import random
 import test_tabs { BrowserTab, css }
-import server/scenarios { becomes_true, wait }
+import server/scenarios { becomes_true, move_clock, wait }
 import ./main { play }
 import ./people { invited }
+import ./sending
 import ./team { Team }
 
 with scenarios, test_tabs
@@ -57,5 +59,57 @@ test "it says so too if the page was reloaded before the reply came" {
     tab.click("Discard")
     tab.click("Copy message")
     expect tab.copied() == "RIG: Reef now" and not is_told(tab)
+  })
+}
+
+// Cora has two tabs in one browser, and Dee acts behind her back.
+type Turn = presses | loses_the_replies | reloads_at_once | reloads | dee_copies | dee_ends_it
+
+fn press(tab: BrowserTab) {
+  tab.click(if tab.count(css(".copied")) == 0 { "Copy message" } else { "Copy again" })
+}
+
+test "a coordinator is told exactly when the held text isn't on their clipboard" (seed: u32) {
+  set_time_limit(5m)
+  play(() => {
+    (team, first) = about_to_copy()
+    (tabs, advisers) = ([first, team.cora.open_tab("/")], team.ann.open_tab("/"))
+    dee = Team { ..team, cora: invited("dee", :coordinator).0 }
+    var rng = random.new(seed)
+    for step in 0..12 {
+      tab = tabs[rng.below(2)]
+      match (Turn.all[rng.below(Turn.all.size)], team.outlook().copied?.id) {
+        (:presses, _) => press(tab)
+        (:loses_the_replies, _) => {
+          tab.set_network(:lost_reply(100), optional: true)
+          press(tab)
+          wait(1m)
+          tab.set_network(:ok)
+        }
+        (:reloads_at_once, _) => {
+          tab.set_network(:late_reply(20s), optional: true)
+          press(tab)
+          tab.reload()
+          tab.set_network(:ok)
+        }
+        (:reloads, _) => tab.reload()
+        (:dee_copies | :dee_ends_it, none) => _ = dee.copy_draft()
+        (:dee_copies, some(id)) => {
+          dee.cora.send(Server.sending.discard(id))
+          _ = dee.copy_draft()
+        }
+        (:dee_ends_it, some(id)) => {
+          dee.cora.send(Server.sending.mark_sent(id, none))
+          move_clock(24h)
+        }
+      }
+
+      // So no two copies have the same text.
+      team.answer(1, "Reef {step}", "Reef {step}")
+      wait(15s)
+      held = team.outlook().copied?.message.text else continue
+      for shown in tabs { expect is_told(shown) == (shown.copied() != held) }
+      expect not is_told(advisers)
+    }
   })
 }
