@@ -24,6 +24,7 @@ None.
 
 ### Sending
 - Marking a message sent freezes exactly the text that the coordinator saw and copied, whatever has changed since.
+- A coordinator is never shown a held copy that their browser hasn't put on the clipboard without being told so.
 - An answer that was left out, or has been revised since, stays waiting.
 - An answer that went stops waiting, and goes again only if it's revised or a coordinator has it sent again.
 - The log holds only texts that a coordinator copied, exactly. There's at most one message a day, and no revision is in two of them.
@@ -61,6 +62,7 @@ None.
 - A held or discarded copy names each answer whose last day, as copied, is before today, by the label that it has in that copy. It can still be marked sent.
 - An answer is saved on one line, with single spaces and plain quotes and dashes, and without invisible characters such as direction marks. It can't contain `|`.
 - Copying the message holds its text, for everyone, until a coordinator marks it sent or discards it. Meanwhile the allowance can't be lowered below its length.
+- The held copy's card tells a coordinator "It isn't on your clipboard" until their browser has put that copy there, whoever took it. That's remembered through a reload, until they sign out or the browser refuses a later try. Selecting the text by hand doesn't count. Advisers aren't told.
 - A message that was copied when every character counted as one keeps its text, and can be marked sent. Its gauge uses today's count, and so may say "2 over".
 - Any coordinator may discard a copy. Whoever took it is then warned, on the device where they took it, until they dismiss that, take another copy or sign out, or it's marked sent.
 - The Log page lists the discarded copies that are kept, for coordinators only, newest first. Any coordinator can mark one sent, as they would a held copy, whatever the allowance is by then. That's refused while another copy is held, or if a question that it answers now has another label.

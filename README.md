@@ -7,6 +7,8 @@ A shore team's desk for an ocean sailor's questions. The sailor can receive one 
 3. The desk fills the allowance with terse answers in order of urgency, and then expands them where there's room: `RIG: Reef at once | WX: Gale Tue`. If answers are left out, the message ends with their number, as in `| +1 more`.
 4. The coordinator presses **Copy message**, which holds that text still, sends it outside the app, and presses **Mark sent**. Whatever was left out, or has been revised meanwhile, waits for the next day. If a copy went although someone discarded it, it can be marked sent from the **Log**.
 
+Until a coordinator's own browser has put the held text on its clipboard, the card tells them that it isn't there. The page can't know what's copied afterwards, so it won't warn if something else has replaced the text. Press **Copy again** if in doubt.
+
 The ending takes its room before any full wording, but never from a terse answer. So a message that's full of terse answers goes without it, even if it leaves some out.
 
 The desk counts as an SMS does: each of `| [ ] { } ~ ^ \ €` is two characters, so a separator is four. A character beyond ASCII can shorten an SMS to 70 characters. The desk warns of such a character, but doesn't count that.
@@ -76,13 +78,13 @@ Of every change to the saved data, even by code that's added later:
 - An adviser can't change a question or the passage, or copy, discard or send a message. Nobody can sign a question, an answer, a note or a message with another's account, though they can take the same name.
 
 Of the page:
-- Once the server says that it holds a copy, the text is offered to the clipboard once, and one notice follows. That says "Copied" if the browser took the text, and "It isn't on your clipboard" if it didn't. No other code writes to the clipboard.
+- Once the server says that it holds a copy, the text is offered to the clipboard once, and one notice follows. That says "Copied" if the browser took the text, and "It isn't on your clipboard" if it didn't. That step notes the copy as being on the clipboard only if the browser took the text. No other code writes to the clipboard.
 
 The compiler also checks that the code which drafts a message can't read a note, and that no change skips these proofs.
 
 ### Where the proofs stop
 - They take Stet's store and its handling of calls on trust, and say nothing of a call that panics.
-- Apart from that notice, they end at the server's replies. Nothing is proved about what the page draws or sends, or which text it offers to the clipboard. So what someone "saw" is what their page says that it showed.
+- Apart from that step, they end at the server's replies. Nothing is proved about what the page draws or sends, or which text it offers to the clipboard. So what someone "saw" is what their page says that it showed.
 - That a copy is the draft that was seen is proved of **Copy message** alone.
 - Most actions aren't proved to do only what was asked. A slip in one could copy or discard the message, set a question aside, change an urgency or a last day, or say that an answer stands. So an answer that's left out is proved to stay unsent, but that it stays in line is only tested.
 - They start from the answer as it's saved. It's proved to be the tidied text and never a shortening of that, but the tidying is only tested.
@@ -93,7 +95,7 @@ The compiler also checks that the code which drafts a message can't read a note,
 The rules about every change are also checked as each one is saved. That no two questions share a label is only checked, by the store.
 
 These are only tested:
-- What each screen shows, including that every question is listed, its status and the forecast for an adviser, and that the clipboard gets the text that's held.
+- What each screen shows, including that every question is listed, its status and the forecast for an adviser, that the clipboard gets the text that's held, and that the card warns until it has.
 - Which characters count as two. The proofs take that from share/sms.stet, which is tested on every character there is.
 - That a question is saved with the words and the urgency that were given, and that **Send again** repeats the same words.
 - That saving refuses new words if the terse ones are the longer. The comparison is proved, but not that saving makes it.
@@ -114,7 +116,7 @@ src/upgrade.tests starts this build on data that each of the three earlier relea
 
 src/typing.tests draws runs in which an adviser types or pastes, and reloads, goes Back, follows a link or reopens the tab, while the question is reworded and a colleague changes the answer. It checks which saves are stopped, which fields are pointed out, and what the form holds.
 
-src/handover.tests draws runs with two coordinators, and checks when one is warned that their copy was discarded.
+src/handover.tests draws runs with two coordinators, and checks when one is warned that their copy was discarded. src/clipboard.tests does the same with lost and late replies, and checks the card against what's really on the clipboard.
 
 A test's browser can't be made to refuse the clipboard, so only the proof covers that. The held text can then be selected with a pointer, but has no control that selects it from the keyboard.
 

@@ -62,7 +62,22 @@ test "it says so too if the page was reloaded before the reply came" {
   })
 }
 
-// Cora has two tabs in one browser, and Dee acts behind her back.
+test "a late reply in another tab, which puts a discarded text on the clipboard, brings it back" {
+  play(() => {
+    (team, slow) = about_to_copy()
+    tab = team.cora.open_tab("/")
+    slow.set_network(:late_reply(20s))
+    slow.click("Copy message")
+    team.cora.send(Server.sending.discard(team.outlook().copied?.id else ""))
+    team.answer(1, "Tack", "Tack")
+    tab.reload()
+    tab.click("Copy message")
+    expect tab.copied() == "RIG: Tack" and not is_told(tab)
+    expect becomes_true(30s, () => tab.copied() == "RIG: Reef now" and is_told(tab))
+  })
+}
+
+// Cora uses the page, and Dee acts behind her back.
 type Turn = presses | loses_the_replies | reloads_at_once | reloads | dee_copies | dee_ends_it
 
 fn press(tab: BrowserTab) {
@@ -72,12 +87,11 @@ fn press(tab: BrowserTab) {
 test "a coordinator is told exactly when the held text isn't on their clipboard" (seed: u32) {
   set_time_limit(5m)
   play(() => {
-    (team, first) = about_to_copy()
-    (tabs, advisers) = ([first, team.cora.open_tab("/")], team.ann.open_tab("/"))
+    (team, tab) = about_to_copy()
+    advisers = team.ann.open_tab("/")
     dee = Team { ..team, cora: invited("dee", :coordinator).0 }
     var rng = random.new(seed)
     for step in 0..12 {
-      tab = tabs[rng.below(2)]
       match (Turn.all[rng.below(Turn.all.size)], team.outlook().copied?.id) {
         (:presses, _) => press(tab)
         (:loses_the_replies, _) => {
@@ -108,8 +122,7 @@ test "a coordinator is told exactly when the held text isn't on their clipboard"
       team.answer(1, "Reef {step}", "Reef {step}")
       wait(15s)
       held = team.outlook().copied?.message.text else continue
-      for shown in tabs { expect is_told(shown) == (shown.copied() != held) }
-      expect not is_told(advisers)
+      expect is_told(tab) == (tab.copied() != held) and not is_told(advisers)
     }
   })
 }

@@ -174,13 +174,15 @@ test "a coordinator who comes back from sending is warned that their copy was di
     tab.click("Copy message")
     team.cora.send(Server.sending.discard(team.outlook().copied?.id else ""))
     team.answer(3, "Tack", "Tack at once")
-    if each(true, false) { _ = team.copy_draft() }
+    is_replaced = each(true, false)
+    if is_replaced { _ = team.copy_draft() }
 
     // A phone may drop the page while its owner is in another app.
     tab.reload()
     expect becomes_true(15s, () => tab.has_text(css(".panel"), "has since been discarded"))
     tab.click("Dismiss this warning")
-    expect tab.count(css(".alert")) == 0
+    expect tab.count(css(".alert")) == Int(is_replaced)
+    expect tab.count(css(".alert"), showing: "It isn't on your clipboard") == Int(is_replaced)
   })
 }
 

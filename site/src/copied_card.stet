@@ -5,7 +5,7 @@ import ../../src/dispatch { Outlook, ShownCopy }
 import ../../src/sending
 import ./mark_sent { MarkSentButtons }
 import ./message_views { Gauge, MessageText, StaleCopyWarning }
-import ./taken_copy { forget_copy, take_copy }
+import ./taken_copy { ClipboardWarning, forget_copy, take_copy }
 
 pub view CopiedCard(copied: ShownCopy, outlook: Outlook, is_coordinator: Bool) {
   <div class="dark stack handset copied">
@@ -23,6 +23,7 @@ pub view CopiedCard(copied: ShownCopy, outlook: Outlook, is_coordinator: Bool) {
       </p>
     }
     if is_coordinator {
+      <ClipboardWarning id={copied.id}/>
       <MarkSentButtons
         id={copied.id}
         text={copied.message.text}
