@@ -10,10 +10,14 @@
 //
 // So was third_release.store. At an allowance of 50, Cora holds a copy of RIG (1) and WX (2), which
 // left out FUEL (3).
+//
+// hidden_characters.store is from the release at df473ae, which kept characters that can't be seen.
+// MED (1) and WX (2) went on March 1. MED's full answer ends in U+200B, and WX's both have U+FE0F.
 import calls { Edit }
 import test_tabs { css }
 import server/scenarios { kill, move_clock, start, write_file }
 import ./account { signed_in }
+import ./answers
 import ./logbook
 import ./main { play }
 import ./passage { Details }
@@ -26,6 +30,7 @@ with scenarios, test_tabs
 const first_store: [u8] = embed "first_release.store"
 const second_store: [u8] = embed "second_release.store"
 const third_store: [u8] = embed "third_release.store"
+const hidden_store: [u8] = embed "hidden_characters.store"
 const held_text: Text = "RIG: Reef | WX: Gale Tue"
 
 fn upgraded_team(saved_store: [u8] = first_store) -> Team {
@@ -142,5 +147,40 @@ test "a copy from before endings gets none, whether it's held, discarded or logg
     tab.visit("/log")
     expect tab.texts(css(".message-text")) == [copied] and tab.count(css(".fill-ending")) == 0
     expect team.statuses() == [:sent, :sent, :waiting]
+  })
+}
+
+test "a last day doesn't send an answer again, or clear its mark, for a character that's hidden" {
+  play(() => {
+    team = upgraded_team(hidden_store)
+    team.reword(1, "Can I take ibuprofen with warfarin?")
+    tab = team.ann.open_tab("/")
+    for number in 1..=2 {
+      tab.visit("/questions/{number}")
+      tab.type("Last day", "2027-03-11")
+      forecast = tab.texts(css(".forecast"))
+      tab.click("Save answer")
+      expect tab.is_visible("Answer saved") and tab.count(css(".revisions li")) == 1
+      expect forecast == ["This has been sent. A new last day won't send it again."]
+    }
+
+    listed = team.ann.send(Server.questions.list())
+    expect listed.all(it => it.last_day == march(11) and it.status is :sent)
+    expect listed.map(it => it.needs_recheck) == [true, false] and team.outlook().draft.text == ""
+    expect [1, 2].map(number => team.ann.send(Server.answers.history(number))[0].wording.full)
+      == ["Yes 400mg\u{200b}", "\u{26a0}\u{fe0f} Gale Tue"]
+
+    team.answer(1, "No", "No")
+    expect not team.ann.send(Server.questions.one(1)).needs_recheck
+    expect team.outlook().draft.text == "MED UPD: No"
+  })
+}
+
+test "nor is it an update if it's revised, and then put back to the words that went" {
+  play(() => {
+    team = upgraded_team(hidden_store)
+    team.answer(1, "No", "No")
+    team.answer(1, "Yes", "Yes 400mg")
+    expect team.outlook().draft.text == "MED: Yes 400mg"
   })
 }
