@@ -2,7 +2,7 @@
 // are stated with these, so they mustn't call the code that gathers the answers.
 import time
 import ../share/message { Entry, Message }
-import ../share/wording { Wording }
+import ../share/wording { Wording, tidy }
 import ./state { Copied, State }
 
 // An answer waits if its newest revision hasn't been sent, and its question isn't set aside.
@@ -76,12 +76,17 @@ pub spec fn is_waiting_answer(db: State, entry: Entry) -> Bool {
     }
 }
 
+// Earlier releases saved characters that this one drops, so saved words may not be tidy.
+pub spec fn are_same_words(one: Wording, other: Wording) -> Bool {
+  tidy(one.full) == tidy(other.full) and tidy(one.terse) == tidy(other.terse)
+}
+
 // The sailor has been sent a different answer to this question.
 pub spec fn is_update(db: State, number: Int, wording: Wording) -> Bool {
   any revision: Int {
     db.revisions.row((number, revision)) is some(saved)
       and saved.sent_on is not none
-      and saved.wording != wording
+      and not are_same_words(saved.wording, wording)
   }
 }
 

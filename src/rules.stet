@@ -5,7 +5,7 @@ import ../share/last_day { is_stale_on }
 import ../share/message { Entry, Message, Part }
 import ../share/packing
 import ../share/sms
-import ../share/wording { Wording }
+import ../share/wording { Wording, tidy }
 import ./dispatch
 import ./meaning
 import ./roles
@@ -58,6 +58,22 @@ fn has_none_after(db: State, number: Int, revision: Int) -> Bool {
   rows.all(((key, _)) => key.1 <= revision)
 }
 
+// The sailor would take the same words for a new answer. They're only repeated to be sent again,
+// which leaves them and their last day exactly as they were.
+pub fn revisions_have_new_words(before: State, after: State) -> Bool {
+  after.revisions.all_changes(before.revisions, ((number, _), old_row, new_row) => {
+    (none, some(added)) = (old_row, new_row) else return true
+    was = newest_answer(before, number)
+    not are_same_words(added.wording, was)
+      or (added.wording == was and after.last_days.get(number) == before.last_days.get(number))
+  })
+}
+
+fn are_same_words(one: Wording?, other: Wording?) -> Bool {
+  (some(a), some(b)) = (one, other) else return one == other
+  tidy(a.terse) == tidy(b.terse) and tidy(a.full) == tidy(b.full)
+}
+
 // An answer that was right for the old words may be dangerous for the new ones.
 pub fn rewordings_are_marked(before: State, after: State) -> Bool {
   after.questions.all_changes(before.questions, (number, old_row, new_row) => {
@@ -73,7 +89,7 @@ pub fn marks_change_for_a_reason(before: State, after: State, tx: Tx) -> Bool {
     some(:needed) => after.questions.get(number)?.text != before.questions.get(number)?.text
       and newest_answer(before, number) is not none
     some(:stands(user_id)) => user_id == tx.user_id
-    none => newest_answer(after, number) != newest_answer(before, number)
+    none => not are_same_words(newest_answer(after, number), newest_answer(before, number))
   })
 }
 
@@ -192,7 +208,7 @@ fn is_due(db: State, entry: Entry) -> Bool {
   question = db.questions.get(entry.number) else return false
   revisions = db.revisions.all().under(entry.number).to_list()
   (key, newest) = revisions.last() else return false
-  is_update = revisions.any(((_, it)) => it.sent_on is not none and it.wording != entry.wording)
+  is_update = revisions.any(((_, it)) => it.sent_on is not none and not are_same_words(it.wording, entry.wording))
 
   // The walk has just this question's revisions, and ends with the newest.
   prove every (at, saved) in revisions {

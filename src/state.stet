@@ -158,6 +158,12 @@ pub State is saved_state.Stored {
     )
     proved require kept_order
 
+    kept_words = tx.keeps_rule(
+      "a new revision has new words, unless it's only being sent again",
+      rules.revisions_have_new_words(before, after),
+    )
+    proved require kept_words
+
     kept_rewordings = tx.keeps_rule(
       "rewording a question is counted, and marks its answer",
       rules.rewordings_are_marked(before, after),

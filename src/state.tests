@@ -8,6 +8,8 @@ fn question_by(user_id: Str, label: Label) -> Question {
 
 const today = time.date(Moment.epoch())
 const calm = Wording { full: "Calm until Thursday night", terse: "Calm" }
+const hidden_calm = Wording { ..calm, full: "Calm until Thursday night\u{200b}" }
+const gale = Wording { full: "Gale", terse: "Gale" }
 
 fn revision_by(author_id: Str, sent_on: time.Date? = none) -> Revision {
   Revision { wording: calm, author_id, written_at: Moment.epoch(), sent_on }
@@ -106,6 +108,18 @@ test "a new revision belongs to a question, and comes after its others" {
   expect not is_allowed("bo", db => db.revisions.put((2, 1), revision_by("bo")))
 }
 
+test "the same words make a new revision only exactly as they were, and with the same last day" {
+  (was, wording) = (each(calm, hidden_calm), each(calm, hidden_calm, gale))
+  has_new_day = each(true, false)
+  var sample = sample_state(:drafting)
+  sample.revisions.put((1, 1), Revision { ..revision_by("ann"), wording: was })
+  is_fair = wording == gale or (wording == was and not has_new_day)
+  expect is_fair == is_allowed_from(sample, "bo", db => {
+    db.revisions.put((1, 2), Revision { ..revision_by("bo"), wording })
+    if has_new_day { db.last_days.put(1, today) }
+  })
+}
+
 test "a label can change only until its answer is copied or sent" {
   (stage, relabeled) = (each(Stage.revised, :copied, :sent), question_by("cora", "GALE"))
   expect is_allowed("cora", stage, db => db.questions.put(1, relabeled)) == (stage is :revised)
@@ -168,11 +182,11 @@ test "a copied answer is under its own question's label, and nothing else" {
 test "a copied answer says UPD exactly when the sailor has had a different one" {
   var sample = sample_state(:drafting)
   sample.revisions.put((1, 1), revision_by("ann", sent_on: today))
-  wording = each(calm, Wording { full: "Gale", terse: "Gale" })
+  wording = each(calm, hidden_calm, gale)
   sample.revisions.put((1, 2), Revision { ..revision_by("ann"), wording })
   second = Entry { ..first_entry(), revision: 2, wording }
-  expect may_copy(sample, [second]) == (wording == calm)
-  expect may_copy(sample, [Entry { ..second, heading: "WX UPD: " }]) == (wording != calm)
+  expect may_copy(sample, [second]) == (wording != gale)
+  expect may_copy(sample, [Entry { ..second, heading: "WX UPD: " }]) == (wording == gale)
 }
 
 test "a copy can't have an answer that's been revised, sent or set aside" {
@@ -353,8 +367,8 @@ test "a mark goes only with a different answer, or when someone says in their ow
   expect not is_allowed_from(sample, "bo", db => db.rechecks.put(1, :stands("ann")))
   expect not is_allowed_from(sample, "cora", db => db.rechecks.remove(1))
 
-  wording = each(calm, Wording { full: "Gale", terse: "Gale" })
-  expect (wording != calm) == is_allowed_from(sample, "bo", db => {
+  wording = each(calm, hidden_calm, gale)
+  expect (wording == gale) == is_allowed_from(sample, "bo", db => {
     db.revisions.put((1, 2), Revision { ..revision_by("bo"), wording })
     db.rechecks.remove(1)
   })
