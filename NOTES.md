@@ -36,6 +36,7 @@ None.
 - No new copy carries an answer whose last day has passed.
 - An answer that's out of date is never lost. It stays waiting, and counts as sent only if a logged message carried it.
 - A last day never puts an answer ahead of a more urgent one, and never changes a copy or a sent message. It never goes to the boat.
+- Changing only a last day never makes a revision or clears a mark, whichever release saved the answer.
 - A copy keeps the last days that its answers had when it was taken. The log says, for good, where one went after its last day.
 
 ### Reworded questions and colleagues' changes
@@ -54,13 +55,14 @@ None.
 - A question is done once either wording of its answer has gone. The full one doesn't follow on a later day. If only the full one is then revised, the same terse words may go again, as an UPD.
 - A question has one answer, which anyone on the team may revise. Both wordings are needed, and the terse one can't be the longer, by the message's count. In an older answer it may be, and the full one then goes wherever it fits. Its last day can be changed without mending that.
 - An answer may have a last day, in UTC, which shows on its question's page and the desk. Saving with one before today is refused, even if it was there already.
-- Changing only the last day makes no revision, brings no UPD, doesn't put a sent answer back in line and doesn't clear a mark. "Answer still stands" leaves the day alone.
+- Changing only the last day brings no UPD, and doesn't put a sent answer back in line. "Answer still stands" leaves the day alone.
 - The desk lists an out-of-date answer under "Out of date" alone, even if it's in the held copy, and its question's page says that in place of "Waiting to go". The desk warns if one is critical and isn't in the message shown. A later day, or none, puts it back in line.
 - The message panel names each waiting answer whose last day is the draft's day, and whose newest revision isn't in the message shown.
 - The forecast uses the day that's in the form, and says when that's too early for the next message. An open desk or question's page follows midnight within a minute.
 - While a copy is held, the forecast's next message is tomorrow's if the copy was taken today, and today's if it was taken earlier. The desk and Send again go by the draft's day, whatever is held.
 - A held or discarded copy names each answer whose last day, as copied, is before today, by the label that it has in that copy. It can still be marked sent.
 - An answer is saved on one line, with single spaces and plain quotes and dashes, and without invisible characters such as direction marks. It can't contain `|`.
+- Words that differ only in what saving drops or tidies are the same words, for revisions, marks and UPD. So an old answer keeps its invisible characters until one of its wordings really changes, when both are tidied.
 - Copying the message holds its text, for everyone, until a coordinator marks it sent or discards it. Meanwhile the allowance can't be lowered below its length.
 - The held copy's card tells a coordinator "It isn't on your clipboard" until their browser has put that copy there, whoever took it. That's remembered through a reload, until they sign out or the browser refuses a later try. Selecting the text by hand doesn't count. Advisers aren't told.
 - A message that was copied when every character counted as one keeps its text, and can be marked sent. Its gauge uses today's count, and so may say "2 over".

@@ -33,11 +33,12 @@ Start reading at share/packing.stet, which fills a message, and src/sending.stet
 
 ## What's proved
 
-These words are used below. src/meaning.stet defines the first two for the claims.
+These words are used below. src/meaning.stet defines the first two and the last for the claims.
 - An answer is *waiting* if its newest revision hasn't been sent and its question isn't set aside.
 - It's *out of date* if its last day is before the draft's day, which is today, or tomorrow once today's message has gone.
 - A copy is *held* from **Copy message** until it's marked sent or discarded.
 - A question's *mark* is the warning "Question changed since this answer".
+- Two answers have the *same words* if they're equal once both are tidied, as saving does. Otherwise they're *different*.
 
 Of how a message is filled, for any waiting answers and any allowance:
 - The text never exceeds the allowance, counting labels, separators and the ending. That's by the desk's count. An accent, an emoji or a backtick can make a real SMS hold less, and the desk doesn't warn of a backtick.
@@ -50,7 +51,7 @@ Of how a message is filled, for any waiting answers and any allowance:
 Early releases counted every character as one, so an old answer's full wording may now be the shorter. It then stands in for the terse one.
 
 Of what the server does when the page asks, for any saved data:
-- The draft is packed from every waiting answer that isn't out of date, and no other, into the current allowance. Each is under its own question's label, and says UPD exactly when a different wording has been sent.
+- The draft is packed from every waiting answer that isn't out of date, and no other, into the current allowance. Each is under its own question's label, and says UPD exactly when a different answer has been sent.
 - The number in the draft's ending is exactly how many waiting answers it leaves out, apart from those that are out of date.
 - The desk is given that draft and its day, the held copy and today's frozen message. The log is given every frozen message, under its own day. A coordinator's log is also given the text of every discarded copy that's kept.
 - Copying holds the current draft. It's refused if that differs from the one that the coordinator saw, in its text or its revisions. It's also refused if the draft is empty, a copy is held or today's message has gone, and a coordinator is refused for no other reason.
@@ -58,7 +59,7 @@ Of what the server does when the page asks, for any saved data:
 - A coordinator can mark a held copy sent on any day from its copying up to today, whatever has been revised since, if that day has no message yet. The same goes for a discarded copy that's kept, whatever the allowance, unless another is held or one of its labels has changed.
 - The desk and a question's page are told truly whether a question has a mark.
 - Saying that an answer stands clears that question's mark and changes nothing else. It's refused if the question has been reworded, or the answer revised, since they were seen.
-- Saving makes what was typed, once it's tidied, the question's newest answer and last day. If the words are as they were, only the last day changes.
+- Saving makes what was typed, once it's tidied, the question's newest answer and last day. But if it has the same words as the newest, only the last day changes, and the saved words stay exactly as they are.
 - An answer isn't saved if its question has been reworded since the typing began. The server relies on the page to say when that was, which is only tested.
 - **Send again** is refused for an answer that would be out of date.
 
@@ -74,7 +75,7 @@ Of every change to the saved data, even by code that's added later:
 - A label doesn't change while its answer is in the held copy, or once it has been sent.
 - Changing an answered question's words marks it, and nothing else does. The mark goes only with a different answer, or when someone says in their own name that the answer stands.
 - A new copy records how often each of its questions has been reworded, so that a later rewording can be noticed.
-- No question, note or revision is removed, and no note or revision is reworded. A new revision comes after its question's others.
+- No question, note or revision is removed, and no note or revision is reworded. A new revision comes after its question's others. It has different words from the one before, unless it repeats that one exactly and leaves the last day alone, as **Send again** does.
 - An adviser can't change a question or the passage, or copy, discard or send a message. Nobody can sign a question, an answer, a note or a message with another's account, though they can take the same name.
 
 Of the page:
@@ -87,7 +88,7 @@ The compiler also checks that the code which drafts a message can't read a note,
 - Apart from that step, they end at the server's replies. Nothing is proved about what the page draws or sends, or which text it offers to the clipboard. So what someone "saw" is what their page says that it showed.
 - That a copy is the draft that was seen is proved of **Copy message** alone.
 - Most actions aren't proved to do only what was asked. A slip in one could copy or discard the message, set a question aside, change an urgency or a last day, or say that an answer stands. So an answer that's left out is proved to stay unsent, but that it stays in line is only tested.
-- They start from the answer as it's saved. It's proved to be the tidied text and never a shortening of that, but the tidying is only tested.
+- They start from the answer as it's saved. New words are proved to be the tidied text and never a shortening of that. Tidying twice is proved to change nothing more, but that it keeps every word is only tested.
 - They cover this build's changes. Of rows that another release saved, a new build checks as it starts that what each message carried is marked with its day, and that the answers in a held or a discarded copy are unsent. It doesn't start if they aren't.
 
 ## What's only checked or tested
@@ -112,7 +113,7 @@ Three files compare the real server with the slow, plain desk in src/model.tests
 - src/races.tests takes three steps at once, such as saving an answer while the message is copied or marked sent. The outcome has to match some order of those steps. With `--thorough`, each race is run about 200 times, in varied orders.
 - src/forecast.tests checks what an adviser is told as they type against what saving it would lead to.
 
-src/upgrade.tests starts this build on data that each of the three earlier releases saved.
+src/upgrade.tests starts this build on data that each of four earlier releases saved, one of which kept invisible characters.
 
 src/typing.tests draws runs in which an adviser types or pastes, and reloads, goes Back, follows a link or reopens the tab, while the question is reworded and a colleague changes the answer. It checks which saves are stopped, which fields are pointed out, and what the form holds.
 

@@ -68,7 +68,8 @@ pub fn Entry.length_alone(self) -> Int {
 
 // What goes before an answer. UPD tells the sailor that it replaces one that they've had.
 pub fn heading(label: Label, answer: Wording, already_sent: [Wording]) -> Text {
-  if already_sent.any(earlier => earlier != answer) { "{label} UPD: " } else { "{label}: " }
+  is_update = already_sent.any(earlier => not answer.typed(none).repeats(earlier))
+  if is_update { "{label} UPD: " } else { "{label}: " }
 }
 
 fn Entry.label(self) -> Text { @heading.cut(':').0.cut(' ').0 }

@@ -46,7 +46,7 @@ export mutation save(
 ) -> Typed {
   // The form is told that what was typed was saved, whole, and that's the question's newest answer.
   claim if succeeds {
-    last Edit<Typed>.over returned typed and result == typed.tidied()
+    last Edit<Typed>.over returned typed and result.tidied() == typed.tidied()
   }
 
   claim if succeeds {
@@ -60,12 +60,18 @@ export mutation save(
     (old db).questions.row(number)?.rewordings == seen_rewordings.value
   }
 
-  // If the words are as they were, all that can change is this answer's last day.
+  // New words are saved tidied.
+  claim if succeeds {
+    result == result.tidied() or identical(db.revisions, (old db).revisions)
+  }
+
+  // If the words are the same once they're tidied, all that can change is this answer's last day.
   claim db.last_days.differs_only_at((old db).last_days, number)
   claim if succeeds {
     every revision: Int {
       if is_newest(old db, number, revision)
-          and (old db).revisions.row((number, revision))?.wording.typed(result.last_day) == result {
+          and (old db).revisions.row((number, revision))?.wording.typed(result.last_day).tidied()
+            == result.tidied() {
         identical(db, State { ..old db, last_days: db.last_days })
       }
     }

@@ -70,6 +70,8 @@ pub fn revisions_have_new_words(before: State, after: State) -> Bool {
 }
 
 fn are_same_words(one: Wording?, other: Wording?) -> Bool {
+  claim if one is some(a) and other is some(b) { result == meaning.are_same_words(a, b) }
+
   (some(a), some(b)) = (one, other) else return one == other
   tidy(a.terse) == tidy(b.terse) and tidy(a.full) == tidy(b.full)
 }
@@ -208,7 +210,9 @@ fn is_due(db: State, entry: Entry) -> Bool {
   question = db.questions.get(entry.number) else return false
   revisions = db.revisions.all().under(entry.number).to_list()
   (key, newest) = revisions.last() else return false
-  is_update = revisions.any(((_, it)) => it.sent_on is not none and not are_same_words(it.wording, entry.wording))
+  is_update = revisions.any(
+    ((_, it)) => it.sent_on is not none and not are_same_words(it.wording, entry.wording)
+  )
 
   // The walk has just this question's revisions, and ends with the newest.
   prove every (at, saved) in revisions {
