@@ -1,6 +1,6 @@
 // An answer may have a last day, after which it isn't worth sending.
 import calls { Seen }
-import test_tabs { BrowserTab, css }
+import test_tabs { BrowserTab, css, role }
 import server/scenarios { becomes_true, kill, move_clock, start, wait }
 import ./answers { Versions }
 import ./main { play }
@@ -248,6 +248,50 @@ test "that goes by the draft's day, and isn't said of an answer that's sent or s
     expect status(tab) == "Out of date"
     tab.click("Set aside")
     expect status(tab) == "Set aside"
+  })
+}
+
+// The newest question is first.
+fn table_statuses(tab: BrowserTab) -> List<Text> { tab.texts(css("tbody .status")) }
+
+fn listed_under(tab: BrowserTab, title: Str) -> List<Text> {
+  tab.visit("/questions")
+  tab.click("Filter by Status")
+  tab.click(role(:checkbox, title))
+  tab.texts(css("tbody .label"))
+}
+
+test "the Questions table says that an answer is out of date from midnight, and filters by that" {
+  play(() => {
+    team = Team()
+    team.answer(team.ask("NET"), "Call Herb", "Call Herb", until: march(1))
+    team.answer(team.ask("RIG"), "Reef now", "Reef now")
+    wait(14h + 58m)
+    tab = team.cora.open_tab("/questions")
+    expect table_statuses(tab) == ["Waiting to go", "Waiting to go"]
+    wait(3m)
+    expect table_statuses(tab) == ["Waiting to go", "Out of date"]
+    expect listed_under(tab, "Waiting to go") == ["RIG"]
+    expect listed_under(tab, "Out of date") == ["NET"]
+
+    team.cora.send(Server.questions.set_aside(1, true))
+    tab.visit("/questions")
+    expect table_statuses(tab) == ["Waiting to go", "Set aside"]
+  })
+}
+
+test "the table says so once today's message has gone, until the answer has a later day" {
+  play(() => {
+    team = Team()
+    team.set_allowance(20)
+    team.answer(team.ask("RIG", :critical), "Reef now", "Reef now")
+    team.answer(team.ask("NET"), "Call Herb", "Call Herb", until: march(1))
+    tab = team.ann.open_tab("/questions")
+    team.send_message()
+    expect team.outlook().sent_today?.text == "RIG: Reef now"
+    expect becomes_true(15s, () => table_statuses(tab) == ["Out of date", "Sent"])
+    team.set_last_day(2, march(2))
+    expect becomes_true(15s, () => table_statuses(tab) == ["Waiting to go", "Sent"])
   })
 }
 
