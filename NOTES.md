@@ -56,9 +56,9 @@ None.
 - A question has one answer, which anyone on the team may revise. Both wordings are needed, and the terse one can't be the longer, by the message's count. In an older answer it may be, and the full one then goes wherever it fits. Its last day can be changed without mending that.
 - An answer may have a last day, in UTC, which shows on its question's page and the desk. Saving with one before today is refused, even if it was there already.
 - Changing only the last day brings no UPD, and doesn't put a sent answer back in line. "Answer still stands" leaves the day alone.
-- The desk lists an out-of-date answer under "Out of date" alone, even if it's in the held copy, and its question's page says that in place of "Waiting to go". The desk warns if one is critical and isn't in the message shown. A later day, or none, puts it back in line.
+- The desk lists an out-of-date answer under "Out of date" alone, even if it's in the held copy, and its question's page and the Questions table say that in place of "Waiting to go". The table's Status filter has the two apart. The desk warns if one is critical and isn't in the message shown. A later day, or none, puts it back in line.
 - The message panel names each waiting answer whose last day is the draft's day, and whose newest revision isn't in the message shown.
-- The forecast uses the day that's in the form, and says when that's too early for the next message. An open desk or question's page follows midnight within a minute.
+- The forecast uses the day that's in the form, and says when that's too early for the next message. An open desk, Questions table or question's page follows midnight within a minute.
 - While a copy is held, the forecast's next message is tomorrow's if the copy was taken today, and today's if it was taken earlier. The desk and Send again go by the draft's day, whatever is held.
 - A held or discarded copy names each answer whose last day, as copied, is before today, by the label that it has in that copy. It can still be marked sent.
 - An answer is saved on one line, with single spaces and plain quotes and dashes, and without invisible characters such as direction marks. It can't contain `|`.

@@ -53,7 +53,7 @@ Early releases counted every character as one, so an old answer's full wording m
 Of what the server does when the page asks, for any saved data:
 - The draft is packed from every waiting answer that isn't out of date, and no other, into the current allowance. Each is under its own question's label, and says UPD exactly when a different answer has been sent.
 - The number in the draft's ending is exactly how many waiting answers it leaves out, apart from those that are out of date.
-- The desk is given that draft and its day, the held copy and today's frozen message. The log is given every frozen message, under its own day. A coordinator's log is also given the text of every discarded copy that's kept.
+- The desk is given that draft and its day, the held copy and today's frozen message. The Questions table is given the same day. The log is given every frozen message, under its own day. A coordinator's log is also given the text of every discarded copy that's kept.
 - Copying holds the current draft. It's refused if that differs from the one that the coordinator saw, in its text or its revisions. It's also refused if the draft is empty, a copy is held or today's message has gone, and a coordinator is refused for no other reason.
 - Only the copy that the coordinator chose is marked sent or discarded. If marking succeeds, that copy is in the log, under the day that they meant.
 - A coordinator can mark a held copy sent on any day from its copying up to today, whatever has been revised since, if that day has no message yet. The same goes for a discarded copy that's kept, whatever the allowance, unless another is held or one of its labels has changed.
@@ -101,17 +101,18 @@ These are only tested:
 - That a question is saved with the words and the urgency that were given, and that **Send again** repeats the same words.
 - That saving refuses new words if the terse ones are the longer. The comparison is proved, but not that saving makes it.
 - That the log names the questions that have been reworded since a message was copied.
-- Which answers the desk calls out of date or on their last day, which ones a copy warns of, and which the log says went after their last day.
+- Which answers the desk and the Questions table call out of date or on their last day, which ones a copy warns of, and which the log says went after their last day.
 - That the answer form knows which words of the question, and which answer, its typing began on, stops one save if either has changed, and keeps what was typed.
 - That tidying an answer keeps every word and drops what can't be seen, and that labels are put in capitals.
 - That other fair requests are accepted, such as revising an answer, saying that one stands, setting one aside or sending one again.
 - That visitors and people who have left are refused and can't tell what's on the desk, that advisers can't tell anyone's email address, and who may invite, disable or promote whom.
 - What happens with a stale screen, a lost reply, midnight, a crash or a failing disk.
 
-Three files compare the real server with the slow, plain desk in src/model.tests:
+Four files compare the real server with the slow, plain desk in src/model.tests:
 - src/voyage.tests draws runs of several days that mix revising, changing last days, rewording, confirming, relabeling, setting aside, copying, discarding, sending a held or a discarded copy, sending again, stale screens and crashes. After each step it checks the draft, the copies, the log, the marks, the last days and what's waiting. Its desk has four questions, and the largest message has a test of its own.
 - src/races.tests takes three steps at once, such as saving an answer while the message is copied or marked sent. The outcome has to match some order of those steps. With `--thorough`, each race is run about 200 times, in varied orders.
 - src/forecast.tests checks what an adviser is told as they type against what saving it would lead to.
+- src/standing.tests checks what the desk, the Questions table and a question's page say of each question.
 
 src/upgrade.tests starts this build on data that each of four earlier releases saved, one of which kept invisible characters.
 

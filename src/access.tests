@@ -74,6 +74,7 @@ const only_for_coordinators = """
   /_calls/questions/list /_calls/questions/one /_calls/answers/history /_calls/answers/save
   /_calls/passage/details /_calls/dispatch/outlook /_calls/notes/list /_calls/notes/add
   /_calls/answers/confirm /_calls/logbook/list /_calls/sending/is_discarded
+  /_calls/dispatch/day_of_draft
   """
 
 const only_for_the_team = """

@@ -48,6 +48,13 @@ export query outlook(user: User, now: Now, db: State) -> Outlook {
   }
 }
 
+// This spares the Questions table the whole outlook, which carries every waiting answer.
+export query day_of_draft(_user: User, now: Now, db: State) -> time.Date {
+  claim succeeds and result.day_number() == meaning.draft_day_number(db, time.date(now))
+
+  draft_day(db, time.date(now))
+}
+
 // Every waiting answer, once, and no other.
 fn waiting(db: State) -> List<Entry> {
   claim every entry in result { is_waiting_answer(db, entry) }

@@ -1,8 +1,9 @@
 // The small marks that say which question this is, and how it stands.
 import locale
 import time
+import ../../share/last_day { is_stale_on }
 import ../../share/urgency { Urgency }
-import ../../src/thread { Status }
+import ../../src/questions { Summary }
 
 pub view LabelTag(label: Str) { <span class="label">{label}</span> }
 
@@ -17,23 +18,26 @@ table urgency_tone(urgency: Urgency) -> Literal {
   :low      => ""
 }
 
-pub view StatusMark(status: Status) {
-  <span class="status {status_tone(status)}">{status_title(status)}</span>
+// What a screen says of a question. A Status has no title, since "waiting" may be out of date.
+pub table Standing | title: Str | tone: Literal {
+  unanswered | "Needs an answer" | "warning"
+  waiting | "Waiting to go" | "primary"
+  out_of_date | "Out of date" | "warning"
+  sent | "Sent" | "success"
+  set_aside | "Set aside" | ""
 }
 
-pub table status_title(status: Status) -> Str {
-  :unanswered => "Needs an answer"
-  :waiting    => "Waiting to go"
-  :sent       => "Sent"
-  :set_aside  => "Set aside"
+pub fn Standing.new(question: Summary, draft_day: time.Date) -> Standing {
+  match question.status {
+    :unanswered => :unanswered
+    :waiting if is_stale_on(draft_day, question.last_day) => :out_of_date
+    :waiting => :waiting
+    :sent => :sent
+    :set_aside => :set_aside
+  }
 }
 
-table status_tone(status: Status) -> Literal {
-  :unanswered => "warning"
-  :waiting    => "primary"
-  :sent       => "success"
-  :set_aside  => ""
-}
+pub view StatusMark(standing: Standing) { <span class="status {standing.tone}">{standing.title}</span> }
 
 pub view LastDayBadge(last_day: time.Date?) {
   if last_day is some(day) {

@@ -2,14 +2,13 @@
 import calls { Seen }
 import icons { Icon }
 import locale
-import ../../share/last_day { is_stale_on }
 import ../../share/message { Message }
 import ../../share/wording
 import ../../src/dispatch { Outlook }
 import ../../src/questions { Summary }
 import ../../src/sending
 import ./answer_editor { UnusualCharacters }
-import ./badges { recheck_title }
+import ./badges { Standing, recheck_title }
 import ./copied_card { CopiedCard }
 import ./message_views { Gauge, MessageText }
 import ./taken_copy { DiscardWarning, take_copy }
@@ -18,7 +17,7 @@ import ./taken_copy { DiscardWarning, take_copy }
 pub fn next_message(outlook: Outlook) -> Message { outlook.copied?.message else outlook.draft }
 
 pub fn is_out_of_date(question: Summary, outlook: Outlook) -> Bool {
-  question.status is :waiting and is_stale_on(outlook.draft_day, question.last_day)
+  Standing(question, outlook.draft_day) is :out_of_date
 }
 
 pub view MessagePanel(outlook: Outlook, listed: [Summary], is_coordinator: Bool) {

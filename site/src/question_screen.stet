@@ -9,10 +9,9 @@ import ../../src/dispatch { Outlook }
 import ../../src/notes
 import ../../src/questions { Summary }
 import ./answer_editor { AnswerEditor }
-import ./badges { LabelTag, LastDayBadge, StatusMark, UrgencyBadge, recheck_title }
+import ./badges { LabelTag, LastDayBadge, Standing, StatusMark, UrgencyBadge, recheck_title }
 import ./forecast_line { ForecastLine, is_copied }
 import ./layout { MidnightWatch, Shell }
-import ./message_panel { is_out_of_date }
 import ./notes_panel { NotesPanel }
 import ./question_actions { QuestionActions }
 
@@ -85,11 +84,7 @@ view QuestionHeader(question: Summary, outlook: Outlook, is_coordinator: Bool) {
     <div class="row">
       <LabelTag label={question.label}/>
       <UrgencyBadge urgency={question.urgency}/>
-      if is_out_of_date(question, outlook) {
-        <span class="status warning">"Out of date"</span>
-      } else {
-        <StatusMark status={question.status}/>
-      }
+      <StatusMark standing={Standing(question, outlook.draft_day)}/>
       <LastDayBadge last_day={question.last_day}/>
       if is_coordinator { <QuestionActions question={question}/> }
     </div>

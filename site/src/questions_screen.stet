@@ -1,12 +1,13 @@
 // Every question of the passage, to search and sort.
 import fields
 import locale
+import time
 import extra/data_table { DataTable, FilterOption, Query, column }
 import ../../share/urgency { Urgency }
+import ../../src/dispatch
 import ../../src/questions { Summary }
-import ../../src/thread { Status }
-import ./badges { LabelTag, StatusMark, UrgencyBadge, status_title }
-import ./layout { Shell }
+import ./badges { LabelTag, Standing, StatusMark, UrgencyBadge }
+import ./layout { MidnightWatch, Shell }
 
 data Row {
   number: Int,
@@ -14,20 +15,21 @@ data Row {
   text: Text,
   answer: Text,
   urgency: Urgency,
-  status: Status,
+  status: Standing,
   entered_at: Moment,
 }
 
 Row is fields.Fields
 
-fn Row.new(question: Summary) -> Row {
-  Summary { number, label, text, urgency, status, entered_at, .. } = question
+fn Row.new(question: Summary, draft_day: time.Date) -> Row {
+  Summary { number, label, text, urgency, entered_at, .. } = question
+  status = Standing(question, draft_day)
   Row { number, label, text, answer: question.terse_answer else "", urgency, status, entered_at }
 }
 
 fn columns() -> List<data_table.Column> {
   urgencies = Urgency.all.map(it => FilterOption { value: it.name, label: it.title })
-  statuses = Status.all.map(it => FilterOption { value: it.name, label: status_title(it) })
+  statuses = Standing.all.map(it => FilterOption { value: it.name, label: it.title })
   [
     column("label", "Label"),
     column("text", "Question", sortable: false, cell_class: "wrap", also_shows: ["answer"]),
@@ -45,6 +47,7 @@ view QuestionsScreen(
   edit page_size: Int = 25,
 ) at "/questions" in Shell {
   live listed = await Server.questions.list()
+  live draft_day = await Server.dispatch.day_of_draft()
   live query = Query {
     search: @search,
     filter: @filter,
@@ -54,7 +57,7 @@ view QuestionsScreen(
   }
 
   live table = data_table.table(
-    @listed.map(it => Row(it)),
+    @listed.map(it => Row(it, @draft_day)),
     row => "{row.number}",
     columns(),
     @query,
@@ -63,6 +66,7 @@ view QuestionsScreen(
   )
 
   <title>"Questions"</title>
+  <MidnightWatch/>
   <header>
     <hgroup><h1>"Questions"</h1><p>"Everything that the sailor has asked."</p></hgroup>
   </header>
@@ -76,7 +80,7 @@ view Cell(row: Row, field: Str) {
     "label" => <a class="row-link" href="/questions/{row.number}"><LabelTag label={row.label}/></a>
     "text" => <div class="asked">{row.text} <p class="answer">{row.answer}</p></div>
     "urgency" => <UrgencyBadge urgency={row.urgency}/>
-    "status" => <StatusMark status={row.status}/>
+    "status" => <StatusMark standing={row.status}/>
     else => "{locale.moment_date(row.entered_at, :month_and_day)}"
   }
 }

@@ -3,7 +3,7 @@ import widgets/relative_time { RelativeTime }
 import ../../share/last_day { place_in_line }
 import ../../src/dispatch { Outlook }
 import ../../src/questions { Summary }
-import ./badges { LabelTag, LastDayBadge, StatusMark, UrgencyBadge, WordingBadge, recheck_title }
+import ./badges { LabelTag, LastDayBadge, Standing, StatusMark, UrgencyBadge, WordingBadge, recheck_title }
 import ./message_panel { is_out_of_date, next_message }
 
 pub view Queue(listed: [Summary], outlook: Outlook) {
@@ -96,7 +96,7 @@ view QuestionCard(question: Summary, outlook: Outlook) {
         } else if question.status is :unanswered {
           <span class="call-to-answer">"Answer →"</span>
         } else if question.status is :sent | :set_aside {
-          <StatusMark status={question.status}/>
+          <StatusMark standing={Standing(question, outlook.draft_day)}/>
         } else {
           <span class="badge warning">{why_left_out(question, outlook)}</span>
         }
