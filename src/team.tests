@@ -5,7 +5,7 @@ import time
 import server/scenarios { TestClient }
 import ../share/label { Label }
 import ../share/urgency { Urgency }
-import ../share/wording { Typed }
+import ../share/wording { Basis, Typed }
 import ./answers
 import ./dispatch { Outlook }
 import ./passage { Details }
@@ -41,6 +41,7 @@ fn Team.edit_answer(self, number: Int, change: fn(edit Typed)) {
   was = history.first()?.wording.typed(question.last_day) else Typed {}
   var typed = copy was
   change(edit typed)
+  typed.basis = Basis("typing", question.rewordings, was)
   _ = @ann.send(Server.answers.save(number, Seen.of(question.rewordings), Edit.of(was, typed)))
 }
 
