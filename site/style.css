@@ -73,6 +73,7 @@ h2 { font-size: 1.25rem }
 .question-header { --gap: 0.6rem }
 .question-header h1 { max-width: 52rem; font-size: 1.6rem; line-height: 1.25; white-space: pre-line; overflow-wrap: anywhere }
 .recheck { align-items: center; justify-content: space-between }
+.workspace form button + button { margin-inline-start: 0.5rem }
 .wording { display: grid; gap: 0.3rem }
 .wording input { width: fit-content }
 .wording textarea { font-family: var(--font-message) }
