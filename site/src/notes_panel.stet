@@ -18,6 +18,7 @@ pub view NotesPanel(number: Int, shown: [ShownNote]) {
       </div>
     }
     <form
+      key={number}
       on.submit={
         await Server.notes.add(number, form)
         form.reset()
