@@ -19,12 +19,12 @@ table urgency_tone(urgency: Urgency) -> Literal {
 }
 
 // What a screen says of a question. A Status has no title, since "waiting" may be out of date.
-pub table Standing | title: Str | tone: Literal {
-  unanswered | "Needs an answer" | "warning"
-  waiting | "Waiting to go" | "primary"
-  out_of_date | "Out of date" | "warning"
-  sent | "Sent" | "success"
-  set_aside | "Set aside" | ""
+pub table Standing | title: Str        | tone: Literal {
+  unanswered       | "Needs an answer" | "warning"
+  waiting          | "Waiting to go"   | "primary"
+  out_of_date      | "Out of date"     | "warning"
+  sent             | "Sent"            | "success"
+  set_aside        | "Set aside"       | ""
 }
 
 pub fn Standing.new(question: Summary, draft_day: time.Date) -> Standing {
@@ -37,7 +37,9 @@ pub fn Standing.new(question: Summary, draft_day: time.Date) -> Standing {
   }
 }
 
-pub view StatusMark(standing: Standing) { <span class="status {standing.tone}">{standing.title}</span> }
+pub view StatusMark(standing: Standing) {
+  <span class="status {standing.tone}">{standing.title}</span>
+}
 
 pub view LastDayBadge(last_day: time.Date?) {
   if last_day is some(day) {

@@ -3,7 +3,9 @@ import widgets/relative_time { RelativeTime }
 import ../../share/last_day { place_in_line }
 import ../../src/dispatch { Outlook }
 import ../../src/questions { Summary }
-import ./badges { LabelTag, LastDayBadge, Standing, StatusMark, UrgencyBadge, WordingBadge, recheck_title }
+import ./badges {
+  LabelTag, LastDayBadge, Standing, StatusMark, UrgencyBadge, WordingBadge, recheck_title,
+}
 import ./message_panel { is_out_of_date, next_message }
 
 pub view Queue(listed: [Summary], outlook: Outlook) {
