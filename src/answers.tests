@@ -1,9 +1,9 @@
 import tasks
 import test_tabs { BrowserTab, css }
-import server/scenarios { becomes_true, wait }
+import server/scenarios { TestClient, becomes_true, wait }
 import ./main { play }
 import ./people { invited }
-import ./team { Team, busy_day, march, reload_or_come_back }
+import ./team { Team, answer_as, busy_day, march, reload_or_come_back, set_last_day_as }
 import ./sending
 import ./questions
 
@@ -98,13 +98,13 @@ test "an adviser is shown a colleague's answer before they can replace it" with 
 const overtaken: Text =
   "That wasn't saved, because this has changed since you opened it. Please check it and try again."
 
-// Ann has changed MED's terse answer, and hasn't saved it. In the team, Bo takes her place.
-fn begin_revising() -> (Team, BrowserTab) {
+// Ann has changed MED's terse answer, and hasn't saved it. Returns Bo too.
+fn begin_revising() -> (Team, TestClient, BrowserTab) {
   team = Team()
   team.answer(team.ask("MED"), "Yes", "Yes, with food")
   tab = team.ann.open_tab("/questions/1")
   tab.type("Terse answer", "Yes, 2")
-  (Team { ..team, ann: invited("bo").0 }, tab)
+  (team, invited("bo").0, tab)
 }
 
 fn pointed_out(tab: BrowserTab) -> List<Text> {
@@ -113,8 +113,8 @@ fn pointed_out(tab: BrowserTab) -> List<Text> {
 
 test "a colleague's other wording stops one save, even after a reload or Back" with test_tabs {
   play(() => {
-    (team, tab) = begin_revising()
-    team.answer(1, "Yes", "Only if he is off warfarin")
+    (_, bo, tab) = begin_revising()
+    answer_as(bo, 1, "Yes", "Only if he is off warfarin")
     reload_or_come_back(tab)
     tab.click("Save answer")
     expect tab.is_visible(overtaken) and pointed_out(tab) == ["Full"]
@@ -129,8 +129,8 @@ test "a colleague's other wording stops one save, even after a reload or Back" w
 
 test "so does their last day, which the second save keeps" with test_tabs {
   play(() => {
-    (team, tab) = begin_revising()
-    team.set_last_day(1, march(4))
+    (team, bo, tab) = begin_revising()
+    set_last_day_as(bo, 1, march(4))
     reload_or_come_back(tab)
     tab.click("Save answer")
     expect tab.is_visible(overtaken) and pointed_out(tab) == ["Last"]
@@ -144,8 +144,8 @@ test "so does their last day, which the second save keeps" with test_tabs {
 
 test "if they changed both wordings, both are pointed out, and she chooses" with test_tabs {
   play(() => {
-    (team, tab) = begin_revising()
-    team.answer(1, "No", "Not with warfarin")
+    (_, bo, tab) = begin_revising()
+    answer_as(bo, 1, "No", "Not with warfarin")
     reload_or_come_back(tab)
     tab.click("Save answer")
     expect pointed_out(tab) == ["Full", "Terse"] and tab.value("Terse answer") == "Yes, 2"
@@ -157,8 +157,8 @@ test "if they changed both wordings, both are pointed out, and she chooses" with
 
 test "a change that she has typed over is still pointed out after a reload" with test_tabs {
   play(() => {
-    (team, tab) = begin_revising()
-    team.answer(1, "Yes", "Not with warfarin")
+    (_, bo, tab) = begin_revising()
+    answer_as(bo, 1, "Yes", "Not with warfarin")
     expect becomes_true(15s, () => tab.value("Full answer") == "Not with warfarin")
     tab.type("Full answer", "Yes, with food")
     reload_or_come_back(tab)
@@ -172,13 +172,13 @@ test "a change that she has typed over is still pointed out after a reload" with
 
 test "she's stopped only once, whether by the page or by the server" with test_tabs {
   play(() => {
-    (team, tab) = begin_revising()
+    (team, bo, tab) = begin_revising()
     if each(true, false) {
       tab.set_network(:late_request(2s))
       tab.click("Save answer")
-      team.set_last_day(1, march(4))
+      set_last_day_as(bo, 1, march(4))
     } else {
-      team.set_last_day(1, march(4))
+      set_last_day_as(bo, 1, march(4))
       expect becomes_true(15s, () => tab.value("Last day") == "2027-03-04")
       tab.click("Save answer")
     }
@@ -193,8 +193,8 @@ test "she's stopped only once, whether by the page or by the server" with test_t
 
 test "a press that's refused for a field doesn't count as telling her" with test_tabs {
   play(() => {
-    (team, tab) = begin_revising()
-    team.answer(1, "Yes", "Not with warfarin")
+    (_, bo, tab) = begin_revising()
+    answer_as(bo, 1, "Yes", "Not with warfarin")
     (label, unfit, fit) = each(("Terse answer", "", "Yes, 2"), ("Last day", "275760-01-01", ""))
     tab.reload()
     tab.type(label, unfit)
@@ -223,7 +223,7 @@ test "typing that's continued from another tab is stopped too" with test_tabs {
 
 test "her own save isn't taken for a colleague's, if she reloads before its reply" with test_tabs {
   play(() => {
-    (_, tab) = begin_revising()
+    (_, _, tab) = begin_revising()
     tab.set_network(:late_reply(20s))
     tab.click("Save answer")
     tab.reload()
@@ -237,7 +237,7 @@ test "her own save isn't taken for a colleague's, if she reloads before its repl
 
 test "if nobody changed anything, the first save after a reload or Back succeeds" with test_tabs {
   play(() => {
-    (team, tab) = begin_revising()
+    (team, _, tab) = begin_revising()
     reload_or_come_back(tab)
     tab.click("Save answer")
     expect team.ann.send(Server.questions.one(1)).terse_answer == "Yes, 2"

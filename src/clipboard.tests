@@ -5,7 +5,7 @@ import server/scenarios { becomes_true, move_clock, wait }
 import ./main { play }
 import ./people { invited }
 import ./sending
-import ./team { Team }
+import ./team { Team, copy_draft_as }
 
 with scenarios, test_tabs
 
@@ -68,7 +68,7 @@ test "a late reply in another tab, which puts a discarded text on the clipboard,
     tab = team.cora.open_tab("/")
     slow.set_network(:late_reply(20s))
     slow.click("Copy message")
-    team.cora.send(Server.sending.discard(team.outlook().copied?.id else ""))
+    team.cora.send(Server.sending.discard(team.held_id()))
     team.answer(1, "Tack", "Tack")
     tab.reload()
     tab.click("Copy message")
@@ -89,7 +89,7 @@ test "a coordinator is told exactly when the held text isn't on their clipboard"
   play(() => {
     (team, tab) = about_to_copy()
     advisers = team.ann.open_tab("/")
-    dee = Team { ..team, cora: invited("dee", :coordinator).0 }
+    dee = invited("dee", :coordinator).0
     var rng = random.new(seed)
     for step in 0..12 {
       match (Turn.all[rng.below(Turn.all.size)], team.outlook().copied?.id) {
@@ -107,13 +107,13 @@ test "a coordinator is told exactly when the held text isn't on their clipboard"
           tab.set_network(:ok)
         }
         (:reloads, _) => tab.reload()
-        (:dee_copies | :dee_ends_it, none) => _ = dee.copy_draft()
+        (:dee_copies | :dee_ends_it, none) => _ = copy_draft_as(dee)
         (:dee_copies, some(id)) => {
-          dee.cora.send(Server.sending.discard(id))
-          _ = dee.copy_draft()
+          dee.send(Server.sending.discard(id))
+          _ = copy_draft_as(dee)
         }
         (:dee_ends_it, some(id)) => {
-          dee.cora.send(Server.sending.mark_sent(id, none))
+          dee.send(Server.sending.mark_sent(id, none))
           move_clock(24h)
         }
       }

@@ -1,21 +1,21 @@
 // A copy may have gone to the boat although someone discarded it.
 import test_tabs { css, in_row }
-import server/scenarios { becomes_true, kill, start, wait }
+import server/scenarios { TestClient, becomes_true, kill, start, wait }
 import ./logbook
 import ./main { play }
 import ./people { invited }
 import ./sending
-import ./team { Team, busy_day, busy_day_text }
+import ./team { Team, busy_day, busy_day_text, copy_draft_as }
 
 with scenarios, test_tabs
 
-// Cora copies WX, Dev discards that, and Ann revises it. Returns Dev's team and the copy's id.
-fn discard_and_revise(team: Team) -> (Team, Text) {
+// Cora copies WX, Dev discards that, and Ann revises it. Returns Dev and the copy's id.
+fn discard_and_revise(team: Team) -> (TestClient, Text) {
   team.answer(team.ask("WX"), "Gale Tue", "Gale Tue")
   (id, dev) = (team.copy_draft(), invited("dev", :coordinator).0)
   dev.send(Server.sending.discard(id))
   team.answer(1, "Gale Wed", "Gale Wed")
-  (Team { cora: dev, ann: team.ann }, id)
+  (dev, id)
 }
 
 test "a copy that went can be logged once it's discarded, and uses up the day" {
@@ -35,11 +35,11 @@ test "a copy that went can be logged once it's discarded, and uses up the day" {
 test "a discarded copy waits for a held one and for its label, and goes once another is logged" {
   play(() => {
     team = Team()
-    (devs, first) = discard_and_revise(team)
-    (marking, second) = (Server.sending.mark_sent(first, none), devs.copy_draft())
+    (dev, first) = discard_and_revise(team)
+    (marking, second) = (Server.sending.mark_sent(first, none), copy_draft_as(dev))
     expect team.cora.send(marking) fails e
       and e.message == "dev has copied another message. Discard that first, unless it has gone."
-    devs.cora.send(Server.sending.discard(second))
+    dev.send(Server.sending.discard(second))
     log = team.cora.open_tab("/log")
     expect log.texts(css(".discarded .message-text")) == ["WX: Gale Wed", "WX: Gale Tue"]
 
@@ -52,7 +52,7 @@ test "a discarded copy waits for a held one and for its label, and goes once ano
     expect log.texts(css(".message-text")) == ["WX: Gale Tue"] and log.count(css(".discarded")) == 0
 
     wait(each(0h, 24h))
-    expect devs.cora.send(Server.sending.mark_sent(second, team.outlook().today)) fails e
+    expect dev.send(Server.sending.mark_sent(second, team.outlook().today)) fails e
       and e.message.contains("no longer kept")
   })
 }
@@ -62,7 +62,7 @@ test "the warning leads to the log, where the copy is marked sent despite a lowe
     team = busy_day()
     tab = invited("dev", :coordinator).0.open_tab("/")
     tab.click("Copy message")
-    team.cora.send(Server.sending.discard(team.outlook().copied?.id else ""))
+    team.cora.send(Server.sending.discard(team.held_id()))
     team.set_allowance(20)
     team.cora.send(Server.sending.discard(team.copy_draft()))
     expect becomes_true(15s, () => tab.is_visible("mark it sent in the log"))
@@ -100,7 +100,8 @@ test "a log that's left open past midnight asks which day a discarded copy went"
 test "the log gives the reason for a refusal, and shows an adviser no discarded copies" {
   play(() => {
     team = Team()
-    _ = discard_and_revise(team).0.copy_draft()
+    (dev, _) = discard_and_revise(team)
+    _ = copy_draft_as(dev)
     tab = team.cora.open_tab("/log")
     tab.click("Mark sent")
     tab.click("Yes, it's sent")

@@ -156,7 +156,7 @@ test "a coordinator is warned if another has replaced the text on their clipboar
     tab.click("Copy message")
     expect tab.count(css(".alert")) == 0
 
-    team.cora.send(Server.sending.discard(team.outlook().copied?.id else ""))
+    team.cora.send(Server.sending.discard(team.held_id()))
     team.answer(3, "Tack", "Tack at once")
     _ = team.copy_draft()
     expect becomes_true(15s, () => tab.has_text(css(".panel"), "Check with cora"))
@@ -172,7 +172,7 @@ test "a coordinator who comes back from sending is warned that their copy was di
     team = busy_day()
     tab = invited("dev", :coordinator).0.open_tab("/")
     tab.click("Copy message")
-    team.cora.send(Server.sending.discard(team.outlook().copied?.id else ""))
+    team.cora.send(Server.sending.discard(team.held_id()))
     team.answer(3, "Tack", "Tack at once")
     is_replaced = each(true, false)
     if is_replaced { _ = team.copy_draft() }

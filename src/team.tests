@@ -14,7 +14,8 @@ import ./questions { Asked }
 import ./sending
 import ./thread { Status }
 
-// Cora is a coordinator, and Ann is an adviser.
+// Cora is a coordinator, and Ann is an adviser. A scene that needs anyone else invites them, and
+// passes them to one of the shortcuts that end in `_as`.
 pub data Team { cora: TestClient, ann: TestClient }
 
 pub fn Team.new() -> Team {
@@ -28,21 +29,29 @@ pub fn Team.ask(self, label: Label, urgency: Urgency = :routine) -> Int {
 
 // Has Ann write an answer, or revise the one that's there.
 pub fn Team.answer(self, number: Int, terse: Str, full: Str, until: time.Date? = none) {
-  @edit_answer(number, typed => typed = Typed { full, terse, last_day: until })
+  answer_as(@ann, number, terse, full, until: until)
+}
+
+pub fn answer_as(author: TestClient, number: Int, terse: Str, full: Str, until: time.Date? = none) {
+  edit_answer(author, number, typed => typed = Typed { full, terse, last_day: until })
 }
 
 pub fn Team.set_last_day(self, number: Int, last_day: time.Date?) {
-  @edit_answer(number, typed => typed.last_day = last_day)
+  set_last_day_as(@ann, number, last_day)
 }
 
-fn Team.edit_answer(self, number: Int, change: fn(edit Typed)) {
-  question = @ann.send(Server.questions.one(number))
-  history = @ann.send(Server.answers.history(number))
+pub fn set_last_day_as(author: TestClient, number: Int, last_day: time.Date?) {
+  edit_answer(author, number, typed => typed.last_day = last_day)
+}
+
+fn edit_answer(author: TestClient, number: Int, change: fn(edit Typed)) {
+  question = author.send(Server.questions.one(number))
+  history = author.send(Server.answers.history(number))
   was = history.first()?.wording.typed(question.last_day) else Typed {}
   var typed = copy was
   change(edit typed)
   typed.basis = Basis("typing", question.rewordings, was)
-  _ = @ann.send(Server.answers.save(number, Seen.of(question.rewordings), Edit.of(was, typed)))
+  _ = author.send(Server.answers.save(number, Seen.of(question.rewordings), Edit.of(was, typed)))
 }
 
 // Scenes begin on March 1.
@@ -80,9 +89,14 @@ pub fn Team.set_allowance(self, allowance: Int) {
 pub fn Team.outlook(self) -> Outlook { @cora.send(Server.dispatch.outlook()) }
 
 // Returns the copy's id.
-pub fn Team.copy_draft(self) -> Text {
-  @cora.send(Server.sending.copy_draft(Seen.of(@outlook().draft.outline())))
+pub fn Team.copy_draft(self) -> Text { copy_draft_as(@cora) }
+
+pub fn copy_draft_as(coordinator: TestClient) -> Text {
+  draft = coordinator.send(Server.dispatch.outlook()).draft
+  coordinator.send(Server.sending.copy_draft(Seen.of(draft.outline())))
 }
+
+pub fn Team.held_id(self) -> Text { @outlook().copied?.id else panic("no copy is held") }
 
 pub fn Team.send_message(self) { @cora.send(Server.sending.mark_sent(@copy_draft(), none)) }
 

@@ -7,7 +7,7 @@ import ./answers
 import ./main { play }
 import ./people { invited }
 import ./questions
-import ./team { Team, march }
+import ./team { Team, answer_as, march }
 
 with scenarios, test_tabs
 
@@ -18,11 +18,11 @@ type Detour = reloads | comes_back | follows_a_link | reopens
 type Change = rewording | full | terse | last_day
 type Turn = enters(Way) | leaves(Detour, Change?) | stays_through(Change) | saves
 
-// Bo is the team's adviser. `entered` has what Ann has put in each field since her last save, and
+// The tab is Ann's. `entered` has what Ann has put in each field since her last save, and
 // `known` what was saved when she began, or was last told of a change.
 data Sitting {
   team: Team,
-  ann: TestClient,
+  bo: TestClient,
   tab: BrowserTab,
   entered: Map<Text, Text> = Map(),
   known: List<Text> = [],
@@ -32,8 +32,8 @@ data Sitting {
 
 // What's saved for each of the labels.
 fn Sitting.saved(self) -> List<Text> {
-  newest = @team.ann.send(Server.answers.history(1)).first()?.wording
-  last_day = @team.ann.send(Server.questions.one(1)).last_day
+  newest = @bo.send(Server.answers.history(1)).first()?.wording
+  last_day = @bo.send(Server.questions.one(1)).last_day
   [newest?.full else "", newest?.terse else "", last_day.map(day => "{day}") else ""]
 }
 
@@ -74,7 +74,7 @@ fn Sitting.change(edit self, change: Change, step: Int) {
     :last_day => saved[2] = "2027-04-{(step + 1).zero_pad(2)}"
   }
 
-  @team.answer(1, saved[1], saved[0], until: time.Date.parse(saved[2]))
+  answer_as(@bo, 1, saved[1], saved[0], until: time.Date.parse(saved[2]))
 }
 
 fn Sitting.leave(edit self, detour: Detour, meanwhile: Change?, step: Int) {
@@ -89,7 +89,7 @@ fn Sitting.leave(edit self, detour: Detour, meanwhile: Change?, step: Int) {
     :reloads => @tab.reload()
     :comes_back => @tab.back()
     :follows_a_link => @tab.click("MED")
-    :reopens => @tab = @ann.open_tab("/questions/1")
+    :reopens => @tab = @team.ann.open_tab("/questions/1")
   }
 }
 
@@ -141,11 +141,10 @@ test "a save is stopped exactly when its author hasn't been told of a change" (s
   set_time_limit(5m)
   play(() => {
     var rng = random.new(seed)
-    Team { cora, ann } = Team()
-    team = Team { cora, ann: invited("bo").0 }
+    (team, (bo, _)) = (Team(), invited("bo"))
     _ = team.ask("MED")
-    if rng.chance(0.5) { team.answer(1, "Yes", "Yes, with food") }
-    var sitting = Sitting { team, ann, tab: ann.open_tab("/questions/1") }
+    if rng.chance(0.5) { answer_as(bo, 1, "Yes", "Yes, with food") }
+    var sitting = Sitting { team, bo, tab: team.ann.open_tab("/questions/1") }
     for step in 0..26 {
       match draw_turn(edit rng) {
         :enters(way) => sitting.enter(way, step)

@@ -62,9 +62,7 @@ test "only a rewording since the upgrade marks an answer, or shows in the log" {
     team.reword(1, "Reef or heave to?")
     expect team.ann.send(Server.questions.list()).map(it => it.needs_recheck)
       == [true, false, false]
-    team.cora.send(
-      Server.sending.mark_sent(team.outlook().copied?.id else "", team.outlook().today)
-    )
+    team.cora.send(Server.sending.mark_sent(team.held_id(), team.outlook().today))
     expect team.ann.send(Server.logbook.list()).map(it => it.reworded) == [[1]]
   })
 }
@@ -72,7 +70,7 @@ test "only a rewording since the upgrade marks an answer, or shows in the log" {
 test "a copy from before the upgrade can be marked sent once it's discarded" {
   play(() => {
     team = upgraded_team()
-    id = team.outlook().copied?.id else ""
+    id = team.held_id()
     team.cora.send(Server.sending.discard(id))
     team.cora.send(Server.sending.mark_sent(id, team.outlook().today))
     expect team.outlook().sent_today?.text == held_text
