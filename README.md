@@ -116,7 +116,7 @@ Four files compare the real server with the slow, plain desk in src/model.tests:
 
 src/upgrade.tests starts this build on data that each of four earlier releases saved, one of which kept invisible characters.
 
-src/typing.tests draws runs in which an adviser types or pastes, and reloads, goes Back, follows a link or reopens the tab, while the question is reworded and a colleague changes the answer. It checks which saves are stopped, which fields are pointed out, and what the form holds.
+src/save_stop.tests draws runs in which an adviser types or pastes, and reloads, goes Back, follows a link or reopens the tab, while the question is reworded and a colleague changes the answer. It checks which saves are stopped, which fields are pointed out, and what the form holds.
 
 src/handover.tests draws runs with two coordinators, and checks when one is warned that their copy was discarded. src/clipboard.tests does the same with lost and late replies, and checks the card against what's really on the clipboard.
 

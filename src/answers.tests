@@ -1,9 +1,8 @@
 import tasks
 import test_tabs { BrowserTab, css }
-import server/scenarios { TestClient, becomes_true, wait }
+import server/scenarios
 import ./main { play }
-import ./people { invited }
-import ./team { Team, answer_as, busy_day, march, reload_or_come_back, set_last_day_as }
+import ./team { Team, busy_day }
 import ./sending
 import ./questions
 
@@ -77,170 +76,6 @@ test "an adviser sees each length as they type, and is told of a mistake" with t
     tab.click("Save answer")
     expect tab.texts(css(".revisions dd")) == ["Steer 270°", "Go W"]
     expect tab.is_visible("Waiting to go")
-  })
-}
-
-test "an adviser is shown a colleague's answer before they can replace it" with test_tabs {
-  play(() => {
-    team = Team()
-    rig = team.ask("RIG")
-    tab = team.cora.open_tab("/questions/{rig}")
-    tab.type("Full answer", "Tack now")
-    tab.type("Terse answer", "Tack")
-    team.answer(rig, "Reef", "Reef now")
-    tab.click("Save answer")
-    expect tab.has_text(css("form"), "This changed to “Reef now” while you were editing")
-    expect tab.value("Full answer") == "Tack now"
-    expect team.ann.send(Server.answers.history(rig)).size == 1
-  })
-}
-
-const overtaken: Text =
-  "That wasn't saved, because this has changed since you opened it. Please check it and try again."
-
-// Ann has changed MED's terse answer, and hasn't saved it. Returns Bo too.
-fn begin_revising() -> (Team, TestClient, BrowserTab) {
-  team = Team()
-  team.answer(team.ask("MED"), "Yes", "Yes, with food")
-  tab = team.ann.open_tab("/questions/1")
-  tab.type("Terse answer", "Yes, 2")
-  (team, invited("bo").0, tab)
-}
-
-fn pointed_out(tab: BrowserTab) -> List<Text> {
-  tab.texts(css(".wording", showing: "while you were editing")).map(it => it.cut(' ').0)
-}
-
-test "a colleague's other wording stops one save, even after a reload or Back" with test_tabs {
-  play(() => {
-    (_, bo, tab) = begin_revising()
-    answer_as(bo, 1, "Yes", "Only if he is off warfarin")
-    reload_or_come_back(tab)
-    tab.click("Save answer")
-    expect tab.is_visible(overtaken) and pointed_out(tab) == ["Full"]
-    expect tab.value("Full answer") == "Only if he is off warfarin"
-    expect tab.value("Terse answer") == "Yes, 2" and tab.count(css(".revisions li")) == 2
-
-    tab.click("Save answer")
-    expect tab.count(css(".revisions li")) == 3
-    expect tab.texts(css(".revisions dd"))[..2] == ["Only if he is off warfarin", "Yes, 2"]
-  })
-}
-
-test "so does their last day, which the second save keeps" with test_tabs {
-  play(() => {
-    (team, bo, tab) = begin_revising()
-    set_last_day_as(bo, 1, march(4))
-    reload_or_come_back(tab)
-    tab.click("Save answer")
-    expect tab.is_visible(overtaken) and pointed_out(tab) == ["Last"]
-    expect tab.count(css(".revisions li")) == 1
-
-    tab.click("Save answer")
-    saved = team.ann.send(Server.questions.one(1))
-    expect saved.terse_answer == "Yes, 2" and saved.last_day == march(4)
-  })
-}
-
-test "if they changed both wordings, both are pointed out, and she chooses" with test_tabs {
-  play(() => {
-    (_, bo, tab) = begin_revising()
-    answer_as(bo, 1, "No", "Not with warfarin")
-    reload_or_come_back(tab)
-    tab.click("Save answer")
-    expect pointed_out(tab) == ["Full", "Terse"] and tab.value("Terse answer") == "Yes, 2"
-
-    tab.click("Use theirs")
-    expect tab.value("Terse answer") == "No" and tab.count(css(".revisions li")) == 2
-  })
-}
-
-test "a change that she has typed over is still pointed out after a reload" with test_tabs {
-  play(() => {
-    (_, bo, tab) = begin_revising()
-    answer_as(bo, 1, "Yes", "Not with warfarin")
-    expect becomes_true(15s, () => tab.value("Full answer") == "Not with warfarin")
-    tab.type("Full answer", "Yes, with food")
-    reload_or_come_back(tab)
-    tab.click("Save answer")
-    expect tab.is_visible(overtaken) and tab.has_text(css("form"), "changed to “Not with warfarin”")
-
-    tab.click("Save answer")
-    expect tab.texts(css(".revisions dd"))[..2] == ["Yes, with food", "Yes, 2"]
-  })
-}
-
-test "she's stopped only once, whether by the page or by the server" with test_tabs {
-  play(() => {
-    (team, bo, tab) = begin_revising()
-    if each(true, false) {
-      tab.set_network(:late_request(2s))
-      tab.click("Save answer")
-      set_last_day_as(bo, 1, march(4))
-    } else {
-      set_last_day_as(bo, 1, march(4))
-      expect becomes_true(15s, () => tab.value("Last day") == "2027-03-04")
-      tab.click("Save answer")
-    }
-
-    expect becomes_true(15s, () => pointed_out(tab) == ["Last"])
-    wait(1s)
-    if each(true, false) { tab.reload() }
-    tab.click("Save answer")
-    expect team.ann.send(Server.questions.one(1)).terse_answer == "Yes, 2"
-  })
-}
-
-test "a press that's refused for a field doesn't count as telling her" with test_tabs {
-  play(() => {
-    (_, bo, tab) = begin_revising()
-    answer_as(bo, 1, "Yes", "Not with warfarin")
-    (label, unfit, fit) = each(("Terse answer", "", "Yes, 2"), ("Last day", "275760-01-01", ""))
-    tab.reload()
-    tab.type(label, unfit)
-    tab.click("Save answer")
-    tab.reload()
-    tab.type(label, fit)
-    tab.click("Save answer")
-    expect tab.is_visible(overtaken) and pointed_out(tab) == ["Full"]
-  })
-}
-
-test "typing that's continued from another tab is stopped too" with test_tabs {
-  play(() => {
-    team = Team()
-    team.answer(team.ask("MED"), "Yes", "Yes, with food")
-    (first, second) = (team.cora.open_tab("/questions/1"), team.cora.open_tab("/questions/1"))
-    first.type("Terse answer", "Yes, 2")
-    if each(true, false) { second.type("Terse answer", "Yes, 3") }
-    team.answer(1, "Yes", "Not with warfarin")
-    wait(15s)
-    second.click("Continue here")
-    second.click("Save answer")
-    expect pointed_out(second) == ["Full"] and second.value("Terse answer") == "Yes, 2"
-  })
-}
-
-test "her own save isn't taken for a colleague's, if she reloads before its reply" with test_tabs {
-  play(() => {
-    (_, _, tab) = begin_revising()
-    tab.set_network(:late_reply(20s))
-    tab.click("Save answer")
-    tab.reload()
-    wait(1m)
-    expect tab.value("Terse answer") == "Yes, 2"
-    tab.type("Terse answer", "Yes, 3")
-    tab.click("Save answer")
-    expect tab.count(css(".revisions li")) == 3
-  })
-}
-
-test "if nobody changed anything, the first save after a reload or Back succeeds" with test_tabs {
-  play(() => {
-    (team, _, tab) = begin_revising()
-    reload_or_come_back(tab)
-    tab.click("Save answer")
-    expect team.ann.send(Server.questions.one(1)).terse_answer == "Yes, 2"
   })
 }
 

@@ -60,18 +60,6 @@ test "a last day that has passed is refused, even if it was there already" {
   })
 }
 
-test "an adviser is shown a colleague's last day before they can save over it" {
-  play(() => {
-    team = gale_until(2)
-    tab = team.cora.open_tab("/questions/1")
-    tab.type("Last day", "2027-03-09")
-    team.set_last_day(1, march(1))
-    tab.click("Save answer")
-    expect tab.has_text(css("form.card"), "while you were editing")
-    expect team.ann.send(Server.questions.one(1)).last_day == march(1)
-  })
-}
-
 test "a sent answer is sent again only if it would be in date, and a new day doesn't send it" {
   play(() => {
     team = gale_until(1)

@@ -1,22 +1,21 @@
 // An answer may be wrong for a question whose words have changed since.
 import calls { Seen }
 import test_tabs { BrowserTab, css }
-import server/scenarios { becomes_true, move_clock, wait }
-import ./account { sign_in_by_form, signed_in }
+import server/scenarios { becomes_true }
 import ./answers { Versions }
 import ./logbook
 import ./main { play }
 import ./sending
-import ./team { Team, reload_or_come_back }
+import ./team { Team }
 import ./questions
 
 with scenarios, test_tabs
 
-const mark: Text = "Question changed since this answer"
-const with_warfarin: Text = "Can I take ibuprofen with warfarin?"
+pub const mark: Text = "Question changed since this answer"
+pub const with_warfarin: Text = "Can I take ibuprofen with warfarin?"
 
 // MED is question 1.
-fn ask_about_ibuprofen() -> Team {
+pub fn ask_about_ibuprofen() -> Team {
   team = Team()
   number = team.cora.send(Server.questions.add("Can I take ibuprofen?", :routine, "MED"))
   team.answer(number, "Yes 400mg", "Yes 400mg")
@@ -24,7 +23,7 @@ fn ask_about_ibuprofen() -> Team {
 }
 
 // The question's page and the desk have to agree.
-fn is_marked(tab: BrowserTab) -> Bool {
+pub fn is_marked(tab: BrowserTab) -> Bool {
   tab.visit("/questions/1")
   is_on_its_page = tab.is_visible(mark)
   tab.visit("/")
@@ -158,170 +157,5 @@ test "nor does it stand for an answer that wasn't shown, or for a later rewordin
     expect not is_marked(tab)
     team.reword(1, "Can I take ibuprofen?")
     expect is_marked(tab)
-  })
-}
-
-const stopped: Text =
-  "The question was reworded while you were typing. Read it again before you save."
-
-fn type_answer(tab: BrowserTab, text: Str) {
-  tab.type("Full answer", text)
-  tab.type("Terse answer", text)
-}
-
-// Ann has typed the first answer to MED, and hasn't saved it.
-fn begin_answering() -> (Team, BrowserTab) {
-  team = Team()
-  _ = team.cora.send(Server.questions.add("Can I take ibuprofen?", :routine, "MED"))
-  tab = team.ann.open_tab("/questions/1")
-  type_answer(tab, "Yes 400mg")
-  (team, tab)
-}
-
-fn reword_on_screen(team: Team, tab: BrowserTab, text: Text) {
-  team.reword(1, text)
-  expect becomes_true(15s, () => tab.is_visible(text))
-}
-
-test "a save is stopped once if its question was reworded meanwhile, and the typing is kept" {
-  play(() => {
-    (team, tab) = begin_answering()
-
-    // The new words reach either the server or the page just ahead of the press.
-    if each(true, false) {
-      tab.set_network(:late_request(2s))
-      tab.click("Save answer")
-      team.reword(1, with_warfarin)
-    } else {
-      reword_on_screen(team, tab, with_warfarin)
-      tab.click("Save answer")
-    }
-
-    expect becomes_true(15s, () => tab.is_visible(stopped) and tab.is_visible(with_warfarin))
-    expect tab.value("Full answer") == "Yes 400mg" and tab.value("Terse answer") == "Yes 400mg"
-    expect team.outlook().draft.text == ""
-
-    tab.set_network(:ok)
-    type_answer(tab, "No")
-    tab.click("Save answer")
-    expect team.outlook().draft.text == "MED: No" and not is_marked(tab)
-  })
-}
-
-test "it's stopped again by another rewording, even one that changes the words back" {
-  play(() => {
-    (team, tab) = begin_answering()
-    for text in [with_warfarin, "Can I take ibuprofen?"] {
-      reword_on_screen(team, tab, text)
-      tab.click("Save answer")
-      expect tab.is_visible(stopped) and team.statuses() == [:unanswered]
-    }
-
-    tab.click("Save answer")
-    expect team.outlook().draft.text == "MED: Yes 400mg" and not tab.is_visible(stopped)
-  })
-}
-
-type Distraction = types_on | adds_a_note | reloads | comes_back
-
-test "nothing that its author does between the rewording and the save gets it past" {
-  play(() => {
-    (team, tab) = begin_answering()
-    reword_on_screen(team, tab, with_warfarin)
-    match each(Distraction.all) {
-      :types_on => tab.type("Last day", "2027-03-02")
-      :adds_a_note => {
-        tab.type("Note", "Checking the dose.")
-        tab.click("Add note")
-      }
-      :reloads => tab.reload()
-      :comes_back => {
-        tab.click("Desk")
-        wait(1h)
-        tab.back()
-      }
-    }
-
-    tab.click("Save answer")
-    expect tab.is_visible(stopped) and team.statuses() == [:unanswered]
-    tab.click("Save answer")
-    expect team.outlook().draft.text == "MED: Yes 400mg"
-  })
-}
-
-test "a save isn't stopped by a new label or urgency, or by words that came before the typing" {
-  play(() => {
-    (team, tab) = begin_answering()
-    team.set_urgency(1, :urgent)
-    team.relabel(1, "DOC")
-    tab.click("Save answer")
-    expect team.outlook().draft.text == "DOC: Yes 400mg"
-
-    reword_on_screen(team, tab, with_warfarin)
-    type_answer(tab, "No")
-    tab.click("Save answer")
-    expect team.outlook().draft.text == "DOC: No"
-  })
-}
-
-test "a pasted answer is stopped after a reload or Back, as a typed one is" {
-  play(() => {
-    team = Team()
-    _ = team.cora.send(Server.questions.add("Can I take ibuprofen?", :routine, "MED"))
-    tab = team.ann.open_tab("/questions/1")
-    tab.paste("Full answer", "Yes 400mg")
-    tab.type("Terse answer", "Yes")
-    team.reword(1, with_warfarin)
-    reload_or_come_back(tab)
-    tab.click("Save answer")
-    expect tab.is_visible(stopped) and team.outlook().draft.text == ""
-    expect tab.value("Full answer") == "Yes 400mg" and tab.value("Terse answer") == "Yes"
-
-    tab.click("Save answer")
-    expect team.outlook().draft.text == "MED: Yes 400mg"
-  })
-}
-
-test "so is a correction of one key, which leaves the mark until it's saved" {
-  play(() => {
-    team = ask_about_ibuprofen()
-    team.answer(1, "Yes", "Yes 20")
-    tab = team.ann.open_tab("/questions/1")
-    tab.press_in("Full answer", "end")
-    tab.press("0")
-    team.reword(1, with_warfarin)
-    reload_or_come_back(tab)
-    tab.click("Save answer")
-    expect tab.is_visible(stopped) and tab.is_visible(mark)
-    expect team.outlook().draft.text == "MED: Yes 20"
-
-    tab.click("Save answer")
-    expect team.outlook().draft.text == "MED: Yes 200" and not is_marked(tab)
-  })
-}
-
-test "the typing and its stop outlast a sign-in that runs out" {
-  play(() => {
-    (team, tab) = begin_answering()
-    team.reword(1, with_warfarin)
-    move_clock(31 * 24h)
-    wait(2m)
-    if each(true, false) { tab.reload() }
-    sign_in_by_form(tab, "ann", "a-password")
-    tab.click("Save answer")
-    expect tab.is_visible(stopped) and tab.value("Full answer") == "Yes 400mg"
-    expect signed_in("cora").send(Server.questions.one(1)).revision == 0
-  })
-}
-
-test "signing out takes an unsaved answer off the device, from any screen or tab" {
-  play(() => {
-    (team, first) = begin_answering()
-    if each(true, false) { first.click("Desk") }
-    tab = if each(true, false) { copy first } else { team.ann.open_tab("/log") }
-    tab.click("Sign out")
-    sign_in_by_form(tab, "ann", "a-password")
-    tab.visit("/questions/1")
-    expect tab.value("Full answer") == "" and not tab.screen().contains("400mg")
   })
 }

@@ -1,6 +1,5 @@
 // The people whom the scenes are about, and shortcuts for what they do.
 import calls { Edit, Seen }
-import test_tabs { BrowserTab }
 import time
 import server/scenarios { TestClient }
 import ../share/label { Label }
@@ -99,13 +98,6 @@ pub fn copy_draft_as(coordinator: TestClient) -> Text {
 pub fn Team.held_id(self) -> Text { @outlook().copied?.id else panic("no copy is held") }
 
 pub fn Team.send_message(self) { @cora.send(Server.sending.mark_sent(@copy_draft(), none)) }
-
-// A test that calls this is run once for each.
-pub fn reload_or_come_back(tab: BrowserTab) {
-  if each(true, false) { return tab.reload() }
-  tab.click("Desk")
-  tab.back()
-}
 
 // Of questions 1 to 4, CAT is left out, WX fits tersely, RIG fits in full and FUEL has no answer.
 pub fn busy_day() -> Team {
