@@ -14,7 +14,7 @@ const motor: Text = "Motor 2h a day at 1800 rpm"
 const swap: Text = "Swap the prefilter, bleed pump"
 
 // RIG and WX take 29 of the allowance, and FUEL, which is question 3, would take 36 more.
-fn fuel_left_out() -> Team {
+pub fn fuel_left_out() -> Team {
   team = Team()
   team.set_allowance(50)
   team.answer(team.ask("RIG", :critical), "Reef now", "Reef now")
@@ -127,15 +127,5 @@ test "a copy has the number that the coordinator saw, and keeps it and its room"
     tab.click("Mark sent")
     tab.click("Yes, it's sent")
     expect tab.texts(css(".sent .message-text")) == ["{both} | +2 more"]
-  })
-}
-
-test "the forecast keeps room for the ending" {
-  play(() => {
-    tab = fuel_left_out().ann.open_tab("/questions/2")
-    tab.type("Full answer", "Gale Tue, 35kt SSW")
-    expect tab.texts(css(".forecast")) == ["There's room for the full answer."]
-    tab.type("Full answer", "Gale Tue, 35 kt SSW")
-    expect tab.texts(css(".forecast")) == ["There's room for the terse answer."]
   })
 }

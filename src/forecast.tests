@@ -1,13 +1,140 @@
-// The line under the answer form has to say what the plain desk in model.tests would then do.
+// The forecast is the line under the answer form. The cases that were worked out by hand come
+// first, and then drawn runs, in which it has to say what the plain desk in model.tests would do.
 import random
-import test_tabs { css }
-import server/scenarios
+import test_tabs { BrowserTab, css }
+import server/scenarios { wait }
+import ./ending { fuel_left_out }
+import ./last_day { three_routine_answers }
 import ./main { play }
 import ./model { Answer, Desk, Step, Until }
-import ./team { Team }
+import ./questions
+import ./sending
+import ./team { Team, busy_day }
 import ./voyage { Event, draw_step, sail_with }
 
 with scenarios, test_tabs
+
+fn forecast(tab: BrowserTab) -> Text { tab.texts(css(".forecast")).join("") }
+
+fn forecast_for(tab: BrowserTab, terse_length: Int, full_length: Int) -> Text {
+  tab.type("Terse answer", "x".repeat(terse_length))
+  tab.type("Full answer", "x".repeat(full_length))
+  forecast(tab)
+}
+
+// "RIG: Reef | WX: Gale Tue | FUEL: " takes 35 of the 44 characters.
+test "an adviser is told, to the character, whether their answer would fit" {
+  play(() => {
+    tab = busy_day().ann.open_tab("/questions/4")
+    expect forecast_for(tab, 0, 5) == ""
+    expect forecast_for(tab, 9, 9) == "There's room for the full answer."
+    expect forecast_for(tab, 9, 10) == "There's room for the terse answer."
+    expect forecast_for(tab, each(10, 38), 50) == "There's no room in the next message."
+    expect forecast_for(tab, 41, 50) == "Too long for any message. Trim the terse answer by 3."
+
+    tab.visit("/questions/3")
+    expect forecast_for(tab, 25, 25)
+      == "There's room for the full answer. It would push out 1 other answer."
+  })
+}
+
+test "an adviser is told when an answer is already on its way, or has gone" {
+  play(() => {
+    team = busy_day()
+    id = team.copy_draft()
+    expect team.ann.open_tab("/questions/3").has_text(css(".forecast"), "in the copied message")
+    team.cora.send(Server.sending.mark_sent(id, none))
+    tab = team.ann.open_tab("/questions/3")
+    expect tab.has_text(css(".forecast"), "This has been sent.") and tab.is_visible("Sent Mar 1")
+
+    // "RIG UPD: " takes 9.
+    expect forecast_for(tab, 36, 36) == "Too long for any message. Trim the terse answer by 1."
+  })
+}
+
+test "while a copy is held, an answer is measured against the message after it" {
+  play(() => {
+    team = busy_day()
+    _ = team.copy_draft()
+    tab = team.ann.open_tab("/questions/4")
+    expect forecast_for(tab, 18, 18) == "There's room for the full answer."
+    tab.visit("/questions/3")
+    expect forecast_for(tab, 36, 36) == "Too long for any message. Trim the terse answer by 1."
+  })
+}
+
+// Tomorrow, "RIG UPD: Tack | FUEL: " takes 23 of the 44 characters.
+test "an adviser is allowed no room that another answer's UPD will need" {
+  play(() => {
+    team = busy_day()
+    _ = team.copy_draft()
+    team.answer(3, "Tack", "Tack")
+    tab = team.ann.open_tab("/questions/4")
+    expect forecast_for(tab, 22, 22) == "There's no room in the next message."
+    expect forecast_for(tab, 21, 21).starts_with("There's room for the full answer.")
+  })
+}
+
+test "an adviser isn't told that a sent answer will go, or that it won't have" {
+  play(() => {
+    team = busy_day()
+    id = team.copy_draft()
+    team.cora.send(Server.questions.set_aside(2, true))
+    team.cora.send(Server.sending.mark_sent(id, none))
+    tab = team.ann.open_tab("/questions/{each(2, 3)}")
+    tab.type("Terse answer", tab.value("Terse answer") + each(" ", ""))
+    expect tab.has_text(css(".forecast"), "This has been sent.")
+  })
+}
+
+test "the forecast goes by the day in the form, and follows midnight" {
+  play(() => {
+    team = three_routine_answers()
+    wait(14h + 57m)
+    tab = team.ann.open_tab("/questions/1")
+    expect forecast(tab) == "There's no room in the next message."
+    tab.type("Last day", "2027-02-28")
+    expect forecast(tab) == "That last day is too early for the next message, on Mar 1."
+    tab.type("Last day", "2027-03-01")
+    expect forecast(tab) == "There's room for the full answer. It would push out 1 other answer."
+
+    wait(5m)
+    expect forecast(tab) == "That last day is too early for the next message, on Mar 2."
+    tab.type("Last day", "")
+    expect forecast(tab) == "There's room for the full answer."
+  })
+}
+
+test "today is too early once its message is copied, and a new day doesn't recall what's in that" {
+  play(() => {
+    team = three_routine_answers()
+    id = team.copy_draft()
+    has_gone = each(false, true)
+    if has_gone { team.cora.send(Server.sending.mark_sent(id, none)) }
+    tab = team.ann.open_tab("/questions/1")
+    tab.type("Last day", "2027-03-01")
+    expect forecast(tab) == "That last day is too early for the next message, on Mar 2."
+
+    tab.visit("/questions/2")
+    tab.type("Last day", "2027-03-05")
+    expect forecast(tab)
+      == if has_gone {
+        "This has been sent. A new last day won't send it again."
+      } else {
+        "This is in the copied message. A new last day won't change that."
+      }
+  })
+}
+
+test "the forecast keeps room for the ending" {
+  play(() => {
+    tab = fuel_left_out().ann.open_tab("/questions/2")
+    tab.type("Full answer", "Gale Tue, 35kt SSW")
+    expect tab.texts(css(".forecast")) == ["There's room for the full answer."]
+    tab.type("Full answer", "Gale Tue, 35 kt SSW")
+    expect tab.texts(css(".forecast")) == ["There's room for the terse answer."]
+  })
+}
 
 // A held copy is taken to have gone on the day that it was copied.
 fn once_copy_has_gone(desk: Desk) -> Desk {
@@ -70,7 +197,7 @@ test "the forecast for any answer is what saving it would lead to" (seed: u32) {
         tab.type("Terse answer", typed.terse + if rng.chance(0.5) { " " } else { "" })
         until = [Until.no_day, :today, :tomorrow, :day_after][rng.below(4)]
         tab.type("Last day", typed.typed(until.day(desk.today)).last_day.map(it => "{it}") else "")
-        check_forecast(tab.texts(css(".forecast")).join(""), desk, number, typed, until)
+        check_forecast(forecast(tab), desk, number, typed, until)
       }
     }
   })

@@ -95,7 +95,7 @@ test "a new last day doesn't clear a mark, and clearing the mark leaves the day"
   })
 }
 
-fn three_routine_answers() -> Team {
+pub fn three_routine_answers() -> Team {
   team = Team()
   team.set_allowance(32)
   team.answer(team.ask("FUEL"), "Motor 2h", "Motor 2h")
@@ -280,47 +280,6 @@ test "the table says so once today's message has gone, until the answer has a la
     expect becomes_true(15s, () => table_statuses(tab) == ["Out of date", "Sent"])
     team.set_last_day(2, march(2))
     expect becomes_true(15s, () => table_statuses(tab) == ["Waiting to go", "Sent"])
-  })
-}
-
-fn forecast(tab: BrowserTab) -> Text { tab.texts(css(".forecast")).join("") }
-
-test "the forecast goes by the day in the form, and follows midnight" {
-  play(() => {
-    team = three_routine_answers()
-    wait(14h + 57m)
-    tab = team.ann.open_tab("/questions/1")
-    expect forecast(tab) == "There's no room in the next message."
-    tab.type("Last day", "2027-02-28")
-    expect forecast(tab) == "That last day is too early for the next message, on Mar 1."
-    tab.type("Last day", "2027-03-01")
-    expect forecast(tab) == "There's room for the full answer. It would push out 1 other answer."
-
-    wait(5m)
-    expect forecast(tab) == "That last day is too early for the next message, on Mar 2."
-    tab.type("Last day", "")
-    expect forecast(tab) == "There's room for the full answer."
-  })
-}
-
-test "today is too early once its message is copied, and a new day doesn't recall what's in that" {
-  play(() => {
-    team = three_routine_answers()
-    id = team.copy_draft()
-    has_gone = each(false, true)
-    if has_gone { team.cora.send(Server.sending.mark_sent(id, none)) }
-    tab = team.ann.open_tab("/questions/1")
-    tab.type("Last day", "2027-03-01")
-    expect forecast(tab) == "That last day is too early for the next message, on Mar 2."
-
-    tab.visit("/questions/2")
-    tab.type("Last day", "2027-03-05")
-    expect forecast(tab)
-      == if has_gone {
-        "This has been sent. A new last day won't send it again."
-      } else {
-        "This is in the copied message. A new last day won't change that."
-      }
   })
 }
 

@@ -1,3 +1,4 @@
+// The desk's screen, which has the lists of open questions, and the message beside them.
 import test_tabs { css }
 import server/scenarios { becomes_true, move_clock, wait }
 import ./logbook
