@@ -4,8 +4,9 @@ import server/scenarios { becomes_true, move_clock, wait }
 import ./logbook
 import ./main { play }
 import ./people { invited }
+import ./questions
 import ./sending
-import ./team { Team, busy_day, busy_day_text }
+import ./team { Team, busy_day, busy_day_text, march }
 
 with scenarios, test_tabs
 
@@ -46,6 +47,54 @@ test "the desk warns of critical questions that the message doesn't answer" {
     expect becomes_true(15s, () => tab.texts(css("#left-out .standing")) == ["Too long", "No room"])
     expect tab.is_visible("Critical, and not in this message: LEAK and ARM.")
     expect tab.texts(css(".message-text")) == ["RIG: Reef at once | WX: Gale Tue | +2 more"]
+  })
+}
+
+test "the warnings above the message come in one order" {
+  play(() => {
+    team = Team()
+    team.set_allowance(30)
+    team.answer(team.ask("NAV", :urgent), "Steer 270°", "Steer 270°")
+    team.reword(1, "Which way now?")
+    _ = team.ask("LEAK", :critical)
+    team.answer(team.ask("NET"), "Call Herb at 12Z", "Call Herb at 12Z", until: march(1))
+    tab = team.cora.open_tab("/")
+    expect tab.texts(css(".panel .alert, .message-text")) == [
+      "Critical, and not in this message: LEAK.",
+      "This has an accent, a symbol or an emoji. Each counts as one character here, or € as two, but the boat's device may count it as more.",
+      "Last day, and not in this message: NET.",
+      "Question changed since this answer: NAV.",
+      "NAV: Steer 270° | +1 more",
+    ]
+
+    expect tab.texts(css(".alert.danger")) == ["Critical, and not in this message: LEAK."]
+  })
+}
+
+test "each question is in one list, with the reason that it's there" {
+  play(() => {
+    team = Team()
+    team.set_allowance(30)
+    team.answer(team.ask("MED"), "Yes", "Yes")
+    team.send_message()
+    team.reword(1, "With warfarin?")
+    team.answer(team.ask("NET"), "Call Herb", "Call Herb", until: march(1))
+    team.answer(team.ask("RIG", :critical), "Reef", "Reef at once and heave to")
+    team.answer(team.ask("WX"), "Gale Tue, 35kt SW", "Gale Tue, 35kt SW")
+    team.answer(team.ask("FUEL"), "Motor 2h a day at 1800 rpm", "Motor 2h a day at 1800 rpm")
+    _ = team.ask("CAT")
+    team.cora.send(Server.questions.set_aside(team.ask("OLD"), true))
+    tab = team.ann.open_tab("/")
+    expect tab.texts(css(".draft .message-text")) == ["RIG: Reef | +2 more"]
+    expect tab.texts(css(".group h2, .question .label, .standing, .queue > a")).join(" / ")
+      == [
+        "Needs an answer 1 / CAT / Answer →",
+        "Needs another look 1 / MED / Sent",
+        "Out of date 1 / NET / Too late",
+        "In tomorrow's message 1 / RIG / Terse",
+        "Still waiting 2 / WX / No room / FUEL / Too long",
+        "1 question set aside",
+      ].join(" / ")
   })
 }
 

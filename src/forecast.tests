@@ -2,7 +2,7 @@
 // first, and then drawn runs, in which it has to say what the plain desk in model.tests would do.
 import random
 import test_tabs { BrowserTab, css }
-import server/scenarios { wait }
+import server/scenarios { becomes_true, wait }
 import ./ending { fuel_left_out }
 import ./last_day { three_routine_answers }
 import ./main { play }
@@ -84,6 +84,29 @@ test "an adviser isn't told that a sent answer will go, or that it won't have" {
     tab = team.ann.open_tab("/questions/{each(2, 3)}")
     tab.type("Terse answer", tab.value("Terse answer") + each(" ", ""))
     expect tab.has_text(css(".forecast"), "This has been sent.")
+  })
+}
+
+test "a copied or a sent answer is said to be so, and a change to it can't go while it's set aside" {
+  play(() => {
+    team = Team()
+    team.answer(team.ask("WX"), "Gale Tue", "Gale Tue")
+    id = team.copy_draft()
+    team.cora.send(Server.questions.set_aside(1, true))
+    tab = team.ann.open_tab("/questions/1")
+    expect forecast(tab) == "This is in the copied message. A change would wait for the next."
+    team.cora.send(Server.sending.mark_sent(id, none))
+    expect becomes_true(15s, () => {
+      forecast(tab) == "This has been sent. A change would wait as an update."
+    })
+
+    tab.type("Full answer", "Gale Wed")
+    tab.type("Terse answer", "Gale Wed")
+    expect forecast(tab) == "This won't go while the question is set aside."
+    team.cora.send(Server.questions.set_aside(1, false))
+    expect becomes_true(15s, () => forecast(tab) == "There's room for the full answer.")
+    tab.click("Save answer")
+    expect team.outlook().draft.text == "WX UPD: Gale Wed"
   })
 }
 

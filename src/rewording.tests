@@ -159,3 +159,23 @@ test "nor does it stand for an answer that wasn't shown, or for a later rewordin
     expect is_marked(tab)
   })
 }
+
+test "retyping the same words leaves the mark, and one changed letter clears it" {
+  play(() => {
+    team = Team()
+    team.answer(team.ask("RIG"), "Don't reef", "Don't reef - wait")
+    team.send_message()
+    team.reword(1, "Reef or heave to?")
+    tab = team.ann.open_tab("/questions/1")
+    tab.type("Full answer", " Don’t  reef – wait ")
+    tab.type("Terse answer", "Don’t   reef ")
+    tab.click("Save answer")
+    expect tab.is_visible("Answer saved") and tab.count(css(".revisions li")) == 1
+    expect team.statuses() == [:sent] and tab.is_visible(mark) and team.outlook().draft.text == ""
+
+    tab.type("Terse answer", "don't reef")
+    tab.click("Save answer")
+    expect tab.count(css(".revisions li")) == 2 and not is_marked(tab)
+    expect team.outlook().draft.text == "RIG UPD: Don't reef - wait"
+  })
+}

@@ -362,6 +362,59 @@ test "signing out takes an unsaved answer off the device, from any screen or tab
   })
 }
 
+test "typing that's discarded takes its stop with it, and leaves the mark" {
+  play(() => {
+    (team, _, tab) = begin(:revision)
+    team.reword(1, with_warfarin)
+    tab.reload()
+    expect tab.has_text(css("form.card"), "You typed this earlier, and it hasn't been saved.")
+    tab.click("Discard")
+    expect tab.value("Terse answer") == "Yes" and tab.is_visible(mark)
+
+    type_answer(tab, "No")
+    tab.click("Save answer")
+    expect team.outlook().draft.text == "MED: No" and not is_marked(tab)
+  })
+}
+
+test "a colleague's change and a rewording each stop one save, in that order" {
+  play(() => {
+    (team, bo, tab) = begin(:revision)
+    answer_as(bo, 1, "Yes", "Only off warfarin")
+    team.reword(1, with_warfarin)
+    tab.reload()
+    tab.click("Save answer")
+    expect tab.is_visible(overtaken) and not tab.is_visible(stopped)
+    tab.click("Save answer")
+    expect tab.is_visible(stopped) and not tab.is_visible(overtaken)
+    expect tab.count(css(".revisions li")) == 2
+
+    tab.click("Save answer")
+    expect tab.count(css(".revisions li")) == 3
+    expect tab.texts(css(".revisions dd"))[..2] == ["Only off warfarin", "Yes, 2"]
+    expect not is_marked(tab)
+  })
+}
+
+test "typing stays with its own question, and a save of another doesn't stop it" {
+  play(() => {
+    (team, _, tab) = begin(:revision)
+    team.answer(team.ask("RIG"), "Reef", "Reef now")
+    tab.click("Desk")
+    tab.click("What about RIG?")
+    expect tab.value("Terse answer") == "Reef" and not tab.screen().contains("You typed this")
+    tab.type("Terse answer", "Reef 2")
+    tab.click("Save answer")
+
+    tab.click("Desk")
+    tab.click("Can I take ibuprofen?")
+    expect tab.value("Terse answer") == "Yes, 2"
+    tab.click("Save answer")
+    expect team.ann.send(Server.questions.list()).map(it => (it.revision, it.terse_answer else ""))
+      == [(2, "Yes, 2"), (2, "Reef 2")]
+  })
+}
+
 // In the drawn runs, Ann works in her own way and goes where she likes, while the desk moves on.
 const labels: List<Text> = ["Full answer", "Terse answer", "Last day"]
 

@@ -1,18 +1,21 @@
-// This build starts on the data that earlier releases saved. The first counted every character as
-// one, the second had no last days, and the third put no ending on a message.
+// This build starts on the data that four earlier releases saved. Each .store file is one release's
+// data/state.1, from a scene, less its trailing zeros.
 //
-// first_release.store is that release's data/state.1, from a scene, less its trailing zeros. At an
-// allowance of 24, Cora holds a copy of RIG (1) and WX (2), and reworded WX after copying it.
-// FUEL (3) is waiting, with the terse "[ab]" and the full "abcde".
+// first_release.store counted every character as one. At an allowance of 24, Cora holds a copy of
+// RIG (1) and WX (2), and reworded WX after copying it. FUEL (3) is waiting, with the terse "[ab]"
+// and the full "abcde".
 //
-// second_release.store was made in the same way. At an allowance of 32, RIG (1) went on March 1. On
+// second_release.store had no last days. At an allowance of 32, RIG (1) went on March 1. On
 // March 2, a copy of WX (2) was discarded, WX was revised and copied again, and FUEL (3) came in.
 //
-// So was third_release.store. At an allowance of 50, Cora holds a copy of RIG (1) and WX (2), which
-// left out FUEL (3).
+// third_release.store put no ending on a message. At an allowance of 50, Cora holds a copy of
+// RIG (1) and WX (2), which left out FUEL (3).
 //
-// hidden_characters.store is from the release at df473ae, which kept characters that can't be seen.
-// MED (1) and WX (2) went on March 1. MED's full answer ends in U+200B, and WX's both have U+FE0F.
+// hidden_characters.store, from df473ae, kept characters that can't be seen. MED (1) and WX (2)
+// went on March 1. MED's full answer ends in U+200B, and WX's both have U+FE0F.
+//
+// The page also has to open what an earlier one left on a device. unsaved_answer.json is the draft
+// that 7cbb69e stored when Ann changed question 1's terse answer from "Yes" to "Yes, 2".
 import calls { Edit }
 import test_tabs { css }
 import server/scenarios { kill, move_clock, start, write_file }
@@ -31,6 +34,7 @@ const first_store: [u8] = embed "first_release.store"
 const second_store: [u8] = embed "second_release.store"
 const third_store: [u8] = embed "third_release.store"
 const hidden_store: [u8] = embed "hidden_characters.store"
+const unsaved_answer: Str = embed "unsaved_answer.json"
 const held_text: Text = "RIG: Reef | WX: Gale Tue"
 
 fn upgraded_team(saved_store: [u8] = first_store) -> Team {
@@ -180,5 +184,24 @@ test "nor is it an update if it's revised, and then put back to the words that w
     team.answer(1, "No", "No")
     team.answer(1, "Yes", "Yes 400mg")
     expect team.outlook().draft.text == "MED: Yes 400mg"
+  })
+}
+
+test "an answer that an earlier page left unsaved comes back, with both of its stops" {
+  play(() => {
+    team = Team()
+    team.answer(team.ask("MED"), "Yes", "Only off warfarin")
+    team.reword(1, "With warfarin?")
+    tab = team.ann.open_tab("/")
+    tab.store(:unsent, "stet-draft/d6513c1f-78b8-4b9c-8e4b-24c687edeeb8", unsaved_answer)
+    tab.visit("/questions/1")
+    expect tab.value("Terse answer") == "Yes, 2" and tab.value("Full answer") == "Only off warfarin"
+    for refusal in ["has changed since you opened it", "reworded while you were typing"] {
+      tab.click("Save answer")
+      expect tab.has_text(css("form.card"), refusal) and tab.count(css(".revisions li")) == 1
+    }
+
+    tab.click("Save answer")
+    expect tab.texts(css(".revisions dd"))[..2] == ["Only off warfarin", "Yes, 2"]
   })
 }
