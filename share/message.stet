@@ -1,5 +1,6 @@
 // What a message is made of, and how it's written out, as in "RIG: Reef | WX: Gale Tue | +1 more".
 import time
+import ./answer_form { Typed }
 import ./label { Label }
 import ./last_day { is_stale_on }
 import ./sms
@@ -68,7 +69,7 @@ pub fn Entry.length_alone(self) -> Int {
 
 // What goes before an answer. UPD tells the sailor that it replaces one that they've had.
 pub fn heading(label: Label, answer: Wording, already_sent: [Wording]) -> Text {
-  is_update = already_sent.any(earlier => not answer.typed(none).repeats(earlier))
+  is_update = already_sent.any(earlier => not Typed(answer, none).repeats(earlier))
   if is_update { "{label} UPD: " } else { "{label}: " }
 }
 

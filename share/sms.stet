@@ -15,3 +15,6 @@ table width(character: Char) -> Int {
   '|' or '[' or ']' or '{' or '}' or '~' or '^' or '\\' or '€' => 2
   else => 1
 }
+
+// Any other character may take more room on the boat's device than `length` gives it.
+pub fn is_ascii(text: Str) -> Bool { text.size == text.char_count() }

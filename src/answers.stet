@@ -2,8 +2,9 @@
 import calls { Edit, Seen }
 import time
 import server/backend { Tx, User }
+import ../share/answer_form { Typed }
 import ../share/last_day { is_stale_on }
-import ../share/wording { Typed, Wording }
+import ../share/wording { Wording }
 import ./access
 import ./account
 import ./dispatch
@@ -52,7 +53,8 @@ export mutation save(
   claim if succeeds {
     any revision: Int {
       is_newest(db, number, revision)
-        and db.revisions.row((number, revision))?.wording.typed(db.last_days.row(number)) == result
+        and db.revisions.row((number, revision)) is some(newest)
+        and Typed(newest.wording, db.last_days.row(number)) == result
     }
   }
 
@@ -70,8 +72,8 @@ export mutation save(
   claim if succeeds {
     every revision: Int {
       if is_newest(old db, number, revision)
-          and (old db).revisions.row((number, revision))?.wording.typed(result.last_day).tidied()
-            == result.tidied() {
+          and (old db).revisions.row((number, revision)) is some(was)
+          and Typed(was.wording, result.last_day).tidied() == result.tidied() {
         identical(db, State { ..old db, last_days: db.last_days })
       }
     }
@@ -84,7 +86,7 @@ export mutation save(
   }
 
   current = found.newest()?.wording
-  typed = change.over(current?.typed(found.last_day) else Typed {})
+  typed = change.over(Typed(current, found.last_day))
   revised = typed.wording_over(current)
   if is_stale_on(time.date(tx.now), typed.last_day) {
     fail calls.invalid(
@@ -105,7 +107,7 @@ export mutation save(
     db.last_days.remove(number)
   }
 
-  revised.typed(typed.last_day)
+  Typed(revised, typed.last_day)
 }
 
 // Which words of a question, and which revision of its answer, someone has in front of them.

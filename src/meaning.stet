@@ -2,7 +2,8 @@
 // are stated with these, so they mustn't call the code that gathers the answers.
 import time
 import ../share/message { Entry, Message }
-import ../share/wording { Wording, tidy }
+import ../share/tidying { tidy }
+import ../share/wording { Wording }
 import ./state { Copied, State }
 
 // An answer waits if its newest revision hasn't been sent, and its question isn't set aside.

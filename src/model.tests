@@ -1,8 +1,8 @@
 // A slow, plain desk, written from SPEC.md and NOTES.md. It calls none of the server's code, and
 // voyage.tests compares the two.
 import time
+import ../share/answer_form { Typed }
 import ../share/urgency { Urgency }
-import ../share/wording { Typed }
 import ./thread { Status }
 
 // Few questions and wordings, so that steps often meet, and an answer often returns to an old one.

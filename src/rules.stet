@@ -5,7 +5,8 @@ import ../share/last_day { is_stale_on }
 import ../share/message { Entry, Message, Part }
 import ../share/packing
 import ../share/sms
-import ../share/wording { Wording, tidy }
+import ../share/tidying { tidy }
+import ../share/wording { Wording }
 import ./dispatch
 import ./meaning
 import ./roles

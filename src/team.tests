@@ -2,9 +2,9 @@
 import calls { Edit, Seen }
 import time
 import server/scenarios { TestClient }
+import ../share/answer_form { Basis, Typed }
 import ../share/label { Label }
 import ../share/urgency { Urgency }
-import ../share/wording { Basis, Typed }
 import ./answers
 import ./dispatch { Outlook }
 import ./passage { Details }
@@ -46,7 +46,7 @@ pub fn set_last_day_as(author: TestClient, number: Int, last_day: time.Date?) {
 fn edit_answer(author: TestClient, number: Int, change: fn(edit Typed)) {
   question = author.send(Server.questions.one(number))
   history = author.send(Server.answers.history(number))
-  was = history.first()?.wording.typed(question.last_day) else Typed {}
+  was = Typed(history.first()?.wording, question.last_day)
   var typed = copy was
   change(edit typed)
   typed.basis = Basis("typing", question.rewordings, was)

@@ -3,8 +3,8 @@ import calls { Edit, Seen }
 import random
 import time
 import server/scenarios { kill, move_clock, start }
+import ../share/answer_form { Typed }
 import ../share/urgency { Urgency }
-import ../share/wording { Typed }
 import ./account { signed_in }
 import ./answers { Versions }
 import ./dispatch { Outlook }

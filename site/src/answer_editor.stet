@@ -4,8 +4,9 @@ import drafts
 import editing { Draft }
 import page
 import widgets/toasts
+import ../../share/answer_form { Basis, Typed }
 import ../../share/sms
-import ../../share/wording { Basis, Typed }
+import ../../share/tidying { tidy }
 import ../../src/answers
 import ../../src/questions
 
@@ -130,7 +131,7 @@ view AnswerForm(
       <label>"Last day" <input type="date" value={edit @draft.last_day}/></label>
       <small class="muted">"Optional. The last day, in UTC, on which this is worth sending."</small>
     </div>
-    if not wording.is_ascii(wording.tidy(@typed.full + @typed.terse)) { <UnusualCharacters/> }
+    if not sms.is_ascii(tidy(@typed.full + @typed.terse)) { <UnusualCharacters/> }
     <footer>prospects(@typed) <button class="primary">"Save answer"</button></footer>
   </form>
 }
@@ -158,7 +159,7 @@ view WordingField(label: Str, hint: Str, edit text: Draft<Text>) {
     <small class="row muted">
       {hint}
       <span class="end count">
-        {sms.length(wording.tidy(@text.text())).with_noun("character", "characters")}
+        {sms.length(tidy(@text.text())).with_noun("character", "characters")}
       </span>
     </small>
   </div>

@@ -1,9 +1,10 @@
 // Tells an adviser, as they type, whether their answer would make the message.
 import locale
 import time
+import ../../share/answer_form { Typed }
 import ../../share/forecast { Fate, Forecast }
 import ../../share/message { Entry }
-import ../../share/wording { Typed, Wording }
+import ../../share/wording { Wording }
 import ../../src/dispatch { Outlook }
 import ../../src/questions { Summary }
 

@@ -3,7 +3,7 @@ import calls { Seen }
 import icons { Icon }
 import locale
 import ../../share/message { Message }
-import ../../share/wording
+import ../../share/sms
 import ../../src/dispatch { Outlook }
 import ../../src/questions { Summary }
 import ../../src/sending
@@ -100,7 +100,7 @@ view Warnings(shown: Message, listed: [Summary]) {
       "Critical, and not in this message: {locale.list(@missing.map(it => it.label))}."
     </p>
   }
-  if not wording.is_ascii(shown.text) { <UnusualCharacters/> }
+  if not sms.is_ascii(shown.text) { <UnusualCharacters/> }
 }
 
 view LastDayWarning(outlook: Outlook, listed: [Summary]) {

@@ -2,7 +2,7 @@
 import calls
 import locale
 import widgets/relative_time { RelativeTime }
-import ../../share/wording { Typed }
+import ../../share/answer_form { Typed }
 import ../../src/account
 import ../../src/answers { ShownRevision, Versions }
 import ../../src/dispatch { Outlook }
@@ -22,7 +22,7 @@ view QuestionScreen(number: Int) at "/questions/{number}" in Shell {
   live is_coordinator = await Server.account.is_coordinator()
   live outlook = await Server.dispatch.outlook()
   live newest = @history.first()?.wording
-  live saved = @newest?.typed(@question.last_day) else Typed {}
+  live saved = Typed(@newest, @question.last_day)
   live sent = @history
     .filter(it => it.sent_on is not none or is_copied(@outlook, number, it.revision))
     .map(it => it.wording)

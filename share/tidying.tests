@@ -3,7 +3,6 @@ import unicode
 expect tidy("  Reef\r\n\tnow.  ") == "Reef now."
 expect tidy("Don’t “wait” – go") == `Don't "wait" - go`
 expect tidy("270° to Açores") == "270° to Açores"
-expect is_ascii("270 deg") and not is_ascii("270°")
 
 test "tidying twice changes nothing more" (text: Text) { expect tidy(tidy(text)) == tidy(text) }
 
@@ -26,29 +25,9 @@ test "tidying keeps every word, in order, on one line" (choices: List<(u8, u8)>)
   expect tidy(typed + each("", "\n")) == words.map(it => it.1).join(" ")
 }
 
-test "the longest answer is kept whole" {
-  longest = "é".repeat(1_999) + "!"
-  expect Typed { full: " {longest} ", terse: longest }.wording()
-    == Wording { full: longest, terse: longest }
-}
-
-fn problem(full: Str, terse: Str) -> Text {
-  _ = Typed { full, terse }.wording() catch e { return e.message }
-  "none"
-}
-
-test "each mistake in an answer is explained" {
-  expect problem("Reef", "Reef") == "none"
-  expect problem("Reef now", each("", " \n", "\u{a0}")) == "Write the terse answer too."
-  expect problem("Reef | WX: calm", "Reef").starts_with("Leave out |")
-  expect problem("x".repeat(2_001), "x") == "Keep it to 2,000 characters."
-  expect problem("Go          on", "Reef now").starts_with("The terse answer can't be longer")
-}
-
 test "what's pasted into an answer can't hide in it, or reorder it on the screen" {
   expect tidy("Call \u{202d}+44 1326 317575\u{202c}") == "Call +44 1326 317575"
   expect tidy("Steer \u{202e}072") == "Steer 072"
-  expect problem("Reef now", each("\u{200e}", "\u{ad}", "\u{7f}")) == "Write the terse answer too."
 }
 
 // The two joiners are part of how Persian words, and some emoji, are spelled.

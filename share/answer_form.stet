@@ -1,0 +1,82 @@
+// What's typed in the answer form, and the wording that saving it gives. The server saves with
+// this, and the page uses it for the forecast.
+import calls
+import time
+import ./sms
+import ./tidying { tidy }
+import ./wording { AnswerText, Wording }
+
+// What's in the answer form. It's all blank for a question that has no answer yet. `basis` is only
+// for the page, and is here so that the device can't keep the typing without it.
+pub data Typed {
+  full: Text = "",
+  terse: Text = "",
+  last_day: time.Date? = none,
+  basis: Basis? = none,
+}
+
+// The question's rewordings, and its saved answer, that some typing was written for. They're noted
+// as it begins, and move on only when its author is told of a change. No other typing has its `id`.
+pub data Basis { id: Text, rewordings: Int, full: Text, terse: Text, last_day: time.Date? }
+
+pub fn Basis.new(id: Text, rewordings: Int, saved: Typed) -> Basis {
+  Basis { id, rewordings, full: saved.full, terse: saved.terse, last_day: saved.last_day }
+}
+
+pub fn Basis.answer(self) -> Typed { Typed { full: @full, terse: @terse, last_day: @last_day } }
+
+// The form as it opens on a saved answer.
+pub fn Typed.new(saved: Wording?, last_day: time.Date?) -> Typed {
+  Wording { full, terse } = saved else return Typed {}
+  Typed { full, terse, last_day }
+}
+
+pub fn Typed.tidied(self) -> Typed {
+  Typed { full: tidy(@full), terse: tidy(@terse), last_day: @last_day }
+}
+
+// Whether this has the saved answer's words, whatever its last day. Those may not be tidy, if an
+// earlier release saved them.
+pub fn Typed.repeats(self, saved: Wording?) -> Bool {
+  saved is some(kept) and tidy(kept.terse) == tidy(@terse) and tidy(kept.full) == tidy(@full)
+}
+
+// Words that are left as they were aren't judged again, so an old answer can be given a last day.
+pub fn Typed.wording_over(self, saved: Wording?) -> Wording {
+  claim if @repeats(saved) {
+    succeeds and result == saved
+  } else if succeeds {
+    Typed(result, @last_day) == @tidied() and not Typed(result, none).repeats(saved)
+  }
+
+  claim if succeeds and result != saved { sms.length(result.terse) <= sms.length(result.full) }
+
+  if saved is some(kept) and @repeats(kept) { kept } else { @wording() }
+}
+
+// Tidies what was typed, or fails with what the adviser has to change.
+pub fn Typed.wording(self) -> Wording {
+  // An answer that's too long is refused, and never trimmed to fit.
+  claim if succeeds { result.full == tidy(@full) and result.terse == tidy(@terse) }
+  claim if succeeds { sms.length(result.terse) <= sms.length(result.full) }
+
+  (full, terse) = (answer_text(@full, "full"), answer_text(@terse, "terse"))
+  if sms.length(terse) > sms.length(full) {
+    fail calls.invalid("The terse answer can't be longer than the full one.", field: "terse")
+  }
+
+  Wording { full, terse }
+}
+
+fn answer_text(typed: Str, field: Literal) -> AnswerText {
+  text = tidy(typed)
+  if text.is_blank() {
+    fail calls.invalid("Write the {field} answer too.", field: field)
+  }
+
+  if text.has('|') {
+    fail calls.invalid("Leave out |, which separates the answers in a message.", field: field)
+  }
+
+  AnswerText.of(text) else fail calls.invalid("Keep it to 2,000 characters.", field: field)
+}
