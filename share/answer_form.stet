@@ -31,14 +31,13 @@ pub fn Typed.new(saved: Wording?, last_day: time.Date?) -> Typed {
   Typed { full, terse, last_day }
 }
 
-pub fn Typed.tidied(self) -> Typed {
+pub spec fn Typed.tidied(self) -> Typed {
   Typed { full: tidy(@full), terse: tidy(@terse), last_day: @last_day }
 }
 
-// Whether this has the saved answer's words, whatever its last day. Those may not be tidy, if an
-// earlier release saved them.
+// Whether this has the saved answer's words, whatever its last day.
 pub fn Typed.repeats(self, saved: Wording?) -> Bool {
-  saved is some(kept) and tidy(kept.terse) == tidy(@terse) and tidy(kept.full) == tidy(@full)
+  saved is some(kept) and kept.has_words(@full, @terse)
 }
 
 // Words that are left as they were aren't judged again, so an old answer can be given a last day.
@@ -46,7 +45,9 @@ pub fn Typed.wording_over(self, saved: Wording?) -> Wording {
   claim if @repeats(saved) {
     succeeds and result == saved
   } else if succeeds {
-    Typed(result, @last_day) == @tidied() and not Typed(result, none).repeats(saved)
+    result.full == tidy(@full)
+      and result.terse == tidy(@terse)
+      and not (saved is some(kept) and result.has_same_words(kept))
   }
 
   claim if succeeds and result != saved { sms.length(result.terse) <= sms.length(result.full) }

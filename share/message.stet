@@ -1,6 +1,5 @@
 // What a message is made of, and how it's written out, as in "RIG: Reef | WX: Gale Tue | +1 more".
 import time
-import ./answer_form { Typed }
 import ./label { Label }
 import ./last_day { is_stale_on }
 import ./sms
@@ -69,10 +68,12 @@ pub fn Entry.length_alone(self) -> Int {
 
 // What goes before an answer. UPD tells the sailor that it replaces one that they've had.
 pub fn heading(label: Label, answer: Wording, already_sent: [Wording]) -> Text {
-  is_update = already_sent.any(earlier => not Typed(answer, none).repeats(earlier))
+  is_update = already_sent.any(earlier => not answer.has_same_words(earlier))
   if is_update { "{label} UPD: " } else { "{label}: " }
 }
 
+// The label that this went under. A copy saves only the heading, and its question may have another
+// label by now. A label has no colon or space, so it ends at the first of them.
 fn Entry.label(self) -> Text { @heading.cut(':').0.cut(' ').0 }
 
 pub fn Entry.is_under(self, label: Label) -> Bool {

@@ -8,7 +8,7 @@ import ../share/wording { Wording }
 import ./access
 import ./account
 import ./dispatch
-import ./meaning { is_in_date, is_newest }
+import ./meaning { are_same_words, is_in_date, is_newest, is_newest_answer }
 import ./state { Revision, State }
 import ./thread { Thread }
 
@@ -70,11 +70,13 @@ export mutation save(
   // If the words are the same once they're tidied, all that can change is this answer's last day.
   claim db.last_days.differs_only_at((old db).last_days, number)
   claim if succeeds {
-    every revision: Int {
-      if is_newest(old db, number, revision)
-          and (old db).revisions.row((number, revision)) is some(was)
-          and Typed(was.wording, result.last_day).tidied() == result.tidied() {
-        identical(db, State { ..old db, last_days: db.last_days })
+    every was: Wording {
+      every now: Wording {
+        if is_newest_answer(old db, number, was)
+            and is_newest_answer(db, number, now)
+            and are_same_words(was, now) {
+          identical(db, State { ..old db, last_days: db.last_days })
+        }
       }
     }
   }
