@@ -54,9 +54,24 @@ pub fn new_revisions_come_last(before: State, after: State) -> Bool {
 fn has_none_after(db: State, number: Int, revision: Int) -> Bool {
   claim result == meaning.is_newest(db, number, revision)
 
-  rows = db.revisions.all().under(number).to_list()
-  prove every (key, saved) in rows { db.revisions.row((number, key.1)) == saved }
-  rows.all(((key, _)) => key.1 <= revision)
+  revisions_of(db, number).all(((key, _)) => key.1 <= revision)
+}
+
+// The rules' own reading of a question's revisions. It mustn't share thread.stet's, which it
+// checks.
+fn revisions_of(db: State, number: Int) -> List<((Int, Int), Revision)> {
+  // It has all of this question's and no others, and ends with the newest.
+  claim every (key, saved) in result {
+    key.0 == number and db.revisions.row((number, key.1)) == saved
+  }
+
+  claim every revision: Int {
+    db.revisions.row((number, revision)) is none or result.any(row => row.0 == (number, revision))
+  }
+
+  claim if result.last() is some((key, _)) { meaning.is_newest(db, number, key.1) }
+
+  db.revisions.all().under(number).to_list()
 }
 
 // The sailor would take the same words for a new answer. They're only repeated to be sent again,
@@ -115,11 +130,7 @@ fn lasts(db: State, number: Int, tx: Tx) -> Bool {
 fn newest_answer(db: State, number: Int) -> Wording? {
   claim meaning.is_newest_answer(db, number, result)
 
-  rows = db.revisions.all().under(number).to_list()
-  prove every (key, saved) in rows { db.revisions.row((number, key.1)) == saved }
-  (key, newest) = rows.last() else return none
-  prove every (at, _) in rows { at.1 <= key.1 }
-  prove meaning.is_newest(db, number, key.1)
+  (_, newest) = revisions_of(db, number).last() else return none
   newest.wording
 }
 
@@ -135,9 +146,7 @@ pub fn known_labels_stay(before: State, after: State) -> Bool {
 fn has_none_sent(db: State, number: Int) -> Bool {
   claim result == meaning.is_unsent(db, number)
 
-  rows = db.revisions.all().under(number).to_list()
-  prove every (key, saved) in rows { db.revisions.row((number, key.1)) == saved }
-  rows.all(((_, saved)) => saved.sent_on is none)
+  revisions_of(db, number).all(((_, saved)) => saved.sent_on is none)
 }
 
 // A copy that's been held since every character counted as one may be over the allowance already.
@@ -196,11 +205,7 @@ fn has_waiting_answer(db: State, number: Int) -> Bool {
   claim result == meaning.has_waiting_answer(db, number)
 
   question = db.questions.get(number) else return false
-  rows = db.revisions.all().under(number).to_list()
-  prove every (key, saved) in rows { db.revisions.row((number, key.1)) == saved }
-  (key, newest) = rows.last() else return false
-  prove every (at, _) in rows { at.1 <= key.1 }
-  prove meaning.is_newest(db, number, key.1)
+  (_, newest) = revisions_of(db, number).last() else return false
   not question.is_set_aside and newest.sent_on is none
 }
 
@@ -209,23 +214,11 @@ fn is_due(db: State, entry: Entry) -> Bool {
   claim result == meaning.is_waiting_answer(db, entry)
 
   question = db.questions.get(entry.number) else return false
-  revisions = db.revisions.all().under(entry.number).to_list()
+  revisions = revisions_of(db, entry.number)
   (key, newest) = revisions.last() else return false
   is_update = revisions.any(
     ((_, it)) => it.sent_on is not none and not are_same_words(it.wording, entry.wording)
   )
-
-  // The walk has just this question's revisions, and ends with the newest.
-  prove every (at, saved) in revisions {
-    at.0 == entry.number and db.revisions.row((entry.number, at.1)) == saved
-  }
-
-  prove every (at, _) in revisions { at.1 <= key.1 }
-  prove every later: Int {
-    later <= key.1 or db.revisions.row((entry.number, later)) is none
-  }
-
-  prove is_update == meaning.is_update(db, entry.number, entry.wording)
 
   not question.is_set_aside
     and key == entry.key()
