@@ -1,6 +1,6 @@
 // How an answer would fare if it were saved, so that an adviser can trim it as they type.
 import time
-import ./last_day { is_stale_on }
+import ./last_day { is_out_of_date_on }
 import ./message { Allowance, Entry, in_date }
 import ./packing
 
@@ -23,7 +23,7 @@ pub fn Forecast.new(
   proposed = packing.compose(in_date(others + [entry], day), allowance)
   fate: Fate = match proposed.part_for(entry.number, entry.revision) {
     some(part) => if part.is_full { :in_full } else { :terse }
-    none if is_stale_on(day, entry.last_day) => :too_early
+    none if is_out_of_date_on(day, entry.last_day) => :too_early
     none if entry.length_alone() > allowance => :too_long(entry.length_alone() - allowance)
     none => :no_room
   }

@@ -2,7 +2,7 @@
 import time
 import ./urgency { Urgency }
 
-pub fn is_stale_on(day: time.Date, last_day: time.Date?) -> Bool {
+pub fn is_out_of_date_on(day: time.Date, last_day: time.Date?) -> Bool {
   last_day is some(last) and last.day_number() < day.day_number()
 }
 

@@ -1,7 +1,7 @@
 // What a message is made of, and how it's written out, as in "RIG: Reef | WX: Gale Tue | +1 more".
 import time
 import ./label { Label }
-import ./last_day { is_stale_on }
+import ./last_day { is_out_of_date_on }
 import ./sms
 import ./urgency { Urgency }
 import ./wording { Wording }
@@ -26,7 +26,7 @@ pub fn Entry.key(self) -> (Int, Int) { (@number, @revision) }
 
 // The entries that are still worth sending on that day.
 pub fn in_date(entries: [Entry], day: time.Date) -> List<Entry> {
-  entries.filter(entry => not is_stale_on(day, entry.last_day))
+  entries.filter(entry => not is_out_of_date_on(day, entry.last_day))
 }
 
 // A part has no text of its own, only a choice of wording, so there's no way to cut one short.
@@ -46,8 +46,8 @@ pub fn Message.part_for(self, number: Int, revision: Int) -> Part? {
 }
 
 // The labels, as they're written here, of the answers whose last day was before that day.
-pub fn Message.stale_labels(self, day: time.Date) -> List<Text> {
-  @parts.filter(it => is_stale_on(day, it.entry.last_day)).map(it => it.entry.label())
+pub fn Message.out_of_date_labels(self, day: time.Date) -> List<Text> {
+  @parts.filter(it => is_out_of_date_on(day, it.entry.last_day)).map(it => it.entry.label())
 }
 
 // What tells one draft from another. A Message also has both wordings of each answer, which can

@@ -3,7 +3,7 @@ import calls { Edit, Seen }
 import time
 import server/backend { Tx, User }
 import ../share/answer_form { Typed }
-import ../share/last_day { is_stale_on }
+import ../share/last_day { is_out_of_date_on }
 import ../share/wording { Wording }
 import ./access
 import ./account
@@ -90,14 +90,14 @@ export mutation save(
   current = found.newest()?.wording
   typed = change.over(Typed(current, found.last_day))
   revised = typed.wording_over(current)
-  if is_stale_on(time.date(tx.now), typed.last_day) {
+  if is_out_of_date_on(time.date(tx.now), typed.last_day) {
     fail calls.invalid(
       "That day has passed. Choose today or later, in UTC, or leave it blank.",
       field: "last_day",
     )
   }
 
-  // Saving the words as they were mustn't send them to the boat again, or clear their mark.
+  // Saving the words as they were mustn't send them to the boat again, or clear their recheck.
   if revised != current {
     add_revision(edit db, tx, found, revised)
     db.rechecks.remove(number)
@@ -129,7 +129,7 @@ export mutation confirm(
       and is_newest(old db, number, seen.value.revision)
   }
 
-  // That question's mark goes and nothing else changes, so nothing is sent again.
+  // That question's recheck is cleared and nothing else changes, so nothing is sent again.
   claim if succeeds { db.rechecks.row(number) is not some(:needed) }
   claim db.rechecks.differs_only_at((old db).rechecks, number)
   claim identical(db, State { ..old db, rechecks: db.rechecks })
@@ -157,7 +157,7 @@ export mutation send_again(
   seen_revision.check_unchanged(found.newest_number())
   latest = found.newest() else fail calls.invalid("That question has no answer yet.")
   if latest.sent_on is none { fail calls.invalid("That answer hasn't been sent yet.") }
-  if is_stale_on(dispatch.draft_day(db, time.date(tx.now)), found.last_day) {
+  if is_out_of_date_on(dispatch.draft_day(db, time.date(tx.now)), found.last_day) {
     fail calls.invalid(
       "That answer would be out of date, since its last day is before the next message. Give it a later day, or none."
     )

@@ -11,8 +11,9 @@ import ./thread
 
 pub data ShownCopy { id: Text, message: Message, copied_by: Text, copied_at: Moment }
 
-// `next_in_line` has the answers that will be waiting for the next copy, and `next_day` is the
-// first day that it could go, if any held copy goes first.
+// The next message is the one that will be copied next, so it comes after any held copy.
+// `next_in_line` has the answers that will be waiting for it, and `next_day` is the first day that
+// it could go.
 pub data Outlook {
   today: time.Date,
   next_in_line: List<Entry>,

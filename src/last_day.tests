@@ -81,7 +81,7 @@ test "a sent answer is sent again only if it would be in date, and a new day doe
   })
 }
 
-test "a new last day doesn't clear a mark, and clearing the mark leaves the day" {
+test "a new last day doesn't clear a recheck, and clearing that leaves the day" {
   play(() => {
     team = gale_until(2)
     team.reword(1, "Any gales?")
@@ -166,7 +166,7 @@ test "at midnight even a critical answer gives up its room, and an open desk fol
   })
 }
 
-test "no earlier revision goes instead, and clearing the day brings back the update and its mark" {
+test "no earlier revision goes instead, and clearing the day brings back the update and its recheck" {
   play(() => {
     team = Team()
     team.answer(team.ask("WX"), "Gale Tue", "Gale Tue")
@@ -316,7 +316,7 @@ test "a copy keeps its last days, is warned of after midnight, and is logged as 
   })
 }
 
-test "a copy names just its stale answers, by the labels that it has for them" {
+test "a copy names just its out-of-date answers, by the labels that it has for them" {
   play(() => {
     team = gale_until(1)
     team.send_message()

@@ -1,4 +1,5 @@
 // The record of what has gone to the boat.
+import json { Json }
 import time
 import server/backend { Now, Staff, User }
 import ../share/message { Message }
@@ -39,10 +40,13 @@ export query list(user: User, db: State) -> List<Logged> {
 pub data DiscardedCopy {
   key id: Text,
   text: Text,
-  stale_labels: List<Text>,
+  out_of_date_labels: List<Text>,
   copied_by: Text,
   copied_at: Moment,
 }
+
+// A page that was opened on an earlier release still reads this field by its old name.
+DiscardedCopy is Json { out_of_date_labels as "stale_labels" }
 
 pub data Discarded { today: time.Date, copies: List<DiscardedCopy> }
 
@@ -58,7 +62,7 @@ export query discarded(staff: Staff, now: Now, db: State) -> Discarded {
   copies = access.all_discarded(db, staff).map(kept => DiscardedCopy {
     id: kept.id,
     text: kept.message.text,
-    stale_labels: kept.message.stale_labels(time.date(now)),
+    out_of_date_labels: kept.message.out_of_date_labels(time.date(now)),
     copied_by: account.name_of(db, kept.copied_by),
     copied_at: kept.copied_at,
   })

@@ -96,7 +96,7 @@ pub spec fn is_unsent(db: State, number: Int) -> Bool {
   every revision: Int { db.revisions.row((number, revision))?.sent_on is none }
 }
 
-// Each of the message's answers is saved in just those words, and is marked with that day.
+// Each of the message's answers is saved in just those words, and is marked sent on that day.
 pub spec fn is_on_record(db: State, carried: Message, sent_on: time.Date?) -> Bool {
   every part in carried.parts {
     db.revisions.row(part.entry.key()) is some(saved)
@@ -122,7 +122,7 @@ pub spec fn may_be_logged(db: State, copied: Copied) -> Bool {
       and has_current_labels(db, copied.message))
 }
 
-// What each message carried is marked with its day, and what's in a held or a discarded copy is
+// What each message carried is marked sent on its day, and what's in a held or a discarded copy is
 // still unsent.
 pub spec fn log_is_true(db: State) -> Bool {
   (if db.copied is some(copied) { is_on_record(db, copied.message, none) })

@@ -67,7 +67,7 @@ pub data Question {
   urgency: Urgency,
   words: Words = :original,
   rewordings: Int = 0,
-  is_marked: Bool = false,
+  needs_recheck: Bool = false,
   copies_before_rewording: Int = 0,
   is_set_aside: Bool = false,
   answer: Answer? = none,
@@ -139,14 +139,14 @@ pub data Sight {
   draft: Text,
   held: Text?,
   discarded: List<Text>,
-  stale_in_held: List<Text>?,
-  stale_in_discarded: List<List<Text>>,
+  out_of_date_in_held: List<Text>?,
+  out_of_date_in_discarded: List<List<Text>>,
   sent_today: Text?,
   log: List<(Int, Text)>,
   reworded_in_log: List<List<Int>>,
   late_in_log: List<List<Text>>,
   statuses: List<Status>,
-  marks: List<Bool>,
+  rechecks: List<Bool>,
   last_days: List<Int?>,
   sent_on: List<List<Int?>>,
 }
@@ -157,8 +157,8 @@ pub fn Desk.sight(self) -> Sight {
     draft: @draft().written(),
     held: @held?.text,
     discarded: @discarded.map(it => it.text),
-    stale_in_held: @held.map(it => past_on(@today, it.lines)),
-    stale_in_discarded: @discarded.map(it => past_on(@today, it.lines)),
+    out_of_date_in_held: @held.map(it => past_on(@today, it.lines)),
+    out_of_date_in_discarded: @discarded.map(it => past_on(@today, it.lines)),
     sent_today: log.first_where(it => it.0 == @today)?.1,
     log,
     reworded_in_log: @log.map(((_, sent)) => {
@@ -167,7 +167,7 @@ pub fn Desk.sight(self) -> Sight {
     }),
     late_in_log: @log.map(((day, sent)) => past_on(day, sent.lines)),
     statuses: @questions.map(it => it.status()),
-    marks: @questions.map(it => it.is_marked),
+    rechecks: @questions.map(it => it.needs_recheck),
     last_days: @questions.map(it => it.last_day),
     sent_on: @questions.map(it => it.sent_on),
   }
@@ -187,9 +187,9 @@ pub fn Desk.draft(self) -> Draft {
       if question.urgency != urgency or question.last_day != last_day { continue }
       if question.status() != :waiting { continue }
       answer = question.answer else panic("it's waiting")
-      mark = if question.had.all(it => it == answer) { "" } else { " UPD" }
+      update = if question.had.all(it => it == answer) { "" } else { " UPD" }
       (label, revision) = (question.label, question.sent_on.size)
-      heading = "{label}{mark}: "
+      heading = "{label}{update}: "
       draft.lines.push(Line {
         number: at + 1,
         revision,
@@ -239,7 +239,7 @@ pub fn Desk.apply(edit self, step: Step, seen: Desk) -> Bool {
       edit question = @questions[number - 1]
       if question.rewordings != was.rewordings { return false }
       if question.sent_on.size != was.sent_on.size { return false }
-      question.is_marked = false
+      question.needs_recheck = false
     }
     :set_aside(number, is_set_aside) => @questions[number - 1].is_set_aside = is_set_aside
     :send_again(number) => {
@@ -286,7 +286,7 @@ fn Desk.save(edit self, number: Int, seen: Desk, answer: Answer, last_day: Int?)
   question.last_day = last_day
   if question.answer != answer {
     question.revise(answer)
-    question.is_marked = false
+    question.needs_recheck = false
   }
 
   true
@@ -305,7 +305,7 @@ fn Desk.edit_question(edit self, number: Int, seen: Desk, change: fn(edit Questi
 
   if edited.words != now.words {
     edited.rewordings += 1
-    edited.is_marked = now.answer is not none
+    edited.needs_recheck = now.answer is not none
     edited.copies_before_rewording = @copies.size
   }
 

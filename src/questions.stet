@@ -46,7 +46,7 @@ fn Summary.new(db: State, user: User, found: Thread) -> Summary {
 }
 
 export query list(user: User, db: State) -> List<Summary> {
-  // The desk is told of every mark, whatever has become of the answer.
+  // The desk is told of every recheck, whatever has become of the answer.
   claim succeeds and every shown in result {
     shown.needs_recheck == (db.rechecks.row(shown.number) is some(:needed))
   }

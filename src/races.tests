@@ -75,21 +75,21 @@ test "of two discarded copies that are marked sent at once, just one is logged" 
   })
 }
 
-test "a question that's reworded as its answer is confirmed stays marked" (_order: u32) {
+test "a question that's reworded as its answer is confirmed still needs a recheck" (_order: u32) {
   set_time_limit(5m)
   play(() => {
     sight = race([:reword(2, :corrected)], [:confirm(2), :reword(2, :original), :copy_draft])
-    expect sight.marks == [false, true, false, false] and sight.held == seen_text
+    expect sight.rechecks == [false, true, false, false] and sight.held == seen_text
   })
 }
 
-test "an answer that's saved as its question is reworded is either refused or marked" (
+test "an answer that's saved as its question is reworded is refused, or needs a recheck" (
   _order: u32,
 ) {
   set_time_limit(5m)
   play(() => {
     sight = race([], [:answer(4, :short), :reword(4, :corrected), :note(4)])
-    expect sight.marks[3] or sight.statuses[3] is :unanswered
+    expect sight.rechecks[3] or sight.statuses[3] is :unanswered
   })
 }
 

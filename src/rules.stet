@@ -1,7 +1,7 @@
 // The tests behind `State.rules`. Each compares the data before a change with the data after it.
 import time
 import server/saved_state { Tx }
-import ../share/last_day { is_stale_on }
+import ../share/last_day { is_out_of_date_on }
 import ../share/message { Entry, Message, Part }
 import ../share/packing
 import ../share/sms
@@ -93,7 +93,7 @@ fn are_same_words(one: Wording?, other: Wording?) -> Bool {
 }
 
 // An answer that was right for the old words may be dangerous for the new ones.
-pub fn rewordings_are_marked(before: State, after: State) -> Bool {
+pub fn rewordings_call_for_a_recheck(before: State, after: State) -> Bool {
   after.questions.all_changes(before.questions, (number, old_row, new_row) => {
     (some(was), some(now)) = (old_row, new_row) else return true
     if now.text == was.text { return now.rewordings == was.rewordings }
@@ -102,7 +102,7 @@ pub fn rewordings_are_marked(before: State, after: State) -> Bool {
   })
 }
 
-pub fn marks_change_for_a_reason(before: State, after: State, tx: Tx) -> Bool {
+pub fn rechecks_change_for_a_reason(before: State, after: State, tx: Tx) -> Bool {
   after.rechecks.all_changes(before.rechecks, (number, _, new_row) => match new_row {
     some(:needed) => after.questions.get(number)?.text != before.questions.get(number)?.text
       and newest_answer(before, number) is not none
@@ -112,7 +112,7 @@ pub fn marks_change_for_a_reason(before: State, after: State, tx: Tx) -> Bool {
 }
 
 // So a revised forecast can't inherit a day that would keep it from ever going.
-pub fn nothing_is_saved_stale(before: State, after: State, tx: Tx) -> Bool {
+pub fn nothing_is_saved_out_of_date(before: State, after: State, tx: Tx) -> Bool {
   after.last_days.all_changes(before.last_days, (number, _, new_row) => {
     new_row is none or (newest_answer(after, number) is not none and lasts(after, number, tx))
   })
@@ -195,7 +195,7 @@ fn count_left_out(db: State, today: time.Date, carried: Message) -> Int {
   day = dispatch.draft_day(db, today)
   numbers = db.questions.all().to_list().map(row => row.0)
   waiting = numbers.filter(number => has_waiting_answer(db, number))
-  in_date = waiting.filter(number => not is_stale_on(day, db.last_days.get(number)))
+  in_date = waiting.filter(number => not is_out_of_date_on(day, db.last_days.get(number)))
   prove identical(waiting, meaning.waiting_numbers(db))
   prove identical(in_date, waiting.filter(number => meaning.is_in_date(db, number, today)))
   in_date.count(number => not carried.answers(number))
@@ -249,7 +249,7 @@ pub fn copy_is_the_days_draft(before: State, after: State, tx: Tx) -> Bool {
     and not before.sent.has(time.date(tx.now))
 }
 
-// Stale advice misleads the sailor. This goes by the rows and the clock, and not by the draft.
+// Old advice misleads the sailor. This goes by the rows and the clock, and not by the draft.
 pub fn copy_is_in_date(before: State, after: State, tx: Tx) -> Bool {
   if before.copied is not none { return true }
   copied = after.copied else return true
@@ -276,7 +276,7 @@ fn may_be_logged(db: State, copied: Copied) -> Bool {
   })
 }
 
-pub fn only_what_went_is_marked(before: State, after: State) -> Bool {
+pub fn only_what_went_is_marked_sent(before: State, after: State) -> Bool {
   after.revisions.all_changes(before.revisions, (key, _, new_row) => {
     day = new_row?.sent_on else return true
     after.sent.get(day) is some(sent)
@@ -284,7 +284,7 @@ pub fn only_what_went_is_marked(before: State, after: State) -> Bool {
   })
 }
 
-pub fn all_that_went_is_marked(before: State, after: State) -> Bool {
+pub fn all_that_went_is_marked_sent(before: State, after: State) -> Bool {
   claim if result and after.sent.has_same_origin(before.sent) {
     every day: time.Date {
       if before.sent.row(day) is none and after.sent.row(day) is some(sent) {
@@ -295,7 +295,7 @@ pub fn all_that_went_is_marked(before: State, after: State) -> Bool {
 
   after.sent.all_changes(before.sent, (day, _, new_row) => {
     sent = new_row else return true
-    is_marked(after, sent.copied.message, day)
+    is_on_record(after, sent.copied.message, day)
   })
 }
 
@@ -303,7 +303,7 @@ pub fn copy_is_unsent(db: State) -> Bool {
   claim if result and db.copied is some(held) { meaning.is_on_record(db, held.message, none) }
 
   copied = db.copied else return true
-  is_marked(db, copied.message, none)
+  is_on_record(db, copied.message, none)
 }
 
 pub fn discarded_copies_are_unsent(before: State, after: State) -> Bool {
@@ -317,11 +317,11 @@ pub fn discarded_copies_are_unsent(before: State, after: State) -> Bool {
 
   after.discarded.all_changes(before.discarded, (_, _, new_row) => {
     copied = new_row else return true
-    is_marked(after, copied.message, none)
+    is_on_record(after, copied.message, none)
   })
 }
 
-fn is_marked(db: State, carried: Message, sent_on: time.Date?) -> Bool {
+fn is_on_record(db: State, carried: Message, sent_on: time.Date?) -> Bool {
   claim result == meaning.is_on_record(db, carried, sent_on)
 
   carried.parts.all(part => {

@@ -10,7 +10,7 @@ import ./answers
 import ./main { play }
 import ./people { invited }
 import ./questions
-import ./rewording { ask_about_ibuprofen, is_marked, mark, with_warfarin }
+import ./recheck { ask_about_ibuprofen, needs_recheck, recheck_title, with_warfarin }
 import ./team { Team, answer_as, march, set_last_day_as }
 
 with scenarios, test_tabs
@@ -240,7 +240,7 @@ test "a save is stopped once if its question was reworded meanwhile, and the typ
     tab.set_network(:ok)
     type_answer(tab, "No")
     tab.click("Save answer")
-    expect team.outlook().draft.text == "MED: No" and not is_marked(tab)
+    expect team.outlook().draft.text == "MED: No" and not needs_recheck(tab)
   })
 }
 
@@ -318,7 +318,7 @@ test "a pasted answer is stopped after a reload or Back, as a typed one is" {
   })
 }
 
-test "so is a correction of one key, which leaves the mark until it's saved" {
+test "so is a correction of one key, which leaves the recheck until it's saved" {
   play(() => {
     team = ask_about_ibuprofen()
     team.answer(1, "Yes", "Yes 20")
@@ -328,11 +328,11 @@ test "so is a correction of one key, which leaves the mark until it's saved" {
     team.reword(1, with_warfarin)
     reload_or_come_back(tab)
     tab.click("Save answer")
-    expect tab.is_visible(stopped) and tab.is_visible(mark)
+    expect tab.is_visible(stopped) and tab.is_visible(recheck_title)
     expect team.outlook().draft.text == "MED: Yes 20"
 
     tab.click("Save answer")
-    expect team.outlook().draft.text == "MED: Yes 200" and not is_marked(tab)
+    expect team.outlook().draft.text == "MED: Yes 200" and not needs_recheck(tab)
   })
 }
 
@@ -362,18 +362,18 @@ test "signing out takes an unsaved answer off the device, from any screen or tab
   })
 }
 
-test "typing that's discarded takes its stop with it, and leaves the mark" {
+test "typing that's discarded takes its stop with it, and leaves the recheck" {
   play(() => {
     (team, _, tab) = begin(:revision)
     team.reword(1, with_warfarin)
     tab.reload()
     expect tab.has_text(css("form.card"), "You typed this earlier, and it hasn't been saved.")
     tab.click("Discard")
-    expect tab.value("Terse answer") == "Yes" and tab.is_visible(mark)
+    expect tab.value("Terse answer") == "Yes" and tab.is_visible(recheck_title)
 
     type_answer(tab, "No")
     tab.click("Save answer")
-    expect team.outlook().draft.text == "MED: No" and not is_marked(tab)
+    expect team.outlook().draft.text == "MED: No" and not needs_recheck(tab)
   })
 }
 
@@ -392,7 +392,7 @@ test "a colleague's change and a rewording each stop one save, in that order" {
     tab.click("Save answer")
     expect tab.count(css(".revisions li")) == 3
     expect tab.texts(css(".revisions dd"))[..2] == ["Only off warfarin", "Yes, 2"]
-    expect not is_marked(tab)
+    expect not needs_recheck(tab)
   })
 }
 

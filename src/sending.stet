@@ -18,7 +18,7 @@ import ./state { Copied, Revision, Sent, State }
 export mutation copy_draft(user: User, edit db: State, edit tx: Tx, seen: Seen<Outline>) -> Text {
   spec current = dispatch.draft(old db, time.date(old tx.now))
 
-  // The copy is the draft that the coordinator saw, and that draft is up to date.
+  // The copy is the draft that the coordinator saw, and that draft hasn't changed.
   claim if succeeds {
     db.copied?.id == result and db.copied?.message == current and seen.value == current.outline()
   }
@@ -100,7 +100,7 @@ export mutation mark_sent(user: User, edit db: State, edit tx: Tx, id: Text, day
     fail calls.invalid("A message has already been sent on that day.")
   }
 
-  mark_revisions(edit db.revisions, copied.message.parts, sent_on)
+  mark_revisions_sent(edit db.revisions, copied.message.parts, sent_on)
   db.sent.insert(sent_on, Sent { copied, marked_by: tx.user_id, marked_at: tx.now })
   db.copied = none
   db.discarded.clear()
@@ -129,19 +129,19 @@ fn discarded_copy(db: State, user: User, id: Str) -> Copied? {
   copied
 }
 
-// Only the revisions that went are marked, so a newer one goes on waiting.
-fn mark_revisions(
+// Only the revisions that went are marked sent, so a newer one goes on waiting.
+fn mark_revisions_sent(
   edit revisions: store.Table<(Int, Int), Revision>,
   parts: [Part],
   day: time.Date,
 ) {
   claim every key: (Int, Int) {
-    revisions.row(key) == marked((old revisions).row(key), key, parts, day)
+    revisions.row(key) == marked_sent((old revisions).row(key), key, parts, day)
   }
 
   for at, part in parts {
     invariant every key: (Int, Int) {
-      revisions.row(key) == marked((old revisions).row(key), key, parts[..at], day)
+      revisions.row(key) == marked_sent((old revisions).row(key), key, parts[..at], day)
     }
 
     _ = revisions.update(part.entry.key(), revision => {
@@ -150,7 +150,7 @@ fn mark_revisions(
   }
 }
 
-spec fn marked(row: Revision?, key: (Int, Int), parts: [Part], day: time.Date) -> Revision? {
+spec fn marked_sent(row: Revision?, key: (Int, Int), parts: [Part], day: time.Date) -> Revision? {
   revision = try row
   went = parts.any(part => part.entry.key() == key)
   if went and revision.sent_on is none { Revision { ..revision, sent_on: day } } else { revision }

@@ -30,15 +30,15 @@ test "the copy is frozen, and an answer that's left out or since revised stays w
   })
 }
 
-test "a draft that's out of date, forged or empty can't be copied" {
+test "a draft that has changed, or is forged or empty, can't be copied" {
   play(() => {
     team = Team()
     expect team.copy_draft() fails e and e.message == "There's nothing to send yet."
     team.answer(team.ask("RIG"), "Reef", "Reef")
-    stale = team.outlook().draft
+    earlier = team.outlook().draft
     team.answer(1, "Tack", "Tack")
     forged = Message { ..team.outlook().draft, text: "RIG: Abandon ship" }
-    for seen in [stale, forged] {
+    for seen in [earlier, forged] {
       expect team.cora.send(Server.sending.copy_draft(Seen.of(seen.outline()))) fails e
         and e.message.starts_with("The draft has just changed.")
     }
@@ -143,7 +143,7 @@ test "of two coordinators who copy at once, one succeeds" (_order: u32) {
   })
 }
 
-test "a message and its answers are marked together, even if the server or its disk fails" {
+test "a message and its answers are marked sent together, even if the server or its disk fails" {
   play(() => {
     team = busy_day()
     marking = Server.sending.mark_sent(team.copy_draft(), none)

@@ -38,9 +38,9 @@ test "the desk, the table and a question's page agree on how it stands" (seed: u
     team = Team()
     desk = sail_with(team, draw_events(edit rng)).desk
     titles = desk.questions.map(it => title(it, desk))
-    stale = desk.questions.filter(it => title(it, desk) == "Out of date").map(it => it.label)
+    out_of_date = desk.questions.filter(it => title(it, desk) == "Out of date").map(it => it.label)
     tab = team.ann.open_tab("/")
-    expect tab.texts(css("#out-of-date .label")).sorted() == stale.sorted()
+    expect tab.texts(css("#out-of-date .label")).sorted() == out_of_date.sorted()
 
     tab.click("Questions")
     expect tab.texts(css("tbody .status")) == titles.reversed()

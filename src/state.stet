@@ -55,7 +55,7 @@ pub data Revision {
   sent_on: time.Date? = none,
 }
 
-// An answer needs another look once its question is reworded. `stands` has the id of whoever said
+// An answer needs a recheck once its question is reworded. `stands` has the id of whoever said
 // that it's still right.
 pub type Recheck = needed | stands(Text)
 
@@ -165,20 +165,20 @@ pub State is saved_state.Stored {
     proved require kept_words
 
     kept_rewordings = tx.keeps_rule(
-      "rewording a question is counted, and marks its answer",
-      rules.rewordings_are_marked(before, after),
+      "rewording a question is counted, and its answer then needs a recheck",
+      rules.rewordings_call_for_a_recheck(before, after),
     )
     proved require kept_rewordings
 
-    kept_marks = tx.keeps_rule(
-      "a mark comes with new words, and goes with a different answer or someone's say-so",
-      rules.marks_change_for_a_reason(before, after, tx),
+    kept_rechecks = tx.keeps_rule(
+      "a recheck comes with new words, and goes with a different answer or someone's say-so",
+      rules.rechecks_change_for_a_reason(before, after, tx),
     )
-    proved require kept_marks
+    proved require kept_rechecks
 
     kept_last_days = tx.keeps_rule(
       "a last day belongs to an answer, and neither is saved once that day has passed",
-      rules.nothing_is_saved_stale(before, after, tx),
+      rules.nothing_is_saved_out_of_date(before, after, tx),
     )
     proved require kept_last_days
 
@@ -227,7 +227,7 @@ pub State is saved_state.Stored {
 
     kept_waiting = tx.keeps_rule(
       "an answer waits until a message has carried it",
-      rules.only_what_went_is_marked(before, after),
+      rules.only_what_went_is_marked_sent(before, after),
     )
     proved require kept_waiting
 
@@ -241,7 +241,7 @@ pub State is saved_state.Stored {
   fn invariants(before: State, after: State, edit checks: saved_state.Checks) {
     checks.guard_rule(
       "all that a message carried stops waiting",
-      rules.all_that_went_is_marked(before, after),
+      rules.all_that_went_is_marked_sent(before, after),
     )
     checks.guard_rule(
       "a sent revision stays sent",

@@ -287,10 +287,10 @@ test "only what was copied can be marked sent, and not ahead of its day" {
 }
 
 test "only a revision that a message carried can stop waiting" {
-  marked = revision_by("ann", sent_on: today)
-  expect not is_allowed("cora", :sent, db => db.revisions.put((1, 2), marked))
-  expect not is_allowed("cora", each(:drafting, :copied), db => db.revisions.put((1, 1), marked))
-  expect not is_allowed("cora", :sent, db => db.revisions.put((1, 3), marked))
+  sent = revision_by("ann", sent_on: today)
+  expect not is_allowed("cora", :sent, db => db.revisions.put((1, 2), sent))
+  expect not is_allowed("cora", each(:drafting, :copied), db => db.revisions.put((1, 1), sent))
+  expect not is_allowed("cora", :sent, db => db.revisions.put((1, 3), sent))
 }
 
 test "all that a message carried stops waiting, for good" {
@@ -339,28 +339,29 @@ fn force_reworded(edit db: State) {
   db.questions.put(1, Question { ..question_by("cora", "WX"), text: "Why not?", rewordings: 1 })
 }
 
-test "rewording an answered question is counted and marked, and nothing else is" {
-  (is_reworded, is_counted, is_marked) = (each(true, false), each(true, false), each(true, false))
+test "rewording an answered question is counted and calls for a recheck, and nothing else does" {
+  (is_reworded, is_counted, needs_recheck) =
+    (each(true, false), each(true, false), each(true, false))
   text = if is_reworded { "Why not?" } else { "Why?" }
   question = Question { ..question_by("cora", "GALE"), text, rewordings: Int(is_counted) }
-  is_fair = is_counted == is_reworded and is_marked == is_reworded
+  is_fair = is_counted == is_reworded and needs_recheck == is_reworded
   expect is_fair == is_allowed("cora", db => {
     db.questions.put(1, question)
-    if is_marked { db.rechecks.put(1, :needed) }
+    if needs_recheck { db.rechecks.put(1, :needed) }
   })
 }
 
-test "a question with no answer is reworded with no mark" {
+test "a question with no answer is reworded with no recheck" {
   var sample = State {}
   sample.questions.insert(1, question_by("cora", "WX"))
-  is_marked = each(true, false)
-  expect is_marked != is_allowed_from(sample, "cora", db => {
+  needs_recheck = each(true, false)
+  expect needs_recheck != is_allowed_from(sample, "cora", db => {
     force_reworded(edit db)
-    if is_marked { db.rechecks.put(1, :needed) }
+    if needs_recheck { db.rechecks.put(1, :needed) }
   })
 }
 
-test "a mark goes only with a different answer, or when someone says in their own name that it stands" {
+test "a recheck goes only with a different answer, or when someone says in their own name that it stands" {
   var sample = sample_state(:drafting)
   sample.rechecks.put(1, :needed)
   expect is_allowed_from(sample, "bo", db => db.rechecks.put(1, :stands("bo")))

@@ -60,7 +60,7 @@ test "a copy that was held before the upgrade keeps its text, and can be marked 
   })
 }
 
-test "only a rewording since the upgrade marks an answer, or shows in the log" {
+test "only a rewording since the upgrade calls for a recheck, or shows in the log" {
   play(() => {
     team = upgraded_team()
     team.reword(1, "Reef or heave to?")
@@ -152,7 +152,7 @@ test "a copy from before endings gets none, whether it's held, discarded or logg
   })
 }
 
-test "a last day doesn't send an answer again, or clear its mark, for a character that's hidden" {
+test "a last day doesn't send an answer again, or clear its recheck, for a character that's hidden" {
   play(() => {
     team = upgraded_team(hidden_store)
     team.reword(1, "Can I take ibuprofen with warfarin?")
@@ -203,5 +203,15 @@ test "an answer that an earlier page left unsaved comes back, with both of its s
 
     tab.click("Save answer")
     expect tab.texts(css(".revisions dd"))[..2] == ["Only off warfarin", "Yes, 2"]
+  })
+}
+
+test "a discarded copy's labels are still sent under the name that an earlier page reads" {
+  play(() => {
+    team = Team()
+    team.answer(team.ask("WX"), "Gale", "Gale", until: march(1))
+    team.cora.send(Server.sending.discard(team.copy_draft()))
+    move_clock(24h)
+    expect team.cora.post_call(Server.logbook.discarded()).contains(`"stale_labels":["WX"]`)
   })
 }

@@ -139,14 +139,14 @@ pub fn sight_of(team: Team) -> Sight {
     draft: outlook.draft.text,
     held: outlook.copied?.message.text,
     discarded: discarded.map(it => it.text),
-    stale_in_held: outlook.copied?.message.stale_labels(outlook.today),
-    stale_in_discarded: discarded.map(it => it.stale_labels),
+    out_of_date_in_held: outlook.copied?.message.out_of_date_labels(outlook.today),
+    out_of_date_in_discarded: discarded.map(it => it.out_of_date_labels),
     sent_today: outlook.sent_today?.text,
     log: log.map(it => (it.day.day_number() - first_day, it.message.text)),
     reworded_in_log: log.map(it => it.reworded),
-    late_in_log: log.map(it => it.message.stale_labels(it.day)),
+    late_in_log: log.map(it => it.message.out_of_date_labels(it.day)),
     statuses: listed.map(it => it.status),
-    marks: listed.map(it => it.needs_recheck),
+    rechecks: listed.map(it => it.needs_recheck),
     last_days: listed.map(it => it.last_day.map(day => day.day_number() - first_day)),
     sent_on: listed.map(question => {
       history = team.ann.send(Server.answers.history(question.number)).reversed()

@@ -1,7 +1,7 @@
-// The small marks that say which question this is, and how it stands.
+// The small badges that say which question this is, and how it stands.
 import locale
 import time
-import ../../share/last_day { is_stale_on }
+import ../../share/last_day { is_out_of_date_on }
 import ../../share/urgency { Urgency }
 import ../../src/questions { Summary }
 
@@ -30,14 +30,14 @@ pub table Standing | title: Str        | tone: Literal {
 pub fn Standing.new(question: Summary, draft_day: time.Date) -> Standing {
   match question.status {
     :unanswered => :unanswered
-    :waiting if is_stale_on(draft_day, question.last_day) => :out_of_date
+    :waiting if is_out_of_date_on(draft_day, question.last_day) => :out_of_date
     :waiting => :waiting
     :sent => :sent
     :set_aside => :set_aside
   }
 }
 
-pub view StatusMark(standing: Standing) {
+pub view StandingBadge(standing: Standing) {
   <span class="status {standing.tone}">{standing.title}</span>
 }
 

@@ -4,7 +4,7 @@ import widgets/relative_time { RelativeTime }
 import ../../src/dispatch { Outlook, ShownCopy }
 import ../../src/sending
 import ./mark_sent { MarkSentButtons }
-import ./message_views { Gauge, MessageText, StaleCopyWarning }
+import ./message_views { Gauge, MessageText, OutOfDateWarning }
 import ./taken_copy { ClipboardWarning, forget_copy, take_copy }
 
 pub view CopiedCard(copied: ShownCopy, outlook: Outlook, is_coordinator: Bool) {
@@ -16,7 +16,7 @@ pub view CopiedCard(copied: ShownCopy, outlook: Outlook, is_coordinator: Bool) {
       "Copied by {copied.copied_by} " <RelativeTime at={copied.copied_at} is_past={true}/>
       ". This text is held until it's marked sent or discarded."
     </p>
-    <StaleCopyWarning labels={copied.message.stale_labels(outlook.today)}/>
+    <OutOfDateWarning labels={copied.message.out_of_date_labels(outlook.today)}/>
     if outlook.draft.text != copied.message.text {
       <p class="alert warning">
         "The desk has changed since this was copied. Anything newer stays waiting, unless this copy is discarded before it's sent."

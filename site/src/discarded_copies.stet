@@ -4,7 +4,7 @@ import time
 import ../../src/logbook { DiscardedCopy }
 import ./layout { MidnightWatch }
 import ./mark_sent { MarkSentButtons }
-import ./message_views { StaleCopyWarning }
+import ./message_views { OutOfDateWarning }
 
 pub view DiscardedCopies() {
   live kept = Server.logbook.discarded()
@@ -29,7 +29,7 @@ view DiscardedCard(copied: DiscardedCopy, today: time.Date) {
     <p class="muted">
       "Copied by {copied.copied_by}, {locale.date_time(copied.copied_at, zone: "UTC")} UTC"
     </p>
-    <StaleCopyWarning labels={copied.stale_labels}/>
+    <OutOfDateWarning labels={copied.out_of_date_labels}/>
     <MarkSentButtons id={copied.id} text={copied.text} copied_at={copied.copied_at} today={today}/>
   </article>
 }

@@ -1,6 +1,6 @@
 // Every message that has been sent, exactly as it went.
 import locale
-import ../../share/last_day { is_stale_on }
+import ../../share/last_day { is_out_of_date_on }
 import ../../share/message { Part }
 import ../../src/account
 import ../../src/logbook { Logged }
@@ -44,7 +44,7 @@ view LoggedDay(logged: Logged, listed: [Summary]) {
             part={part}
             question={question}
             is_reworded={logged.reworded.has(question.number)}
-            went_late={is_stale_on(logged.day, part.entry.last_day)}
+            went_late={is_out_of_date_on(logged.day, part.entry.last_day)}
           />
         }
       </ul>

@@ -14,7 +14,7 @@ import ./message_views { Gauge, MessageText }
 import ./taken_copy { DiscardWarning, take_copy }
 
 // The message that the desk is working on. A copy takes the draft's place.
-pub fn next_message(outlook: Outlook) -> Message { outlook.copied?.message else outlook.draft }
+pub fn shown_message(outlook: Outlook) -> Message { outlook.copied?.message else outlook.draft }
 
 pub fn is_out_of_date(question: Summary, outlook: Outlook) -> Bool {
   Standing(question, outlook.draft_day) is :out_of_date
@@ -33,7 +33,7 @@ pub view MessagePanel(outlook: Outlook, listed: [Summary], is_coordinator: Bool)
   <aside class="stack panel" aria-label="The message">
     if outlook.sent_today is some(sent) { <SentCard sent={sent}/> }
     if is_coordinator { <DiscardWarning holder={outlook.copied?.copied_by}/> }
-    <Warnings shown={next_message(outlook)} listed={listed}/>
+    <Warnings shown={shown_message(outlook)} listed={listed}/>
     <LastDayWarning outlook={outlook} listed={listed}/>
     <RecheckWarning outlook={outlook} listed={listed}/>
     if outlook.copied is some(copied) {
@@ -104,7 +104,7 @@ view Warnings(shown: Message, listed: [Summary]) {
 }
 
 view LastDayWarning(outlook: Outlook, listed: [Summary]) {
-  live shown = next_message(outlook)
+  live shown = shown_message(outlook)
   live missing = listed.filter(it => {
     it.status is :waiting
       and it.last_day == outlook.draft_day
@@ -119,12 +119,12 @@ view LastDayWarning(outlook: Outlook, listed: [Summary]) {
 }
 
 view RecheckWarning(outlook: Outlook, listed: [Summary]) {
-  live marked = listed.filter(it => {
+  live to_recheck = listed.filter(it => {
     it.needs_recheck
       and (outlook.draft.answers(it.number) or outlook.copied?.message.answers(it.number) == true)
   })
 
-  if not @marked.is_empty() {
-    <p class="alert warning">"{recheck_title}: {locale.list(@marked.map(it => it.label))}."</p>
+  if not @to_recheck.is_empty() {
+    <p class="alert warning">"{recheck_title}: {locale.list(@to_recheck.map(it => it.label))}."</p>
   }
 }

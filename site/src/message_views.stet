@@ -6,7 +6,7 @@ import ../../share/sms
 // Both the draft and the record show `text` itself, and never a rebuilding of it from its parts.
 pub view MessageText(shown: Message) { <p class="message-text">{shown.text}</p> }
 
-pub view StaleCopyWarning(labels: [Text]) {
+pub view OutOfDateWarning(labels: [Text]) {
   if not labels.is_empty() {
     <p class="alert danger">"Out of date in this copy: {locale.list(labels)}."</p>
   }

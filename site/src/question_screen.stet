@@ -9,7 +9,7 @@ import ../../src/dispatch { Outlook }
 import ../../src/notes
 import ../../src/questions { Summary }
 import ./answer_editor { AnswerEditor }
-import ./badges { LabelTag, LastDayBadge, Standing, StatusMark, UrgencyBadge, recheck_title }
+import ./badges { LabelTag, LastDayBadge, Standing, StandingBadge, UrgencyBadge, recheck_title }
 import ./forecast_line { ForecastLine, is_copied }
 import ./layout { MidnightWatch, Shell }
 import ./notes_panel { NotesPanel }
@@ -84,7 +84,7 @@ view QuestionHeader(question: Summary, outlook: Outlook, is_coordinator: Bool) {
     <div class="row">
       <LabelTag label={question.label}/>
       <UrgencyBadge urgency={question.urgency}/>
-      <StatusMark standing={Standing(question, outlook.draft_day)}/>
+      <StandingBadge standing={Standing(question, outlook.draft_day)}/>
       <LastDayBadge last_day={question.last_day}/>
       if is_coordinator { <QuestionActions question={question}/> }
     </div>

@@ -6,7 +6,7 @@ import extra/data_table { DataTable, FilterOption, Query, column }
 import ../../share/urgency { Urgency }
 import ../../src/dispatch
 import ../../src/questions { Summary }
-import ./badges { LabelTag, Standing, StatusMark, UrgencyBadge }
+import ./badges { LabelTag, Standing, StandingBadge, UrgencyBadge }
 import ./layout { MidnightWatch, Shell }
 
 data Row {
@@ -80,7 +80,7 @@ view Cell(row: Row, field: Str) {
     "label" => <a class="row-link" href="/questions/{row.number}"><LabelTag label={row.label}/></a>
     "text" => <div class="asked">{row.text} <p class="answer">{row.answer}</p></div>
     "urgency" => <UrgencyBadge urgency={row.urgency}/>
-    "status" => <StatusMark standing={row.status}/>
+    "status" => <StandingBadge standing={row.status}/>
     else => "{locale.moment_date(row.entered_at, :month_and_day)}"
   }
 }

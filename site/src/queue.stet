@@ -4,12 +4,12 @@ import ../../share/last_day { place_in_line }
 import ../../src/dispatch { Outlook }
 import ../../src/questions { Summary }
 import ./badges {
-  LabelTag, LastDayBadge, Standing, StatusMark, UrgencyBadge, WordingBadge, recheck_title,
+  LabelTag, LastDayBadge, Standing, StandingBadge, UrgencyBadge, WordingBadge, recheck_title,
 }
-import ./message_panel { is_out_of_date, next_message }
+import ./message_panel { is_out_of_date, shown_message }
 
 pub view Queue(listed: [Summary], outlook: Outlook) {
-  live shown = next_message(outlook)
+  live shown = shown_message(outlook)
   live in_order = listed.sorted_by(it => place_in_line(it.urgency, it.last_day, it.number))
   live unanswered = @in_order.filter(it => it.status is :unanswered)
   live answered = @in_order.filter(it => it.status is :waiting)
@@ -19,7 +19,7 @@ pub view Queue(listed: [Summary], outlook: Outlook) {
   live left_out =
     @in_date.filter(it => it.status is :waiting and @shown.part_for(it.number, it.revision) is none)
 
-  // These would otherwise be off the desk, where nobody would see their mark.
+  // These would otherwise be off the desk, where nobody would see that they need a recheck.
   live to_recheck = @in_order.filter(it => {
     it.needs_recheck
       and it.status is :sent | :set_aside
@@ -58,7 +58,7 @@ fn why_left_out(question: Summary, outlook: Outlook) -> Text {
     return "Too long"
   }
 
-  if next_message(outlook).answers(number) { return "Revised since the copy" }
+  if shown_message(outlook).answers(number) { return "Revised since the copy" }
 
   if draft.part_for(number, question.revision) is none { "No room" } else { "Missed the copy" }
 }
@@ -77,7 +77,7 @@ view Group(id: HtmlName, title: Str, members: [Summary], outlook: Outlook) {
 }
 
 view QuestionCard(question: Summary, outlook: Outlook) {
-  live part = next_message(outlook).part_for(question.number, question.revision)
+  live part = shown_message(outlook).part_for(question.number, question.revision)
 
   <li class="card stack question edge-{question.urgency.name}">
     <div class="row">
@@ -98,7 +98,7 @@ view QuestionCard(question: Summary, outlook: Outlook) {
         } else if question.status is :unanswered {
           <span class="call-to-answer">"Answer →"</span>
         } else if question.status is :sent | :set_aside {
-          <StatusMark standing={Standing(question, outlook.draft_day)}/>
+          <StandingBadge standing={Standing(question, outlook.draft_day)}/>
         } else {
           <span class="badge warning">{why_left_out(question, outlook)}</span>
         }

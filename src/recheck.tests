@@ -1,4 +1,4 @@
-// An answer may be wrong for a question whose words have changed since.
+// An answer may be wrong for a question whose words have changed since, so it needs a recheck.
 import calls { Seen }
 import test_tabs { BrowserTab, css }
 import server/scenarios { becomes_true }
@@ -11,7 +11,7 @@ import ./questions
 
 with scenarios, test_tabs
 
-pub const mark: Text = "Question changed since this answer"
+pub const recheck_title: Text = "Question changed since this answer"
 pub const with_warfarin: Text = "Can I take ibuprofen with warfarin?"
 
 // MED is question 1.
@@ -23,30 +23,30 @@ pub fn ask_about_ibuprofen() -> Team {
 }
 
 // The question's page and the desk have to agree.
-pub fn is_marked(tab: BrowserTab) -> Bool {
+pub fn needs_recheck(tab: BrowserTab) -> Bool {
   tab.visit("/questions/1")
-  is_on_its_page = tab.is_visible(mark)
+  is_on_its_page = tab.is_visible(recheck_title)
   tab.visit("/")
-  expect tab.count(css(".question"), showing: mark) == if is_on_its_page { 1 } else { 0 }
+  expect tab.count(css(".question"), showing: recheck_title) == if is_on_its_page { 1 } else { 0 }
   is_on_its_page
 }
 
-test "a reworded question is marked until its answer is revised, which goes meanwhile" {
+test "an answer to a reworded question needs a recheck until it's revised, and goes meanwhile" {
   play(() => {
     team = ask_about_ibuprofen()
     tab = team.ann.open_tab("/")
     team.set_urgency(1, :urgent)
-    expect not is_marked(tab)
+    expect not needs_recheck(tab)
 
     team.reword(1, with_warfarin)
-    expect is_marked(tab)
-    expect tab.texts(css(".panel .alert")) == ["{mark}: MED."]
+    expect needs_recheck(tab)
+    expect tab.texts(css(".panel .alert")) == ["{recheck_title}: MED."]
     expect tab.texts(css(".message-text")) == ["MED: Yes 400mg"]
 
     team.answer(1, "Yes 400mg", "Yes 400mg")
-    expect is_marked(tab)
+    expect needs_recheck(tab)
     team.answer(1, "No", "No")
-    expect not is_marked(tab) and tab.count(css(".alert")) == 0
+    expect not needs_recheck(tab) and tab.count(css(".alert")) == 0
     expect tab.texts(css(".message-text")) == ["MED: No"]
   })
 }
@@ -59,7 +59,7 @@ test "a question that's reworded once its answer has gone is back on the desk, a
     expect tab.texts(css("li .badge")) == ["Full"]
 
     team.reword(1, with_warfarin)
-    expect is_marked(tab) and tab.texts(css(".question .label")) == ["MED"]
+    expect needs_recheck(tab) and tab.texts(css(".question .label")) == ["MED"]
     expect tab.texts(css(".standing")) == ["Sent"]
     expect tab.count(css(".empty")) == 0 and tab.count(css(".alert")) == 0
     tab.click("Log")
@@ -67,7 +67,7 @@ test "a question that's reworded once its answer has gone is back on the desk, a
   })
 }
 
-test "a mark outlasts changing the words back, sending again and setting aside" {
+test "a recheck outlasts changing the words back, sending again and setting aside" {
   play(() => {
     team = ask_about_ibuprofen()
     team.send_message()
@@ -75,14 +75,14 @@ test "a mark outlasts changing the words back, sending again and setting aside" 
     team.reword(1, "Can I take ibuprofen?")
     team.cora.send(Server.answers.send_again(1, Seen.of(1)))
     tab = team.ann.open_tab("/")
-    expect is_marked(tab)
+    expect needs_recheck(tab)
     team.cora.send(Server.questions.set_aside(1, true))
-    expect is_marked(tab) and tab.texts(css(".standing")) == ["Set aside"]
+    expect needs_recheck(tab) and tab.texts(css(".standing")) == ["Set aside"]
     expect team.ann.send(Server.logbook.list()).map(it => it.reworded) == [[1]]
   })
 }
 
-test "the panel names a marked answer in the held copy or the draft, and no other" {
+test "the panel names an answer to recheck in the held copy or the draft, and no other" {
   play(() => {
     team = ask_about_ibuprofen()
     _ = team.copy_draft()
@@ -91,8 +91,8 @@ test "the panel names a marked answer in the held copy or the draft, and no othe
     for number in 1..=3 { team.reword(number, "And now?") }
     team.cora.send(Server.questions.set_aside(1, true))
     tab = team.cora.open_tab("/")
-    expect tab.is_visible("{mark}: MED and WX.")
-    expect tab.count(css(".question"), showing: mark) == 3
+    expect tab.is_visible("{recheck_title}: MED and WX.")
+    expect tab.count(css(".question"), showing: recheck_title) == 3
   })
 }
 
@@ -114,30 +114,30 @@ test "an answer stands only for the words that were shown, and isn't sent again"
     team = ask_about_ibuprofen()
     team.send_message()
     team.reword(1, with_warfarin)
-    stale = team.ann.open_tab("/questions/1")
+    behind = team.ann.open_tab("/questions/1")
 
     // The new words reach either the server or the page just ahead of the press.
     newest = "Can I take ibuprofen with warfarin and rum?"
     refusal = if each(true, false) {
-      stale.set_network(:late_request(2s))
-      stale.click("Answer still stands")
+      behind.set_network(:late_request(2s))
+      behind.click("Answer still stands")
       team.reword(1, newest)
       "The question or its answer has just changed."
     } else {
       team.reword(1, newest)
-      expect becomes_true(15s, () => stale.is_visible(newest))
-      stale.click("Answer still stands")
+      expect becomes_true(15s, () => behind.is_visible(newest))
+      behind.click("Answer still stands")
       "That wasn't saved, because this has changed"
     }
 
-    expect becomes_true(10s, () => stale.has_text(css("body"), refusal))
-    stale.close()
+    expect becomes_true(10s, () => behind.has_text(css("body"), refusal))
+    behind.close()
     tab = team.ann.open_tab("/")
-    expect is_marked(tab)
+    expect needs_recheck(tab)
 
     tab.click(newest)
     tab.click("Answer still stands")
-    expect not is_marked(tab) and tab.has_text(css("main"), "No open questions.")
+    expect not needs_recheck(tab) and tab.has_text(css("main"), "No open questions.")
     expect team.statuses() == [:sent] and team.ann.send(Server.answers.history(1)).size == 1
     expect team.outlook().draft.text == ""
     tab.click("Log")
@@ -154,13 +154,13 @@ test "nor does it stand for an answer that wasn't shown, or for a later rewordin
     expect team.ann.send(first) fails e and e.code == "changed_elsewhere"
     team.ann.send(Server.answers.confirm(1, Seen.of(Versions { rewordings: 1, revision: 2 })))
     tab = team.cora.open_tab("/")
-    expect not is_marked(tab)
+    expect not needs_recheck(tab)
     team.reword(1, "Can I take ibuprofen?")
-    expect is_marked(tab)
+    expect needs_recheck(tab)
   })
 }
 
-test "retyping the same words leaves the mark, and one changed letter clears it" {
+test "retyping the same words leaves the recheck, and one changed letter clears it" {
   play(() => {
     team = Team()
     team.answer(team.ask("RIG"), "Don't reef", "Don't reef - wait")
@@ -171,11 +171,13 @@ test "retyping the same words leaves the mark, and one changed letter clears it"
     tab.type("Terse answer", "Don’t   reef ")
     tab.click("Save answer")
     expect tab.is_visible("Answer saved") and tab.count(css(".revisions li")) == 1
-    expect team.statuses() == [:sent] and tab.is_visible(mark) and team.outlook().draft.text == ""
+    expect team.statuses() == [:sent]
+      and tab.is_visible(recheck_title)
+      and team.outlook().draft.text == ""
 
     tab.type("Terse answer", "don't reef")
     tab.click("Save answer")
-    expect tab.count(css(".revisions li")) == 2 and not is_marked(tab)
+    expect tab.count(css(".revisions li")) == 2 and not needs_recheck(tab)
     expect team.outlook().draft.text == "RIG UPD: Don't reef - wait"
   })
 }
