@@ -1,9 +1,8 @@
 // The small badges that say which question this is, and how it stands.
 import locale
 import time
-import ../../share/last_day { is_out_of_date_on }
 import ../../share/urgency { Urgency }
-import ../../src/questions { Summary }
+import ./standing { Standing }
 
 pub view LabelTag(label: Str) { <span class="label">{label}</span> }
 
@@ -16,25 +15,6 @@ table urgency_tone(urgency: Urgency) -> Literal {
   :urgent   => "warning"
   :routine  => "primary"
   :low      => ""
-}
-
-// What a screen says of a question. A Status has no title, since "waiting" may be out of date.
-pub table Standing | title: Str        | tone: Literal {
-  unanswered       | "Needs an answer" | "warning"
-  waiting          | "Waiting to go"   | "primary"
-  out_of_date      | "Out of date"     | "warning"
-  sent             | "Sent"            | "success"
-  set_aside        | "Set aside"       | ""
-}
-
-pub fn Standing.new(question: Summary, draft_day: time.Date) -> Standing {
-  match question.status {
-    :unanswered => :unanswered
-    :waiting if is_out_of_date_on(draft_day, question.last_day) => :out_of_date
-    :waiting => :waiting
-    :sent => :sent
-    :set_aside => :set_aside
-  }
 }
 
 pub view StandingBadge(standing: Standing) {

@@ -5,7 +5,7 @@ import ../../src/dispatch
 import ../../src/passage
 import ../../src/questions
 import ./layout { MidnightWatch, Shell }
-import ./message_panel { MessagePanel, shown_message }
+import ./message_panel { MessagePanel }
 import ./question_forms { NewQuestionDialog }
 import ./queue { Queue }
 

@@ -8,17 +8,11 @@ import ../../src/dispatch { Outlook }
 import ../../src/questions { Summary }
 import ../../src/sending
 import ./answer_editor { UnusualCharacters }
-import ./badges { Standing, recheck_title }
+import ./badges { recheck_title }
 import ./copied_card { CopiedCard }
 import ./message_views { Gauge, MessageText }
+import ./standing { newest_part, shown_message }
 import ./taken_copy { DiscardWarning, take_copy }
-
-// The message that the desk is working on. A copy takes the draft's place.
-pub fn shown_message(outlook: Outlook) -> Message { outlook.copied?.message else outlook.draft }
-
-pub fn is_out_of_date(question: Summary, outlook: Outlook) -> Bool {
-  Standing(question, outlook.draft_day) is :out_of_date
-}
 
 pub view MessagePanel(outlook: Outlook, listed: [Summary], is_coordinator: Bool) {
   // The server holds the text first, so a draft that it refuses never reaches the clipboard.
@@ -92,7 +86,7 @@ view Warnings(shown: Message, listed: [Summary]) {
   live missing = listed.filter(it => {
     it.urgency is :critical
       and it.status is :unanswered | :waiting
-      and shown.part_for(it.number, it.revision) is none
+      and newest_part(shown, it) is none
   })
 
   if not @missing.is_empty() {
@@ -106,9 +100,7 @@ view Warnings(shown: Message, listed: [Summary]) {
 view LastDayWarning(outlook: Outlook, listed: [Summary]) {
   live shown = shown_message(outlook)
   live missing = listed.filter(it => {
-    it.status is :waiting
-      and it.last_day == outlook.draft_day
-      and @shown.part_for(it.number, it.revision) is none
+    it.status is :waiting and it.last_day == outlook.draft_day and newest_part(@shown, it) is none
   })
 
   if not @missing.is_empty() {

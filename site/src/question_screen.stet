@@ -9,11 +9,12 @@ import ../../src/dispatch { Outlook }
 import ../../src/notes
 import ../../src/questions { Summary }
 import ./answer_editor { AnswerEditor }
-import ./badges { LabelTag, LastDayBadge, Standing, StandingBadge, UrgencyBadge, recheck_title }
+import ./badges { LabelTag, LastDayBadge, StandingBadge, UrgencyBadge, recheck_title }
 import ./forecast_line { ForecastLine, is_copied }
 import ./layout { MidnightWatch, Shell }
 import ./notes_panel { NotesPanel }
 import ./question_actions { QuestionActions }
+import ./standing { Standing }
 
 view QuestionScreen(number: Int) at "/questions/{number}" in Shell {
   live question = await Server.questions.one(number)

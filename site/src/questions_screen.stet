@@ -6,8 +6,9 @@ import extra/data_table { DataTable, FilterOption, Query, column }
 import ../../share/urgency { Urgency }
 import ../../src/dispatch
 import ../../src/questions { Summary }
-import ./badges { LabelTag, Standing, StandingBadge, UrgencyBadge }
+import ./badges { LabelTag, StandingBadge, UrgencyBadge }
 import ./layout { MidnightWatch, Shell }
+import ./standing { Standing }
 
 data Row {
   number: Int,
