@@ -9,6 +9,7 @@ import ../../share/sms
 import ../../share/tidying { tidy }
 import ../../src/answers
 import ../../src/questions
+import ./warnings { CharacterWarning }
 
 const draft_name = "answer"
 
@@ -131,7 +132,7 @@ view AnswerForm(
       <label>"Last day" <input type="date" value={edit @draft.last_day}/></label>
       <small class="muted">"Optional. The last day, in UTC, on which this is worth sending."</small>
     </div>
-    if not sms.is_ascii(tidy(@typed.full + @typed.terse)) { <UnusualCharacters/> }
+    <CharacterWarning text={tidy(@typed.full + @typed.terse)}/>
     <footer>prospects(@typed) <button class="primary">"Save answer"</button></footer>
   </form>
 }
@@ -163,10 +164,4 @@ view WordingField(label: Str, hint: Str, edit text: Draft<Text>) {
       </span>
     </small>
   </div>
-}
-
-pub view UnusualCharacters() {
-  <p class="alert warning">
-    "This has an accent, a symbol or an emoji. Each counts as one character here, or € as two, but the boat's device may count it as more."
-  </p>
 }

@@ -4,8 +4,9 @@ import widgets/relative_time { RelativeTime }
 import ../../src/dispatch { Outlook, ShownCopy }
 import ../../src/sending
 import ./mark_sent { MarkSentButtons }
-import ./message_views { Gauge, MessageText, OutOfDateWarning }
+import ./message_views { Gauge, MessageText }
 import ./taken_copy { ClipboardWarning, forget_copy, take_copy }
+import ./warnings { OutOfDateWarning }
 
 pub view CopiedCard(copied: ShownCopy, outlook: Outlook, is_coordinator: Bool) {
   <div class="dark stack handset copied">

@@ -4,7 +4,7 @@ import time
 import ../../src/logbook { DiscardedCopy }
 import ./layout { MidnightWatch }
 import ./mark_sent { MarkSentButtons }
-import ./message_views { OutOfDateWarning }
+import ./warnings { OutOfDateWarning }
 
 pub view DiscardedCopies() {
   live kept = Server.logbook.discarded()

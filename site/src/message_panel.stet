@@ -1,18 +1,14 @@
 // The desk's view of the day's message, which is a draft, then a copy, and then sent.
 import calls { Seen }
 import icons { Icon }
-import locale
 import ../../share/message { Message }
-import ../../share/sms
 import ../../src/dispatch { Outlook }
 import ../../src/questions { Summary }
 import ../../src/sending
-import ./answer_editor { UnusualCharacters }
-import ./badges { recheck_title }
 import ./copied_card { CopiedCard }
 import ./message_views { Gauge, MessageText }
-import ./standing { newest_part, shown_message }
 import ./taken_copy { DiscardWarning, take_copy }
+import ./warnings { MessageWarnings }
 
 pub view MessagePanel(outlook: Outlook, listed: [Summary], is_coordinator: Bool) {
   // The server holds the text first, so a draft that it refuses never reaches the clipboard.
@@ -27,9 +23,7 @@ pub view MessagePanel(outlook: Outlook, listed: [Summary], is_coordinator: Bool)
   <aside class="stack panel" aria-label="The message">
     if outlook.sent_today is some(sent) { <SentCard sent={sent}/> }
     if is_coordinator { <DiscardWarning holder={outlook.copied?.copied_by}/> }
-    <Warnings shown={shown_message(outlook)} listed={listed}/>
-    <LastDayWarning outlook={outlook} listed={listed}/>
-    <RecheckWarning outlook={outlook} listed={listed}/>
+    <MessageWarnings outlook={outlook} listed={listed}/>
     if outlook.copied is some(copied) {
       <CopiedCard
         copied={copied}
@@ -80,43 +74,4 @@ view DraftCard(draft: Message, is_for_tomorrow: Bool, children: view()) {
       children()
     }
   </div>
-}
-
-view Warnings(shown: Message, listed: [Summary]) {
-  live missing = listed.filter(it => {
-    it.urgency is :critical
-      and it.status is :unanswered | :waiting
-      and newest_part(shown, it) is none
-  })
-
-  if not @missing.is_empty() {
-    <p class="alert danger">
-      "Critical, and not in this message: {locale.list(@missing.map(it => it.label))}."
-    </p>
-  }
-  if not sms.is_ascii(shown.text) { <UnusualCharacters/> }
-}
-
-view LastDayWarning(outlook: Outlook, listed: [Summary]) {
-  live shown = shown_message(outlook)
-  live missing = listed.filter(it => {
-    it.status is :waiting and it.last_day == outlook.draft_day and newest_part(@shown, it) is none
-  })
-
-  if not @missing.is_empty() {
-    <p class="alert warning">
-      "Last day, and not in this message: {locale.list(@missing.map(it => it.label))}."
-    </p>
-  }
-}
-
-view RecheckWarning(outlook: Outlook, listed: [Summary]) {
-  live to_recheck = listed.filter(it => {
-    it.needs_recheck
-      and (outlook.draft.answers(it.number) or outlook.copied?.message.answers(it.number) == true)
-  })
-
-  if not @to_recheck.is_empty() {
-    <p class="alert warning">"{recheck_title}: {locale.list(@to_recheck.map(it => it.label))}."</p>
-  }
 }

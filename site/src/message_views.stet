@@ -1,16 +1,9 @@
 // Draws a message, and how much of its allowance it takes.
-import locale
 import ../../share/message { Message, separator, separator_length }
 import ../../share/sms
 
 // Both the draft and the record show `text` itself, and never a rebuilding of it from its parts.
 pub view MessageText(shown: Message) { <p class="message-text">{shown.text}</p> }
-
-pub view OutOfDateWarning(labels: [Text]) {
-  if not labels.is_empty() {
-    <p class="alert danger">"Out of date in this copy: {locale.list(labels)}."</p>
-  }
-}
 
 pub view Gauge(shown: Message) {
   live used = sms.length(shown.text)
