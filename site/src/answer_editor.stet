@@ -13,8 +13,8 @@ import ./warnings { CharacterWarning }
 
 const draft_name = "answer"
 
-// `rewordings` is the question's, and `prospects` says what would become of what has been typed.
-pub view AnswerEditor(number: Int, rewordings: Int, saved: Typed, prospects: view(Typed)) {
+// `rewordings` is the question's, and `forecast` says what would become of what has been typed.
+pub view AnswerEditor(number: Int, rewordings: Int, saved: Typed, forecast: view(Typed)) {
   var earlier: Typed? = none
   var openings = 0
 
@@ -42,7 +42,7 @@ pub view AnswerEditor(number: Int, rewordings: Int, saved: Typed, prospects: vie
     number={number}
     rewordings={rewordings}
     saved={@earlier else saved}
-    prospects={prospects}
+    forecast={forecast}
     on.typing={resume(value)}
   />
 }
@@ -52,7 +52,7 @@ view AnswerForm(
   number: Int,
   rewordings: Int,
   saved: Typed,
-  prospects: view(Typed),
+  forecast: view(Typed),
   on.typing: Typed,
 ) {
   var draft = Draft.of(saved)
@@ -133,7 +133,7 @@ view AnswerForm(
       <small class="muted">"Optional. The last day, in UTC, on which this is worth sending."</small>
     </div>
     <CharacterWarning text={tidy(@typed.full + @typed.terse)}/>
-    <footer>prospects(@typed) <button class="primary">"Save answer"</button></footer>
+    <footer>forecast(@typed) <button class="primary">"Save answer"</button></footer>
   </form>
 }
 

@@ -5,31 +5,59 @@ import ../../share/answer_form { Typed }
 import ../../share/forecast { Fate, Forecast }
 import ../../share/message { Entry }
 import ../../share/wording { Wording }
+import ../../src/answers { ShownRevision }
 import ../../src/dispatch { Outlook }
 import ../../src/questions { Summary }
 
-// `sent` has the wordings that the sailor has had for this question, or is about to.
-pub view ForecastLine(
-  typed: Typed,
-  saved: Wording?,
-  question: Summary,
-  sent: [Wording],
-  outlook: Outlook,
-) {
-  live expected = entry_for(typed, saved, question, sent)
-    .map(entry => Forecast(entry, outlook.next_in_line, outlook.draft.allowance, outlook.next_day))
+// `history` has the question's revisions, newest first.
+pub view ForecastLine(typed: Typed, question: Summary, history: [ShownRevision], outlook: Outlook) {
+  live newest = history.first()?.wording
+  live is_unchanged = typed.repeats(@newest)
+  live has_new_day = typed.last_day != question.last_day
 
-  if @expected is some(Forecast { fate, displaced }) {
-    <p class="forecast status {tone(fate)}">
-      {sentence(fate, outlook.next_day)}
-      if not displaced.is_empty() {
-        " It would push out {displaced.size.with_noun("other answer", "other answers")}."
+  // The wordings that the sailor has had for this question, or is about to.
+  live sent = history
+    .filter(it => it.sent_on is not none or is_copied(outlook, question.number, it.revision))
+    .map(it => it.wording)
+
+  if @is_unchanged and is_copied(outlook, question.number, question.revision) {
+    <p class="forecast muted">
+      "This is in the copied message. "
+      if @has_new_day {
+        "A new last day won't change that."
+      } else {
+        "A change would wait for the next."
       }
     </p>
+  } else if @is_unchanged and history.first()?.sent_on is not none {
+    <p class="forecast muted">
+      "This has been sent. "
+      if @has_new_day {
+        "A new last day won't send it again."
+      } else {
+        "A change would wait as an update."
+      }
+    </p>
+  } else if question.status is :set_aside {
+    <p class="forecast muted">"This won't go while the question is set aside."</p>
+  } else if entry_for(typed, @newest, question, @sent) is some(entry) {
+    <FateLine entry={entry} outlook={outlook}/>
   }
 }
 
-pub fn is_copied(outlook: Outlook, number: Int, revision: Int) -> Bool {
+// How an answer that would be waiting would fare in the next message.
+view FateLine(entry: Entry, outlook: Outlook) {
+  live expected = Forecast(entry, outlook.next_in_line, outlook.draft.allowance, outlook.next_day)
+
+  <p class="forecast status {tone(@expected.fate)}">
+    {sentence(@expected.fate, outlook.next_day)}
+    if not @expected.displaced.is_empty() {
+      " It would push out {@expected.displaced.size.with_noun("other answer", "other answers")}."
+    }
+  </p>
+}
+
+fn is_copied(outlook: Outlook, number: Int, revision: Int) -> Bool {
   outlook.copied is some(copied) and copied.message.part_for(number, revision) is not none
 }
 

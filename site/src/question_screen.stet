@@ -10,7 +10,7 @@ import ../../src/notes
 import ../../src/questions { Summary }
 import ./answer_editor { AnswerEditor }
 import ./badges { LabelTag, LastDayBadge, StandingBadge, UrgencyBadge, recheck_title }
-import ./forecast_line { ForecastLine, is_copied }
+import ./forecast_line { ForecastLine }
 import ./layout { MidnightWatch, Shell }
 import ./notes_panel { NotesPanel }
 import ./question_actions { QuestionActions }
@@ -22,11 +22,7 @@ view QuestionScreen(number: Int) at "/questions/{number}" in Shell {
   live discussion = await Server.notes.list(number)
   live is_coordinator = await Server.account.is_coordinator()
   live outlook = await Server.dispatch.outlook()
-  live newest = @history.first()?.wording
-  live saved = Typed(@newest, @question.last_day)
-  live sent = @history
-    .filter(it => it.sent_on is not none or is_copied(@outlook, number, it.revision))
-    .map(it => it.wording)
+  live saved = Typed(@history.first()?.wording, @question.last_day)
 
   <title>"Question {@question.label}"</title>
   <MidnightWatch/>
@@ -35,38 +31,8 @@ view QuestionScreen(number: Int) at "/questions/{number}" in Shell {
     <div class="stack">
       <RecheckNotice question={@question}/>
       <AnswerEditor number={number} rewordings={@question.rewordings} saved={@saved}>
-        view prospects(typed) {
-          is_unchanged = typed.repeats(@newest)
-          has_new_day = typed.last_day != @saved.last_day
-          if is_unchanged and is_copied(@outlook, number, @question.revision) {
-            <p class="forecast muted">
-              "This is in the copied message. "
-              if has_new_day {
-                "A new last day won't change that."
-              } else {
-                "A change would wait for the next."
-              }
-            </p>
-          } else if is_unchanged and @history.first()?.sent_on is not none {
-            <p class="forecast muted">
-              "This has been sent. "
-              if has_new_day {
-                "A new last day won't send it again."
-              } else {
-                "A change would wait as an update."
-              }
-            </p>
-          } else if @question.status is :set_aside {
-            <p class="forecast muted">"This won't go while the question is set aside."</p>
-          } else {
-            <ForecastLine
-              typed={typed}
-              saved={@newest}
-              question={@question}
-              sent={@sent}
-              outlook={@outlook}
-            />
-          }
+        view forecast(typed) {
+          <ForecastLine typed={typed} question={@question} history={@history} outlook={@outlook}/>
         }
       </AnswerEditor>
       if not @history.is_empty() {
