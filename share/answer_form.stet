@@ -6,8 +6,10 @@ import ./sms
 import ./tidying { tidy }
 import ./wording { AnswerText, Wording }
 
-// What's in the answer form. It's all blank for a question that has no answer yet. `basis` is only
-// for the page, and is here so that the device can't keep the typing without it.
+// What's in the answer form. It's all blank for a question that has no answer yet.
+//
+// Devices keep unsaved typing under the names and the layout of this type and of Basis. Changing
+// either would keep that from coming back. src/upgrade.tests opens some from an earlier page.
 pub data Typed {
   full: Text = "",
   terse: Text = "",
@@ -15,15 +17,9 @@ pub data Typed {
   basis: Basis? = none,
 }
 
-// The question's rewordings, and its saved answer, that some typing was written for. They're noted
-// as it begins, and move on only when its author is told of a change. No other typing has its `id`.
+// What some typing began on. No other typing has its `id`. Only site/src/answer_editor.stet makes
+// or reads one, but a device keeps just the form's draft, and a save has to send all of that.
 pub data Basis { id: Text, rewordings: Int, full: Text, terse: Text, last_day: time.Date? }
-
-pub fn Basis.new(id: Text, rewordings: Int, saved: Typed) -> Basis {
-  Basis { id, rewordings, full: saved.full, terse: saved.terse, last_day: saved.last_day }
-}
-
-pub fn Basis.answer(self) -> Typed { Typed { full: @full, terse: @terse, last_day: @last_day } }
 
 // The form as it opens on a saved answer.
 pub fn Typed.new(saved: Wording?, last_day: time.Date?) -> Typed {

@@ -1,7 +1,8 @@
-import calls { Seen }
+import calls { Edit, Seen }
 import server/access_test { Customer }
 import server/scenarios { anonymous, move_clock }
 import server/two_worlds
+import ../share/answer_form { Basis, Typed }
 import ../share/urgency { Urgency }
 import ./account { joined, signed_in }
 import ./answers { Versions }
@@ -93,7 +94,11 @@ fn set_up_users(name: Str) -> Customer {
 
   team = Team { cora: copy coordinator, ann: copy adviser }
   number = team.ask(name)
-  team.answer(number, "Reef", "Reef at once", until: march(31))
+
+  // The server ignores a basis, but this test has to see each field of a call accepted.
+  basis = Basis { id: "typing", rewordings: 0, full: "", terse: "", last_day: none }
+  typed = Typed { full: "Reef at once", terse: "Reef", last_day: march(31), basis }
+  _ = adviser.send(Server.answers.save(number, Seen.of(0), Edit.of(Typed {}, typed)))
   for urgency in Urgency.all { team.set_urgency(number, urgency) }
   team.reword(number, "Reef or heave to?")
   adviser.send(Server.answers.confirm(number, Seen.of(Versions { rewordings: 1, revision: 1 })))

@@ -2,7 +2,7 @@
 import calls { Edit, Seen }
 import time
 import server/scenarios { TestClient }
-import ../share/answer_form { Basis, Typed }
+import ../share/answer_form { Typed }
 import ../share/label { Label }
 import ../share/urgency { Urgency }
 import ./answers
@@ -49,7 +49,6 @@ fn edit_answer(author: TestClient, number: Int, change: fn(edit Typed)) {
   was = Typed(history.first()?.wording, question.last_day)
   var typed = copy was
   change(edit typed)
-  typed.basis = Basis("typing", question.rewordings, was)
   _ = author.send(Server.answers.save(number, Seen.of(question.rewordings), Edit.of(was, typed)))
 }
 

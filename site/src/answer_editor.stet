@@ -1,95 +1,108 @@
-// The form in which an answer is written or revised.
+// The form in which an answer is written or revised, and what stops its save.
+//
+// Typing has a basis, which is the question's rewordings and its saved answer as they were when the
+// typing began. If either has changed since, one save is stopped. The basis then catches up, so the
+// next press saves. A colleague's change is stopped first, and a rewording after it.
+//
+// A rewording is always refused by the server. What stops a colleague's change depends on when that
+// reached the page:
+// 1. While the form was open. Stet's form stops the press by itself, and points the change out.
+// 2. While the form was gone, as across a reload or a link. `return_to` turns that into case 1.
+// 3. Before a reload, if its author then typed over it. Stet's form has forgotten that, so `save`
+//    checks the basis too, and fails with `overtaken`.
+// 4. After the press. The server refuses the save, and Stet's form points the change out. The task
+//    `catch_up_after_refusal` keeps case 3 from stopping the next press as well.
 import calls { CallError, Edit, Seen }
 import drafts
 import editing { Draft }
 import page
 import widgets/toasts
 import ../../share/answer_form { Basis, Typed }
-import ../../share/sms
-import ../../share/tidying { tidy }
 import ../../src/answers
 import ../../src/questions
-import ./warnings { CharacterWarning }
+import ./answer_fields { AnswerFields }
 
 const draft_name = "answer"
 
-// `rewordings` is the question's, and `forecast` says what would become of what has been typed.
+// `rewordings` is the question's, and `saved` is its answer as it's saved now.
 pub view AnswerEditor(number: Int, rewordings: Int, saved: Typed, forecast: view(Typed)) {
-  var earlier: Typed? = none
+  var returning_basis: Basis? = none  // The form has been reopened, and this typing isn't back yet.
   var openings = 0
+  live followed = @returning_basis.map(answer_of) else saved
 
-  // A form only points out the changes that it sees arrive. So if typing comes back that was
-  // written for an earlier answer, the form is opened again on that one. Once the typing is back in
-  // it, it's given what's saved now, just as if its author had stayed.
-  fn resume(written_for: Typed) {
-    if written_for == (@earlier else saved) {
-      @earlier = none
+  // Case 2. A form only points out the changes that it sees arrive, so it's opened again on the
+  // basis. Once the typing is back in it, it's given what's saved, as if its author had stayed.
+  fn return_to(basis: Basis) {
+    if answer_of(basis) == @followed {
+      @returning_basis = none
     } else {
-      @earlier = written_for
+      @returning_basis = basis
       @openings += 1
     }
   }
 
   // The typing won't be back if it turns out to have been saved.
   task stop_waiting {
-    run while @earlier is not none and not drafts.exists(draft_name)
+    run while @returning_basis is not none and not drafts.exists(draft_name)
 
-    @earlier = none
+    @returning_basis = none
   }
 
   <AnswerForm
     key={@openings}
     number={number}
     rewordings={rewordings}
-    saved={@earlier else saved}
+    followed={@followed}
     forecast={forecast}
-    on.typing={resume(value)}
+    on.typing={return_to(value)}
   />
 }
 
-// `on.typing` is given the answer that the typing was written for, when it begins or comes back.
+// The form takes `followed` for the saved answer, which it is, except for a moment in case 2.
+// `on.typing` is called when typing begins or comes back.
 view AnswerForm(
   number: Int,
   rewordings: Int,
-  saved: Typed,
+  followed: Typed,
   forecast: view(Typed),
-  on.typing: Typed,
+  on.typing: Basis,
 ) {
-  var draft = Draft.of(saved)
-  var is_refused = false  // The server has just refused a save, for a colleague's change.
+  var draft = Draft.of(followed)
+  var is_refused = false
   live basis = @draft.basis.value()
-  live typed = Typed {
-    full: @draft.full.text(),
-    terse: @draft.terse.text(),
-    last_day: @draft.last_day.value(),
-  }
 
   task report_typing {
     restart on @basis?.id
 
-    if @basis is some(basis) { on.typing(basis.answer()) }
+    if @basis is some(basis) { on.typing(basis) }
   }
 
   fn begin() {
-    if @basis is none { @draft.basis.set(Basis(page.uuid(), rewordings, saved)) }
+    if @basis is none {
+      @draft.basis.set(basis_of(followed, rewordings, page.uuid()))
+    }
   }
 
-  fn note_told() {
-    if @basis is some(basis) { @draft.basis.set(Basis(basis.id, basis.rewordings, saved)) }
+  // Its author has now been told of any colleague's change.
+  fn catch_up() {
+    if @basis is some(basis) {
+      @draft.basis.set(basis_of(followed, basis.rewordings, basis.id))
+    }
   }
 
-  // This isn't done in `save`, which keeps the `saved` that it began with.
-  task note_refusal {
+  // Case 4. `save` can't do this, since it keeps the `followed` that it began with.
+  task catch_up_after_refusal {
     run while @is_refused
 
-    note_told()
+    catch_up()
     @is_refused = false
   }
 
-  // Reading the form has already stopped the press if the form knew of a colleague's change. But at
-  // a reload it forgets one that has been typed over.
-  fn save(written_for: Typed, change: Edit<Typed>) {
-    if written_for != saved { fail overtaken(written_for, saved) }
+  // In cases 1 and 2, reading `change` from the form stops the press before this is called.
+  fn save(basis_at_press: Basis?, change: Edit<Typed>) {
+    if basis_at_press is some(basis) and answer_of(basis) != followed {
+      fail overtaken(basis, followed)
+    }
 
     // After a refusal, the new words may have yet to reach the page.
     // allow(unchecked-edit): this is the count from before any refresh that came during the typing.
@@ -113,38 +126,35 @@ view AnswerForm(
     key={number}
     on.input={begin()}
     on.submit={
-      written_for = @basis?.answer() else saved
+      basis_at_press = @basis
 
       // Unless a field doesn't fit, this press tells them of any change.
-      if @draft.value() is not none { note_told() }
-      await save(written_for, form)
+      if @draft.value() is not none { catch_up() }
+      await save(basis_at_press, form)
     }
   >
     <h2>"Answer"</h2>
     <drafts.Autosave name={draft_name}/>
-    <WordingField
-      label="Full answer"
-      hint="Goes when there's room for it."
-      text={edit @draft.full}
-    />
-    <WordingField label="Terse answer" hint="Just enough to act on." text={edit @draft.terse}/>
-    <div class="wording">
-      <label>"Last day" <input type="date" value={edit @draft.last_day}/></label>
-      <small class="muted">"Optional. The last day, in UTC, on which this is worth sending."</small>
-    </div>
-    <CharacterWarning text={tidy(@typed.full + @typed.terse)}/>
-    <footer>forecast(@typed) <button class="primary">"Save answer"</button></footer>
+    <AnswerFields draft={edit @draft} forecast={forecast}/>
   </form>
 }
 
-// This is in the form's own words.
-fn overtaken(was: Typed, now: Typed) -> CallError {
+fn basis_of(answer: Typed, rewordings: Int, id: Text) -> Basis {
+  Basis { id, rewordings, full: answer.full, terse: answer.terse, last_day: answer.last_day }
+}
+
+fn answer_of(basis: Basis) -> Typed {
+  Typed { full: basis.full, terse: basis.terse, last_day: basis.last_day }
+}
+
+// Case 3, in the words that Stet's form uses for case 1.
+fn overtaken(basis: Basis, saved: Typed) -> CallError {
   reason = "That wasn't saved, because this has changed since you opened it. Please check it and try again."
   var problems: List<CallError> = [calls.invalid(reason)]
-  if now.full != was.full { problems.push(changed_to(now.full, "full")) }
-  if now.terse != was.terse { problems.push(changed_to(now.terse, "terse")) }
-  if now.last_day != was.last_day {
-    problems.push(changed_to(now.last_day.map(day => "{day}") else "", "last_day"))
+  if saved.full != basis.full { problems.push(changed_to(saved.full, "full")) }
+  if saved.terse != basis.terse { problems.push(changed_to(saved.terse, "terse")) }
+  if saved.last_day != basis.last_day {
+    problems.push(changed_to(saved.last_day.map(day => "{day}") else "", "last_day"))
   }
 
   calls.invalid_fields(problems)
@@ -152,16 +162,4 @@ fn overtaken(was: Typed, now: Typed) -> CallError {
 
 fn changed_to(text: Str, field: Literal) -> CallError {
   calls.invalid("This changed to “{text}” while you were editing.", field: field)
-}
-
-view WordingField(label: Str, hint: Str, edit text: Draft<Text>) {
-  <div class="wording">
-    <label>{label} <textarea value={edit @text} required></textarea></label>
-    <small class="row muted">
-      {hint}
-      <span class="end count">
-        {sms.length(tidy(@text.text())).with_noun("character", "characters")}
-      </span>
-    </small>
-  </div>
 }
