@@ -1,5 +1,5 @@
-// A slow, plain desk, written from SPEC.md and NOTES.md. It calls none of the server's code, and
-// voyage.tests compares the two.
+// A slow, plain desk, written from SPEC.md, README.md and NOTES.md. It calls none of the server's
+// code, and voyage.tests compares the two.
 import time
 import ../share/answer_form { Typed }
 import ../share/urgency { Urgency }
